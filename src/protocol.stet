@@ -1,0 +1,39 @@
+// Parses the lines that clients send.
+import ./values { Allowance, BatchName, QueueName }
+
+// The line isn't a command, or an argument is missing, left over or out of range.
+pub data BadSyntax {}
+
+// A request that writes.
+pub type Command = | open(batch: BatchName, allowance: Allowance, queue: QueueName)
+
+pub fn parse(line: [u8]) -> Command fails BadSyntax {
+  (verb, rest) = (line.utf8() else fail BadSyntax {}).cut(' ')
+  var arguments = Arguments { rest }
+  command: Command = match verb {
+    "OPEN" => :open(arguments.batch(), arguments.allowance(), arguments.queue())
+    else => fail BadSyntax {}
+  }
+
+  if arguments.rest is not none { fail BadSyntax {} }
+  command
+}
+
+// The part of a line that hasn't been read yet. Its words are separated by single spaces.
+type Arguments { rest: Str? }
+
+fn Arguments.word(edit self) -> Text {
+  (word, rest) = (@rest else fail BadSyntax {}).cut(' ')
+  @rest = rest
+  word
+}
+
+fn Arguments.number(edit self) -> Int {
+  Int.of(@word().to_u64() else fail BadSyntax {}) else fail BadSyntax {}
+}
+
+fn Arguments.batch(edit self) -> BatchName { BatchName.of(@word()) else fail BadSyntax {} }
+
+fn Arguments.queue(edit self) -> QueueName { QueueName.of(@word()) else fail BadSyntax {} }
+
+fn Arguments.allowance(edit self) -> Allowance { Allowance.of(@number()) else fail BadSyntax {} }
