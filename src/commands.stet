@@ -1,12 +1,26 @@
 // Carries out requests on the State, and words their replies. Nothing here waits.
 import ./protocol { Command }
-import ./state { State }
+import ./state { Delivery, State }
 
-pub fn run(edit state: State, command: Command) -> Text {
+pub fn run(edit state: State, command: Command, now: Moment) -> Text {
   match command {
     :open(batch, allowance, queue) => {
       state.open_batch(batch, allowance, queue)
       "OK"
     }
+    :add(batch, queue, payload) => {
+      state.add_job(batch, queue, payload)
+      "OK"
+    }
+    :take_job(queue, lease) => describe(state.take_job(queue, now + lease))
+    :ack(receipt) => {
+      state.acknowledge(receipt)
+      "OK"
+    }
   }
+}
+
+fn describe(delivery: Delivery?) -> Text {
+  Delivery { id, job, payload } = delivery else return "NONE"
+  "JOB {Int(id)} {job.attempt} work {job.batch} {payload}"
 }

@@ -1,17 +1,25 @@
 // Parses the lines that clients send.
-import ./values { Allowance, BatchName, QueueName }
+import ./job { JobId, Receipt }
+import ./values { Allowance, BatchName, LeaseSeconds, Payload, QueueName }
 
 // The line isn't a command, or an argument is missing, left over or out of range.
 pub data BadSyntax {}
 
 // A request that writes.
-pub type Command = | open(batch: BatchName, allowance: Allowance, queue: QueueName)
+pub type Command =
+  | open(batch: BatchName, allowance: Allowance, queue: QueueName)
+  | add(batch: BatchName, queue: QueueName, payload: Payload)
+  | take_job(queue: QueueName, lease: Duration)
+  | ack(Receipt)
 
 pub fn parse(line: [u8]) -> Command fails BadSyntax {
   (verb, rest) = (line.utf8() else fail BadSyntax {}).cut(' ')
   var arguments = Arguments { rest }
   command: Command = match verb {
     "OPEN" => :open(arguments.batch(), arguments.allowance(), arguments.queue())
+    "ADD" => :add(arguments.batch(), arguments.queue(), arguments.payload())
+    "TAKE" => :take_job(arguments.queue(), arguments.lease())
+    "ACK" => :ack(arguments.receipt())
     else => fail BadSyntax {}
   }
 
@@ -37,3 +45,16 @@ fn Arguments.batch(edit self) -> BatchName { BatchName.of(@word()) else fail Bad
 fn Arguments.queue(edit self) -> QueueName { QueueName.of(@word()) else fail BadSyntax {} }
 
 fn Arguments.allowance(edit self) -> Allowance { Allowance.of(@number()) else fail BadSyntax {} }
+
+fn Arguments.lease(edit self) -> Duration {
+  Duration.from_seconds(LeaseSeconds.of(@number()) else fail BadSyntax {})
+}
+
+fn Arguments.receipt(edit self) -> Receipt {
+  Receipt { job: JobId(@number()), attempt: Size.of(@number()) else fail BadSyntax {} }
+}
+
+// A payload is the rest of the line, and may be left out if it's empty.
+fn Arguments.payload(edit self) -> Payload {
+  Payload.of(@rest.take() else "") else fail BadSyntax {}
+}

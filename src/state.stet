@@ -3,10 +3,28 @@
 import server/saved_state
 import server/store
 import ./batch { Batch }
+import ./job { Job, JobId, Receipt }
 import ./rejection { Rejection }
-import ./values { Allowance, BatchName, QueueName }
+import ./values { Allowance, BatchName, Payload, QueueName }
 
-pub type State { batches: store.Table<BatchName, Batch> = store.Table() }
+data JobIndexes { waiting_in: store.Index<(QueueName, Int)> }
+
+JobIndexes is store.Indexes<JobId, Job> {
+  fn add_keys(edit self, _id: JobId, job: Job) {
+    if job.progress is :waiting(turn) { @waiting_in.add((job.queue, turn)) }
+  }
+}
+
+pub type State {
+  batches: store.Table<BatchName, Batch> = store.Table(),
+  jobs: store.Table<JobId, Job, store.InMemory, JobIndexes> = store.Table(),
+
+  // These are kept apart, so that they aren't written again whenever a job changes.
+  payloads: store.Table<JobId, Payload> = store.Table(),
+
+  last_id: Int = 0,
+  last_turn: Int = 0,
+}
 
 pub State is store.Tables
 
@@ -23,4 +41,48 @@ pub fn State.new() -> State { State {} }
 pub fn State.open_batch(edit self, name: BatchName, allowance: Allowance, queue: QueueName) {
   if @batches.has(name) { fail Rejection.exists }
   @batches.insert(name, Batch(allowance, queue))
+}
+
+fn State.batch(self, name: BatchName) -> Batch { @batches.get(name) else fail Rejection.missing }
+
+// ## Jobs
+
+pub data Delivery { id: JobId, job: Job, payload: Payload }
+
+pub fn State.add_job(edit self, batch: BatchName, queue: QueueName, payload: Payload) {
+  _ = @batch(batch)
+  id = @new_id()
+  @jobs.insert(id, Job.work(batch, queue, @next_turn()))
+  @payloads.insert(id, payload)
+}
+
+// Leases the job at the front of a queue.
+pub fn State.take_job(edit self, queue: QueueName, lease_end: Moment) -> Delivery? {
+  id = try @jobs.all_by(it => it.waiting_in).under(queue).limit(1).keys().first()
+  var job = @jobs.get(id) else panic("an indexed job exists")
+  job.start(lease_end)
+  @jobs.put(id, job)
+  Delivery { id, job, payload: @payloads.get(id) else panic("every job has a payload") }
+}
+
+pub fn State.acknowledge(edit self, receipt: Receipt) {
+  _ = @held_job(receipt)
+  @jobs.remove(receipt.job)
+  @payloads.remove(receipt.job)
+}
+
+fn State.held_job(self, receipt: Receipt) -> Job {
+  job = @jobs.get(receipt.job) else fail Rejection.gone
+  if not job.is_held_by(receipt.attempt) { fail Rejection.stale }
+  job
+}
+
+fn State.new_id(edit self) -> JobId {
+  @last_id += 1
+  JobId(@last_id)
+}
+
+fn State.next_turn(edit self) -> Int {
+  @last_turn += 1
+  @last_turn
 }

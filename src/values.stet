@@ -2,9 +2,16 @@
 // once, where it's read from a request or from the disk.
 
 const max_name_size = 512
+const max_payload_size = 16 << 10
 
 pub type QueueName = Text where it.size <= max_name_size and is_word(it)
 pub type BatchName = Text where it.size <= max_name_size and is_word(it)
+
+// What a job says. It's sent as the end of a line.
+pub type Payload = Text where it.size <= max_payload_size and not it.has('\r') and not it.has('\n')
+
+// How long a worker may keep a job, which is a week at most.
+pub type LeaseSeconds = Int where 1 <= it <= 7 * 24 * 60 * 60
 
 // How many failures a batch tolerates.
 pub type Allowance = Int where 0 <= it

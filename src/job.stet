@@ -1,0 +1,36 @@
+// One job, and the rules for delivering it. Other modules can't write its fields.
+import server/store
+import ./values { BatchName, QueueName }
+
+pub type JobId = distinct Int
+
+// Names one delivery of a job. A job's attempts count from 1.
+pub data Receipt { job: JobId, attempt: Size }
+
+// The job with the lowest turn is at the front of its queue.
+pub type Progress = waiting(turn: Int) | running(lease_end: Moment)
+
+// A job that hasn't settled. One that has is only counted.
+pub type Job {
+  pub readonly batch: BatchName,
+  pub readonly queue: QueueName,
+  pub readonly attempt: Size = 0,
+  pub readonly progress: Progress,
+}
+
+pub Job is store.Row
+
+pub fn Job.work(batch: BatchName, queue: QueueName, turn: Int) -> Job {
+  Job { batch, queue, progress: :waiting(turn) }
+}
+
+pub fn Job.is_held_by(self, attempt: Size) -> Bool {
+  @progress is :running(_) and @attempt == attempt
+}
+
+pub fn Job.start(edit self, lease_end: Moment) {
+  require @progress is :waiting(_)
+
+  @attempt += 1
+  @progress = :running(lease_end)
+}

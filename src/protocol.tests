@@ -1,0 +1,25 @@
+test "a malformed line is refused" {
+  line = each(
+    "",
+    "open a 0 done",
+    "OPEN a 0",
+    "OPEN a 0 done more",
+    "OPEN  a 0 done",
+    "OPEN é 0 done",
+    "OPEN a -1 done",
+    "OPEN a 9223372036854775808 done",
+    "ADD a q carriage\rreturn",
+    "TAKE q 0",
+    "TAKE q 604801",
+    "ACK 1",
+  )
+  expect parse(line) fails BadSyntax {}
+}
+
+test "names and payloads are accepted up to their limits" {
+  (name, payload) = ("n".repeat(512), "p".repeat(16_384))
+  expect parse("ADD {name} {name} {payload}") is :add(..)
+  expect parse("ADD {name}n {name} {payload}") fails BadSyntax {}
+  expect parse("ADD {name} {name}n {payload}") fails BadSyntax {}
+  expect parse("ADD {name} {name} {payload}p") fails BadSyntax {}
+}
