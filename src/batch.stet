@@ -1,15 +1,64 @@
 // One batch, and the rules for changing it. Other modules can't write its fields.
 import server/store
+import ./job { JobId, Verdict }
+import ./rejection { Rejection }
 import ./values { Allowance, QueueName }
 
+pub table Stage | is_finished: Bool {
+  open          | false
+  sealed        | false
+  succeeded     | true
+}
+
 pub type Batch {
+  pub readonly stage: Stage = :open,
   pub readonly allowance: Allowance,
+
+  // The id is set aside when the batch opens, and both follow-ups share it. So the queues can never
+  // hold more than one of them.
+  pub readonly follow_up_id: JobId,
   pub readonly success_queue: QueueName,
   pub readonly failure_queue: QueueName,
 }
 
 pub Batch is store.Row
 
-pub fn Batch.new(allowance: Allowance, queue: QueueName) -> Batch {
-  Batch { allowance, success_queue: queue, failure_queue: queue }
+pub fn Batch.new(allowance: Allowance, queue: QueueName, follow_up_id: JobId) -> Batch {
+  Batch { allowance, follow_up_id, success_queue: queue, failure_queue: queue }
+}
+
+pub fn Batch.check_open(self) {
+  match @stage {
+    :open => {}
+    :sealed => fail Rejection.sealed
+    :succeeded => fail Rejection.finished
+  }
+}
+
+pub fn Batch.queue_for(self, verdict: Verdict) -> QueueName {
+  match verdict {
+    :success => @success_queue
+    :failure => @failure_queue
+  }
+}
+
+pub fn Batch.set_queue(edit self, verdict: Verdict, queue: QueueName) {
+  @check_open()
+  match verdict {
+    :success => @success_queue = queue
+    :failure => @failure_queue = queue
+  }
+}
+
+// Sealing a batch again does nothing, so that a producer can safely retry.
+pub fn Batch.seal(edit self) {
+  if @stage is :open { @stage = :sealed }
+}
+
+// Finishes the batch if its time has come, and then returns which follow-up to queue. Its members
+// are the jobs directly in it.
+pub fn Batch.try_finish(edit self, unsettled_members: Int) -> Verdict? {
+  if unsettled_members > 0 or @stage is not :sealed { return none }
+  @stage = :succeeded
+  :success
 }

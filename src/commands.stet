@@ -4,23 +4,18 @@ import ./state { Delivery, State }
 
 pub fn run(edit state: State, command: Command, now: Moment) -> Text {
   match command {
-    :open(batch, allowance, queue) => {
-      state.open_batch(batch, allowance, queue)
-      "OK"
-    }
-    :add(batch, queue, payload) => {
-      state.add_job(batch, queue, payload)
-      "OK"
-    }
-    :take_job(queue, lease) => describe(state.take_job(queue, now + lease))
-    :ack(receipt) => {
-      state.acknowledge(receipt)
-      "OK"
-    }
+    :open(batch, allowance, queue) => state.open_batch(batch, allowance, queue)
+    :on(batch, verdict, queue, payload) => state.set_follow_up(batch, verdict, queue, payload)
+    :add(batch, queue, payload) => state.add_job(batch, queue, payload)
+    :seal(batch) => state.seal(batch)
+    :take_job(queue, lease) => return describe(state.take_job(queue, now + lease))
+    :ack(receipt) => state.acknowledge(receipt)
   }
+
+  "OK"
 }
 
 fn describe(delivery: Delivery?) -> Text {
   Delivery { id, job, payload } = delivery else return "NONE"
-  "JOB {Int(id)} {job.attempt} work {job.batch} {payload}"
+  "JOB {Int(id)} {job.attempt} {job.kind.label()} {job.batch} {payload}"
 }

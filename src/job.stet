@@ -7,11 +7,25 @@ pub type JobId = distinct Int
 // Names one delivery of a job. A job's attempts count from 1.
 pub data Receipt { job: JobId, attempt: Size }
 
+// Which of its two follow-ups a batch has earned.
+pub type Verdict = success | failure
+
+// A follow-up is delivered like any other job, but isn't a member of the batch that it's about.
+pub type Kind = work | follow_up(Verdict)
+
+pub fn Kind.label(self) -> Str {
+  match self {
+    :work => "work"
+    :follow_up(verdict) => verdict.name
+  }
+}
+
 // The job with the lowest turn is at the front of its queue.
 pub type Progress = waiting(turn: Int) | running(lease_end: Moment)
 
 // A job that hasn't settled. One that has is only counted.
 pub type Job {
+  pub readonly kind: Kind,
   pub readonly batch: BatchName,
   pub readonly queue: QueueName,
   pub readonly attempt: Size = 0,
@@ -20,8 +34,8 @@ pub type Job {
 
 pub Job is store.Row
 
-pub fn Job.work(batch: BatchName, queue: QueueName, turn: Int) -> Job {
-  Job { batch, queue, progress: :waiting(turn) }
+pub fn Job.new(kind: Kind, batch: BatchName, queue: QueueName, turn: Int) -> Job {
+  Job { kind, batch, queue, progress: :waiting(turn) }
 }
 
 pub fn Job.is_held_by(self, attempt: Size) -> Bool {

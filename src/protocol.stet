@@ -1,5 +1,5 @@
 // Parses the lines that clients send.
-import ./job { JobId, Receipt }
+import ./job { JobId, Receipt, Verdict }
 import ./values { Allowance, BatchName, LeaseSeconds, Payload, QueueName }
 
 // The line isn't a command, or an argument is missing, left over or out of range.
@@ -8,7 +8,9 @@ pub data BadSyntax {}
 // A request that writes.
 pub type Command =
   | open(batch: BatchName, allowance: Allowance, queue: QueueName)
+  | on(batch: BatchName, verdict: Verdict, queue: QueueName, payload: Payload)
   | add(batch: BatchName, queue: QueueName, payload: Payload)
+  | seal(BatchName)
   | take_job(queue: QueueName, lease: Duration)
   | ack(Receipt)
 
@@ -17,7 +19,9 @@ pub fn parse(line: [u8]) -> Command fails BadSyntax {
   var arguments = Arguments { rest }
   command: Command = match verb {
     "OPEN" => :open(arguments.batch(), arguments.allowance(), arguments.queue())
+    "ON" => :on(arguments.batch(), arguments.verdict(), arguments.queue(), arguments.payload())
     "ADD" => :add(arguments.batch(), arguments.queue(), arguments.payload())
+    "SEAL" => :seal(arguments.batch())
     "TAKE" => :take_job(arguments.queue(), arguments.lease())
     "ACK" => :ack(arguments.receipt())
     else => fail BadSyntax {}
@@ -45,6 +49,8 @@ fn Arguments.batch(edit self) -> BatchName { BatchName.of(@word()) else fail Bad
 fn Arguments.queue(edit self) -> QueueName { QueueName.of(@word()) else fail BadSyntax {} }
 
 fn Arguments.allowance(edit self) -> Allowance { Allowance.of(@number()) else fail BadSyntax {} }
+
+fn Arguments.verdict(edit self) -> Verdict { Verdict.from_name(@word()) else fail BadSyntax {} }
 
 fn Arguments.lease(edit self) -> Duration {
   Duration.from_seconds(LeaseSeconds.of(@number()) else fail BadSyntax {})

@@ -9,6 +9,7 @@ test "a malformed line is refused" {
     "OPEN a -1 done",
     "OPEN a 9223372036854775808 done",
     "ADD a q carriage\rreturn",
+    "ON a maybe done",
     "TAKE q 0",
     "TAKE q 604801",
     "ACK 1",

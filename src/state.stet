@@ -3,14 +3,15 @@
 import server/saved_state
 import server/store
 import ./batch { Batch }
-import ./job { Job, JobId, Receipt }
+import ./job { Job, JobId, Kind, Receipt, Verdict }
 import ./rejection { Rejection }
 import ./values { Allowance, BatchName, Payload, QueueName }
 
-data JobIndexes { waiting_in: store.Index<(QueueName, Int)> }
+data JobIndexes { member_of: store.Index<Text>, waiting_in: store.Index<(QueueName, Int)> }
 
 JobIndexes is store.Indexes<JobId, Job> {
   fn add_keys(edit self, _id: JobId, job: Job) {
+    if job.kind is :work { @member_of.add(job.batch) }
     if job.progress is :waiting(turn) { @waiting_in.add((job.queue, turn)) }
   }
 }
@@ -19,8 +20,10 @@ pub type State {
   batches: store.Table<BatchName, Batch> = store.Table(),
   jobs: store.Table<JobId, Job, store.InMemory, JobIndexes> = store.Table(),
 
-  // These are kept apart, so that they aren't written again whenever a job changes.
-  payloads: store.Table<JobId, Payload> = store.Table(),
+  // These are kept apart, so that they aren't written again whenever a job changes. A follow-up's
+  // is saved when it's registered, and the key has the label of its Kind to tell a batch's two
+  // apart.
+  payloads: store.Table<(JobId, Text), Payload> = store.Table(),
 
   last_id: Int = 0,
   last_turn: Int = 0,
@@ -40,7 +43,41 @@ pub fn State.new() -> State { State {} }
 
 pub fn State.open_batch(edit self, name: BatchName, allowance: Allowance, queue: QueueName) {
   if @batches.has(name) { fail Rejection.exists }
-  @batches.insert(name, Batch(allowance, queue))
+  id = @new_id()
+  @batches.insert(name, Batch(allowance, queue, id))
+  for verdict in Verdict.all { @payloads.insert((id, verdict.name), "") }
+}
+
+pub fn State.set_follow_up(
+  edit self,
+  name: BatchName,
+  verdict: Verdict,
+  queue: QueueName,
+  payload: Payload,
+) {
+  var batch = @batch(name)
+  batch.set_queue(verdict, queue)
+  @payloads.put((batch.follow_up_id, verdict.name), payload)
+  @batches.put(name, batch)
+}
+
+pub fn State.seal(edit self, name: BatchName) {
+  var batch = @batch(name)
+  batch.seal()
+  @batches.put(name, batch)
+  @finish_if_settled(name)
+}
+
+fn State.finish_if_settled(edit self, name: BatchName) {
+  var batch = @batches.get(name) else panic("the batch exists")
+  verdict = batch.try_finish(@jobs.count_by(it => it.member_of, name)) else return
+  @batches.put(name, batch)
+
+  id = batch.follow_up_id
+  @jobs.insert(id, Job(:follow_up(verdict), name, batch.queue_for(verdict), @next_turn()))
+  for unused in Verdict.all {
+    if unused != verdict { @payloads.remove((id, unused.name)) }
+  }
 }
 
 fn State.batch(self, name: BatchName) -> Batch { @batches.get(name) else fail Rejection.missing }
@@ -50,10 +87,10 @@ fn State.batch(self, name: BatchName) -> Batch { @batches.get(name) else fail Re
 pub data Delivery { id: JobId, job: Job, payload: Payload }
 
 pub fn State.add_job(edit self, batch: BatchName, queue: QueueName, payload: Payload) {
-  _ = @batch(batch)
+  @batch(batch).check_open()
   id = @new_id()
-  @jobs.insert(id, Job.work(batch, queue, @next_turn()))
-  @payloads.insert(id, payload)
+  @jobs.insert(id, Job(:work, batch, queue, @next_turn()))
+  @payloads.insert((id, Kind.work.label()), payload)
 }
 
 // Leases the job at the front of a queue.
@@ -62,13 +99,15 @@ pub fn State.take_job(edit self, queue: QueueName, lease_end: Moment) -> Deliver
   var job = @jobs.get(id) else panic("an indexed job exists")
   job.start(lease_end)
   @jobs.put(id, job)
-  Delivery { id, job, payload: @payloads.get(id) else panic("every job has a payload") }
+  payload = @payloads.get((id, job.kind.label())) else panic("every job has a payload")
+  Delivery { id, job, payload }
 }
 
 pub fn State.acknowledge(edit self, receipt: Receipt) {
-  _ = @held_job(receipt)
+  job = @held_job(receipt)
   @jobs.remove(receipt.job)
-  @payloads.remove(receipt.job)
+  @payloads.remove((receipt.job, job.kind.label()))
+  if job.kind is :work { @finish_if_settled(job.batch) }
 }
 
 fn State.held_job(self, receipt: Receipt) -> Job {
