@@ -1,6 +1,6 @@
 // One batch, and the rules for changing it. Other modules can't write its fields.
 import server/store
-import ./job { JobId, Verdict }
+import ./job { Ending, JobId, Verdict }
 import ./rejection { Rejection }
 import ./values { Allowance, QueueName }
 
@@ -8,11 +8,19 @@ pub table Stage | is_finished: Bool {
   open          | false
   sealed        | false
   succeeded     | true
+  failed        | true
 }
+
+// Counts the jobs that have settled.
+pub data Tally { succeeded: Size = 0, failed: Size = 0 }
+
+// What counts against a batch's allowance.
+pub fn Tally.failures(self) -> Int { @failed }
 
 pub type Batch {
   pub readonly stage: Stage = :open,
   pub readonly allowance: Allowance,
+  pub readonly tally: Tally = Tally {},
 
   // The id is set aside when the batch opens, and both follow-ups share it. So the queues can never
   // hold more than one of them.
@@ -31,7 +39,7 @@ pub fn Batch.check_open(self) {
   match @stage {
     :open => {}
     :sealed => fail Rejection.sealed
-    :succeeded => fail Rejection.finished
+    :succeeded | :failed => fail Rejection.finished
   }
 }
 
@@ -55,10 +63,17 @@ pub fn Batch.seal(edit self) {
   if @stage is :open { @stage = :sealed }
 }
 
+pub fn Batch.count_job(edit self, ending: Ending) {
+  match ending {
+    :succeeded => @tally.succeeded += 1
+    :failed => @tally.failed += 1
+  }
+}
+
 // Finishes the batch if its time has come, and then returns which follow-up to queue. Its members
 // are the jobs directly in it.
 pub fn Batch.try_finish(edit self, unsettled_members: Int) -> Verdict? {
   if unsettled_members > 0 or @stage is not :sealed { return none }
-  @stage = :succeeded
-  :success
+  @stage = if @tally.failures() <= @allowance { :succeeded } else { :failed }
+  if @stage is :succeeded { :success } else { :failure }
 }

@@ -6,10 +6,11 @@ pub fn run(edit state: State, command: Command, now: Moment) -> Text {
   match command {
     :open(batch, allowance, queue) => state.open_batch(batch, allowance, queue)
     :on(batch, verdict, queue, payload) => state.set_follow_up(batch, verdict, queue, payload)
-    :add(batch, queue, payload) => state.add_job(batch, queue, payload)
+    :add(batch, queue, tries, payload) => state.add_job(batch, queue, tries, payload)
     :seal(batch) => state.seal(batch)
     :take_job(queue, lease) => return describe(state.take_job(queue, now + lease))
     :ack(receipt) => state.acknowledge(receipt)
+    :fail_job(receipt) => return "OK {state.fail_job(receipt)?.name else "retry"}"
   }
 
   "OK"

@@ -3,14 +3,14 @@ import ./client { Client }
 
 test "jobs are delivered once each, in the order they were added to their queue" {
   var client =
-    Client.after(["OPEN a 0 done", "ADD a q one", "ADD a other two", "ADD a q 3 words é"])
+    Client.after(["OPEN a 0 done", "ADD a q 1 one", "ADD a other 1 two", "ADD a q 1 3 words é"])
   expect client.send("TAKE q 30") == "JOB 2 1 work a one"
   expect client.send("TAKE q 30") == "JOB 4 1 work a 3 words é"
   expect client.send("TAKE q 30") == "NONE"
 }
 
 test "only the worker that holds a job can acknowledge it, and only once" {
-  var client = Client.after(["OPEN a 0 done", "ADD a q one"])
+  var client = Client.after(["OPEN a 0 done", "ADD a q 1 one"])
   expect client.send("ACK 2 0") == "ERR stale"
   _ = client.send("TAKE q 30")
   expect client.send("ACK 2 2") == "ERR stale"
@@ -20,13 +20,13 @@ test "only the worker that holds a job can acknowledge it, and only once" {
 
 test "a job needs a batch" {
   var client = Client {}
-  expect client.send("ADD a q one") == "ERR missing"
+  expect client.send("ADD a q 1 one") == "ERR missing"
 }
 
 // ## Finishing
 
 test "a batch finishes once it's sealed and its last job has settled" {
-  var client = Client.after(["OPEN a 0 done", "ADD a q one", "SEAL a"])
+  var client = Client.after(["OPEN a 0 done", "ADD a q 1 one", "SEAL a"])
   expect client.send("TAKE done 30") == "NONE"
   expect client.send("TAKE q 30") == "JOB 2 1 work a one"
   expect client.send("TAKE done 30") == "NONE"
@@ -35,7 +35,7 @@ test "a batch finishes once it's sealed and its last job has settled" {
 }
 
 test "an open batch doesn't finish, even if its workers have caught up" {
-  var client = Client.after(["OPEN a 0 done", "ADD a q one", "TAKE q 30", "ACK 2 1"])
+  var client = Client.after(["OPEN a 0 done", "ADD a q 1 one", "TAKE q 30", "ACK 2 1"])
   expect client.send("TAKE done 30") == "NONE"
   expect client.send("SEAL a") == "OK"
   expect client.send("TAKE done 30") == "JOB 1 1 success a "
@@ -61,10 +61,56 @@ test "the follow-up is the last one that was registered for its verdict" {
 }
 
 test "only an open batch takes jobs and follow-ups" {
-  var client = Client.after(["OPEN a 0 done", "ADD a q one", "SEAL a", "OPEN b 0 done", "SEAL b"])
-  expect client.send("ADD a q two") == "ERR sealed"
+  var client = Client.after(["OPEN a 0 done", "ADD a q 1 one", "SEAL a", "OPEN b 0 done", "SEAL b"])
+  expect client.send("ADD a q 1 two") == "ERR sealed"
   expect client.send("ON a success done late") == "ERR sealed"
-  expect client.send("ADD b q two") == "ERR finished"
+  expect client.send("ADD b q 1 two") == "ERR finished"
   expect client.send("ON b failure done late") == "ERR finished"
   expect client.send("SEAL c") == "ERR missing"
+}
+
+// ## Failures
+
+test "a job that fails goes to the back of its queue, until it's out of tries" {
+  var client = Client.after(["OPEN a 0 done", "ADD a q 2 one", "ADD a q 1 two", "TAKE q 30"])
+  expect client.send("FAIL 2 1") == "OK retry"
+  expect client.send("FAIL 2 1") == "ERR stale"
+  expect client.send("TAKE q 30") == "JOB 3 1 work a two"
+  expect client.send("TAKE q 30") == "JOB 2 2 work a one"
+  expect client.send("FAIL 2 2") == "OK failed"
+  expect client.send("TAKE q 30") == "NONE"
+}
+
+test "the allowance chooses the follow-up, and only once every job has settled" {
+  (allowance, verdict) = each((0, "failure"), (1, "failure"), (2, "success"), (3, "success"))
+  var client = Client.after(["OPEN a {allowance} done"])
+  for verdict_name in ["success", "failure"] {
+    expect client.send("ON a {verdict_name} done about {verdict_name}") == "OK"
+  }
+
+  for _ in 0..3 { expect client.send("ADD a q 1") == "OK" }
+  expect client.send("SEAL a") == "OK"
+  for request in ["FAIL 2 1", "FAIL 3 1", "ACK 4 1"] {
+    expect client.send("TAKE done 30") == "NONE"
+    _ = client.send("TAKE q 30")
+    expect client.send(request).starts_with("OK")
+  }
+
+  expect client.send("TAKE done 30") == "JOB 1 1 {verdict} a about {verdict}"
+  expect client.send("TAKE done 30") == "NONE"
+}
+
+test "a try that's followed by a success isn't a failure" {
+  var client = Client.after(["OPEN a 0 done", "ADD a q 2", "SEAL a", "TAKE q 30", "FAIL 2 1"])
+  _ = client.send("TAKE q 30")
+  expect client.send("ACK 2 2") == "OK"
+  expect client.send("TAKE done 30") == "JOB 1 1 success a "
+}
+
+test "a follow-up is delivered until it's acknowledged" {
+  var client = Client.after(["OPEN a 0 done", "SEAL a"])
+  for attempt in 1..=50 {
+    expect client.send("TAKE done 30") == "JOB 1 {attempt} success a "
+    expect client.send("FAIL 1 {attempt}") == "OK retry"
+  }
 }

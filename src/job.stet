@@ -1,6 +1,6 @@
 // One job, and the rules for delivering it. Other modules can't write its fields.
 import server/store
-import ./values { BatchName, QueueName }
+import ./values { BatchName, QueueName, Tries }
 
 pub type JobId = distinct Int
 
@@ -10,15 +10,19 @@ pub data Receipt { job: JobId, attempt: Size }
 // Which of its two follow-ups a batch has earned.
 pub type Verdict = success | failure
 
-// A follow-up is delivered like any other job, but isn't a member of the batch that it's about.
-pub type Kind = work | follow_up(Verdict)
+// A follow-up is delivered like any other job, but isn't a member of the batch that it's about, and
+// never runs out of tries.
+pub type Kind = work(tries: Tries) | follow_up(Verdict)
 
 pub fn Kind.label(self) -> Str {
   match self {
-    :work => "work"
+    :work(_) => "work"
     :follow_up(verdict) => verdict.name
   }
 }
+
+// How a job settled.
+pub type Ending = succeeded | failed
 
 // The job with the lowest turn is at the front of its queue.
 pub type Progress = waiting(turn: Int) | running(lease_end: Moment)
@@ -47,4 +51,17 @@ pub fn Job.start(edit self, lease_end: Moment) {
 
   @attempt += 1
   @progress = :running(lease_end)
+}
+
+pub fn Job.has_tries_left(self) -> Bool {
+  match @kind {
+    :work(tries) => @attempt < tries
+    :follow_up(_) => true
+  }
+}
+
+pub fn Job.requeue(edit self, turn: Int) {
+  require @has_tries_left()
+
+  @progress = :waiting(turn)
 }

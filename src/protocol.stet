@@ -1,6 +1,6 @@
 // Parses the lines that clients send.
 import ./job { JobId, Receipt, Verdict }
-import ./values { Allowance, BatchName, LeaseSeconds, Payload, QueueName }
+import ./values { Allowance, BatchName, LeaseSeconds, Payload, QueueName, Tries }
 
 // The line isn't a command, or an argument is missing, left over or out of range.
 pub data BadSyntax {}
@@ -9,10 +9,11 @@ pub data BadSyntax {}
 pub type Command =
   | open(batch: BatchName, allowance: Allowance, queue: QueueName)
   | on(batch: BatchName, verdict: Verdict, queue: QueueName, payload: Payload)
-  | add(batch: BatchName, queue: QueueName, payload: Payload)
+  | add(batch: BatchName, queue: QueueName, tries: Tries, payload: Payload)
   | seal(BatchName)
   | take_job(queue: QueueName, lease: Duration)
   | ack(Receipt)
+  | fail_job(Receipt)
 
 pub fn parse(line: [u8]) -> Command fails BadSyntax {
   (verb, rest) = (line.utf8() else fail BadSyntax {}).cut(' ')
@@ -20,10 +21,11 @@ pub fn parse(line: [u8]) -> Command fails BadSyntax {
   command: Command = match verb {
     "OPEN" => :open(arguments.batch(), arguments.allowance(), arguments.queue())
     "ON" => :on(arguments.batch(), arguments.verdict(), arguments.queue(), arguments.payload())
-    "ADD" => :add(arguments.batch(), arguments.queue(), arguments.payload())
+    "ADD" => :add(arguments.batch(), arguments.queue(), arguments.tries(), arguments.payload())
     "SEAL" => :seal(arguments.batch())
     "TAKE" => :take_job(arguments.queue(), arguments.lease())
     "ACK" => :ack(arguments.receipt())
+    "FAIL" => :fail_job(arguments.receipt())
     else => fail BadSyntax {}
   }
 
@@ -49,6 +51,8 @@ fn Arguments.batch(edit self) -> BatchName { BatchName.of(@word()) else fail Bad
 fn Arguments.queue(edit self) -> QueueName { QueueName.of(@word()) else fail BadSyntax {} }
 
 fn Arguments.allowance(edit self) -> Allowance { Allowance.of(@number()) else fail BadSyntax {} }
+
+fn Arguments.tries(edit self) -> Tries { Tries.of(@number()) else fail BadSyntax {} }
 
 fn Arguments.verdict(edit self) -> Verdict { Verdict.from_name(@word()) else fail BadSyntax {} }
 

@@ -8,7 +8,8 @@ test "a malformed line is refused" {
     "OPEN é 0 done",
     "OPEN a -1 done",
     "OPEN a 9223372036854775808 done",
-    "ADD a q carriage\rreturn",
+    "ADD a q 1 carriage\rreturn",
+    "ADD a q 0 never tried",
     "ON a maybe done",
     "TAKE q 0",
     "TAKE q 604801",
@@ -19,8 +20,8 @@ test "a malformed line is refused" {
 
 test "names and payloads are accepted up to their limits" {
   (name, payload) = ("n".repeat(512), "p".repeat(16_384))
-  expect parse("ADD {name} {name} {payload}") is :add(..)
-  expect parse("ADD {name}n {name} {payload}") fails BadSyntax {}
-  expect parse("ADD {name} {name}n {payload}") fails BadSyntax {}
-  expect parse("ADD {name} {name} {payload}p") fails BadSyntax {}
+  expect parse("ADD {name} {name} 1 {payload}") is :add(..)
+  expect parse("ADD {name}n {name} 1 {payload}") fails BadSyntax {}
+  expect parse("ADD {name} {name}n 1 {payload}") fails BadSyntax {}
+  expect parse("ADD {name} {name} 1 {payload}p") fails BadSyntax {}
 }

@@ -3,15 +3,15 @@
 import server/saved_state
 import server/store
 import ./batch { Batch }
-import ./job { Job, JobId, Kind, Receipt, Verdict }
+import ./job { Ending, Job, JobId, Kind, Receipt, Verdict }
 import ./rejection { Rejection }
-import ./values { Allowance, BatchName, Payload, QueueName }
+import ./values { Allowance, BatchName, Payload, QueueName, Tries }
 
 data JobIndexes { member_of: store.Index<Text>, waiting_in: store.Index<(QueueName, Int)> }
 
 JobIndexes is store.Indexes<JobId, Job> {
   fn add_keys(edit self, _id: JobId, job: Job) {
-    if job.kind is :work { @member_of.add(job.batch) }
+    if job.kind is :work(_) { @member_of.add(job.batch) }
     if job.progress is :waiting(turn) { @waiting_in.add((job.queue, turn)) }
   }
 }
@@ -86,11 +86,18 @@ fn State.batch(self, name: BatchName) -> Batch { @batches.get(name) else fail Re
 
 pub data Delivery { id: JobId, job: Job, payload: Payload }
 
-pub fn State.add_job(edit self, batch: BatchName, queue: QueueName, payload: Payload) {
+pub fn State.add_job(
+  edit self,
+  batch: BatchName,
+  queue: QueueName,
+  tries: Tries,
+  payload: Payload,
+) {
   @batch(batch).check_open()
   id = @new_id()
-  @jobs.insert(id, Job(:work, batch, queue, @next_turn()))
-  @payloads.insert((id, Kind.work.label()), payload)
+  kind = Kind.work(tries)
+  @jobs.insert(id, Job(kind, batch, queue, @next_turn()))
+  @payloads.insert((id, kind.label()), payload)
 }
 
 // Leases the job at the front of a queue.
@@ -104,10 +111,31 @@ pub fn State.take_job(edit self, queue: QueueName, lease_end: Moment) -> Deliver
 }
 
 pub fn State.acknowledge(edit self, receipt: Receipt) {
-  job = @held_job(receipt)
-  @jobs.remove(receipt.job)
-  @payloads.remove((receipt.job, job.kind.label()))
-  if job.kind is :work { @finish_if_settled(job.batch) }
+  @settle(receipt.job, @held_job(receipt), :succeeded)
+}
+
+// Returns none if the job went to the back of its queue for another try.
+pub fn State.fail_job(edit self, receipt: Receipt) -> Ending? {
+  var job = @held_job(receipt)
+  if not job.has_tries_left() {
+    @settle(receipt.job, job, :failed)
+    return :failed
+  }
+
+  job.requeue(@next_turn())
+  @jobs.put(receipt.job, job)
+  none
+}
+
+fn State.settle(edit self, id: JobId, job: Job, ending: Ending) {
+  @jobs.remove(id)
+  @payloads.remove((id, job.kind.label()))
+  if job.kind is :follow_up(_) { return }
+
+  var batch = @batches.get(job.batch) else panic("an unsettled job's batch exists")
+  batch.count_job(ending)
+  @batches.put(job.batch, batch)
+  @finish_if_settled(job.batch)
 }
 
 fn State.held_job(self, receipt: Receipt) -> Job {
