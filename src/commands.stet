@@ -9,6 +9,7 @@ pub fn run(edit state: State, command: Command, now: Moment) -> Text {
     :add(batch, queue, tries, payload) => state.add_job(batch, queue, tries, payload)
     :seal(batch) => state.seal(batch)
     :take_job(queue, lease) => return describe(state.take_job(queue, now + lease))
+    :extend(receipt, lease) => state.extend_lease(receipt, now + lease)
     :ack(receipt) => state.acknowledge(receipt)
     :fail_job(receipt) => return "OK {state.fail_job(receipt)?.name else "retry"}"
   }

@@ -53,6 +53,12 @@ pub fn Job.start(edit self, lease_end: Moment) {
   @progress = :running(lease_end)
 }
 
+pub fn Job.extend(edit self, lease_end: Moment) {
+  require @progress is :running(_)
+
+  @progress = :running(lease_end)
+}
+
 pub fn Job.has_tries_left(self) -> Bool {
   match @kind {
     :work(tries) => @attempt < tries

@@ -5,6 +5,7 @@ import cli
 import net
 import system
 import tasks
+import server/jobs
 import server/listener
 import server/saved_state
 import ./state { database }
@@ -15,6 +16,10 @@ data Options is cli.Cli {
   data: cli.File?,      // the folder that holds the jobs and batches (data by default)
 }
 
+fn expire_leases() {
+  jobs.when_due(database, state => state.lease_ends(), (state, _, id) => state.expire_lease(id))
+}
+
 fn run_listener(address: net.Address) {
   has_listened = listener.serve(
     address.host,
@@ -23,6 +28,7 @@ fn run_listener(address: net.Address) {
     port => Console.line("listening on {address.line_with_port(port)}"),
     connection => talk.handle_connection(edit connection),
     talk.send_goodbye,
+    background: expire_leases,
   )
   if not has_listened { tasks.quit(1) }
 }

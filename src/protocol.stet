@@ -12,6 +12,7 @@ pub type Command =
   | add(batch: BatchName, queue: QueueName, tries: Tries, payload: Payload)
   | seal(BatchName)
   | take_job(queue: QueueName, lease: Duration)
+  | extend(receipt: Receipt, lease: Duration)
   | ack(Receipt)
   | fail_job(Receipt)
 
@@ -24,6 +25,7 @@ pub fn parse(line: [u8]) -> Command fails BadSyntax {
     "ADD" => :add(arguments.batch(), arguments.queue(), arguments.tries(), arguments.payload())
     "SEAL" => :seal(arguments.batch())
     "TAKE" => :take_job(arguments.queue(), arguments.lease())
+    "EXTEND" => :extend(arguments.receipt(), arguments.lease())
     "ACK" => :ack(arguments.receipt())
     "FAIL" => :fail_job(arguments.receipt())
     else => fail BadSyntax {}

@@ -7,12 +7,19 @@ import ./job { Ending, Job, JobId, Kind, Receipt, Verdict }
 import ./rejection { Rejection }
 import ./values { Allowance, BatchName, Payload, QueueName, Tries }
 
-data JobIndexes { member_of: store.Index<Text>, waiting_in: store.Index<(QueueName, Int)> }
+data JobIndexes {
+  member_of: store.Index<Text>,
+  waiting_in: store.Index<(QueueName, Int)>,
+  lease_end: store.Due,
+}
 
 JobIndexes is store.Indexes<JobId, Job> {
   fn add_keys(edit self, _id: JobId, job: Job) {
     if job.kind is :work(_) { @member_of.add(job.batch) }
-    if job.progress is :waiting(turn) { @waiting_in.add((job.queue, turn)) }
+    match job.progress {
+      :waiting(turn) => @waiting_in.add((job.queue, turn))
+      :running(lease_end) => @lease_end.add(lease_end)
+    }
   }
 }
 
@@ -110,6 +117,12 @@ pub fn State.take_job(edit self, queue: QueueName, lease_end: Moment) -> Deliver
   Delivery { id, job, payload }
 }
 
+pub fn State.extend_lease(edit self, receipt: Receipt, lease_end: Moment) {
+  var job = @held_job(receipt)
+  job.extend(lease_end)
+  @jobs.put(receipt.job, job)
+}
+
 pub fn State.acknowledge(edit self, receipt: Receipt) {
   @settle(receipt.job, @held_job(receipt), :succeeded)
 }
@@ -125,6 +138,16 @@ pub fn State.fail_job(edit self, receipt: Receipt) -> Ending? {
   job.requeue(@next_turn())
   @jobs.put(receipt.job, job)
   none
+}
+
+pub fn State.lease_ends(self) -> store.Times<JobId> { @jobs.times(it => it.lease_end) }
+
+// A lease that runs out counts as a failed try.
+pub fn State.expire_lease(edit self, id: JobId) {
+  job = @jobs.get(id) else panic("a job whose lease is due exists")
+  _ = @fail_job(Receipt { job: id, attempt: job.attempt }) catch _ {
+    panic("a job whose lease is due is running")
+  }
 }
 
 fn State.settle(edit self, id: JobId, job: Job, ending: Ending) {
