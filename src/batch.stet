@@ -11,11 +11,16 @@ pub table Stage | is_finished: Bool {
   failed        | true
 }
 
-// Counts the jobs that have settled.
+// Counts the jobs that have settled in a batch, and in those of its nested batches that have
+// finished.
 pub data Tally { succeeded: Size = 0, failed: Size = 0 }
 
 // What counts against a batch's allowance.
 pub fn Tally.failures(self) -> Int { @failed }
+
+pub fn Tally.plus(self, other: Tally) -> Tally {
+  Tally { succeeded: @succeeded + other.succeeded, failed: @failed + other.failed }
+}
 
 pub type Batch {
   pub readonly stage: Stage = :open,
@@ -70,8 +75,11 @@ pub fn Batch.count_job(edit self, ending: Ending) {
   }
 }
 
+// Call this once for each nested batch, when it finishes.
+pub fn Batch.count_nested(edit self, nested: Batch) { @tally = @tally.plus(nested.tally) }
+
 // Finishes the batch if its time has come, and then returns which follow-up to queue. Its members
-// are the jobs directly in it.
+// are the jobs and batches directly in it.
 pub fn Batch.try_finish(edit self, unsettled_members: Int) -> Verdict? {
   if unsettled_members > 0 or @stage is not :sealed { return none }
   @stage = if @tally.failures() <= @allowance { :succeeded } else { :failed }

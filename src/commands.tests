@@ -114,3 +114,48 @@ test "a follow-up is delivered until it's acknowledged" {
     expect client.send("FAIL 1 {attempt}") == "OK retry"
   }
 }
+
+// ## Nested batches
+
+test "a batch waits for its nested batches, and their follow-ups come before its own" {
+  var client = Client.after(["OPEN a 0 done", "OPEN a/b 0 done", "OPEN a/b/c 0 done"])
+  for request in ["ADD a/b/c q 1", "SEAL a", "SEAL a/b", "SEAL a/b/c"] {
+    expect client.send(request) == "OK"
+  }
+
+  expect client.send("TAKE q 30") == "JOB 4 1 work a/b/c "
+  expect client.send("TAKE done 30") == "NONE"
+  expect client.send("ACK 4 1") == "OK"
+  expect client.send("TAKE done 30") == "JOB 3 1 success a/b/c "
+  expect client.send("TAKE done 30") == "JOB 2 1 success a/b "
+  expect client.send("TAKE done 30") == "JOB 1 1 success a "
+}
+
+test "an open nested batch holds up its parent, even if it's empty" {
+  var client = Client.after(["OPEN a 0 done", "OPEN a/b 0 nested", "SEAL a"])
+  expect client.send("TAKE done 30") == "NONE"
+  expect client.send("SEAL a/b") == "OK"
+  expect client.send("TAKE done 30") == "JOB 1 1 success a "
+}
+
+test "each batch judges all the failures beneath it by its own allowance" {
+  var client = Client.after(["OPEN a 2 done", "OPEN a/b 0 done", "OPEN a/b/c 1 done"])
+  for request in ["ADD a/b/c q 1", "ADD a q 1", "SEAL a", "SEAL a/b", "SEAL a/b/c"] {
+    expect client.send(request) == "OK"
+  }
+
+  for id in [4, 5] {
+    _ = client.send("TAKE q 30")
+    expect client.send("FAIL {id} 1") == "OK failed"
+  }
+
+  expect client.send("TAKE done 30") == "JOB 3 1 success a/b/c "
+  expect client.send("TAKE done 30") == "JOB 2 1 failure a/b "
+  expect client.send("TAKE done 30") == "JOB 1 1 success a "
+}
+
+test "a nested batch needs an open parent" {
+  var client = Client.after(["OPEN a 0 done", "ADD a q 1", "SEAL a"])
+  expect client.send("OPEN a/b 0 done") == "ERR sealed"
+  expect client.send("OPEN x/b 0 done") == "ERR missing"
+}

@@ -6,6 +6,10 @@ test "a malformed line is refused" {
     "OPEN a 0 done more",
     "OPEN  a 0 done",
     "OPEN é 0 done",
+    "OPEN /a 0 done",
+    "OPEN a/ 0 done",
+    "OPEN a//b 0 done",
+    "OPEN a 0 do/ne",
     "OPEN a -1 done",
     "OPEN a 9223372036854775808 done",
     "ADD a q 1 carriage\rreturn",

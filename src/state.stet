@@ -5,7 +5,17 @@ import server/store
 import ./batch { Batch }
 import ./job { Ending, Job, JobId, Kind, Receipt, Verdict }
 import ./rejection { Rejection }
-import ./values { Allowance, BatchName, Payload, QueueName, Tries }
+import ./values { Allowance, BatchName, Payload, QueueName, Tries, parent_of }
+
+data BatchIndexes { unfinished_in: store.Index<Text> }
+
+BatchIndexes is store.Indexes<BatchName, Batch> {
+  fn add_keys(edit self, name: BatchName, batch: Batch) {
+    if parent_of(name) is some(parent) and not batch.stage.is_finished {
+      @unfinished_in.add(parent)
+    }
+  }
+}
 
 data JobIndexes {
   member_of: store.Index<Text>,
@@ -24,7 +34,7 @@ JobIndexes is store.Indexes<JobId, Job> {
 }
 
 pub type State {
-  batches: store.Table<BatchName, Batch> = store.Table(),
+  batches: store.Table<BatchName, Batch, store.InMemory, BatchIndexes> = store.Table(),
   jobs: store.Table<JobId, Job, store.InMemory, JobIndexes> = store.Table(),
 
   // These are kept apart, so that they aren't written again whenever a job changes. A follow-up's
@@ -50,6 +60,7 @@ pub fn State.new() -> State { State {} }
 
 pub fn State.open_batch(edit self, name: BatchName, allowance: Allowance, queue: QueueName) {
   if @batches.has(name) { fail Rejection.exists }
+  if parent_of(name) is some(parent) { @batch(parent).check_open() }
   id = @new_id()
   @batches.insert(name, Batch(allowance, queue, id))
   for verdict in Verdict.all { @payloads.insert((id, verdict.name), "") }
@@ -75,11 +86,28 @@ pub fn State.seal(edit self, name: BatchName) {
   @finish_if_settled(name)
 }
 
-fn State.finish_if_settled(edit self, name: BatchName) {
-  var batch = @batches.get(name) else panic("the batch exists")
-  verdict = batch.try_finish(@jobs.count_by(it => it.member_of, name)) else return
-  @batches.put(name, batch)
+// Finishes the batch if its time has come, and then each batch above it that was only waiting for
+// that.
+fn State.finish_if_settled(edit self, lowest: BatchName) {
+  var name = lowest
+  loop {
+    var batch = @batches.get(name) else panic("the batch exists")
+    verdict = batch.try_finish(@unsettled_members(name)) else return
+    @batches.put(name, batch)
+    @queue_follow_up(name, batch, verdict)
 
+    name = parent_of(name) else return
+    var parent = @batches.get(name) else panic("a batch's parent exists")
+    parent.count_nested(batch)
+    @batches.put(name, parent)
+  }
+}
+
+fn State.unsettled_members(self, name: BatchName) -> Int {
+  @jobs.count_by(it => it.member_of, name) + @batches.count_by(it => it.unfinished_in, name)
+}
+
+fn State.queue_follow_up(edit self, name: BatchName, batch: Batch, verdict: Verdict) {
   id = batch.follow_up_id
   @jobs.insert(id, Job(:follow_up(verdict), name, batch.queue_for(verdict), @next_turn()))
   for unused in Verdict.all {

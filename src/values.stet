@@ -5,7 +5,10 @@ const max_name_size = 512
 const max_payload_size = 16 << 10
 
 pub type QueueName = Text where it.size <= max_name_size and is_word(it)
-pub type BatchName = Text where it.size <= max_name_size and is_word(it)
+
+// A batch's name is its path. So `export/users` is nested in `export`, which is at the top level.
+pub type BatchName = Text
+  where it.size <= max_name_size and it.split('/').all(word => is_word(word))
 
 // What a job says. It's sent as the end of a line.
 pub type Payload = Text where it.size <= max_payload_size and not it.has('\r') and not it.has('\n')
@@ -22,4 +25,10 @@ pub type Allowance = Int where 0 <= it
 fn is_word(text: Str) -> Bool {
   not text.is_empty()
     and text.bytes.all(c => c is 'a'..='z' | 'A'..='Z' | '0'..='9' | '-' | '_' | '.' | ':')
+}
+
+pub fn parent_of(name: BatchName) -> BatchName? {
+  (parent, last_word) = name.cut_last('/')
+  if last_word is none { return none }
+  BatchName.of(parent) else panic("the words of a name before its last make a name")
 }
