@@ -12,10 +12,19 @@ pub fn Client.after(requests: [Str]) -> Client {
   client
 }
 
-pub fn Client.send(edit self, request: Str) -> Text {
-  command = protocol.parse(request) catch _ { return "ERR syntax" }
-  var draft = copy @state
-  reply = commands.run(edit draft, command, @now) catch reason { return "ERR {reason.name}" }
-  @state = draft
-  reply
+pub fn Client.send(edit self, text: Str) -> Text {
+  request = protocol.parse(text) catch _ { return "ERR syntax" }
+  @respond(request) catch reason { "ERR {reason.name}" }
+}
+
+fn Client.respond(edit self, request: protocol.Request) -> Text {
+  match request {
+    :query(query) => commands.answer(@state, query)
+    :command(command) => {
+      var draft = copy @state
+      reply = commands.run(edit draft, command, @now)
+      @state = draft
+      reply
+    }
+  }
 }

@@ -1,6 +1,8 @@
 // Carries out requests on the State, and words their replies. Nothing here waits.
-import ./protocol { Command }
-import ./state { Delivery, State }
+import ./protocol { Command, Query }
+import ./state { Delivery, Report, State }
+
+const page_size = 100
 
 pub fn run(edit state: State, command: Command, now: Moment) -> Text {
   match command {
@@ -20,4 +22,22 @@ pub fn run(edit state: State, command: Command, now: Moment) -> Text {
 fn describe(delivery: Delivery?) -> Text {
   Delivery { id, job, payload } = delivery else return "NONE"
   "JOB {Int(id)} {job.attempt} {job.kind.label()} {job.batch} {payload}"
+}
+
+pub fn answer(state: State, query: Query) -> Text {
+  match query {
+    :status(name) => {
+      batch = state.batch(name)
+      Report { waiting, running, tally } = state.report(name)
+      "OK {batch.stage.name} waiting={waiting} running={running} succeeded={tally.succeeded}"
+        + " failed={tally.failed} failures={tally.failures()} allowance={batch.allowance}"
+    }
+    :list(parent, after) => {
+      if parent is some(name) { _ = state.batch(name) }
+      children = state.children(parent, after, page_size)
+      var reply: Text = "OK {children.size}"
+      for (name, batch) in children { reply.add("\n{name} {batch.stage.name}") }
+      reply
+    }
+  }
 }

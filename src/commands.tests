@@ -159,3 +159,43 @@ test "a nested batch needs an open parent" {
   expect client.send("OPEN a/b 0 done") == "ERR sealed"
   expect client.send("OPEN x/b 0 done") == "ERR missing"
 }
+
+// ## Progress
+
+test "progress counts every job beneath a batch once, and none from a batch with a similar name" {
+  var client = Client.after([
+    "OPEN a 5 done",
+    "OPEN a/b 0 done",
+    "OPEN a/c 0 done",
+    "OPEN ab 0 done",
+    "ADD a/b q 1",
+    "ADD a/c q 1",
+    "ADD a/c q 1",
+    "ADD ab q 1",
+    "ADD a q 1",
+    "SEAL a/b",
+    "TAKE q 30",
+    "FAIL 5 1",
+    "TAKE q 30",
+    "ACK 6 1",
+    "TAKE q 30",
+    "TAKE q 30",
+    "TAKE done 30",
+  ])
+  expect client.send("STATUS a")
+    == "OK open waiting=1 running=1 succeeded=1 failed=1 failures=1 allowance=5"
+  expect client.send("STATUS a/b")
+    == "OK failed waiting=0 running=0 succeeded=0 failed=1 failures=1 allowance=0"
+  expect client.send("STATUS b") == "ERR missing"
+}
+
+test "a batch's children are listed by name, 100 at a time" {
+  var client = Client.after(["OPEN a 0 done", "OPEN b 0 done", "SEAL b"])
+  for number in 100..=200 { expect client.send("OPEN a/{number} 0 done") == "OK" }
+  expect client.send("OPEN a/200/deeper 0 done") == "OK"
+
+  expect client.send("LIST /") == "OK 2\na open\nb succeeded"
+  expect client.send("LIST a").starts_with("OK 100\na/100 open\n")
+  expect client.send("LIST a a/199") == "OK 1\na/200 open"
+  expect client.send("LIST c") == "ERR missing"
+}

@@ -18,12 +18,18 @@ fn prepare(requests: [Str]) {
   for request in requests { expect send("producer", request).starts_with("OK") }
 }
 
-test "an open batch survives a power failure" {
+test "batches and their progress survive a power failure" {
   with_server(() => {
-    expect send("before", "OPEN export 0 done") == "OK"
+    prepare(["OPEN export 1 done", "OPEN export/users 0 done"])
+    for _ in 0..4 { prepare(["ADD export/users q 1"]) }
+    for _ in 0..3 { _ = send("before", "TAKE q 60") }
+    prepare(["ACK 3 1", "FAIL 4 1"])
+
     power_loss()
     start([])
     expect send("after", "OPEN export 0 done") == "ERR exists"
+    expect send("after", "STATUS export")
+      == "OK open waiting=1 running=1 succeeded=1 failed=1 failures=1 allowance=1"
   })
 }
 

@@ -5,6 +5,11 @@ import ./values { Allowance, BatchName, LeaseSeconds, Payload, QueueName, Tries 
 // The line isn't a command, or an argument is missing, left over or out of range.
 pub data BadSyntax {}
 
+pub type Request = query(Query) | command(Command)
+
+// A request that only reads.
+pub type Query = status(BatchName) | list(parent: BatchName?, after: BatchName?)
+
 // A request that writes.
 pub type Command =
   | open(batch: BatchName, allowance: Allowance, queue: QueueName)
@@ -16,10 +21,21 @@ pub type Command =
   | ack(Receipt)
   | fail_job(Receipt)
 
-pub fn parse(line: [u8]) -> Command fails BadSyntax {
+pub fn parse(line: [u8]) -> Request fails BadSyntax {
   (verb, rest) = (line.utf8() else fail BadSyntax {}).cut(' ')
   var arguments = Arguments { rest }
-  command: Command = match verb {
+  request: Request = match verb {
+    "STATUS" => :query(:status(arguments.batch()))
+    "LIST" => :query(:list(arguments.parent(), arguments.optional_batch()))
+    else => :command(parse_command(verb, edit arguments))
+  }
+
+  if arguments.rest is not none { fail BadSyntax {} }
+  request
+}
+
+fn parse_command(verb: Str, edit arguments: Arguments) -> Command {
+  match verb {
     "OPEN" => :open(arguments.batch(), arguments.allowance(), arguments.queue())
     "ON" => :on(arguments.batch(), arguments.verdict(), arguments.queue(), arguments.payload())
     "ADD" => :add(arguments.batch(), arguments.queue(), arguments.tries(), arguments.payload())
@@ -30,9 +46,6 @@ pub fn parse(line: [u8]) -> Command fails BadSyntax {
     "FAIL" => :fail_job(arguments.receipt())
     else => fail BadSyntax {}
   }
-
-  if arguments.rest is not none { fail BadSyntax {} }
-  command
 }
 
 // The part of a line that hasn't been read yet. Its words are separated by single spaces.
@@ -49,6 +62,17 @@ fn Arguments.number(edit self) -> Int {
 }
 
 fn Arguments.batch(edit self) -> BatchName { BatchName.of(@word()) else fail BadSyntax {} }
+
+fn Arguments.optional_batch(edit self) -> BatchName? {
+  if @rest is none { none } else { @batch() }
+}
+
+// A slash stands for the top level.
+fn Arguments.parent(edit self) -> BatchName? {
+  word = @word()
+  if word == "/" { return none }
+  BatchName.of(word) else fail BadSyntax {}
+}
 
 fn Arguments.queue(edit self) -> QueueName { QueueName.of(@word()) else fail BadSyntax {} }
 

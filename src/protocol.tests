@@ -18,13 +18,15 @@ test "a malformed line is refused" {
     "TAKE q 0",
     "TAKE q 604801",
     "ACK 1",
+    "STATUS /",
+    "LIST",
   )
   expect parse(line) fails BadSyntax {}
 }
 
 test "names and payloads are accepted up to their limits" {
   (name, payload) = ("n".repeat(512), "p".repeat(16_384))
-  expect parse("ADD {name} {name} 1 {payload}") is :add(..)
+  expect parse("ADD {name} {name} 1 {payload}") is :command(:add(..))
   expect parse("ADD {name}n {name} 1 {payload}") fails BadSyntax {}
   expect parse("ADD {name} {name}n 1 {payload}") fails BadSyntax {}
   expect parse("ADD {name} {name} 1 {payload}p") fails BadSyntax {}

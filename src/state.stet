@@ -2,30 +2,36 @@
 // discarded if it fails, so a method doesn't have to undo its earlier edits.
 import server/saved_state
 import server/store
-import ./batch { Batch }
+import ./batch { Batch, Tally }
 import ./job { Ending, Job, JobId, Kind, Receipt, Verdict }
 import ./rejection { Rejection }
 import ./values { Allowance, BatchName, Payload, QueueName, Tries, parent_of }
 
-data BatchIndexes { unfinished_in: store.Index<Text> }
+// A batch is indexed by its parent's name, which is empty at the top level.
+data BatchIndexes { child_of: store.Index<Text>, unfinished_in: store.Index<Text> }
 
 BatchIndexes is store.Indexes<BatchName, Batch> {
   fn add_keys(edit self, name: BatchName, batch: Batch) {
-    if parent_of(name) is some(parent) and not batch.stage.is_finished {
-      @unfinished_in.add(parent)
-    }
+    parent: Text = parent_of(name) else ""
+    @child_of.add(parent)
+    if not batch.stage.is_finished { @unfinished_in.add(parent) }
   }
 }
 
 data JobIndexes {
   member_of: store.Index<Text>,
+  running_in: store.Index<Text>,
   waiting_in: store.Index<(QueueName, Int)>,
   lease_end: store.Due,
 }
 
 JobIndexes is store.Indexes<JobId, Job> {
   fn add_keys(edit self, _id: JobId, job: Job) {
-    if job.kind is :work(_) { @member_of.add(job.batch) }
+    if job.kind is :work(_) {
+      @member_of.add(job.batch)
+      if job.progress is :running(_) { @running_in.add(job.batch) }
+    }
+
     match job.progress {
       :waiting(turn) => @waiting_in.add((job.queue, turn))
       :running(lease_end) => @lease_end.add(lease_end)
@@ -115,7 +121,9 @@ fn State.queue_follow_up(edit self, name: BatchName, batch: Batch, verdict: Verd
   }
 }
 
-fn State.batch(self, name: BatchName) -> Batch { @batches.get(name) else fail Rejection.missing }
+pub fn State.batch(self, name: BatchName) -> Batch {
+  @batches.get(name) else fail Rejection.missing
+}
 
 // ## Jobs
 
@@ -203,4 +211,38 @@ fn State.new_id(edit self) -> JobId {
 fn State.next_turn(edit self) -> Int {
   @last_turn += 1
   @last_turn
+}
+
+// ## Progress
+
+// Counts every job beneath a batch, at any depth.
+pub data Report { waiting: Int, running: Int, tally: Tally }
+
+pub fn State.report(self, name: BatchName) -> Report {
+  // A nested batch that has finished is already in its parent's tally.
+  var tally = @batch(name).tally
+  @batches.with_prefix("{name}/", (_, nested) => {
+    if not nested.stage.is_finished { tally = tally.plus(nested.tally) }
+  })
+
+  running = @count_jobs_beneath(name, it => it.running_in)
+  Report { waiting: @count_jobs_beneath(name, it => it.member_of) - running, running, tally }
+}
+
+fn State.count_jobs_beneath(
+  self,
+  name: BatchName,
+  index: pure fn(JobIndexes) -> store.Index<Text>,
+) -> Int {
+  @jobs.count_by(index, name) + @jobs.all_by(index).with_prefix("{name}/").count()
+}
+
+// Returns the batches directly in `parent`, in the order of their names.
+pub fn State.children(
+  self,
+  parent: BatchName?,
+  after: BatchName?,
+  limit: Int,
+) -> List<(BatchName, Batch)> {
+  @batches.all_with_key(it => it.child_of, parent else "").after(after).limit(limit).to_list()
 }

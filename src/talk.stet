@@ -38,8 +38,12 @@ pub fn handle_connection(edit connection: listener.Connection) {
 }
 
 fn respond(line: [u8]) -> Text {
-  command = protocol.parse(line)
-  database.change(rules.no_caller(), (state, tx) => commands.run(edit state, command, tx.now))
+  match protocol.parse(line) {
+    :query(query) => commands.answer(database.state(), query)
+    :command(command) => {
+      database.change(rules.no_caller(), (state, tx) => commands.run(edit state, command, tx.now))
+    }
+  }
 }
 
 // The listener calls this whenever a connection ends, unless handle_connection returned normally.
