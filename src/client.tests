@@ -1,6 +1,7 @@
 // A client for tests, which has a State and a clock to itself.
 import ./commands
 import ./protocol
+import ./rejection { Rejection, StepRejection }
 import ./state { State }
 
 pub data Client { state: State = State.new(), now: Moment = Moment.epoch() }
@@ -13,8 +14,13 @@ pub fn Client.after(requests: [Str]) -> Client {
 }
 
 pub fn Client.send(edit self, text: Str) -> Text {
-  request = protocol.parse(text) catch _ { return "ERR syntax" }
-  @respond(request) catch reason { "ERR {reason.name}" }
+  request = parse(text) catch reason { return "ERR {reason.name}" }
+  @respond(request) catch e {
+    match e {
+      Rejection(rejection) => rejection.reply()
+      StepRejection(rejection) => rejection.reply()
+    }
+  }
 }
 
 fn Client.respond(edit self, request: protocol.Request) -> Text {
@@ -27,4 +33,12 @@ fn Client.respond(edit self, request: protocol.Request) -> Text {
       reply
     }
   }
+}
+
+// Parses a text that has to hold one whole request.
+pub fn parse(text: Str) -> protocol.Request {
+  var lines = text.split('\n').list().reversed()
+  request = protocol.read_request(() => copy (lines.pop() else panic("a line is missing")).bytes)
+  expect lines.is_empty()
+  request
 }

@@ -1,15 +1,14 @@
 // Carries out requests on the State, and words their replies. Nothing here waits.
-import ./protocol { Command, Query }
+import ./protocol { Command, Query, Step }
+import ./rejection { StepRejection }
 import ./state { Delivery, Report, State }
 
 const page_size = 100
 
 pub fn run(edit state: State, command: Command, now: Moment) -> Text {
   match command {
-    :open(batch, allowance, queue) => state.open_batch(batch, allowance, queue)
-    :on(batch, verdict, queue, payload) => state.set_follow_up(batch, verdict, queue, payload)
-    :add(batch, queue, tries, payload) => state.add_job(batch, queue, tries, payload)
-    :seal(batch) => state.seal(batch)
+    :step(step) => run_step(edit state, step)
+    :group(steps) => run_steps(edit state, steps)
     :take_job(queue, lease) => return describe(state.take_job(queue, now + lease))
     :extend(receipt, lease) => state.extend_lease(receipt, now + lease)
     :ack(receipt) => state.acknowledge(receipt)
@@ -17,6 +16,21 @@ pub fn run(edit state: State, command: Command, now: Moment) -> Text {
   }
 
   "OK"
+}
+
+fn run_steps(edit state: State, steps: [Step]) {
+  for index, step in steps {
+    run_step(edit state, step) catch reason { fail StepRejection { step: index + 1, reason } }
+  }
+}
+
+fn run_step(edit state: State, step: Step) {
+  match step {
+    :open(batch, allowance, queue) => state.open_batch(batch, allowance, queue)
+    :on(batch, verdict, queue, payload) => state.set_follow_up(batch, verdict, queue, payload)
+    :add(batch, queue, tries, payload) => state.add_job(batch, queue, tries, payload)
+    :seal(batch) => state.seal(batch)
+  }
 }
 
 fn describe(delivery: Delivery?) -> Text {

@@ -199,3 +199,20 @@ test "a batch's children are listed by name, 100 at a time" {
   expect client.send("LIST a a/199") == "OK 1\na/200 open"
   expect client.send("LIST c") == "ERR missing"
 }
+
+// ## Groups
+
+test "a group's steps take effect together or not at all" {
+  var client = Client {}
+  expect client.send("GROUP 3\nOPEN a 0 done\nADD a q 1\nADD b q 1") == "ERR missing 3"
+  expect client.send("STATUS a") == "ERR missing"
+  expect client.send("TAKE q 30") == "NONE"
+}
+
+test "a group that opens its batch can be sent again without adding its jobs twice" {
+  var client = Client {}
+  group = "GROUP 3\nOPEN a 0 done\nADD a q 1\nSEAL a"
+  expect client.send(group) == "OK"
+  expect client.send(group) == "ERR exists 1"
+  expect client.send("STATUS a").starts_with("OK sealed waiting=1 ")
+}

@@ -1,5 +1,5 @@
 // These tests run the real main on a simulated network, disk and clock.
-import server/scenarios { power_loss, set_disk_fault, start, wait, write_bytes }
+import server/scenarios { close, power_loss, set_disk_fault, start, wait, write_bytes }
 
 with scenarios
 
@@ -54,6 +54,16 @@ test "a write is refused while the disk is full, and works afterward" {
     expect send("client", "OPEN export 0 done") == "ERR unavailable"
     set_disk_fault(:ok)
     expect send("client", "OPEN export 0 done") == "OK"
+  })
+}
+
+test "no step runs if its group is malformed or cut off" {
+  with_server(() => {
+    expect send("typo", "GROUP one\nOPEN a 0 done") == "ERR syntax"
+    expect send("typo in a step", "GROUP 3\nOPEN b 0 done\nADD b\nOPEN c 0 done") == "ERR syntax"
+    expect send("quitter", "GROUP 2\nOPEN d 0 done") == ""
+    close("quitter")
+    expect send("client", "LIST /") == "OK 0"
   })
 }
 

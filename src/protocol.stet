@@ -1,9 +1,15 @@
-// Parses the lines that clients send.
+// Parses the requests that clients send.
 import ./job { JobId, Receipt, Verdict }
 import ./values { Allowance, BatchName, LeaseSeconds, Payload, QueueName, Tries }
 
-// The line isn't a command, or an argument is missing, left over or out of range.
-pub data BadSyntax {}
+pub const max_line_size = 20 << 10
+const max_steps_size = 8 << 20  // The bytes in all of one request's steps.
+
+type StepCount = Int where 0 <= it <= 10_000
+
+pub type Malformed =
+  | syntax    // The line isn't a command, or an argument is missing, left over or out of range.
+  | too_long  // The steps are too large together.
 
 pub type Request = query(Query) | command(Command)
 
@@ -12,85 +18,116 @@ pub type Query = status(BatchName) | list(parent: BatchName?, after: BatchName?)
 
 // A request that writes.
 pub type Command =
-  | open(batch: BatchName, allowance: Allowance, queue: QueueName)
-  | on(batch: BatchName, verdict: Verdict, queue: QueueName, payload: Payload)
-  | add(batch: BatchName, queue: QueueName, tries: Tries, payload: Payload)
-  | seal(BatchName)
+  | step(Step)
+  | group(List<Step>)
   | take_job(queue: QueueName, lease: Duration)
   | extend(receipt: Receipt, lease: Duration)
   | ack(Receipt)
   | fail_job(Receipt)
 
-pub fn parse(line: [u8]) -> Request fails BadSyntax {
-  (verb, rest) = (line.utf8() else fail BadSyntax {}).cut(' ')
-  var arguments = Arguments { rest }
-  request: Request = match verb {
-    "STATUS" => :query(:status(arguments.batch()))
-    "LIST" => :query(:list(arguments.parent(), arguments.optional_batch()))
-    else => :command(parse_command(verb, edit arguments))
+// A command that builds a batch. It may be sent alone, or with others that take effect together.
+pub type Step =
+  | open(batch: BatchName, allowance: Allowance, queue: QueueName)
+  | on(batch: BatchName, verdict: Verdict, queue: QueueName, payload: Payload)
+  | add(batch: BatchName, queue: QueueName, tries: Tries, payload: Payload)
+  | seal(BatchName)
+
+// Reads one request, and no lines beyond it.
+pub fn read_request<E>(next_line: fn() -> List<u8> fails E) -> Request {
+  line = next_line()
+  var words = Words.of(line)
+  request: Request = match words.word() {
+    "STATUS" => :query(:status(words.batch()))
+    "LIST" => :query(:list(words.parent(), words.optional_batch()))
+    "GROUP" => :command(:group(read_steps(words.step_count(), next_line)))
+    "TAKE" => :command(:take_job(words.queue(), words.lease()))
+    "EXTEND" => :command(:extend(words.receipt(), words.lease()))
+    "ACK" => :command(:ack(words.receipt()))
+    "FAIL" => :command(:fail_job(words.receipt()))
+    else => return :command(:step(parse_step(line)))
   }
 
-  if arguments.rest is not none { fail BadSyntax {} }
+  words.check_end()
   request
 }
 
-fn parse_command(verb: Str, edit arguments: Arguments) -> Command {
-  match verb {
-    "OPEN" => :open(arguments.batch(), arguments.allowance(), arguments.queue())
-    "ON" => :on(arguments.batch(), arguments.verdict(), arguments.queue(), arguments.payload())
-    "ADD" => :add(arguments.batch(), arguments.queue(), arguments.tries(), arguments.payload())
-    "SEAL" => :seal(arguments.batch())
-    "TAKE" => :take_job(arguments.queue(), arguments.lease())
-    "EXTEND" => :extend(arguments.receipt(), arguments.lease())
-    "ACK" => :ack(arguments.receipt())
-    "FAIL" => :fail_job(arguments.receipt())
-    else => fail BadSyntax {}
+fn read_steps<E>(count: StepCount, next_line: fn() -> List<u8> fails E) -> List<Step> {
+  var steps = List<Step>(), size = 0
+  for _ in 0..count {
+    line = next_line()
+    size += line.size
+    if size > max_steps_size { fail Malformed.too_long }
+    steps.push(parse_step(line))
   }
+
+  steps
+}
+
+fn parse_step(line: [u8]) -> Step {
+  var words = Words.of(line)
+  step: Step = match words.word() {
+    "OPEN" => :open(words.batch(), words.allowance(), words.queue())
+    "ON" => :on(words.batch(), words.verdict(), words.queue(), words.payload())
+    "ADD" => :add(words.batch(), words.queue(), words.tries(), words.payload())
+    "SEAL" => :seal(words.batch())
+    else => fail Malformed.syntax
+  }
+
+  words.check_end()
+  step
 }
 
 // The part of a line that hasn't been read yet. Its words are separated by single spaces.
-type Arguments { rest: Str? }
+type Words { rest: Str? }
 
-fn Arguments.word(edit self) -> Text {
-  (word, rest) = (@rest else fail BadSyntax {}).cut(' ')
+fn Words.of(line: [u8]) -> Words { Words { rest: line.utf8() else fail Malformed.syntax } }
+
+fn Words.check_end(self) {
+  if @rest is not none { fail Malformed.syntax }
+}
+
+fn Words.word(edit self) -> Text {
+  (word, rest) = (@rest else fail Malformed.syntax).cut(' ')
   @rest = rest
   word
 }
 
-fn Arguments.number(edit self) -> Int {
-  Int.of(@word().to_u64() else fail BadSyntax {}) else fail BadSyntax {}
+fn Words.number(edit self) -> Int {
+  Int.of(@word().to_u64() else fail Malformed.syntax) else fail Malformed.syntax
 }
 
-fn Arguments.batch(edit self) -> BatchName { BatchName.of(@word()) else fail BadSyntax {} }
+fn Words.batch(edit self) -> BatchName { BatchName.of(@word()) else fail Malformed.syntax }
 
-fn Arguments.optional_batch(edit self) -> BatchName? {
+fn Words.optional_batch(edit self) -> BatchName? {
   if @rest is none { none } else { @batch() }
 }
 
 // A slash stands for the top level.
-fn Arguments.parent(edit self) -> BatchName? {
+fn Words.parent(edit self) -> BatchName? {
   word = @word()
   if word == "/" { return none }
-  BatchName.of(word) else fail BadSyntax {}
+  BatchName.of(word) else fail Malformed.syntax
 }
 
-fn Arguments.queue(edit self) -> QueueName { QueueName.of(@word()) else fail BadSyntax {} }
+fn Words.queue(edit self) -> QueueName { QueueName.of(@word()) else fail Malformed.syntax }
 
-fn Arguments.allowance(edit self) -> Allowance { Allowance.of(@number()) else fail BadSyntax {} }
+fn Words.allowance(edit self) -> Allowance { Allowance.of(@number()) else fail Malformed.syntax }
 
-fn Arguments.tries(edit self) -> Tries { Tries.of(@number()) else fail BadSyntax {} }
+fn Words.tries(edit self) -> Tries { Tries.of(@number()) else fail Malformed.syntax }
 
-fn Arguments.verdict(edit self) -> Verdict { Verdict.from_name(@word()) else fail BadSyntax {} }
+fn Words.verdict(edit self) -> Verdict { Verdict.from_name(@word()) else fail Malformed.syntax }
 
-fn Arguments.lease(edit self) -> Duration {
-  Duration.from_seconds(LeaseSeconds.of(@number()) else fail BadSyntax {})
+fn Words.step_count(edit self) -> StepCount { StepCount.of(@number()) else fail Malformed.syntax }
+
+fn Words.lease(edit self) -> Duration {
+  Duration.from_seconds(LeaseSeconds.of(@number()) else fail Malformed.syntax)
 }
 
-fn Arguments.receipt(edit self) -> Receipt {
-  Receipt { job: JobId(@number()), attempt: Size.of(@number()) else fail BadSyntax {} }
+fn Words.receipt(edit self) -> Receipt {
+  Receipt { job: JobId(@number()), attempt: Size.of(@number()) else fail Malformed.syntax }
 }
 
 // A payload is the rest of the line, and may be left out if it's empty.
-fn Arguments.payload(edit self) -> Payload {
-  Payload.of(@rest.take() else "") else fail BadSyntax {}
+fn Words.payload(edit self) -> Payload {
+  Payload.of(@rest.take() else "") else fail Malformed.syntax
 }

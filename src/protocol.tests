@@ -1,3 +1,5 @@
+import ./client { parse }
+
 test "a malformed line is refused" {
   line = each(
     "",
@@ -20,14 +22,23 @@ test "a malformed line is refused" {
     "ACK 1",
     "STATUS /",
     "LIST",
+    "GROUP 10001",
+    "GROUP 1\nTAKE q 30",
+    "GROUP 1\nGROUP 0",
   )
-  expect parse(line) fails BadSyntax {}
+  expect parse(line) fails :syntax
 }
 
 test "names and payloads are accepted up to their limits" {
   (name, payload) = ("n".repeat(512), "p".repeat(16_384))
-  expect parse("ADD {name} {name} 1 {payload}") is :command(:add(..))
-  expect parse("ADD {name}n {name} 1 {payload}") fails BadSyntax {}
-  expect parse("ADD {name} {name}n 1 {payload}") fails BadSyntax {}
-  expect parse("ADD {name} {name} 1 {payload}p") fails BadSyntax {}
+  expect parse("ADD {name} {name} 1 {payload}") is :command(:step(:add(..)))
+  expect parse("ADD {name}n {name} 1 {payload}") fails :syntax
+  expect parse("ADD {name} {name}n 1 {payload}") fails :syntax
+  expect parse("ADD {name} {name} 1 {payload}p") fails :syntax
+}
+
+test "a request's steps may have 8 MiB between them" {
+  step = "\nADD a q 1 {"p".repeat(16_374)}"
+  expect parse("GROUP 512{step.repeat(512)}") is :command(:group(_))
+  expect parse("GROUP 513{step.repeat(512)}\nSEAL a") fails :too_long
 }

@@ -6,3 +6,10 @@ pub type Rejection =
   | finished  // The batch has finished.
   | gone      // The job has settled, or never existed.
   | stale     // That delivery of the job is over, and the job hasn't settled.
+
+// One of a request's steps was refused, so none took effect. They count from 1.
+pub data StepRejection { step: Int, reason: Rejection }
+
+pub fn Rejection.reply(self) -> Text { "ERR {@name}" }
+
+pub fn StepRejection.reply(self) -> Text { "{@reason.reply()} {@step}" }

@@ -5,11 +5,9 @@ import net
 import server/listener
 import server/rules
 import ./commands
-import ./protocol { BadSyntax }
-import ./rejection { Rejection }
+import ./protocol { Request }
+import ./rejection { Rejection, StepRejection }
 import ./state { database }
-
-const max_line_size = 20 << 10
 
 pub const options: listener.Options = listener.Options {
   request_read_timeout: 60s,
@@ -19,12 +17,19 @@ pub const options: listener.Options = listener.Options {
 pub fn handle_connection(edit connection: listener.Connection) {
   loop {
     connection.mark_idle()  // A shutdown doesn't wait for a connection that is between requests.
-    line = connection.read_line(max_line_size)
-    reply = respond(line) catch e {
+
+    // The lines after a malformed one may be steps that mustn't run alone, or another protocol's.
+    // So it ends the connection.
+    request = protocol.read_request(
+      () => connection.read_line(protocol.max_line_size)
+    ) catch protocol.Malformed(reason) {
+      return connection.send("ERR {reason.name}\n")
+    }
+
+    reply = respond(request) catch e {
       match e {
-        // The client may be speaking another protocol, so its later lines mustn't run as commands.
-        BadSyntax(_) => return connection.send("ERR syntax\n")
-        Rejection(reason) => "ERR {reason.name}"
+        Rejection(rejection) => rejection.reply()
+        StepRejection(rejection) => rejection.reply()
         error.Error(failure) => {
           Log.line("can't save a change: {failure}")
           if not failure.had_no_effect() { return connection.send("ERR unsure\n") }
@@ -37,8 +42,8 @@ pub fn handle_connection(edit connection: listener.Connection) {
   }
 }
 
-fn respond(line: [u8]) -> Text {
-  match protocol.parse(line) {
+fn respond(request: Request) -> Text {
+  match request {
     :query(query) => commands.answer(database.state(), query)
     :command(command) => {
       database.change(rules.no_caller(), (state, tx) => commands.run(edit state, command, tx.now))
