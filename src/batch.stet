@@ -48,6 +48,12 @@ pub fn Batch.check_open(self) {
   }
 }
 
+// A sealed batch still takes children from its own running jobs, since it can't finish before they
+// do.
+pub fn Batch.check_takes_members(self, is_from_own_job: Bool) {
+  if not (is_from_own_job and @stage is :sealed) { @check_open() }
+}
+
 pub fn Batch.queue_for(self, verdict: Verdict) -> QueueName {
   match verdict {
     :success => @success_queue

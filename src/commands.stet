@@ -1,34 +1,46 @@
 // Carries out requests on the State, and words their replies. Nothing here waits.
+import ./job { Receipt }
 import ./protocol { Command, Query, Step }
 import ./rejection { StepRejection }
 import ./state { Delivery, Report, State }
+import ./values { BatchName }
 
 const page_size = 100
 
 pub fn run(edit state: State, command: Command, now: Moment) -> Text {
   match command {
-    :step(step) => run_step(edit state, step)
-    :group(steps) => run_steps(edit state, steps)
+    :step(step) => run_step(edit state, step, own_batch: none)
+    :group(steps) => run_steps(edit state, steps, own_batch: none)
     :take_job(queue, lease) => return describe(state.take_job(queue, now + lease))
     :extend(receipt, lease) => state.extend_lease(receipt, now + lease)
-    :ack(receipt) => state.acknowledge(receipt)
+    :ack(receipt, steps) => acknowledge(edit state, receipt, steps)
     :fail_job(receipt) => return "OK {state.fail_job(receipt)?.name else "retry"}"
   }
 
   "OK"
 }
 
-fn run_steps(edit state: State, steps: [Step]) {
+// The change that adds a job's children also removes the job, so no later delivery can add them
+// again.
+fn acknowledge(edit state: State, receipt: Receipt, steps: [Step]) {
+  job = state.held_job(receipt)
+  run_steps(edit state, steps, job.member_of())
+  state.acknowledge(receipt)
+}
+
+fn run_steps(edit state: State, steps: [Step], own_batch: BatchName?) {
   for index, step in steps {
-    run_step(edit state, step) catch reason { fail StepRejection { step: index + 1, reason } }
+    run_step(edit state, step, own_batch) catch reason {
+      fail StepRejection { step: index + 1, reason }
+    }
   }
 }
 
-fn run_step(edit state: State, step: Step) {
+fn run_step(edit state: State, step: Step, own_batch: BatchName?) {
   match step {
-    :open(batch, allowance, queue) => state.open_batch(batch, allowance, queue)
+    :open(batch, allowance, queue) => state.open_batch(batch, allowance, queue, own_batch)
     :on(batch, verdict, queue, payload) => state.set_follow_up(batch, verdict, queue, payload)
-    :add(batch, queue, tries, payload) => state.add_job(batch, queue, tries, payload)
+    :add(batch, queue, tries, payload) => state.add_job(batch, queue, tries, payload, own_batch)
     :seal(batch) => state.seal(batch)
   }
 }

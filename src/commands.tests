@@ -216,3 +216,54 @@ test "a group that opens its batch can be sent again without adding its jobs twi
   expect client.send(group) == "ERR exists 1"
   expect client.send("STATUS a").starts_with("OK sealed waiting=1 ")
 }
+
+// ## Children
+
+// Job 2 is running, and is the only member of the sealed batch `a`.
+fn client_with_running_job() -> Client {
+  Client.after(["OPEN a 0 done", "ADD a q 3 parent", "SEAL a", "TAKE q 30"])
+}
+
+test "a job's children join its sealed batch, and keep it from finishing" {
+  var client = client_with_running_job()
+  expect client.send("ACK 2 1 1\nADD a q 1 child") == "OK"
+  expect client.send("TAKE done 30") == "NONE"
+  expect client.send("TAKE q 30") == "JOB 3 1 work a child"
+  expect client.send("ACK 3 1") == "OK"
+  expect client.send("TAKE done 30") == "JOB 1 1 success a "
+}
+
+test "a job can put its children in a new nested batch" {
+  var client = client_with_running_job()
+  expect client.send("ACK 2 1 3\nOPEN a/b 0 done\nADD a/b q 1 child\nSEAL a/b") == "OK"
+  expect client.send("TAKE done 30") == "NONE"
+  expect client.send("TAKE q 30") == "JOB 4 1 work a/b child"
+  expect client.send("ACK 4 1") == "OK"
+  expect client.send("TAKE done 30") == "JOB 3 1 success a/b "
+  expect client.send("TAKE done 30") == "JOB 1 1 success a "
+}
+
+test "a redelivered job's children are added once" {
+  var client = client_with_running_job()
+  expect client.send("FAIL 2 1") == "OK retry"
+  expect client.send("TAKE q 30") == "JOB 2 2 work a parent"
+  expect client.send("ACK 2 1 1\nADD a q 1 child") == "ERR stale"
+  expect client.send("ACK 2 2 1\nADD a q 1 child") == "OK"
+  expect client.send("ACK 2 2 1\nADD a q 1 child") == "ERR gone"
+  expect client.send("STATUS a").starts_with("OK sealed waiting=1 running=0 succeeded=1 ")
+}
+
+test "if a child is refused, none is added, and the worker still holds the job" {
+  var client = client_with_running_job()
+  expect client.send("GROUP 3\nOPEN b 0 done\nADD b q 1\nSEAL b") == "OK"
+  expect client.send("ACK 2 1 2\nADD a q 1\nADD b q 1") == "ERR sealed 2"
+  expect client.send("STATUS a").starts_with("OK sealed waiting=0 running=1 succeeded=0 ")
+  expect client.send("ACK 2 1") == "OK"
+}
+
+test "a follow-up can start the next batch, but can't add to the one that finished" {
+  var client = Client.after(["OPEN a 0 done", "SEAL a", "TAKE done 30"])
+  expect client.send("ACK 1 1 1\nADD a q 1") == "ERR finished 1"
+  expect client.send("ACK 1 1 3\nOPEN b 0 done\nADD b q 1 next\nSEAL b") == "OK"
+  expect client.send("TAKE q 30") == "JOB 3 1 work b next"
+}

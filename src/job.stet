@@ -42,6 +42,11 @@ pub fn Job.new(kind: Kind, batch: BatchName, queue: QueueName, turn: Int) -> Job
   Job { kind, batch, queue, progress: :waiting(turn) }
 }
 
+// Returns the batch that waits for this job.
+pub fn Job.member_of(self) -> BatchName? {
+  if @kind is :work(_) { @batch } else { none }
+}
+
 pub fn Job.is_held_by(self, attempt: Size) -> Bool {
   @progress is :running(_) and @attempt == attempt
 }

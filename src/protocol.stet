@@ -22,7 +22,7 @@ pub type Command =
   | group(List<Step>)
   | take_job(queue: QueueName, lease: Duration)
   | extend(receipt: Receipt, lease: Duration)
-  | ack(Receipt)
+  | ack(receipt: Receipt, steps: List<Step>)
   | fail_job(Receipt)
 
 // A command that builds a batch. It may be sent alone, or with others that take effect together.
@@ -39,10 +39,19 @@ pub fn read_request<E>(next_line: fn() -> List<u8> fails E) -> Request {
   request: Request = match words.word() {
     "STATUS" => :query(:status(words.batch()))
     "LIST" => :query(:list(words.parent(), words.optional_batch()))
-    "GROUP" => :command(:group(read_steps(words.step_count(), next_line)))
+    "GROUP" => {
+      count = words.step_count()
+      words.check_end()
+      :command(:group(read_steps(count, next_line)))
+    }
     "TAKE" => :command(:take_job(words.queue(), words.lease()))
     "EXTEND" => :command(:extend(words.receipt(), words.lease()))
-    "ACK" => :command(:ack(words.receipt()))
+    "ACK" => {
+      receipt = words.receipt()
+      count: StepCount = if words.rest is none { 0 } else { words.step_count() }
+      words.check_end()
+      :command(:ack(receipt, read_steps(count, next_line)))
+    }
     "FAIL" => :command(:fail_job(words.receipt()))
     else => return :command(:step(parse_step(line)))
   }

@@ -22,6 +22,8 @@ test "a malformed line is refused" {
     "ACK 1",
     "STATUS /",
     "LIST",
+    "ACK 1 1 1 more",
+    "GROUP 1 more",
     "GROUP 10001",
     "GROUP 1\nTAKE q 30",
     "GROUP 1\nGROUP 0",

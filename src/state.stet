@@ -64,9 +64,16 @@ pub fn State.new() -> State { State {} }
 
 // ## Batches
 
-pub fn State.open_batch(edit self, name: BatchName, allowance: Allowance, queue: QueueName) {
+// `own_batch`, here and in add_job, is the batch of the job that's being acknowledged, if any.
+pub fn State.open_batch(
+  edit self,
+  name: BatchName,
+  allowance: Allowance,
+  queue: QueueName,
+  own_batch: BatchName?,
+) {
   if @batches.has(name) { fail Rejection.exists }
-  if parent_of(name) is some(parent) { @batch(parent).check_open() }
+  if parent_of(name) is some(parent) { @batch(parent).check_takes_members(own_batch == parent) }
   id = @new_id()
   @batches.insert(name, Batch(allowance, queue, id))
   for verdict in Verdict.all { @payloads.insert((id, verdict.name), "") }
@@ -135,8 +142,9 @@ pub fn State.add_job(
   queue: QueueName,
   tries: Tries,
   payload: Payload,
+  own_batch: BatchName?,
 ) {
-  @batch(batch).check_open()
+  @batch(batch).check_takes_members(own_batch == batch)
   id = @new_id()
   kind = Kind.work(tries)
   @jobs.insert(id, Job(kind, batch, queue, @next_turn()))
@@ -197,7 +205,7 @@ fn State.settle(edit self, id: JobId, job: Job, ending: Ending) {
   @finish_if_settled(job.batch)
 }
 
-fn State.held_job(self, receipt: Receipt) -> Job {
+pub fn State.held_job(self, receipt: Receipt) -> Job {
   job = @jobs.get(receipt.job) else fail Rejection.gone
   if not job.is_held_by(receipt.attempt) { fail Rejection.stale }
   job
