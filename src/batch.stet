@@ -4,22 +4,36 @@ import ./job { Ending, JobId, Verdict }
 import ./rejection { Rejection }
 import ./values { Allowance, QueueName }
 
-pub table Stage | is_finished: Bool {
-  open          | false
-  sealed        | false
-  succeeded     | true
-  failed        | true
+// A batch is `canceling` while it waits for the jobs that were running when it was canceled.
+pub table Stage | is_finished: Bool | is_canceled: Bool {
+  open          | false             | false
+  sealed        | false             | false
+  canceling     | false             | true
+  succeeded     | true              | false
+  failed        | true              | false
+  canceled      | true              | true
 }
 
 // Counts the jobs that have settled in a batch, and in those of its nested batches that have
 // finished.
-pub data Tally { succeeded: Size = 0, failed: Size = 0 }
+pub data Tally {
+  succeeded: Size = 0,
+  failed: Size = 0,
+  canceled: Size = 0,
+  canceled_batches: Size = 0,
+}
 
-// What counts against a batch's allowance.
-pub fn Tally.failures(self) -> Int { @failed }
+// What counts against a batch's allowance. A canceled nested batch counts too, since it may have
+// been cut short before all of its jobs were added.
+pub fn Tally.failures(self) -> Int { @failed + @canceled + @canceled_batches }
 
 pub fn Tally.plus(self, other: Tally) -> Tally {
-  Tally { succeeded: @succeeded + other.succeeded, failed: @failed + other.failed }
+  Tally {
+    succeeded: @succeeded + other.succeeded,
+    failed: @failed + other.failed,
+    canceled: @canceled + other.canceled,
+    canceled_batches: @canceled_batches + other.canceled_batches,
+  }
 }
 
 pub type Batch {
@@ -44,6 +58,7 @@ pub fn Batch.check_open(self) {
   match @stage {
     :open => {}
     :sealed => fail Rejection.sealed
+    :canceling | :canceled => fail Rejection.canceled
     :succeeded | :failed => fail Rejection.finished
   }
 }
@@ -71,23 +86,39 @@ pub fn Batch.set_queue(edit self, verdict: Verdict, queue: QueueName) {
 
 // Sealing a batch again does nothing, so that a producer can safely retry.
 pub fn Batch.seal(edit self) {
+  if @stage.is_canceled { fail Rejection.canceled }
   if @stage is :open { @stage = :sealed }
+}
+
+pub fn Batch.cancel(edit self) {
+  require not @stage.is_finished
+
+  @stage = :canceling
 }
 
 pub fn Batch.count_job(edit self, ending: Ending) {
   match ending {
     :succeeded => @tally.succeeded += 1
     :failed => @tally.failed += 1
+    :canceled => @tally.canceled += 1
   }
 }
 
 // Call this once for each nested batch, when it finishes.
-pub fn Batch.count_nested(edit self, nested: Batch) { @tally = @tally.plus(nested.tally) }
+pub fn Batch.count_nested(edit self, nested: Batch) {
+  @tally = @tally.plus(nested.tally)
+  if nested.stage is :canceled { @tally.canceled_batches += 1 }
+}
 
 // Finishes the batch if its time has come, and then returns which follow-up to queue. Its members
 // are the jobs and batches directly in it.
 pub fn Batch.try_finish(edit self, unsettled_members: Int) -> Verdict? {
-  if unsettled_members > 0 or @stage is not :sealed { return none }
-  @stage = if @tally.failures() <= @allowance { :succeeded } else { :failed }
+  if unsettled_members > 0 { return none }
+  @stage = match @stage {
+    :sealed => if @tally.failures() <= @allowance { :succeeded } else { :failed }
+    :canceling => :canceled
+    :open | :succeeded | :failed | :canceled => return none
+  }
+
   if @stage is :succeeded { :success } else { :failure }
 }

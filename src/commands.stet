@@ -1,5 +1,5 @@
 // Carries out requests on the State, and words their replies. Nothing here waits.
-import ./job { Receipt }
+import ./job { Ending, Receipt }
 import ./protocol { Command, Query, Step }
 import ./rejection { StepRejection }
 import ./state { Delivery, Report, State }
@@ -11,9 +11,15 @@ pub fn run(edit state: State, command: Command, now: Moment) -> Text {
   match command {
     :step(step) => run_step(edit state, step, own_batch: none)
     :group(steps) => run_steps(edit state, steps, own_batch: none)
+    :cancel(batch) => state.cancel(batch)
     :take_job(queue, lease) => return describe(state.take_job(queue, now + lease))
-    :extend(receipt, lease) => state.extend_lease(receipt, now + lease)
-    :ack(receipt, steps) => acknowledge(edit state, receipt, steps)
+    :extend(receipt, lease) => {
+      state.extend_lease(receipt, now + lease)
+      if state.is_canceled(state.held_job(receipt)) { return "OK canceled" }
+    }
+    :ack(receipt, steps) => {
+      if acknowledge(edit state, receipt, steps) is :canceled { return "OK canceled" }
+    }
     :fail_job(receipt) => return "OK {state.fail_job(receipt)?.name else "retry"}"
   }
 
@@ -22,9 +28,9 @@ pub fn run(edit state: State, command: Command, now: Moment) -> Text {
 
 // The change that adds a job's children also removes the job, so no later delivery can add them
 // again.
-fn acknowledge(edit state: State, receipt: Receipt, steps: [Step]) {
+fn acknowledge(edit state: State, receipt: Receipt, steps: [Step]) -> Ending {
   job = state.held_job(receipt)
-  run_steps(edit state, steps, job.member_of())
+  if not state.is_canceled(job) { run_steps(edit state, steps, job.member_of()) }
   state.acknowledge(receipt)
 }
 
@@ -56,7 +62,8 @@ pub fn answer(state: State, query: Query) -> Text {
       batch = state.batch(name)
       Report { waiting, running, tally } = state.report(name)
       "OK {batch.stage.name} waiting={waiting} running={running} succeeded={tally.succeeded}"
-        + " failed={tally.failed} failures={tally.failures()} allowance={batch.allowance}"
+        + " failed={tally.failed} canceled={tally.canceled}"
+        + " failures={tally.failures()} allowance={batch.allowance}"
     }
     :list(parent, after) => {
       if parent is some(name) { _ = state.batch(name) }

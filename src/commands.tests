@@ -183,9 +183,9 @@ test "progress counts every job beneath a batch once, and none from a batch with
     "TAKE done 30",
   ])
   expect client.send("STATUS a")
-    == "OK open waiting=1 running=1 succeeded=1 failed=1 failures=1 allowance=5"
+    == "OK open waiting=1 running=1 succeeded=1 failed=1 canceled=0 failures=1 allowance=5"
   expect client.send("STATUS a/b")
-    == "OK failed waiting=0 running=0 succeeded=0 failed=1 failures=1 allowance=0"
+    == "OK failed waiting=0 running=0 succeeded=0 failed=1 canceled=0 failures=1 allowance=0"
   expect client.send("STATUS b") == "ERR missing"
 }
 
@@ -266,4 +266,66 @@ test "a follow-up can start the next batch, but can't add to the one that finish
   expect client.send("ACK 1 1 1\nADD a q 1") == "ERR finished 1"
   expect client.send("ACK 1 1 3\nOPEN b 0 done\nADD b q 1 next\nSEAL b") == "OK"
   expect client.send("TAKE q 30") == "JOB 3 1 work b next"
+}
+
+// ## Canceling
+
+test "canceling drops every waiting job beneath a batch, and each batch queues its failure follow-up" {
+  var client = Client.after([
+    "OPEN a 9 done",
+    "OPEN a/b 9 done",
+    "OPEN a/b/c 9 done",
+    "OPEN ab 0 done",
+    "ADD a q 1",
+    "ADD a/b/c q 1",
+    "ADD ab q 1 spared",
+    "SEAL a/b",
+  ])
+  expect client.send("CANCEL a") == "OK"
+  expect client.send("CANCEL a") == "OK"
+  expect client.send("STATUS a")
+    == "OK canceled waiting=0 running=0 succeeded=0 failed=0 canceled=2 failures=4 allowance=9"
+  expect client.send("TAKE q 30") == "JOB 7 1 work ab spared"
+  expect client.send("TAKE q 30") == "NONE"
+  expect client.send("TAKE done 30") == "JOB 3 1 failure a/b/c "
+  expect client.send("TAKE done 30") == "JOB 2 1 failure a/b "
+  expect client.send("TAKE done 30") == "JOB 1 1 failure a "
+  expect client.send("TAKE done 30") == "NONE"
+}
+
+test "a canceled batch waits for a running job, which isn't retried and adds no children" {
+  var client = client_with_running_job()
+  expect client.send("CANCEL a") == "OK"
+  expect client.send("STATUS a").starts_with("OK canceling waiting=0 running=1 ")
+  expect client.send("EXTEND 2 1 30") == "OK canceled"
+  expect client.send("TAKE done 30") == "NONE"
+
+  expect client.send(each("FAIL 2 1", "ACK 2 1 1\nADD a q 1 child")) == "OK canceled"
+  expect client.send("TAKE q 30") == "NONE"
+  expect client.send("TAKE done 30") == "JOB 1 1 failure a "
+}
+
+test "canceling a nested batch counts against its parent, which carries on" {
+  (allowance, verdict) = each((0, "failure"), (1, "success"))
+  var client = Client.after(["OPEN a {allowance} done", "OPEN a/b 0 nested", "CANCEL a/b"])
+  expect client.send("STATUS a").starts_with("OK open ")
+  expect client.send("SEAL a") == "OK"
+  expect client.send("TAKE done 30") == "JOB 1 1 {verdict} a "
+}
+
+test "canceling leaves a finished batch and its follow-up alone" {
+  var client = Client.after(["OPEN a 0 done", "OPEN a/b 0 nested", "SEAL a/b"])
+  expect client.send("CANCEL a/b") == "ERR finished"
+  expect client.send("CANCEL a") == "OK"
+  expect client.send("LIST a") == "OK 1\na/b succeeded"
+  expect client.send("TAKE nested 30") == "JOB 2 1 success a/b "
+  expect client.send("FAIL 2 1") == "OK retry"
+}
+
+test "a canceled batch takes nothing more" {
+  var client = client_with_running_job()
+  expect client.send("CANCEL a") == "OK"
+  for request in ["ADD a q 1", "OPEN a/b 0 done", "ON a failure done", "SEAL a"] {
+    expect client.send(request) == "ERR canceled"
+  }
 }

@@ -22,7 +22,7 @@ pub fn Kind.label(self) -> Str {
 }
 
 // How a job settled.
-pub type Ending = succeeded | failed
+pub type Ending = succeeded | failed | canceled
 
 // The job with the lowest turn is at the front of its queue.
 pub type Progress = waiting(turn: Int) | running(lease_end: Moment)

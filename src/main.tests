@@ -29,7 +29,7 @@ test "batches and their progress survive a power failure" {
     start([])
     expect send("after", "OPEN export 0 done") == "ERR exists"
     expect send("after", "STATUS export")
-      == "OK open waiting=1 running=1 succeeded=1 failed=1 failures=1 allowance=1"
+      == "OK open waiting=1 running=1 succeeded=1 failed=1 canceled=0 failures=1 allowance=1"
   })
 }
 

@@ -20,6 +20,7 @@ pub type Query = status(BatchName) | list(parent: BatchName?, after: BatchName?)
 pub type Command =
   | step(Step)
   | group(List<Step>)
+  | cancel(BatchName)
   | take_job(queue: QueueName, lease: Duration)
   | extend(receipt: Receipt, lease: Duration)
   | ack(receipt: Receipt, steps: List<Step>)
@@ -44,6 +45,7 @@ pub fn read_request<E>(next_line: fn() -> List<u8> fails E) -> Request {
       words.check_end()
       :command(:group(read_steps(count, next_line)))
     }
+    "CANCEL" => :command(:cancel(words.batch()))
     "TAKE" => :command(:take_job(words.queue(), words.lease()))
     "EXTEND" => :command(:extend(words.receipt(), words.lease()))
     "ACK" => {

@@ -3,6 +3,7 @@ pub type Rejection =
   | exists    // A batch already has that name.
   | missing   // No batch has that name.
   | sealed    // The batch is no longer open.
+  | canceled  // The batch has been canceled.
   | finished  // The batch has finished.
   | gone      // The job has settled, or never existed.
   | stale     // That delivery of the job is over, and the job hasn't settled.

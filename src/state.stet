@@ -99,6 +99,36 @@ pub fn State.seal(edit self, name: BatchName) {
   @finish_if_settled(name)
 }
 
+// Cancels a batch and every unfinished batch beneath it. Their waiting jobs are dropped at once,
+// but their running ones are waited for, so that a follow-up doesn't clean up under a worker.
+pub fn State.cancel(edit self, top: BatchName) {
+  stage = @batch(top).stage
+  if stage.is_canceled { return }
+  if stage.is_finished { fail Rejection.finished }
+
+  // From the top down, so that a sealed batch is canceled before its last member's end can finish
+  // it.
+  for name in @subtree(top) {
+    var batch = @batches.get(name) else panic("a listed batch exists")
+    if batch.stage.is_finished { continue }
+    batch.cancel()
+    for id in @jobs.all_with_key(it => it.member_of, name).keys() {
+      job = @jobs.get(id) else panic("an indexed job exists")
+      if job.progress is :running(_) { continue }
+      @remove_job(id, job)
+      batch.count_job(:canceled)
+    }
+
+    @batches.put(name, batch)
+    @finish_if_settled(name)
+  }
+}
+
+// Returns the names of a batch and of all those beneath it, in order.
+fn State.subtree(self, top: BatchName) -> List<BatchName> {
+  [top] + @batches.all().with_prefix("{top}/").keys()
+}
+
 // Finishes the batch if its time has come, and then each batch above it that was only waiting for
 // that.
 fn State.finish_if_settled(edit self, lowest: BatchName) {
@@ -167,21 +197,30 @@ pub fn State.extend_lease(edit self, receipt: Receipt, lease_end: Moment) {
   @jobs.put(receipt.job, job)
 }
 
-pub fn State.acknowledge(edit self, receipt: Receipt) {
-  @settle(receipt.job, @held_job(receipt), :succeeded)
+pub fn State.is_canceled(self, job: Job) -> Bool {
+  name = job.member_of() else return false
+  (@batches.get(name) else panic("an unsettled job's batch exists")).stage.is_canceled
+}
+
+pub fn State.acknowledge(edit self, receipt: Receipt) -> Ending {
+  job = @held_job(receipt)
+  ending: Ending = if @is_canceled(job) { :canceled } else { :succeeded }
+  @settle(receipt.job, job, ending)
+  ending
 }
 
 // Returns none if the job went to the back of its queue for another try.
 pub fn State.fail_job(edit self, receipt: Receipt) -> Ending? {
   var job = @held_job(receipt)
-  if not job.has_tries_left() {
-    @settle(receipt.job, job, :failed)
-    return :failed
+  if job.has_tries_left() and not @is_canceled(job) {
+    job.requeue(@next_turn())
+    @jobs.put(receipt.job, job)
+    return none
   }
 
-  job.requeue(@next_turn())
-  @jobs.put(receipt.job, job)
-  none
+  ending: Ending = if @is_canceled(job) { :canceled } else { :failed }
+  @settle(receipt.job, job, ending)
+  ending
 }
 
 pub fn State.lease_ends(self) -> store.Times<JobId> { @jobs.times(it => it.lease_end) }
@@ -195,14 +234,18 @@ pub fn State.expire_lease(edit self, id: JobId) {
 }
 
 fn State.settle(edit self, id: JobId, job: Job, ending: Ending) {
-  @jobs.remove(id)
-  @payloads.remove((id, job.kind.label()))
+  @remove_job(id, job)
   if job.kind is :follow_up(_) { return }
 
   var batch = @batches.get(job.batch) else panic("an unsettled job's batch exists")
   batch.count_job(ending)
   @batches.put(job.batch, batch)
   @finish_if_settled(job.batch)
+}
+
+fn State.remove_job(edit self, id: JobId, job: Job) {
+  @jobs.remove(id)
+  @payloads.remove((id, job.kind.label()))
 }
 
 pub fn State.held_job(self, receipt: Receipt) -> Job {
