@@ -5,6 +5,7 @@ import ./rejection { StepRejection }
 import ./state { Delivery, Report, State }
 import ./values { BatchName }
 
+pub const no_job = "NONE"
 const page_size = 100
 
 pub fn run(edit state: State, command: Command, now: Moment) -> Text {
@@ -12,7 +13,7 @@ pub fn run(edit state: State, command: Command, now: Moment) -> Text {
     :step(step) => run_step(edit state, step, own_batch: none)
     :group(steps) => run_steps(edit state, steps, own_batch: none)
     :cancel(batch) => state.cancel(batch)
-    :take_job(queue, lease) => return describe(state.take_job(queue, now + lease))
+    :take_job(queue, lease, _) => return describe(state.take_job(queue, now + lease))
     :extend(receipt, lease) => {
       state.extend_lease(receipt, now + lease)
       if state.is_canceled(state.held_job(receipt)) { return "OK canceled" }
@@ -52,7 +53,7 @@ fn run_step(edit state: State, step: Step, own_batch: BatchName?) {
 }
 
 fn describe(delivery: Delivery?) -> Text {
-  Delivery { id, job, payload } = delivery else return "NONE"
+  Delivery { id, job, payload } = delivery else return no_job
   "JOB {Int(id)} {job.attempt} {job.kind.label()} {job.batch} {payload}"
 }
 

@@ -10,6 +10,7 @@ import server/listener
 import server/saved_state
 import ./state { database }
 import ./talk
+import ./waiting
 
 data Options is cli.Cli {
   listen: net.Address,  // where clients connect
@@ -39,7 +40,7 @@ fn main() {
   system.private_file_modes()  // so that this machine's other users can't read what it saves
   options = cli.read<Options>("batches")
   folder: Path = options.data?.path() else "data"
-  with saved_state.Store = database.open_in(folder) {
+  with saved_state.Store = database.open_in(folder), waiting.Workers = waiting.Lines.new() {
     database.upkeep().run(() => run_listener(options.listen))
   }
 }

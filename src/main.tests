@@ -1,5 +1,7 @@
 // These tests run the real main on a simulated network, disk and clock.
-import server/scenarios { close, power_loss, set_disk_fault, start, wait, write_bytes }
+import server/scenarios {
+  checkpoint, close, power_loss, send_sigterm, set_disk_fault, start, wait, write_bytes,
+}
 
 with scenarios
 
@@ -105,5 +107,62 @@ test "a lease survives a restart, and when the last one runs out the job has fai
     expect send("after", "TAKE done 20") == "NONE"
     wait(21s)
     expect send("after", "TAKE done 20") == "JOB 1 1 failure a "
+  })
+}
+
+// ## Waiting for a job
+
+// Returns what arrives on a connection within a tenth of a second.
+fn receive(connection: Str) -> Text {
+  write_bytes(connection, "", 100ms).bytes().utf8_lossy().trim_suffix("\n")
+}
+
+fn begin_waiting(connection: Str, queue: Str) {
+  expect write_bytes(connection, "TAKE {queue} 10 60\n", 100ms).bytes().is_empty()
+}
+
+test "waiting workers get jobs at once, in the order they asked" {
+  with_server(() => {
+    for worker in ["first", "second", "third"] { begin_waiting(worker, "q") }
+    prepare(["GROUP 3\nOPEN a 0 done\nADD a q 1 one\nADD a q 1 two"])
+    expect [receive("first"), receive("second")].sorted()
+      == ["JOB 2 1 work a one", "JOB 3 1 work a two"]
+    expect receive("third") == ""
+    wait(60s)
+    expect receive("third") == "NONE"
+  })
+}
+
+test "a waiting worker gets a follow-up, or a job whose lease ran out" {
+  with_server(() => {
+    prepare(["OPEN a 0 done", "ADD a q 2 one", "SEAL a"])
+    _ = send("slow", "TAKE q 5")
+    begin_waiting("spare", "q")
+    begin_waiting("publisher", "done")
+    wait(7s)
+    expect receive("spare") == "JOB 2 2 work a one"
+
+    // The first reply isn't held back while the second request waits.
+    expect send("spare", "ACK 2 2\nTAKE q 10 60") == "OK"
+    expect receive("publisher") == "JOB 1 1 success a "
+  })
+}
+
+test "a worker that hangs up while it waits doesn't use up a job's try" {
+  with_server(() => {
+    begin_waiting("quitter", "q")
+    close("quitter")
+    prepare(["OPEN a 0 done", "ADD a q 1 one"])
+    expect send("worker", "TAKE q 10") == "JOB 2 1 work a one"
+  })
+}
+
+test "a shutdown doesn't wait for a waiting worker" {
+  with_server(() => {
+    begin_waiting("worker", "q")
+    since = checkpoint()
+    send_sigterm()
+    expect since.exit_codes() == [0] and checkpoint().at - since.at < 2000
+    expect receive("worker") == "NONE"
   })
 }

@@ -1,6 +1,6 @@
 // Parses the requests that clients send.
 import ./job { JobId, Receipt, Verdict }
-import ./values { Allowance, BatchName, LeaseSeconds, Payload, QueueName, Tries }
+import ./values { Allowance, BatchName, LeaseSeconds, Payload, QueueName, Tries, WaitSeconds }
 
 pub const max_line_size = 20 << 10
 const max_steps_size = 8 << 20  // The bytes in all of one request's steps.
@@ -21,7 +21,7 @@ pub type Command =
   | step(Step)
   | group(List<Step>)
   | cancel(BatchName)
-  | take_job(queue: QueueName, lease: Duration)
+  | take_job(queue: QueueName, lease: Duration, patience: Duration)
   | extend(receipt: Receipt, lease: Duration)
   | ack(receipt: Receipt, steps: List<Step>)
   | fail_job(Receipt)
@@ -46,7 +46,7 @@ pub fn read_request<E>(next_line: fn() -> List<u8> fails E) -> Request {
       :command(:group(read_steps(count, next_line)))
     }
     "CANCEL" => :command(:cancel(words.batch()))
-    "TAKE" => :command(:take_job(words.queue(), words.lease()))
+    "TAKE" => :command(:take_job(words.queue(), words.lease(), words.patience()))
     "EXTEND" => :command(:extend(words.receipt(), words.lease()))
     "ACK" => {
       receipt = words.receipt()
@@ -132,6 +132,11 @@ fn Words.step_count(edit self) -> StepCount { StepCount.of(@number()) else fail 
 
 fn Words.lease(edit self) -> Duration {
   Duration.from_seconds(LeaseSeconds.of(@number()) else fail Malformed.syntax)
+}
+
+fn Words.patience(edit self) -> Duration {
+  if @rest is none { return 0s }
+  Duration.from_seconds(WaitSeconds.of(@number()) else fail Malformed.syntax)
 }
 
 fn Words.receipt(edit self) -> Receipt {

@@ -19,6 +19,7 @@ test "a malformed line is refused" {
     "ON a maybe done",
     "TAKE q 0",
     "TAKE q 604801",
+    "TAKE q 30 3601",
     "ACK 1",
     "STATUS /",
     "LIST",

@@ -181,6 +181,21 @@ pub fn State.add_job(
   @payloads.insert((id, kind.label()), payload)
 }
 
+pub fn State.count_waiting(self, queue: QueueName) -> Size {
+  @jobs.all_by(it => it.waiting_in).under(queue).count()
+}
+
+// Returns the queues that jobs have joined since `before`, a copy from earlier in this change.
+pub fn State.queues_fed_since(self, before: State) -> Set<QueueName> {
+  var queues = Set<QueueName>()
+  _ = @jobs.all_changes(before.jobs, (_, _, changed) => {
+    if changed is some(job) and job.progress is :waiting(_) { queues.add(job.queue) }
+    true
+  })
+
+  queues
+}
+
 // Leases the job at the front of a queue.
 pub fn State.take_job(edit self, queue: QueueName, lease_end: Moment) -> Delivery? {
   id = try @jobs.all_by(it => it.waiting_in).under(queue).limit(1).keys().first()

@@ -5,11 +5,17 @@ import net
 import server/listener
 import server/rules
 import ./commands
-import ./protocol { Request }
+import ./protocol { Command, Request }
 import ./rejection { Rejection, StepRejection }
 import ./state { database }
+import ./waiting
+
+// The reply to a write that may or may not have been saved. It ends the connection, since the
+// client's later requests may depend on that write.
+const unsure = "ERR unsure"
 
 pub const options: listener.Options = listener.Options {
+  idle_timeout: 1h,  // A worker is silent while it works on a job.
   request_read_timeout: 60s,
   shutdown_timeout: 4s,
 }
@@ -26,29 +32,44 @@ pub fn handle_connection(edit connection: listener.Connection) {
       return connection.send("ERR {reason.name}\n")
     }
 
-    reply = respond(request) catch e {
-      match e {
-        Rejection(rejection) => rejection.reply()
-        StepRejection(rejection) => rejection.reply()
-        error.Error(failure) => {
-          Log.line("can't save a change: {failure}")
-          if not failure.had_no_effect() { return connection.send("ERR unsure\n") }
-          "ERR unavailable"
-        }
-      }
-    }
-
+    reply = respond(edit connection, request)
     connection.send("{reply}\n")
+    if reply == unsure { return }
   }
 }
 
-fn respond(request: Request) -> Text {
+fn respond(edit connection: listener.Connection, request: Request) -> Text {
   match request {
-    :query(query) => commands.answer(database.state(), query)
+    :query(query) => commands.answer(database.state(), query) catch rejection { rejection.reply() }
     :command(command) => {
-      database.change(rules.no_caller(), (state, tx) => commands.run(edit state, command, tx.now))
+      :take_job(queue, _, patience) = command else return save(command)
+      waiting.take_in_turn(edit connection, queue, patience, () => {
+        reply = save(command)
+        if reply == commands.no_job { none } else { reply }  // Another worker got there first.
+      }) else commands.no_job
     }
   }
+}
+
+// Runs a command as one change to the store, and returns its reply.
+fn save(command: Command) -> Text {
+  (reply, fed_queues) = database.change(rules.no_caller(), (state, tx) => {
+    before = copy state
+    outcome = commands.run(edit state, command, tx.now)
+    (outcome, state.queues_fed_since(before))
+  }) catch e {
+    match e {
+      Rejection(rejection) => return rejection.reply()
+      StepRejection(rejection) => return rejection.reply()
+      error.Error(failure) => {
+        Log.line("can't save a change: {failure}")
+        return if failure.had_no_effect() { "ERR unavailable" } else { unsure }
+      }
+    }
+  }
+
+  for queue in fed_queues { waiting.announce(queue) }
+  reply
 }
 
 // The listener calls this whenever a connection ends, unless handle_connection returned normally.
