@@ -1,0 +1,70 @@
+// Opening, sealing and finishing batches.
+part of state
+
+// `own_batch`, here and in add_job, is the batch of the job that's being acknowledged, if any.
+pub fn State.open_batch(
+  edit self,
+  name: BatchName,
+  allowance: Allowance,
+  queue: QueueName,
+  own_batch: BatchName?,
+) {
+  if @batches.has(name) { fail Rejection.exists }
+  if parent_of(name) is some(parent) { @batch(parent).check_takes_members(own_batch == parent) }
+  id = @new_id()
+  @batches.insert(name, Batch(allowance, queue, id))
+  for verdict in Verdict.all { @payloads.insert((id, verdict.name), "") }
+}
+
+pub fn State.set_follow_up(
+  edit self,
+  name: BatchName,
+  verdict: Verdict,
+  queue: QueueName,
+  payload: Payload,
+) {
+  var batch = @batch(name)
+  batch.set_queue(verdict, queue)
+  @payloads.put((batch.follow_up_id, verdict.name), payload)
+  @batches.put(name, batch)
+}
+
+pub fn State.seal(edit self, name: BatchName) {
+  var batch = @batch(name)
+  batch.seal()
+  @batches.put(name, batch)
+  @finish_if_settled(name)
+}
+
+// Finishes the batch if its time has come, and then each batch above it that was only waiting for
+// that.
+fn State.finish_if_settled(edit self, lowest: BatchName) {
+  var name = lowest
+  loop {
+    var batch = @batches.get(name) else panic("the batch exists")
+    verdict = batch.try_finish(@unsettled_members(name)) else return
+    @batches.put(name, batch)
+    @queue_follow_up(name, batch, verdict)
+
+    name = parent_of(name) else return
+    var parent = @batches.get(name) else panic("a batch's parent exists")
+    parent.count_nested(batch)
+    @batches.put(name, parent)
+  }
+}
+
+fn State.unsettled_members(self, name: BatchName) -> Int {
+  @jobs.count_by(it => it.member_of, name) + @batches.count_by(it => it.unfinished_in, name)
+}
+
+fn State.queue_follow_up(edit self, name: BatchName, batch: Batch, verdict: Verdict) {
+  id = batch.follow_up_id
+  @jobs.insert(id, Job(:follow_up(verdict), name, batch.queue_for(verdict), @next_turn()))
+  for unused in Verdict.all {
+    if unused != verdict { @payloads.remove((id, unused.name)) }
+  }
+}
+
+pub fn State.batch(self, name: BatchName) -> Batch {
+  @batches.get(name) else fail Rejection.missing
+}

@@ -1,0 +1,102 @@
+// Adding, delivering and settling jobs.
+part of state
+
+pub data Delivery { id: JobId, job: Job, payload: Payload }
+
+pub fn State.add_job(
+  edit self,
+  batch: BatchName,
+  queue: QueueName,
+  tries: Tries,
+  payload: Payload,
+  own_batch: BatchName?,
+) {
+  @batch(batch).check_takes_members(own_batch == batch)
+  id = @new_id()
+  kind = Kind.work(tries)
+  @jobs.insert(id, Job(kind, batch, queue, @next_turn()))
+  @payloads.insert((id, kind.label()), payload)
+}
+
+pub fn State.count_waiting(self, queue: QueueName) -> Size {
+  @jobs.all_by(it => it.waiting_in).under(queue).count()
+}
+
+// Returns the queues that jobs have joined since `before`, a copy from earlier in this change.
+pub fn State.queues_fed_since(self, before: State) -> Set<QueueName> {
+  var queues = Set<QueueName>()
+  _ = @jobs.all_changes(before.jobs, (_, _, changed) => {
+    if changed is some(job) and job.progress is :waiting(_) { queues.add(job.queue) }
+    true
+  })
+
+  queues
+}
+
+// Leases the job at the front of a queue.
+pub fn State.take_job(edit self, queue: QueueName, lease_end: Moment) -> Delivery? {
+  id = try @jobs.all_by(it => it.waiting_in).under(queue).limit(1).keys().first()
+  var job = @jobs.get(id) else panic("an indexed job exists")
+  job.start(lease_end)
+  @jobs.put(id, job)
+  payload = @payloads.get((id, job.kind.label())) else panic("every job has a payload")
+  Delivery { id, job, payload }
+}
+
+pub fn State.extend_lease(edit self, receipt: Receipt, lease_end: Moment) {
+  var job = @held_job(receipt)
+  job.extend(lease_end)
+  @jobs.put(receipt.job, job)
+}
+
+pub fn State.acknowledge(edit self, receipt: Receipt) -> Ending {
+  job = @held_job(receipt)
+  ending: Ending = if @is_canceled(job) { :canceled } else { :succeeded }
+  @settle(receipt.job, job, ending)
+  ending
+}
+
+// Returns none if the job went to the back of its queue for another try.
+pub fn State.fail_job(edit self, receipt: Receipt) -> Ending? {
+  var job = @held_job(receipt)
+  if job.has_tries_left() and not @is_canceled(job) {
+    job.requeue(@next_turn())
+    @jobs.put(receipt.job, job)
+    return none
+  }
+
+  ending: Ending = if @is_canceled(job) { :canceled } else { :failed }
+  @settle(receipt.job, job, ending)
+  ending
+}
+
+pub fn State.lease_ends(self) -> store.Times<JobId> { @jobs.times(it => it.lease_end) }
+
+// A lease that runs out counts as a failed try.
+pub fn State.expire_lease(edit self, id: JobId) {
+  job = @jobs.get(id) else panic("a job whose lease is due exists")
+  _ = @fail_job(Receipt { job: id, attempt: job.attempt }) catch _ {
+    panic("a job whose lease is due is running")
+  }
+}
+
+fn State.settle(edit self, id: JobId, job: Job, ending: Ending) {
+  @remove_job(id, job)
+  if job.kind is :follow_up(_) { return }
+
+  var batch = @batches.get(job.batch) else panic("an unsettled job's batch exists")
+  batch.count_job(ending)
+  @batches.put(job.batch, batch)
+  @finish_if_settled(job.batch)
+}
+
+fn State.remove_job(edit self, id: JobId, job: Job) {
+  @jobs.remove(id)
+  @payloads.remove((id, job.kind.label()))
+}
+
+pub fn State.held_job(self, receipt: Receipt) -> Job {
+  job = @jobs.get(receipt.job) else fail Rejection.gone
+  if not job.is_held_by(receipt.attempt) { fail Rejection.stale }
+  job
+}
