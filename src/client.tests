@@ -2,9 +2,13 @@
 import ./commands
 import ./protocol
 import ./rejection { Rejection, StepRejection }
-import ./state { State }
+import ./state { ChunkSize, State, usual_chunk_size }
 
-pub data Client { state: State = State.new(), now: Moment = Moment.epoch() }
+pub data Client {
+  state: State = State.new(),
+  now: Moment = Moment.epoch(),
+  chunk_size: ChunkSize = usual_chunk_size,
+}
 
 // Returns a client that has sent these requests, each of which has to be accepted.
 pub fn Client.after(requests: [Str]) -> Client {
@@ -28,9 +32,9 @@ fn Client.respond(edit self, request: protocol.Request) -> Text {
     :query(query) => commands.answer(@state, query)
     :command(command) => {
       var draft = copy @state
-      reply = commands.run(edit draft, command, @now)
+      reply = commands.run(edit draft, command, @now, @chunk_size)
       @state = draft
-      reply
+      if reply == commands.run_again { @respond(request) } else { reply }
     }
   }
 }

@@ -2,18 +2,22 @@
 import ./job { Ending, Receipt }
 import ./protocol { Command, Query, Step }
 import ./rejection { StepRejection }
-import ./state { Delivery, Report, State }
+import ./state { ChunkSize, Report, State, Taken }
 import ./values { BatchName }
 
 pub const no_job = "NONE"
 const page_size = 100
 
-pub fn run(edit state: State, command: Command, now: Moment) -> Text {
+// Takes the place of a reply when a command has more to do than fits in one change. Save what it
+// has done, and run it again.
+pub const run_again = ""
+
+pub fn run(edit state: State, command: Command, now: Moment, chunk_size: ChunkSize) -> Text {
   match command {
     :step(step) => run_step(edit state, step, own_batch: none)
     :group(steps) => run_steps(edit state, steps, own_batch: none)
-    :cancel(batch) => state.cancel(batch)
-    :take_job(queue, lease, _) => return describe(state.take_job(queue, now + lease))
+    :cancel(batch) => state.cancel(batch, now, chunk_size)
+    :take_job(queue, lease, _) => return describe(state.take_job(queue, now + lease, chunk_size))
     :extend(receipt, lease) => {
       state.extend_lease(receipt, now + lease)
       if state.is_canceled(state.held_job(receipt)) { return "OK canceled" }
@@ -52,9 +56,13 @@ fn run_step(edit state: State, step: Step, own_batch: BatchName?) {
   }
 }
 
-fn describe(delivery: Delivery?) -> Text {
-  Delivery { id, job, payload } = delivery else return no_job
-  "JOB {Int(id)} {job.attempt} {job.kind.label()} {job.batch} {payload}"
+fn describe(taken: Taken) -> Text {
+  match taken {
+    :delivery(id, job, payload) =>
+      "JOB {Int(id)} {job.attempt} {job.kind.label()} {job.batch} {payload}"
+    :empty => no_job
+    :more_to_drop => run_again
+  }
 }
 
 pub fn answer(state: State, query: Query) -> Text {
@@ -70,7 +78,7 @@ pub fn answer(state: State, query: Query) -> Text {
       if parent is some(name) { _ = state.batch(name) }
       children = state.children(parent, after, page_size)
       var reply: Text = "OK {children.size}"
-      for (name, batch) in children { reply.add("\n{name} {batch.stage.name}") }
+      for name in children { reply.add("\n{name} {state.batch(name).stage.name}") }
       reply
     }
   }

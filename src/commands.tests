@@ -329,3 +329,19 @@ test "a canceled batch takes nothing more" {
     expect client.send(request) == "ERR canceled"
   }
 }
+
+test "a cancellation holds everywhere beneath the batch, before the sweep gets there" {
+  var client =
+    Client.after(["OPEN a 0 done", "OPEN a/b 0 done", "OPEN a/c 9 done", "OPEN z 0 done"])
+  for _ in 0..5 { expect client.send("ADD a/c q 1") == "OK" }
+  for request in ["ADD z q 1 spared", "SEAL a/c", "TAKE q 30"] { _ = client.send(request) }
+
+  client.chunk_size = 1
+  expect client.send("CANCEL a") == "OK"
+  expect client.send("LIST a") == "OK 2\na/b canceled\na/c canceling"
+  expect client.send("STATUS a/c").starts_with("OK canceling waiting=4 running=1 ")
+  expect client.send("ADD a/c q 1") == "ERR canceled"
+  expect client.send("TAKE q 30") == "JOB 10 1 work z spared"
+  expect client.send("ACK 5 1 1\nADD a/c q 1") == "OK canceled"
+  expect client.send("STATUS a/c").starts_with("OK canceled waiting=0 running=0 succeeded=0 ")
+}

@@ -8,7 +8,7 @@ import tasks
 import server/jobs
 import server/listener
 import server/saved_state
-import ./state { database }
+import ./state { database, usual_chunk_size }
 import ./talk
 import ./waiting
 
@@ -21,6 +21,14 @@ fn expire_leases() {
   jobs.when_due(database, state => state.lease_ends(), (state, _, id) => state.expire_lease(id))
 }
 
+fn sweep_canceled_batches() {
+  jobs.when_due(
+    database,
+    state => state.due_sweeps(),
+    (state, _, top) => state.sweep(top, usual_chunk_size),
+  )
+}
+
 fn run_listener(address: net.Address) {
   has_listened = listener.serve(
     address.host,
@@ -29,7 +37,7 @@ fn run_listener(address: net.Address) {
     port => Console.line("listening on {address.line_with_port(port)}"),
     connection => talk.handle_connection(edit connection),
     talk.send_goodbye,
-    background: expire_leases,
+    background: () => { _ = tasks.all(expire_leases, sweep_canceled_batches) },
   )
   if not has_listened { tasks.quit(1) }
 }

@@ -166,3 +166,21 @@ test "a shutdown doesn't wait for a waiting worker" {
     expect receive("worker") == "NONE"
   })
 }
+
+// ## Canceling
+
+test "a large cancellation is carried through, even across a power failure" {
+  with_server(() => {
+    prepare(["GROUP 2502\nOPEN a 0 done\nOPEN a/b 0 done{"\nADD a/b q 1".repeat(2_500)}"])
+    set_disk_fault(:slow(1s))
+    expect send("operator", "CANCEL a") == "OK"
+    expect send("operator", "STATUS a").starts_with("OK canceling ")
+    power_loss()
+    set_disk_fault(:ok)
+    start([])
+
+    expect send("publisher", "TAKE done 30 5") == "JOB 2 1 failure a/b "
+    expect send("publisher", "STATUS a")
+      == "OK canceled waiting=0 running=0 succeeded=0 failed=0 canceled=2500 failures=2501 allowance=0"
+  })
+}

@@ -45,3 +45,8 @@ test "a request's steps may have 8 MiB between them" {
   expect parse("GROUP 512{step.repeat(512)}") is :command(:group(_))
   expect parse("GROUP 513{step.repeat(512)}\nSEAL a") fails :too_long
 }
+
+test "batches nest 64 deep" {
+  expect parse("STATUS a{"/a".repeat(63)}") is :query(_)
+  expect parse("STATUS a{"/a".repeat(64)}") fails :syntax
+}

@@ -7,31 +7,44 @@ import server/store
 import ./batch { Batch, Tally }
 import ./job { Ending, Job, JobId, Kind, Receipt, Verdict }
 import ./rejection { Rejection }
-import ./values { Allowance, BatchName, Payload, QueueName, Tries, parent_of }
+import ./values { Allowance, BatchName, Payload, QueueName, Tries, parent_of, path_of }
 
-// A batch is indexed by its parent's name, which is empty at the top level.
-data BatchIndexes { child_of: store.Index<Text>, unfinished_in: store.Index<Text> }
+// About how many jobs or batches one change clears away. Other writes wait for it.
+pub type ChunkSize = Int where 1 <= it
+pub const usual_chunk_size: ChunkSize = 1_000
+
+data BatchIndexes {
+  child_of: store.Index<Text>,       // by its parent's name, which is empty at the top level
+  unfinished_in: store.Index<Text>,  // the same, until it finishes
+  active_path: store.Index<Text>,    // by its path, while it's open or sealed
+}
 
 BatchIndexes is store.Indexes<BatchName, Batch> {
   fn add_keys(edit self, name: BatchName, batch: Batch) {
     parent: Text = parent_of(name) else ""
     @child_of.add(parent)
     if not batch.stage.is_finished { @unfinished_in.add(parent) }
+    if batch.stage is :open | :sealed { @active_path.add(path_of(name)) }
   }
 }
 
+// The first three leave out follow-ups.
 data JobIndexes {
-  member_of: store.Index<Text>,
-  running_in: store.Index<Text>,
-  waiting_in: store.Index<(QueueName, Int)>,
+  member_of: store.Index<Text>,               // by its batch's name
+  waiting_path: store.Index<Text>,            // by its batch's path, while it waits
+  running_path: store.Index<Text>,            // by its batch's path, while it runs
+  waiting_in: store.Index<(QueueName, Int)>,  // by its queue and its turn
   lease_end: store.Due,
 }
 
 JobIndexes is store.Indexes<JobId, Job> {
   fn add_keys(edit self, _id: JobId, job: Job) {
-    if job.kind is :work(_) {
-      @member_of.add(job.batch)
-      if job.progress is :running(_) { @running_in.add(job.batch) }
+    if job.member_of() is some(batch) {
+      @member_of.add(batch)
+      match job.progress {
+        :waiting(_) => @waiting_path.add(path_of(batch))
+        :running(_) => @running_path.add(path_of(batch))
+      }
     }
 
     match job.progress {
@@ -44,6 +57,7 @@ JobIndexes is store.Indexes<JobId, Job> {
 pub type State {
   batches: store.Table<BatchName, Batch, store.InMemory, BatchIndexes> = store.Table(),
   jobs: store.Table<JobId, Job, store.InMemory, JobIndexes> = store.Table(),
+  sweeps: store.Table<BatchName, Sweep, store.InMemory, SweepIndexes> = store.Table(),
 
   // These are kept apart, so that they aren't written again whenever a job changes. A follow-up's
   // is saved when it's registered, and the key has the label of its Kind to tell a batch's two

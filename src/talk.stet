@@ -7,7 +7,7 @@ import server/rules
 import ./commands
 import ./protocol { Command, Request }
 import ./rejection { Rejection, StepRejection }
-import ./state { database }
+import ./state { database, usual_chunk_size }
 import ./waiting
 
 // The reply to a write that may or may not have been saved. It ends the connection, since the
@@ -51,11 +51,18 @@ fn respond(edit connection: listener.Connection, request: Request) -> Text {
   }
 }
 
-// Runs a command as one change to the store, and returns its reply.
+// Runs a command on the store, and returns its reply.
 fn save(command: Command) -> Text {
+  loop {
+    reply = save_one_change(command)
+    if reply != commands.run_again { return reply }
+  }
+}
+
+fn save_one_change(command: Command) -> Text {
   (reply, fed_queues) = database.change(rules.no_caller(), (state, tx) => {
     before = copy state
-    outcome = commands.run(edit state, command, tx.now)
+    outcome = commands.run(edit state, command, tx.now, usual_chunk_size)
     (outcome, state.queues_fed_since(before))
   }) catch e {
     match e {

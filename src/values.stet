@@ -2,13 +2,13 @@
 // once, where it's read from a request or from the disk.
 
 const max_name_size = 512
+const max_depth = 64
 const max_payload_size = 16 << 10
 
 pub type QueueName = Text where it.size <= max_name_size and is_word(it)
 
 // A batch's name is its path. So `export/users` is nested in `export`, which is at the top level.
-pub type BatchName = Text
-  where it.size <= max_name_size and it.split('/').all(word => is_word(word))
+pub type BatchName = Text where is_batch_name(it)
 
 // What a job says. It's sent as the end of a line.
 pub type Payload = Text where it.size <= max_payload_size and not it.has('\r') and not it.has('\n')
@@ -29,6 +29,15 @@ fn is_word(text: Str) -> Bool {
   not text.is_empty()
     and text.bytes.all(c => c is 'a'..='z' | 'A'..='Z' | '0'..='9' | '-' | '_' | '.' | ':')
 }
+
+fn is_batch_name(text: Str) -> Bool {
+  text.size <= max_name_size
+    and text.count("/") < max_depth
+    and text.split('/').all(word => is_word(word))
+}
+
+// A batch's path is a prefix of its own path, of those of the batches beneath it, and of no others.
+pub fn path_of(name: BatchName) -> Text { "{name}/" }
 
 pub fn parent_of(name: BatchName) -> BatchName? {
   (parent, last_word) = name.cut_last('/')

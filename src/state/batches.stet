@@ -41,13 +41,13 @@ pub fn State.seal(edit self, name: BatchName) {
 fn State.finish_if_settled(edit self, lowest: BatchName) {
   var name = lowest
   loop {
-    var batch = @batches.get(name) else panic("the batch exists")
+    var batch = @existing_batch(name)
     verdict = batch.try_finish(@unsettled_members(name)) else return
     @batches.put(name, batch)
     @queue_follow_up(name, batch, verdict)
 
     name = parent_of(name) else return
-    var parent = @batches.get(name) else panic("a batch's parent exists")
+    var parent = @existing_batch(name)
     parent.count_nested(batch)
     @batches.put(name, parent)
   }
@@ -65,6 +65,14 @@ fn State.queue_follow_up(edit self, name: BatchName, batch: Batch, verdict: Verd
   }
 }
 
+// Returns a batch as clients see it. It's canceled as soon as any batch above it is, even if the
+// sweep hasn't reached its row.
 pub fn State.batch(self, name: BatchName) -> Batch {
-  @batches.get(name) else fail Rejection.missing
+  var batch = @batches.get(name) else fail Rejection.missing
+  if batch.stage is :open | :sealed and @has_canceled_ancestor(name) { batch.cancel() }
+  batch
+}
+
+fn State.existing_batch(self, name: BatchName) -> Batch {
+  @batch(name) catch _ { panic("a batch outlives its members") }
 }

@@ -1,37 +1,76 @@
 // Canceling a batch and everything beneath it.
+//
+// A cancellation takes effect at once, because `State.batch` looks at a batch's ancestors.
+// A *sweep* then marks the nested batches and drops the waiting jobs, in changes that are small
+// enough not to hold up other clients. Running jobs are waited for, so that a follow-up doesn't
+// clean up under a worker.
 part of state
 
-// Cancels a batch and every unfinished batch beneath it. Their waiting jobs are dropped at once,
-// but their running ones are waited for, so that a follow-up doesn't clean up under a worker.
-pub fn State.cancel(edit self, top: BatchName) {
+// When a sweep is next due. There's one for each canceled batch that may have more to sweep.
+data Sweep { due: Moment }
+
+data SweepIndexes { due: store.Due }
+
+SweepIndexes is store.Indexes<BatchName, Sweep> {
+  fn add_keys(edit self, _top: BatchName, sweep: Sweep) { @due.add(sweep.due) }
+}
+
+pub fn State.cancel(edit self, top: BatchName, now: Moment, chunk_size: ChunkSize) {
   stage = @batch(top).stage
   if stage.is_canceled { return }
   if stage.is_finished { fail Rejection.finished }
 
-  // From the top down, so that a sealed batch is canceled before its last member's end can finish
-  // it.
-  for name in @subtree(top) {
-    var batch = @batches.get(name) else panic("a listed batch exists")
-    if batch.stage.is_finished { continue }
-    batch.cancel()
-    for id in @jobs.all_with_key(it => it.member_of, name).keys() {
-      job = @jobs.get(id) else panic("an indexed job exists")
-      if job.progress is :running(_) { continue }
-      @remove_job(id, job)
-      batch.count_job(:canceled)
-    }
-
-    @batches.put(name, batch)
-    @finish_if_settled(name)
-  }
+  _ = @mark_canceled(top)
+  @sweeps.put(top, Sweep { due: now })
+  @sweep(top, chunk_size)
 }
 
-// Returns the names of a batch and of all those beneath it, in order.
-fn State.subtree(self, top: BatchName) -> List<BatchName> {
-  [top] + @batches.all().with_prefix("{top}/").keys()
+pub fn State.due_sweeps(self) -> store.Times<BatchName> { @sweeps.times(it => it.due) }
+
+pub fn State.sweep(edit self, top: BatchName, chunk_size: ChunkSize) {
+  var work = 0
+  while work < chunk_size {
+    if @batches.all_by(it => it.active_path).with_prefix(path_of(top)).limit(1).keys() is [name] {
+      work += @mark_canceled(name)
+    } else if @jobs.all_by(it => it.waiting_path).with_prefix(path_of(top)).limit(1).keys()
+        is [id] {
+      work += @drop_canceled_job(id)
+    } else {
+      return @sweeps.remove(top)
+    }
+  }
+
+  // The rest is due at once, but the store only counts a step as done if its time has changed.
+  _ = @sweeps.update(top, sweep => { sweep.due += 1ms })
+}
+
+// This and the next return how much work they did. That's one, and one more for each batch that
+// they finished, whose follow-up took a turn.
+fn State.mark_canceled(edit self, name: BatchName) -> Int {
+  earlier_turn = @last_turn
+  var batch = @existing_batch(name)
+  batch.cancel()
+  @batches.put(name, batch)
+  @finish_if_settled(name)
+  1 + @last_turn - earlier_turn
+}
+
+fn State.drop_canceled_job(edit self, id: JobId) -> Int {
+  earlier_turn = @last_turn
+  @settle(id, @job(id), :canceled)
+  1 + @last_turn - earlier_turn
+}
+
+fn State.has_canceled_ancestor(self, name: BatchName) -> Bool {
+  var lower = name
+  while parent_of(lower) is some(parent) {
+    if @batches.read(parent, batch => batch.stage.is_canceled) == true { return true }
+    lower = parent
+  }
+
+  false
 }
 
 pub fn State.is_canceled(self, job: Job) -> Bool {
-  name = job.member_of() else return false
-  (@batches.get(name) else panic("an unsettled job's batch exists")).stage.is_canceled
+  job.member_of() is some(name) and @existing_batch(name).stage.is_canceled
 }

@@ -1,7 +1,7 @@
 // Adding, delivering and settling jobs.
 part of state
 
-pub data Delivery { id: JobId, job: Job, payload: Payload }
+pub type Taken = delivery(id: JobId, job: Job, payload: Payload) | empty | more_to_drop
 
 pub fn State.add_job(
   edit self,
@@ -33,14 +33,29 @@ pub fn State.queues_fed_since(self, before: State) -> Set<QueueName> {
   queues
 }
 
-// Leases the job at the front of a queue.
-pub fn State.take_job(edit self, queue: QueueName, lease_end: Moment) -> Delivery? {
-  id = try @jobs.all_by(it => it.waiting_in).under(queue).limit(1).keys().first()
-  var job = @jobs.get(id) else panic("an indexed job exists")
-  job.start(lease_end)
-  @jobs.put(id, job)
-  payload = @payloads.get((id, job.kind.label())) else panic("every job has a payload")
-  Delivery { id, job, payload }
+// Leases the job at the front of a queue, dropping any canceled ones that a sweep hasn't reached.
+pub fn State.take_job(
+  edit self,
+  queue: QueueName,
+  lease_end: Moment,
+  chunk_size: ChunkSize,
+) -> Taken {
+  var work = 0
+  while work < chunk_size {
+    [id] = @jobs.all_by(it => it.waiting_in).under(queue).limit(1).keys() else return :empty
+    var job = @job(id)
+    if @is_canceled(job) {
+      work += @drop_canceled_job(id)
+      continue
+    }
+
+    job.start(lease_end)
+    @jobs.put(id, job)
+    payload = @payloads.get((id, job.kind.label())) else panic("every job has a payload")
+    return :delivery(id, job, payload)
+  }
+
+  :more_to_drop
 }
 
 pub fn State.extend_lease(edit self, receipt: Receipt, lease_end: Moment) {
@@ -74,26 +89,23 @@ pub fn State.lease_ends(self) -> store.Times<JobId> { @jobs.times(it => it.lease
 
 // A lease that runs out counts as a failed try.
 pub fn State.expire_lease(edit self, id: JobId) {
-  job = @jobs.get(id) else panic("a job whose lease is due exists")
-  _ = @fail_job(Receipt { job: id, attempt: job.attempt }) catch _ {
+  _ = @fail_job(Receipt { job: id, attempt: @job(id).attempt }) catch _ {
     panic("a job whose lease is due is running")
   }
 }
 
 fn State.settle(edit self, id: JobId, job: Job, ending: Ending) {
-  @remove_job(id, job)
-  if job.kind is :follow_up(_) { return }
-
-  var batch = @batches.get(job.batch) else panic("an unsettled job's batch exists")
-  batch.count_job(ending)
-  @batches.put(job.batch, batch)
-  @finish_if_settled(job.batch)
-}
-
-fn State.remove_job(edit self, id: JobId, job: Job) {
   @jobs.remove(id)
   @payloads.remove((id, job.kind.label()))
+
+  name = job.member_of() else return
+  var batch = @existing_batch(name)
+  batch.count_job(ending)
+  @batches.put(name, batch)
+  @finish_if_settled(name)
 }
+
+fn State.job(self, id: JobId) -> Job { @jobs.get(id) else panic("an indexed job exists") }
 
 pub fn State.held_job(self, receipt: Receipt) -> Job {
   job = @jobs.get(receipt.job) else fail Rejection.gone
