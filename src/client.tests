@@ -39,6 +39,17 @@ fn Client.respond(edit self, request: protocol.Request) -> Text {
   }
 }
 
+// Does one chunk of a sweep, as the server would in the background. Returns false if none is due.
+pub fn Client.sweep(edit self) -> Bool {
+  [top] = @state.sweeps.all().limit(1).keys() else return false
+  @state.sweep(top, @chunk_size)
+  true
+}
+
+pub fn Client.finish_sweeps(edit self) {
+  while @sweep() {}
+}
+
 // Parses a text that has to hold one whole request.
 pub fn parse(text: Str) -> protocol.Request {
   var lines = text.split('\n').list().reversed()

@@ -345,3 +345,36 @@ test "a cancellation holds everywhere beneath the batch, before the sweep gets t
   expect client.send("ACK 5 1 1\nADD a/c q 1") == "OK canceled"
   expect client.send("STATUS a/c").starts_with("OK canceled waiting=0 running=0 succeeded=0 ")
 }
+
+// ## Forgetting
+
+test "forgetting a finished batch frees its name, and keeps its follow-ups" {
+  var client = Client.after(["OPEN a 0 done", "OPEN a/b 0 done", "OPEN ab 0 done", "SEAL a"])
+  client.chunk_size = each(1, 2)
+  expect client.send("FORGET a") == "ERR unfinished"
+  expect client.send("SEAL a/b") == "OK"
+  expect client.send("FORGET a") == "OK"
+  expect client.send("STATUS a/b") == "ERR missing"
+  expect client.send("LIST /") == "OK 1\nab open"
+
+  expect client.send("OPEN a 0 done") == "OK"
+  expect client.send("TAKE done 30") == "JOB 2 1 success a/b "
+  expect client.send("TAKE done 30") == "JOB 1 1 success a "
+  expect client.send("ACK 1 1") == "OK"
+  expect client.send("STATUS a").starts_with("OK open waiting=0 running=0 succeeded=0 ")
+}
+
+test "a forgotten batch's sweep doesn't cancel a new batch with the same name" {
+  var client = Client.after(["OPEN a 0 done", "ADD a q 1"])
+  client.chunk_size = 1
+  for request in ["CANCEL a", "FORGET a", "OPEN a 0 done"] { expect client.send(request) == "OK" }
+  client.finish_sweeps()
+  expect client.send("STATUS a").starts_with("OK open ")
+}
+
+test "a forgotten nested batch still counts in its parent" {
+  var client = Client.after(["OPEN a 0 done", "OPEN a/b 0 nested", "ADD a/b q 1", "SEAL a/b"])
+  for request in ["TAKE q 30", "FAIL 3 1", "FORGET a/b", "SEAL a"] { _ = client.send(request) }
+  expect client.send("LIST a") == "OK 0"
+  expect client.send("TAKE done 30") == "JOB 1 1 failure a "
+}

@@ -21,6 +21,7 @@ pub type Command =
   | step(Step)
   | group(List<Step>)
   | cancel(BatchName)
+  | forget(BatchName)
   | take_job(queue: QueueName, lease: Duration, patience: Duration)
   | extend(receipt: Receipt, lease: Duration)
   | ack(receipt: Receipt, steps: List<Step>)
@@ -46,6 +47,7 @@ pub fn read_request<E>(next_line: fn() -> List<u8> fails E) -> Request {
       :command(:group(read_steps(count, next_line)))
     }
     "CANCEL" => :command(:cancel(words.batch()))
+    "FORGET" => :command(:forget(words.batch()))
     "TAKE" => :command(:take_job(words.queue(), words.lease(), words.patience()))
     "EXTEND" => :command(:extend(words.receipt(), words.lease()))
     "ACK" => {

@@ -57,7 +57,7 @@ JobIndexes is store.Indexes<JobId, Job> {
 pub type State {
   batches: store.Table<BatchName, Batch, store.InMemory, BatchIndexes> = store.Table(),
   jobs: store.Table<JobId, Job, store.InMemory, JobIndexes> = store.Table(),
-  sweeps: store.Table<BatchName, Sweep, store.InMemory, SweepIndexes> = store.Table(),
+  pub readonly sweeps: store.Table<BatchName, Sweep, store.InMemory, SweepIndexes> = store.Table(),
 
   // These are kept apart, so that they aren't written again whenever a job changes. A follow-up's
   // is saved when it's registered, and the key has the label of its Kind to tell a batch's two

@@ -65,6 +65,24 @@ fn State.queue_follow_up(edit self, name: BatchName, batch: Batch, verdict: Verd
   }
 }
 
+// Removes a finished batch and those beneath it, but not their follow-ups. Returns false if there's
+// more to remove.
+pub fn State.forget(edit self, top: BatchName, chunk_size: ChunkSize) -> Bool {
+  if not @batch(top).stage.is_finished { fail Rejection.unfinished }
+
+  // A name sorts after its parent's, so going backward leaves no batch without one.
+  nested = @batches.all().with_prefix(path_of(top)).reversed().limit(chunk_size).keys()
+  for name in nested { @remove_batch(name) }
+  if nested.size == chunk_size { return false }
+  @remove_batch(top)
+  true
+}
+
+fn State.remove_batch(edit self, name: BatchName) {
+  @batches.remove(name)
+  @sweeps.remove(name)  // One that's left over would cancel the next batch to have this name.
+}
+
 // Returns a batch as clients see it. It's canceled as soon as any batch above it is, even if the
 // sweep hasn't reached its row.
 pub fn State.batch(self, name: BatchName) -> Batch {

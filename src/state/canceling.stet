@@ -7,11 +7,11 @@
 part of state
 
 // When a sweep is next due. There's one for each canceled batch that may have more to sweep.
-data Sweep { due: Moment }
+pub data Sweep { due: Moment }
 
-data SweepIndexes { due: store.Due }
+pub data SweepIndexes { due: store.Due }
 
-SweepIndexes is store.Indexes<BatchName, Sweep> {
+pub SweepIndexes is store.Indexes<BatchName, Sweep> {
   fn add_keys(edit self, _top: BatchName, sweep: Sweep) { @due.add(sweep.due) }
 }
 
