@@ -18,14 +18,24 @@ data Options is cli.Cli {
 }
 
 fn expire_leases() {
-  jobs.when_due(database, state => state.lease_ends(), (state, _, id) => state.expire_lease(id))
+  jobs.when_due(
+    database,
+    state => state.lease_ends(),
+    (state, tx, id) => {
+      tx.allow_when_full()
+      state.expire_lease(id)
+    },
+  )
 }
 
 fn sweep_canceled_batches() {
   jobs.when_due(
     database,
     state => state.due_sweeps(),
-    (state, _, top) => state.sweep(top, usual_chunk_size),
+    (state, tx, top) => {
+      tx.allow_when_full()
+      state.sweep(top, usual_chunk_size)
+    },
   )
 }
 

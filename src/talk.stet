@@ -61,6 +61,7 @@ fn save(command: Command) -> Text {
 
 fn save_one_change(command: Command) -> Text {
   (reply, fed_queues) = database.change(rules.no_caller(), (state, tx) => {
+    if command.adds_no_work() { tx.allow_when_full() }
     before = copy state
     outcome = commands.run(edit state, command, tx.now, usual_chunk_size)
     (outcome, state.queues_fed_since(before))

@@ -1,0 +1,57 @@
+#!/usr/bin/env python3
+"""Runs the largest requests through the built server, and then fills its memory."""
+from itertools import count
+
+from support.server import Server, check, timed
+
+MAX_STEPS, MAX_DEPTH = 10_000, 64
+
+
+def largest_acknowledgments(client):
+    """Adds as many children as one ACK may have, and then as many bytes."""
+    check(client.send("GROUP", ["OPEN big 0 done"] + ["ADD big parents 1"] * 2 + ["SEAL big"]), "OK")
+    for children, payload in [(MAX_STEPS, "p" * 800), (511, "p" * 16_384)]:
+        job = client.take("parents")
+        with timed(f"ACK with {children} children"):
+            steps = [f"ADD big children{children} 1 {payload}"] * children
+            check(client.send(f"ACK {job.receipt}", steps), "OK")
+        check(client.take(f"children{children}").payload, payload)
+
+
+def deepest_nesting(client):
+    """Cancels a full request's jobs from the top of the deepest nesting, with the longest names."""
+    names = ["deepest0" + "/1234567" * depth for depth in range(MAX_DEPTH)]
+    check(client.send("GROUP", [f"OPEN {name} 0 levels" for name in names]), "OK")
+    with timed("adding at the greatest depth"):
+        check(client.send("GROUP", [f"ADD {names[-1]} deep 1"] * MAX_STEPS), "OK")
+    with timed("canceling at the greatest depth"):
+        check(client.send(f"CANCEL {names[0]}"), "OK")
+        check([client.take("levels", wait=100).batch for _ in names], names[::-1])
+    check(client.status(names[0])["canceled"], MAX_STEPS)
+
+
+def runaway_batch(client):
+    """A batch that has filled the server can still be worked on, canceled and forgotten."""
+    check(client.send("OPEN runaway 0 cleanup"), "OK")
+    for number in count():
+        steps = [f"OPEN runaway/{number} 0 parts"] + [f"ADD runaway/{number} q 1 {'p' * 100}"] * 499
+        reply = client.send("GROUP", steps)
+        if reply != "OK":
+            break
+    check(reply, "ERR unavailable")
+
+    check(client.send(f"ACK {client.take('q').receipt}"), "OK")
+    with timed(f"canceling {number * 499} jobs"):
+        check(client.send("CANCEL runaway"), "OK")
+        check(client.take("cleanup", wait=100).kind, "failure")
+    check(client.status("runaway")["canceled"], number * 499 - 1)
+    check(client.send("FORGET runaway"), "OK")
+    check(client.send("OPEN runaway 0 cleanup"), "OK")
+
+
+with Server() as server:
+    largest_acknowledgments(server.connect())
+    deepest_nesting(server.connect())
+
+with Server(folder="small", STET_MEMORY="64M") as server:
+    runaway_batch(server.connect())
