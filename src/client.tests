@@ -1,4 +1,5 @@
 // A client for tests, which has a State and a clock to itself.
+import server/saved_state
 import ./commands
 import ./protocol
 import ./rejection { Rejection, StepRejection }
@@ -33,16 +34,26 @@ fn Client.respond(edit self, request: protocol.Request) -> Text {
     :command(command) => {
       var draft = copy @state
       reply = commands.run(edit draft, command, @now, @chunk_size)
-      @state = draft
+      @commit(draft)
       if reply == commands.run_again { @respond(request) } else { reply }
     }
   }
 }
 
+// Keeps a change, which has to follow the store's rules.
+pub fn Client.commit(edit self, take draft: State) {
+  var tx = saved_state.fake_tx("", @now)
+  saved_state.run_rules(@state, draft, edit tx)
+  expect tx.broken_rule is none
+  @state = draft
+}
+
 // Does one chunk of a sweep, as the server would in the background. Returns false if none is due.
 pub fn Client.sweep(edit self) -> Bool {
   [top] = @state.sweeps.all().limit(1).keys() else return false
-  @state.sweep(top, @chunk_size)
+  var draft = copy @state
+  draft.sweep(top, @chunk_size)
+  @commit(draft)
   true
 }
 

@@ -1,6 +1,6 @@
 // The stored tables, and the changes that can be made to them. A change edits a draft, which is
 // discarded if it fails, so a method doesn't have to undo its earlier edits.
-part state/batches, state/jobs, state/canceling, state/progress
+part state/batches, state/jobs, state/canceling, state/progress, state/rules
 
 import server/saved_state
 import server/store
@@ -69,10 +69,6 @@ pub type State {
 }
 
 pub State is store.Tables
-
-pub State is saved_state.Stored {
-  fn rules(_before: State, _after: State, edit _tx: saved_state.Tx) {}
-}
 
 pub const database = saved_state.Database<State>.new()
 

@@ -1,0 +1,85 @@
+// These tests break each of the store's rules on purpose, which the commands never do.
+import ./client { Client }
+
+// Returns the name of the first rule that an edit breaks. It starts from these batches:
+// - `sealed`, whose only member is job 2, which is running
+// - `open`, whose only member is the open batch `open/nested`
+// - `done`, which has succeeded, and whose follow-up 5 has been acknowledged
+// - `canceling`, in which job 7 is running
+fn broken_by(make_edit: fn(edit State) fails Rejection) -> Text? {
+  client = Client.after([
+    "GROUP 3\nOPEN sealed 0 done\nADD sealed q 2\nSEAL sealed",
+    "GROUP 2\nOPEN open 0 done\nOPEN open/nested 0 done",
+    "GROUP 2\nOPEN done 0 done\nSEAL done",
+    "GROUP 2\nOPEN canceling 0 done\nADD canceling q 2",
+    "TAKE q 30",
+    "TAKE q 30",
+    "TAKE done 30",
+    "ACK 5 1",
+    "CANCEL canceling",
+  ])
+
+  var after = copy client.state, tx = saved_state.fake_tx("", client.now)
+  make_edit(edit after)
+  saved_state.run_rules(client.state, after, edit tx)
+  tx.broken_rule.map(broken => "{broken.text()}")
+}
+
+fn State.edit_batch(edit self, name: BatchName, make_edit: fn(edit Batch) fails Rejection) {
+  expect @batches.update(name, batch => make_edit(edit batch))
+}
+
+fn State.sneak_in(edit self, id: JobId, kind: Kind, batch: BatchName) {
+  @jobs.put(id, Job(kind, batch, "q", @next_turn()))
+}
+
+test "a batch can't finish ahead of its members, or gain one afterward" {
+  rule = "a finished batch has no unsettled member"
+  name: BatchName = each("sealed", "open")
+  expect broken_by(state => {
+    state.edit_batch(name, batch => {
+      batch.seal()
+      _ = batch.try_finish(unsettled_members: 0)
+    })
+  }) == rule
+
+  expect broken_by(state => state.sneak_in(state.new_id(), :work(1), "done")) == rule
+  expect broken_by(state => state.batches.put("done/late", Batch(0, "q", state.new_id()))) == rule
+}
+
+test "a batch can't be left unfinished" {
+  rule = "a settled batch isn't left unfinished"
+  expect broken_by(state => state.jobs.remove(JobId(2))) == rule
+  expect broken_by(state => state.edit_batch("open/nested", batch => batch.seal())) == rule
+}
+
+test "a finished batch can't be reopened, and an unfinished one can't be removed" {
+  rule = "a finished batch never changes"
+  expect broken_by(state => state.batches.put("done", Batch(0, "q", JobId(5)))) == rule
+  expect broken_by(state => state.batches.remove("open/nested")) == rule
+}
+
+test "a follow-up can't be left out, swapped, early or repeated" {
+  expect broken_by(state => {
+    state.seal("open/nested")
+    if each(true, false) { return state.jobs.remove(JobId(4)) }
+    state.sneak_in(JobId(4), :follow_up(:failure), "open/nested")
+  }) == "a batch that finishes queues its follow-up"
+
+  rule = "only finishing queues a follow-up"
+  expect broken_by(state => state.sneak_in(JobId(1), :follow_up(:success), "sealed")) == rule
+  expect broken_by(state => state.sneak_in(JobId(5), :follow_up(:success), "done")) == rule
+}
+
+test "an id can't be used again" {
+  rule = "a job that has settled never comes back"
+  expect broken_by(state => state.sneak_in(JobId(5), :work(1), "open")) == rule
+  expect broken_by(state => state.batches.put("new", Batch(0, "q", JobId(5)))) == rule
+}
+
+test "a canceled batch can't retry a job or gain a member" {
+  rule = "nothing starts in a canceled batch"
+  expect broken_by(state => { _ = state.jobs.update(JobId(7), job => job.requeue(99)) }) == rule
+  expect broken_by(state => state.sneak_in(state.new_id(), :work(1), "canceling")) == rule
+  expect broken_by(state => state.batches.put("canceling/b", Batch(0, "q", state.new_id()))) == rule
+}
