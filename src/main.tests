@@ -1,4 +1,5 @@
 // These tests run the real main on a simulated network, disk and clock.
+import tasks
 import server/scenarios {
   checkpoint, close, power_loss, send_sigterm, set_disk_fault, start, wait, write_bytes,
 }
@@ -182,5 +183,131 @@ test "a large cancellation is carried through, even across a power failure" {
     expect send("publisher", "TAKE done 30 5") == "JOB 2 1 failure a/b "
     expect send("publisher", "STATUS a")
       == "OK canceled waiting=0 running=0 succeeded=0 failed=0 canceled=2500 failures=2501 allowance=0"
+  })
+}
+
+// ## Clients at the same time
+
+// Takes every job that's waiting in a queue, and returns the kind and the batch of each.
+fn drain(queue: Str) -> List<Text> {
+  var jobs = List<Text>()
+  while send("drainer", "TAKE {queue} 600").split(' ').list() is ["JOB", _, _, kind, batch, ..] {
+    jobs.push("{kind} {batch}")
+  }
+
+  jobs
+}
+
+// Job 2 is running, and is the only member of the sealed batch `a`.
+fn prepare_running_job() {
+  prepare(["GROUP 3\nOPEN a 0 done\nADD a parents 1\nSEAL a"])
+  expect send("producer", "TAKE parents 3600") == "JOB 2 1 work a "
+}
+
+const ack_with_children = "ACK 2 1 4\nADD a q 1\nOPEN a/b 0 done\nADD a/b q 1\nSEAL a/b"
+
+test "when workers ask at once, only one gets the job" {
+  with_server(() => {
+    prepare(["OPEN a 0 done", "ADD a q 1"])
+    replies = simulate(only: [], () => tasks.map_index(3, i => send("worker-{i}", "TAKE q 600")))
+    expect replies.sorted() == ["JOB 2 1 work a ", "NONE", "NONE"]
+  })
+}
+
+test "when a job is acknowledged twice at once, its children are added once" {
+  with_server(() => {
+    prepare_running_job()
+    replies =
+      simulate(only: [], () => tasks.map_index(2, i => send("worker-{i}", ack_with_children)))
+    expect replies.sorted() == ["ERR gone", "OK"]
+    expect drain("q") == ["work a", "work a/b"]
+  })
+}
+
+test "when the last jobs end as their batch is sealed, one follow-up is queued" {
+  with_server(() => {
+    prepare(["GROUP 3\nOPEN a 0 done\nADD a q 1\nADD a q 1"])
+    expect drain("q").size == 2
+    replies = simulate(only: [], () => {
+      tasks.map(["ACK 2 1", "FAIL 3 1", "SEAL a"], request => send(request, request))
+    })
+
+    expect replies == ["OK", "OK failed", "OK"]
+    expect drain("done") == ["failure a"]
+  })
+}
+
+test "when a cancellation races with an acknowledgment, no child is left to run" {
+  with_server(() => {
+    prepare_running_job()
+    replies = simulate(only: [], () => {
+      tasks.map([ack_with_children, "CANCEL a"], request => send(request[..3], request))
+    })
+
+    expect drain("q").is_empty()
+    expect (replies[0], replies[1], drain("done"))
+      == if replies[0] == "OK" {
+        ("OK", "OK", ["failure a/b", "failure a"])
+      } else {
+        ("OK canceled", "OK", ["failure a"])
+      }
+  })
+}
+
+// ## Crashes and a failing disk
+// Each of these runs many times, with a different fault inside `simulate`. The client then sends
+// its request again, as it would after losing a reply.
+
+test "whatever fails, a job's children are added once" {
+  with_server(() => {
+    prepare_running_job()
+    first_reply = simulate(() => send("worker", ack_with_children))
+
+    second_reply = send("retry", ack_with_children)
+    if first_reply == "OK" { expect second_reply == "ERR gone" }
+    if first_reply == "ERR unavailable" { expect second_reply == "OK" }
+    expect send("retry", "STATUS a").starts_with("OK sealed waiting=2 running=0 succeeded=1 ")
+    expect drain("q") == ["work a", "work a/b"]
+    expect drain("done").is_empty()
+  })
+}
+
+test "whatever fails, each batch queues exactly one follow-up" {
+  with_server(() => {
+    prepare_running_job()
+    prepare(["ACK 2 1 3\nOPEN a/b 1 done\nADD a/b q 1\nSEAL a/b"])
+    expect send("producer", "TAKE q 3600") == "JOB 4 1 work a/b "
+    _ = simulate(() => send("worker", "FAIL 4 1"))
+
+    expect send("retry", "FAIL 4 1") is "OK failed" | "ERR gone"
+    power_loss()
+    start([])
+    expect drain("done") == ["success a/b", "failure a"]
+  })
+}
+
+test "whatever fails, a confirmed cancellation holds" {
+  with_server(() => {
+    prepare_running_job()
+    prepare([ack_with_children])
+    if simulate(() => send("operator", "CANCEL a")) != "OK" {
+      expect send("retry", "CANCEL a") == "OK"
+    }
+
+    expect drain("q").is_empty()
+    expect drain("done") == ["failure a/b", "failure a"]
+  })
+}
+
+test "whatever fails, a lease that runs out is counted once" {
+  with_server(() => {
+    prepare(["GROUP 3\nOPEN a 1 done\nADD a q 1\nSEAL a"])
+    expect send("producer", "TAKE q 2") == "JOB 2 1 work a "
+    simulate(() => wait(3s))
+
+    wait(61s)  // The store tries a step that failed again within a minute.
+    expect send("reader", "STATUS a")
+      == "OK succeeded waiting=0 running=0 succeeded=0 failed=1 canceled=0 failures=1 allowance=1"
+    expect drain("done") == ["success a"]
   })
 }
