@@ -47,6 +47,9 @@ pub type Batch {
   pub readonly success_queue: QueueName,
   pub readonly failure_queue: QueueName,
 }
+  // A batch is never called a success with more failures than it tolerates, nor failed with fewer.
+  claim if @stage is :succeeded { @tally.failures() <= @allowance }
+  claim if @stage is :failed { @tally.failures() > @allowance }
 
 pub Batch is store.Row
 
@@ -97,6 +100,8 @@ pub fn Batch.cancel(edit self) {
 }
 
 pub fn Batch.count_job(edit self, ending: Ending) {
+  require not @stage.is_finished
+
   match ending {
     :succeeded => @tally.succeeded += 1
     :failed => @tally.failed += 1
@@ -106,13 +111,36 @@ pub fn Batch.count_job(edit self, ending: Ending) {
 
 // Call this once for each nested batch, when it finishes.
 pub fn Batch.count_nested(edit self, nested: Batch) {
+  require not @stage.is_finished
+
+  // No job is lost from the count, or counted twice.
+  claim @tally.succeeded == old @tally.succeeded + nested.tally.succeeded
+  claim @tally.failed == old @tally.failed + nested.tally.failed
+  claim @tally.canceled == old @tally.canceled + nested.tally.canceled
+
+  // A nested batch can't fail or be canceled without using up some of its parent's allowance.
+  claim if nested.stage is :failed | :canceled { @tally.failures() > old @tally.failures() }
+
   @tally = @tally.plus(nested.tally)
   if nested.stage is :canceled { @tally.canceled_batches += 1 }
 }
 
 // Finishes the batch if its time has come, and then returns which follow-up to queue. Its members
 // are the jobs and batches directly in it.
-pub fn Batch.try_finish(edit self, unsettled_members: Int) -> Verdict? {
+pub fn Batch.try_finish(edit self, unsettled_members: Size) -> Verdict? {
+  // A batch finishes exactly when it's closed and has no unsettled member, and never a second time.
+  claim (result is not none) == (old @stage is :sealed | :canceling and unsettled_members == 0)
+  claim if result is none { identical(self, old self) } else { @stage.is_finished }
+  claim identical(self, Batch { ..old self, stage: @stage })
+
+  // The allowance chooses the follow-up, unless the batch was canceled.
+  claim if result is some(verdict) {
+    lost = @tally.failed + @tally.canceled + @tally.canceled_batches
+    (verdict is :success) == (old @stage is :sealed and lost <= @allowance)
+      and (verdict is :success) == (@stage is :succeeded)
+      and (old @stage is :canceling) == (@stage is :canceled)
+  }
+
   if unsettled_members > 0 { return none }
   @stage = match @stage {
     :sealed => if @tally.failures() <= @allowance { :succeeded } else { :failed }

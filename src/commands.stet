@@ -35,6 +35,10 @@ pub fn run(edit state: State, command: Command, now: Moment, chunk_size: ChunkSi
 // The change that adds a job's children also removes the job, so no later delivery can add them
 // again.
 fn acknowledge(edit state: State, receipt: Receipt, steps: [Step]) -> Ending {
+  // Only the latest delivery of a running job can add children, and adding them ends that job.
+  claim if not (old state).is_running(receipt) { fails and identical(state, old state) }
+  claim if succeeds { not state.has_work(receipt.job) }
+
   job = state.held_job(receipt)
   if not state.is_canceled(job) { run_steps(edit state, steps, job.member_of()) }
   state.acknowledge(receipt)

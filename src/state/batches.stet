@@ -39,8 +39,16 @@ pub fn State.seal(edit self, name: BatchName) {
 // Finishes the batch if its time has come, and then each batch above it that was only waiting for
 // that.
 fn State.finish_if_settled(edit self, lowest: BatchName) {
+  claim every id: JobId {
+    if @has_work(id) { (old self).has_work(id) }
+  }
+
   var name = lowest
   loop {
+    invariant every id: JobId {
+      if @has_work(id) { (old self).has_work(id) }
+    }
+
     var batch = @existing_batch(name)
     verdict = batch.try_finish(@unsettled_members(name)) else return
     @batches.put(name, batch)
@@ -53,7 +61,7 @@ fn State.finish_if_settled(edit self, lowest: BatchName) {
   }
 }
 
-fn State.unsettled_members(self, name: BatchName) -> Int {
+fn State.unsettled_members(self, name: BatchName) -> Size {
   @jobs.count_by(it => it.member_of, name) + @batches.count_by(it => it.unfinished_in, name)
 }
 

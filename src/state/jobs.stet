@@ -65,6 +65,8 @@ pub fn State.extend_lease(edit self, receipt: Receipt, lease_end: Moment) {
 }
 
 pub fn State.acknowledge(edit self, receipt: Receipt) -> Ending {
+  claim if succeeds { not @has_work(receipt.job) }
+
   job = @held_job(receipt)
   ending: Ending = if @is_canceled(job) { :canceled } else { :succeeded }
   @settle(receipt.job, job, ending)
@@ -111,4 +113,14 @@ pub fn State.held_job(self, receipt: Receipt) -> Job {
   job = @jobs.get(receipt.job) else fail Rejection.gone
   if not job.is_held_by(receipt.attempt) { fail Rejection.stale }
   job
+}
+
+pub spec fn State.is_running(self, receipt: Receipt) -> Bool {
+  @jobs.row(receipt.job) is some(job)
+    and job.progress is :running(_)
+    and job.attempt == receipt.attempt
+}
+
+pub spec fn State.has_work(self, id: JobId) -> Bool {
+  @jobs.row(id) is some(job) and job.kind is :work(_)
 }

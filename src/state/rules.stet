@@ -117,7 +117,8 @@ fn State.is_overdue(self, name: BatchName) -> Bool {
     and not @has_members(name)
 }
 
-fn State.is_under_cancellation(self, name: BatchName) -> Bool {
-  if @batches.get(name) is some(batch) and batch.stage.is_canceled { return true }
-  parent_of(name) is some(parent) and @is_under_cancellation(parent)
+fn State.is_under_cancellation(self, lowest: BatchName) -> Bool {
+  var name = lowest
+  while @batches.get(name)?.stage.is_canceled != true { name = parent_of(name) else return false }
+  true
 }
