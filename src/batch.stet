@@ -51,6 +51,9 @@ pub type Batch {
   claim if @stage is :succeeded { @tally.failures() <= @allowance }
   claim if @stage is :failed { @tally.failures() > @allowance }
 
+  // There's one way to finish, and no way back.
+  claim every method except [try_finish] { @stage.is_finished == (old self).stage.is_finished }
+
 pub Batch is store.Row
 
 pub fn Batch.new(allowance: Allowance, queue: QueueName, follow_up_id: JobId) -> Batch {

@@ -13,6 +13,8 @@ const page_size = 100
 pub const run_again = ""
 
 pub fn run(edit state: State, command: Command, now: Moment, chunk_size: ChunkSize) -> Text {
+  claim if (old state).awaits_all_members() { state.awaits_all_members() }
+
   match command {
     :step(step) => run_step(edit state, step, own_batch: none)
     :group(steps) => run_steps(edit state, steps, own_batch: none)
@@ -35,6 +37,8 @@ pub fn run(edit state: State, command: Command, now: Moment, chunk_size: ChunkSi
 // The change that adds a job's children also removes the job, so no later delivery can add them
 // again.
 fn acknowledge(edit state: State, receipt: Receipt, steps: [Step]) -> Ending {
+  claim if (old state).awaits_all_members() { state.awaits_all_members() }
+
   // Only the latest delivery of a running job can add children, and adding them ends that job.
   claim if not (old state).is_running(receipt) { fails and identical(state, old state) }
   claim if succeeds { not state.has_work(receipt.job) }
@@ -45,7 +49,11 @@ fn acknowledge(edit state: State, receipt: Receipt, steps: [Step]) -> Ending {
 }
 
 fn run_steps(edit state: State, steps: [Step], own_batch: BatchName?) {
+  claim if (old state).awaits_all_members() { state.awaits_all_members() }
+
   for index, step in steps {
+    invariant if (old state).awaits_all_members() { state.awaits_all_members() }
+
     run_step(edit state, step, own_batch) catch reason {
       fail StepRejection { step: index + 1, reason }
     }
@@ -53,6 +61,8 @@ fn run_steps(edit state: State, steps: [Step], own_batch: BatchName?) {
 }
 
 fn run_step(edit state: State, step: Step, own_batch: BatchName?) {
+  claim if (old state).awaits_all_members() { state.awaits_all_members() }
+
   match step {
     :open(batch, allowance, queue) => state.open_batch(batch, allowance, queue, own_batch)
     :on(batch, verdict, queue, payload) => state.set_follow_up(batch, verdict, queue, payload)

@@ -7,7 +7,7 @@ import server/store
 import ./batch { Batch, Tally }
 import ./job { Ending, Job, JobId, Kind, Receipt, Verdict }
 import ./rejection { Rejection }
-import ./values { Allowance, BatchName, Payload, QueueName, Tries, parent_of, path_of }
+import ./values { Allowance, BatchName, Payload, QueueName, Tries, name_above, parent_of, path_of }
 
 // About how many jobs or batches one change clears away. Other writes wait for it.
 pub type ChunkSize = Int where 1 <= it

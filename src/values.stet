@@ -40,7 +40,15 @@ fn is_batch_name(text: Str) -> Bool {
 pub fn path_of(name: BatchName) -> Text { "{name}/" }
 
 pub fn parent_of(name: BatchName) -> BatchName? {
+  claim result == name_above(name)
+
   (parent, last_word) = name.cut_last('/')
   if last_word is none { return none }
   BatchName.of(parent) else panic("the words of a name before its last make a name")
+}
+
+// What parent_of returns, for the claims that can't call code that might panic.
+pub spec fn name_above(name: BatchName) -> BatchName? {
+  (parent, last_word) = name.cut_last('/')
+  if last_word is none { none } else { BatchName.of(parent) }
 }

@@ -39,12 +39,14 @@ pub fn State.seal(edit self, name: BatchName) {
 // Finishes the batch if its time has come, and then each batch above it that was only waiting for
 // that.
 fn State.finish_if_settled(edit self, lowest: BatchName) {
+  claim if (old self).awaits_all_members() { @awaits_all_members() }
   claim every id: JobId {
     if @has_work(id) { (old self).has_work(id) }
   }
 
   var name = lowest
   loop {
+    invariant if (old self).awaits_all_members() { @awaits_all_members() }
     invariant every id: JobId {
       if @has_work(id) { (old self).has_work(id) }
     }
@@ -76,17 +78,26 @@ fn State.queue_follow_up(edit self, name: BatchName, batch: Batch, verdict: Verd
 // Removes a finished batch and those beneath it, but not their follow-ups. Returns false if there's
 // more to remove.
 pub fn State.forget(edit self, top: BatchName, chunk_size: ChunkSize) -> Bool {
+  claim if (old self).awaits_all_members() { @awaits_all_members() }
+
   if not @batch(top).stage.is_finished { fail Rejection.unfinished }
 
   // A name sorts after its parent's, so going backward leaves no batch without one.
   nested = @batches.all().with_prefix(path_of(top)).reversed().limit(chunk_size).keys()
-  for name in nested { @remove_batch(name) }
+  for name in nested {
+    invariant if (old self).awaits_all_members() { @awaits_all_members() }
+
+    @remove_batch(name)
+  }
+
   if nested.size == chunk_size { return false }
   @remove_batch(top)
   true
 }
 
 fn State.remove_batch(edit self, name: BatchName) {
+  require @batches.get(name)?.stage.is_finished == true
+
   @batches.remove(name)
   @sweeps.remove(name)  // One that's left over would cancel the next batch to have this name.
 }

@@ -28,8 +28,12 @@ pub fn State.cancel(edit self, top: BatchName, now: Moment, chunk_size: ChunkSiz
 pub fn State.due_sweeps(self) -> store.Times<BatchName> { @sweeps.times(it => it.due) }
 
 pub fn State.sweep(edit self, top: BatchName, chunk_size: ChunkSize) {
+  claim if (old self).awaits_all_members() { @awaits_all_members() }
+
   var work = 0
   while work < chunk_size {
+    invariant if (old self).awaits_all_members() { @awaits_all_members() }
+
     if @batches.all_by(it => it.active_path).with_prefix(path_of(top)).limit(1).keys() is [name] {
       work += @mark_canceled(name)
     } else if @jobs.all_by(it => it.waiting_path).with_prefix(path_of(top)).limit(1).keys()

@@ -40,8 +40,12 @@ pub fn State.take_job(
   lease_end: Moment,
   chunk_size: ChunkSize,
 ) -> Taken {
+  claim if (old self).awaits_all_members() { @awaits_all_members() }
+
   var work = 0
   while work < chunk_size {
+    invariant if (old self).awaits_all_members() { @awaits_all_members() }
+
     [id] = @jobs.all_by(it => it.waiting_in).under(queue).limit(1).keys() else return :empty
     var job = @job(id)
     if @is_canceled(job) {
@@ -65,6 +69,7 @@ pub fn State.extend_lease(edit self, receipt: Receipt, lease_end: Moment) {
 }
 
 pub fn State.acknowledge(edit self, receipt: Receipt) -> Ending {
+  claim if (old self).awaits_all_members() { @awaits_all_members() }
   claim if succeeds { not @has_work(receipt.job) }
 
   job = @held_job(receipt)
@@ -97,6 +102,8 @@ pub fn State.expire_lease(edit self, id: JobId) {
 }
 
 fn State.settle(edit self, id: JobId, job: Job, ending: Ending) {
+  claim if (old self).awaits_all_members() { @awaits_all_members() }
+
   @jobs.remove(id)
   @payloads.remove((id, job.kind.label()))
 
