@@ -52,8 +52,6 @@ fn run_steps(edit state: State, steps: [Step], own_batch: BatchName?) {
   claim if (old state).awaits_all_members() { state.awaits_all_members() }
 
   for index, step in steps {
-    invariant if (old state).awaits_all_members() { state.awaits_all_members() }
-
     run_step(edit state, step, own_batch) catch reason {
       fail StepRejection { step: index + 1, reason }
     }

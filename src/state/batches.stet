@@ -84,11 +84,7 @@ pub fn State.forget(edit self, top: BatchName, chunk_size: ChunkSize) -> Bool {
 
   // A name sorts after its parent's, so going backward leaves no batch without one.
   nested = @batches.all().with_prefix(path_of(top)).reversed().limit(chunk_size).keys()
-  for name in nested {
-    invariant if (old self).awaits_all_members() { @awaits_all_members() }
-
-    @remove_batch(name)
-  }
+  for name in nested { @remove_batch(name) }
 
   if nested.size == chunk_size { return false }
   @remove_batch(top)

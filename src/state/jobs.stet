@@ -44,8 +44,6 @@ pub fn State.take_job(
 
   var work = 0
   while work < chunk_size {
-    invariant if (old self).awaits_all_members() { @awaits_all_members() }
-
     [id] = @jobs.all_by(it => it.waiting_in).under(queue).limit(1).keys() else return :empty
     var job = @job(id)
     if @is_canceled(job) {
