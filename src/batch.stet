@@ -4,7 +4,7 @@ import ./job { Ending, JobId, Verdict }
 import ./rejection { Rejection }
 import ./values { Allowance, QueueName }
 
-// A batch is `canceling` while it waits for the jobs that were running when it was canceled.
+// A batch is `canceling` from when it's canceled until everything beneath it has settled.
 pub table Stage | is_finished: Bool | is_canceled: Bool {
   open          | false             | false
   sealed        | false             | false

@@ -92,8 +92,8 @@ pub fn State.forget(edit self, top: BatchName, chunk_size: ChunkSize) -> Bool {
 }
 
 fn State.remove_batch(edit self, name: BatchName) {
-  require @batches.get(name)?.stage.is_finished == true
-
+  batch = @batches.get(name) else panic("a listed batch exists")
+  if not batch.stage.is_finished { panic("all that's beneath a finished batch has finished") }
   @batches.remove(name)
   @sweeps.remove(name)  // One that's left over would cancel the next batch to have this name.
 }
