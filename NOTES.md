@@ -21,3 +21,23 @@ SPEC.md is silent on these. Each has the answer that the program goes by.
 6. Whatever the server has answered with OK survives a crash, and progress counts each job once.
 
 ## Other rules
+- A batch doesn't finish early when it goes over its allowance. Its other jobs still run.
+- A batch that's left open waits forever, and so do those above it, until it's sealed or canceled.
+- Sealing or canceling a batch again does nothing. SEAL is refused for a canceled batch, and CANCEL
+  for one that has succeeded or failed.
+- A job that ends after its batch was canceled counts as canceled, even if its worker sends ACK.
+- A large cancellation takes effect at once, but its jobs are dropped in the background, and STATUS
+  counts them as waiting until then.
+- A nested batch's follow-up is queued before its parent's. Canceling or forgetting a batch leaves
+  the follow-ups that are already queued.
+- A follow-up never runs out of tries. Its ACK may have steps, as to start the next batch.
+- A lease belongs to no connection, so a worker may reconnect and then acknowledge. Leases go by the
+  machine's clock, and run on while the server is down.
+- A TAKE whose reply is lost still uses up a try.
+- An ACK that's late is still accepted until the server has noticed that the lease ran out.
+- Waiting workers are served in the order they asked. One that closes its sending side stops
+  waiting, and a shutdown answers them with NONE.
+- A forgotten batch's name can be used again, and its jobs still count in its parent. A FORGET that
+  fails or is cut off may have removed some of the nested batches, so send it again.
+- When memory is full, requests that add work are refused, and those that drain it still run.
+- A connection that's silent for an hour is closed.
