@@ -13,7 +13,7 @@ const page_size = 100
 pub const run_again = ""
 
 pub fn run(edit state: State, command: Command, now: Moment, chunk_size: ChunkSize) -> Text {
-  claim if (old state).awaits_all_members() { state.awaits_all_members() }
+  claim if (old state).is_valid() { state.is_valid() and state.follows(old state) }
 
   match command {
     :step(step) => run_step(edit state, step, own_batch: none)
@@ -37,7 +37,7 @@ pub fn run(edit state: State, command: Command, now: Moment, chunk_size: ChunkSi
 // The change that adds a job's children also removes the job, so no later delivery can add them
 // again.
 fn acknowledge(edit state: State, receipt: Receipt, steps: [Step]) -> Ending {
-  claim if (old state).awaits_all_members() { state.awaits_all_members() }
+  claim if (old state).is_valid() { state.is_valid() and state.follows(old state) }
 
   // Only the latest delivery of a running job can add children, and adding them ends that job.
   claim if not (old state).is_running(receipt) { fails and identical(state, old state) }
@@ -49,7 +49,7 @@ fn acknowledge(edit state: State, receipt: Receipt, steps: [Step]) -> Ending {
 }
 
 fn run_steps(edit state: State, steps: [Step], own_batch: BatchName?) {
-  claim if (old state).awaits_all_members() { state.awaits_all_members() }
+  claim state.builds_on(old state)
 
   for index, step in steps {
     run_step(edit state, step, own_batch) catch reason {
@@ -59,7 +59,7 @@ fn run_steps(edit state: State, steps: [Step], own_batch: BatchName?) {
 }
 
 fn run_step(edit state: State, step: Step, own_batch: BatchName?) {
-  claim if (old state).awaits_all_members() { state.awaits_all_members() }
+  claim state.builds_on(old state)
 
   match step {
     :open(batch, allowance, queue) => state.open_batch(batch, allowance, queue, own_batch)

@@ -9,6 +9,8 @@ pub fn State.open_batch(
   queue: QueueName,
   own_batch: BatchName?,
 ) {
+  claim @builds_on(old self)
+
   if @batches.has(name) { fail Rejection.exists }
   if parent_of(name) is some(parent) { @batch(parent).check_takes_members(own_batch == parent) }
   id = @new_id()
@@ -23,6 +25,8 @@ pub fn State.set_follow_up(
   queue: QueueName,
   payload: Payload,
 ) {
+  claim @builds_on(old self)
+
   var batch = @batch(name)
   batch.set_queue(verdict, queue)
   @payloads.put((batch.follow_up_id, verdict.name), payload)
@@ -30,6 +34,8 @@ pub fn State.set_follow_up(
 }
 
 pub fn State.seal(edit self, name: BatchName) {
+  claim @builds_on(old self)
+
   var batch = @batch(name)
   batch.seal()
   @batches.put(name, batch)
@@ -39,31 +45,54 @@ pub fn State.seal(edit self, name: BatchName) {
 // Finishes the batch if its time has come, and then each batch above it that was only waiting for
 // that.
 fn State.finish_if_settled(edit self, lowest: BatchName) {
-  claim if (old self).awaits_all_members() { @awaits_all_members() }
+  claim @builds_on(old self)
   claim every id: JobId {
     if @has_work(id) { (old self).has_work(id) }
   }
 
   var name = lowest
   loop {
-    invariant if (old self).awaits_all_members() { @awaits_all_members() }
+    invariant @builds_on(old self)
     invariant every id: JobId {
       if @has_work(id) { (old self).has_work(id) }
     }
 
-    var batch = @existing_batch(name)
-    verdict = batch.try_finish(@unsettled_members(name)) else return
-    @batches.put(name, batch)
-    @queue_follow_up(name, batch, verdict)
-
-    name = parent_of(name) else return
-    var parent = @existing_batch(name)
-    parent.count_nested(batch)
-    @batches.put(name, parent)
+    name = @finish_one(name) else return
   }
 }
 
+// Finishes the batch if its time has come, and then returns its parent, which has counted it.
+fn State.finish_one(edit self, name: BatchName) -> BatchName? {
+  claim @builds_on(old self)
+  claim every id: JobId {
+    if @has_work(id) { (old self).has_work(id) }
+  }
+
+  var batch = @existing_batch(name)
+  verdict = try batch.try_finish(@unsettled_members(name))
+  @batches.put(name, batch)
+  @queue_follow_up(name, batch, verdict)
+
+  parent_name = try parent_of(name)
+  var parent = @existing_batch(parent_name)
+  parent.count_nested(batch)
+  @batches.put(parent_name, parent)
+  parent_name
+}
+
 fn State.unsettled_members(self, name: BatchName) -> Size {
+  claim if result == 0 {
+    every id: JobId {
+      if @jobs.row(id) is some(job) and job.kind is :work(_) { job.batch != name }
+    }
+  }
+
+  claim if result == 0 {
+    every nested: BatchName {
+      if @has_unfinished(nested) { name_above(nested) != name }
+    }
+  }
+
   @jobs.count_by(it => it.member_of, name) + @batches.count_by(it => it.unfinished_in, name)
 }
 
@@ -78,7 +107,7 @@ fn State.queue_follow_up(edit self, name: BatchName, batch: Batch, verdict: Verd
 // Removes a finished batch and those beneath it, but not their follow-ups. Returns false if there's
 // more to remove.
 pub fn State.forget(edit self, top: BatchName, chunk_size: ChunkSize) -> Bool {
-  claim if (old self).awaits_all_members() { @awaits_all_members() }
+  claim if (old self).is_valid() { @is_valid() and @follows(old self) }
 
   if not @batch(top).stage.is_finished { fail Rejection.unfinished }
 

@@ -16,6 +16,8 @@ pub SweepIndexes is store.Indexes<BatchName, Sweep> {
 }
 
 pub fn State.cancel(edit self, top: BatchName, now: Moment, chunk_size: ChunkSize) {
+  claim @builds_on(old self)
+
   stage = @batch(top).stage
   if stage.is_canceled { return }
   if stage.is_finished { fail Rejection.finished }
@@ -28,11 +30,11 @@ pub fn State.cancel(edit self, top: BatchName, now: Moment, chunk_size: ChunkSiz
 pub fn State.due_sweeps(self) -> store.Times<BatchName> { @sweeps.times(it => it.due) }
 
 pub fn State.sweep(edit self, top: BatchName, chunk_size: ChunkSize) {
-  claim if (old self).awaits_all_members() { @awaits_all_members() }
+  claim @builds_on(old self)
 
   var work = 0
   while work < chunk_size {
-    invariant if (old self).awaits_all_members() { @awaits_all_members() }
+    invariant @builds_on(old self)
 
     if @batches.all_by(it => it.active_path).with_prefix(path_of(top)).limit(1).keys() is [name] {
       work += @mark_canceled(name)
@@ -51,6 +53,8 @@ pub fn State.sweep(edit self, top: BatchName, chunk_size: ChunkSize) {
 // This and the next return how much work they did. That's one, and one more for each batch that
 // they finished, whose follow-up took a turn.
 fn State.mark_canceled(edit self, name: BatchName) -> Int {
+  claim @builds_on(old self)
+
   earlier_turn = @last_turn
   var batch = @existing_batch(name)
   batch.cancel()
@@ -60,6 +64,8 @@ fn State.mark_canceled(edit self, name: BatchName) -> Int {
 }
 
 fn State.drop_canceled_job(edit self, id: JobId) -> Int {
+  claim if (old self).has_work(id) { @builds_on(old self) }
+
   earlier_turn = @last_turn
   @settle(id, @job(id), :canceled)
   1 + @last_turn - earlier_turn

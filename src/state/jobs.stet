@@ -11,6 +11,8 @@ pub fn State.add_job(
   payload: Payload,
   own_batch: BatchName?,
 ) {
+  claim @builds_on(old self)
+
   @batch(batch).check_takes_members(own_batch == batch)
   id = @new_id()
   kind = Kind.work(tries)
@@ -40,10 +42,12 @@ pub fn State.take_job(
   lease_end: Moment,
   chunk_size: ChunkSize,
 ) -> Taken {
-  claim if (old self).awaits_all_members() { @awaits_all_members() }
+  claim @builds_on(old self)
 
   var work = 0
   while work < chunk_size {
+    invariant @builds_on(old self)
+
     [id] = @jobs.all_by(it => it.waiting_in).under(queue).limit(1).keys() else return :empty
     var job = @job(id)
     if @is_canceled(job) {
@@ -61,13 +65,15 @@ pub fn State.take_job(
 }
 
 pub fn State.extend_lease(edit self, receipt: Receipt, lease_end: Moment) {
+  claim @builds_on(old self)
+
   var job = @held_job(receipt)
   job.extend(lease_end)
   @jobs.put(receipt.job, job)
 }
 
 pub fn State.acknowledge(edit self, receipt: Receipt) -> Ending {
-  claim if (old self).awaits_all_members() { @awaits_all_members() }
+  claim if (old self).is_valid() { @is_valid() and @follows(old self) }
   claim if succeeds { not @has_work(receipt.job) }
 
   job = @held_job(receipt)
@@ -78,6 +84,8 @@ pub fn State.acknowledge(edit self, receipt: Receipt) -> Ending {
 
 // Returns none if the job went to the back of its queue for another try.
 pub fn State.fail_job(edit self, receipt: Receipt) -> Ending? {
+  claim @builds_on(old self)
+
   var job = @held_job(receipt)
   if job.has_tries_left() and not @is_canceled(job) {
     job.requeue(@next_turn())
@@ -94,13 +102,16 @@ pub fn State.lease_ends(self) -> store.Times<JobId> { @jobs.times(it => it.lease
 
 // A lease that runs out counts as a failed try.
 pub fn State.expire_lease(edit self, id: JobId) {
+  claim @builds_on(old self)
+
   _ = @fail_job(Receipt { job: id, attempt: @job(id).attempt }) catch _ {
     panic("a job whose lease is due is running")
   }
 }
 
 fn State.settle(edit self, id: JobId, job: Job, ending: Ending) {
-  claim if (old self).awaits_all_members() { @awaits_all_members() }
+  proved require @jobs.row(id) == job
+  claim if job.kind is :work(_) { @builds_on(old self) }
 
   @jobs.remove(id)
   @payloads.remove((id, job.kind.label()))

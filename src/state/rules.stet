@@ -15,30 +15,12 @@ pub State is saved_state.Stored {
     tx.guard_rule("a job that has settled never comes back", ids_are_new(before, after))
     tx.guard_rule("nothing starts in a canceled batch", canceled_work_stops(before, after))
 
-    // Every change keeps this true, and it's true of a new server.
+    // Every change is proved to keep the promises in promises.stet.
     if not tx.skips_proof {
-      proved require if before.awaits_all_members() { after.awaits_all_members() }
+      proved require if before.is_valid() { after.is_valid() and after.follows(before) }
     }
   }
 }
-
-// Every unsettled job, and every unfinished nested batch, is in a batch that hasn't finished. So
-// nothing is unsettled at any depth beneath one that has.
-pub spec fn State.awaits_all_members(self) -> Bool {
-  jobs_are_awaited = every id: JobId {
-    if @jobs.row(id) is some(job) and job.kind is :work(_) { @has_unfinished(job.batch) }
-  }
-
-  jobs_are_awaited and every name: BatchName {
-    if @has_unfinished(name) and name_above(name) is some(parent) { @has_unfinished(parent) }
-  }
-}
-
-spec fn State.has_unfinished(self, name: BatchName) -> Bool {
-  @batches.row(name) is some(batch) and not batch.stage.is_finished
-}
-
-pub proof fn new_state_awaits_all_members() { claim State {}.awaits_all_members() }
 
 fn none_finishes_early(before: State, after: State) -> Bool {
   batches_are_sound = after.batches.all_changes(before.batches, (name, _, _) => {

@@ -1,0 +1,134 @@
+// What's proved of every change, whatever makes it: from a valid state, it leads to a valid state
+// that follows it. None of this runs, and none of it uses the methods that make the changes.
+part of state
+
+// ## What's true of every saved state
+
+pub spec fn State.is_valid(self) -> Bool { @awaits_all_members() and @has_distinct_ids() }
+
+pub proof fn new_state_is_valid() { claim State {}.is_valid() }
+
+// Every unsettled job, and every unfinished nested batch, is in a batch that hasn't finished. So
+// nothing is unsettled at any depth beneath one that has.
+spec fn State.awaits_all_members(self) -> Bool {
+  jobs_are_awaited = every id: JobId {
+    if @jobs.row(id) is some(job) and job.kind is :work(_) { @has_unfinished(job.batch) }
+  }
+
+  jobs_are_awaited and every name: BatchName {
+    if @has_unfinished(name) and name_above(name) is some(parent) { @has_unfinished(parent) }
+  }
+}
+
+spec fn State.has_unfinished(self, name: BatchName) -> Bool {
+  @batches.row(name) is some(batch) and not batch.stage.is_finished
+}
+
+// Each id in use has been issued, and an unfinished batch has the id of its follow-up to itself.
+spec fn State.has_distinct_ids(self) -> Bool {
+  jobs_are_issued = every id: JobId {
+    if @has_job(id) { Int(id) <= @last_id }
+  }
+
+  reserved_are_free = every name: BatchName {
+    if @reserved_id(name) is some(id) { Int(id) <= @last_id and not @has_job(id) }
+  }
+
+  jobs_are_issued and reserved_are_free and every name: BatchName {
+    every other: BatchName {
+      if @reserved_id(name) is some(id) and @reserved_id(other) == id { name == other }
+    }
+  }
+}
+
+pub spec fn State.has_job(self, id: JobId) -> Bool { @jobs.row(id) is not none }
+
+// The id that a batch has set aside for its follow-up, until it finishes.
+spec fn State.reserved_id(self, name: BatchName) -> JobId? {
+  if @batches.row(name) is some(batch) and not batch.stage.is_finished {
+    batch.follow_up_id
+  } else {
+    none
+  }
+}
+
+// ## What's true of every change
+
+pub spec fn State.follows(self, before: State) -> Bool {
+  before.last_id <= @last_id
+    and @batches_follow(before)
+    and @jobs_follow(before)
+    and @queues_follow_ups(before)
+}
+
+// A new batch has a new id, and keeps it. One that has finished never changes, and no other is
+// removed.
+spec fn State.batches_follow(self, before: State) -> Bool {
+  every name: BatchName {
+    match (before.batches.row(name), @batches.row(name)) {
+      (none, none) => true
+      (none, some(later)) => Int(later.follow_up_id) > before.last_id
+      (some(earlier), none) => earlier.stage.is_finished
+      (some(earlier), some(later)) => if earlier.stage.is_finished {
+        later == earlier
+      } else {
+        later.follow_up_id == earlier.follow_up_id and later.allowance == earlier.allowance
+      }
+    }
+  }
+}
+
+// A job stays what it was. A new one is either work with a new id, or the follow-up of a batch that
+// has just finished.
+spec fn State.jobs_follow(self, before: State) -> Bool {
+  every id: JobId {
+    if @jobs.row(id) is some(job) {
+      if before.jobs.row(id) is some(earlier) {
+        job.kind == earlier.kind and job.batch == earlier.batch and job.queue == earlier.queue
+      } else if job.kind is :work(_) {
+        Int(id) > before.last_id
+      } else {
+        @has_just_finished(job.batch, before) and @batches.row(job.batch)?.follow_up_id == id
+      }
+    }
+  }
+}
+
+// The change that finishes a batch queues the follow-up that it earned, in that follow-up's queue.
+spec fn State.queues_follow_ups(self, before: State) -> Bool {
+  every name: BatchName {
+    if @has_just_finished(name, before) and @batches.row(name) is some(batch) {
+      @jobs.row(batch.follow_up_id) is some(job)
+        and job.batch == name
+        and if batch.stage is :succeeded {
+          job.kind == :follow_up(:success) and job.queue == batch.success_queue
+        } else {
+          job.kind == :follow_up(:failure) and job.queue == batch.failure_queue
+        }
+    }
+  }
+}
+
+spec fn State.has_finished(self, name: BatchName) -> Bool {
+  @batches.row(name) is some(batch) and batch.stage.is_finished
+}
+
+spec fn State.has_just_finished(self, name: BatchName, before: State) -> Bool {
+  @has_finished(name) and not before.has_finished(name)
+}
+
+// ## The harm that those rule out
+
+// No job has this id, and no batch is keeping it for a follow-up.
+pub spec fn State.is_spent(self, id: JobId) -> Bool {
+  Int(id) <= @last_id and not @has_job(id) and every name: BatchName { @reserved_id(name) != id }
+}
+
+// A job that has left never comes back, however many changes follow. So no parent is acknowledged
+// twice, and no follow-up is queued twice, even if its batch's name is forgotten and used again.
+pub proof fn nothing_comes_back(before: State, after: State, id: JobId) {
+  require before.is_valid(), after.follows(before)
+
+  claim if before.has_job(id) and not after.has_job(id) { after.is_spent(id) }
+  claim if before.is_spent(id) { after.is_spent(id) }
+}
