@@ -60,6 +60,12 @@ pub fn Batch.new(allowance: Allowance, queue: QueueName, follow_up_id: JobId) ->
   Batch { allowance, follow_up_id, success_queue: queue, failure_queue: queue }
 }
 
+// The same batch, except that it may have been canceled.
+pub spec fn Batch.is_view_of(self, stored: Batch) -> Bool {
+  self == stored
+    or (stored.stage is :open | :sealed and self == Batch { ..stored, stage: :canceling })
+}
+
 pub fn Batch.check_open(self) {
   match @stage {
     :open => {}

@@ -1,8 +1,8 @@
 // Carries out requests on the State, and words their replies. Nothing here waits.
-import ./job { Ending, Receipt }
+import ./job { Ending, Receipt, Verdict }
 import ./protocol { Command, Query, Step }
 import ./rejection { StepRejection }
-import ./state { ChunkSize, Report, State, Taken }
+import ./state { ChunkSize, Leeway, Message, Report, State, Taken }
 import ./values { BatchName }
 
 pub const no_job = "NONE"
@@ -14,6 +14,9 @@ pub const run_again = ""
 
 pub fn run(edit state: State, command: Command, now: Moment, chunk_size: ChunkSize) -> Text {
   claim if (old state).is_valid() { state.is_valid() and state.follows(old state) }
+  claim if (old state).is_valid() and command is not :step(_) | :group(_) | :ack(..) {
+    state.registers_nothing(old state)
+  }
 
   match command {
     :step(step) => run_step(edit state, step, own_batch: none)
@@ -49,9 +52,11 @@ fn acknowledge(edit state: State, receipt: Receipt, steps: [Step]) -> Ending {
 }
 
 fn run_steps(edit state: State, steps: [Step], own_batch: BatchName?) {
-  claim state.builds_on(old state)
+  claim state.builds_within(old state, Leeway { may_register: true })
 
   for index, step in steps {
+    invariant state.builds_within(old state, Leeway { may_register: true })
+
     run_step(edit state, step, own_batch) catch reason {
       fail StepRejection { step: index + 1, reason }
     }
@@ -59,7 +64,18 @@ fn run_steps(edit state: State, steps: [Step], own_batch: BatchName?) {
 }
 
 fn run_step(edit state: State, step: Step, own_batch: BatchName?) {
-  claim state.builds_on(old state)
+  claim state.builds_within(old state, Leeway { may_register: step is :on(..) })
+
+  // OPEN and ON register what they were sent.
+  claim if succeeds and step is :on(batch, verdict, queue, payload) {
+    state.follow_up_for(batch, verdict) == Message { queue, payload }
+  }
+
+  claim if succeeds and step is :open(batch, _, queue) {
+    every verdict: Verdict {
+      state.follow_up_for(batch, verdict) == Message { queue, payload: "" }
+    }
+  }
 
   match step {
     :open(batch, allowance, queue) => state.open_batch(batch, allowance, queue, own_batch)

@@ -10,6 +10,11 @@ pub fn State.open_batch(
   own_batch: BatchName?,
 ) {
   claim @builds_on(old self)
+  claim every verdict: Verdict {
+    if succeeds {
+      @follow_up_for(name, verdict) == Message { queue, payload: "" }
+    }
+  }
 
   if @batches.has(name) { fail Rejection.exists }
   if parent_of(name) is some(parent) { @batch(parent).check_takes_members(own_batch == parent) }
@@ -25,7 +30,17 @@ pub fn State.set_follow_up(
   queue: QueueName,
   payload: Payload,
 ) {
-  claim @builds_on(old self)
+  claim @builds_within(old self, Leeway { may_register: true })
+
+  // It replaces that one follow-up, and no other.
+  claim if succeeds { @follow_up_for(name, verdict) == Message { queue, payload } }
+  claim every other: BatchName {
+    every earned: Verdict {
+      if (old self).is_valid() and @has_unfinished(other) and (other, earned) != (name, verdict) {
+        @follow_up_for(other, earned) == (old self).follow_up_for(other, earned)
+      }
+    }
+  }
 
   var batch = @batch(name)
   batch.set_queue(verdict, queue)
@@ -77,6 +92,9 @@ fn State.finish_one(edit self, name: BatchName) -> BatchName? {
   var parent = @existing_batch(parent_name)
   parent.count_nested(batch)
   @batches.put(parent_name, parent)
+  prove if (old self).is_valid() { @awaits_all_members() }
+  prove if (old self).is_valid() { @has_distinct_ids() }
+  prove if (old self).is_valid() { @has_payloads() }
   parent_name
 }
 
@@ -97,6 +115,18 @@ fn State.unsettled_members(self, name: BatchName) -> Size {
 }
 
 fn State.queue_follow_up(edit self, name: BatchName, batch: Batch, verdict: Verdict) {
+  claim identical(@batches, old @batches) and @last_id == old @last_id
+  claim @jobs.differs_only_at(old @jobs, batch.follow_up_id)
+  claim @jobs.row(batch.follow_up_id) is some(job)
+    and job.kind == :follow_up(verdict)
+    and job.batch == name
+    and job.queue == batch.queue_for(verdict)
+  claim every key: (JobId, Text) {
+    if key.0 != batch.follow_up_id or key.1 == verdict.name {
+      @payloads.row(key) == (old @payloads).row(key)
+    }
+  }
+
   id = batch.follow_up_id
   @jobs.insert(id, Job(:follow_up(verdict), name, batch.queue_for(verdict), @next_turn()))
   for unused in Verdict.all {
@@ -107,7 +137,9 @@ fn State.queue_follow_up(edit self, name: BatchName, batch: Batch, verdict: Verd
 // Removes a finished batch and those beneath it, but not their follow-ups. Returns false if there's
 // more to remove.
 pub fn State.forget(edit self, top: BatchName, chunk_size: ChunkSize) -> Bool {
-  claim if (old self).is_valid() { @is_valid() and @follows(old self) }
+  claim if (old self).is_valid() {
+    @is_valid() and @follows(old self) and @registers_nothing(old self)
+  }
 
   if not @batch(top).stage.is_finished { fail Rejection.unfinished }
 
@@ -130,6 +162,11 @@ fn State.remove_batch(edit self, name: BatchName) {
 // Returns a batch as clients see it. It's canceled as soon as any batch above it is, even if the
 // sweep hasn't reached its row.
 pub fn State.batch(self, name: BatchName) -> Batch {
+  claim fails == (@batches.row(name) is none)
+  claim if succeeds {
+    @batches.row(name) is some(stored) and result.is_view_of(stored)
+  }
+
   var batch = @batches.get(name) else fail Rejection.missing
   if batch.stage is :open | :sealed and @has_canceled_ancestor(name) { batch.cancel() }
   batch

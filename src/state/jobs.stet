@@ -44,6 +44,11 @@ pub fn State.take_job(
 ) -> Taken {
   claim @builds_on(old self)
 
+  // A worker gets a job of the queue that it asked for, with that job's payload.
+  claim if result is :delivery(id, job, payload) {
+    @jobs.row(id) == job and @message_of(id) == Message { queue, payload }
+  }
+
   var work = 0
   while work < chunk_size {
     invariant @builds_on(old self)

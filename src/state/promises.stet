@@ -4,7 +4,9 @@ part of state
 
 // ## What's true of every saved state
 
-pub spec fn State.is_valid(self) -> Bool { @awaits_all_members() and @has_distinct_ids() }
+pub spec fn State.is_valid(self) -> Bool {
+  @awaits_all_members() and @has_distinct_ids() and @has_payloads()
+}
 
 pub proof fn new_state_is_valid() { claim State {}.is_valid() }
 
@@ -41,6 +43,33 @@ spec fn State.has_distinct_ids(self) -> Bool {
   }
 }
 
+spec fn State.has_payloads(self) -> Bool {
+  jobs_have_one = every id: JobId {
+    if @has_job(id) { @message_of(id)?.payload is not none }
+  }
+
+  jobs_have_one and every name: BatchName {
+    every verdict: Verdict {
+      if @has_unfinished(name) { @follow_up_for(name, verdict)?.payload is not none }
+    }
+  }
+}
+
+pub spec data Message { queue: QueueName, payload: Payload? }
+
+// Where a job is delivered, and what it says.
+pub spec fn State.message_of(self, id: JobId) -> Message? {
+  job = try @jobs.row(id)
+  Message { queue: job.queue, payload: @payloads.row((id, job.kind.label())) }
+}
+
+// What a batch has registered for a verdict.
+pub spec fn State.follow_up_for(self, name: BatchName, verdict: Verdict) -> Message? {
+  batch = try @batches.row(name)
+  queue = if verdict is :success { batch.success_queue } else { batch.failure_queue }
+  Message { queue, payload: @payloads.row((batch.follow_up_id, verdict.name)) }
+}
+
 pub spec fn State.has_job(self, id: JobId) -> Bool { @jobs.row(id) is not none }
 
 // The id that a batch has set aside for its follow-up, until it finishes.
@@ -59,10 +88,18 @@ pub spec fn State.follows(self, before: State) -> Bool {
     and @batches_follow(before)
     and @jobs_follow(before)
     and @queues_follow_ups(before)
+    and every name: BatchName {
+      if not before.is_open(name) { @keeps_follow_ups(before, name) }
+    }
 }
 
-// A new batch has a new id, and keeps it. One that has finished never changes, and no other is
-// removed.
+// The rule for a change that has no ON in it.
+pub spec fn State.registers_nothing(self, before: State) -> Bool {
+  every name: BatchName { @keeps_follow_ups(before, name) }
+}
+
+// A new batch has a new id, and keeps it. It's never reopened or uncanceled. One that has finished
+// never changes, and no other is removed.
 spec fn State.batches_follow(self, before: State) -> Bool {
   every name: BatchName {
     match (before.batches.row(name), @batches.row(name)) {
@@ -72,7 +109,10 @@ spec fn State.batches_follow(self, before: State) -> Bool {
       (some(earlier), some(later)) => if earlier.stage.is_finished {
         later == earlier
       } else {
-        later.follow_up_id == earlier.follow_up_id and later.allowance == earlier.allowance
+        later.follow_up_id == earlier.follow_up_id
+          and later.allowance == earlier.allowance
+          and (later.stage is not :open or earlier.stage is :open)
+          and (later.stage.is_canceled or not earlier.stage.is_canceled)
       }
     }
   }
@@ -84,7 +124,9 @@ spec fn State.jobs_follow(self, before: State) -> Bool {
   every id: JobId {
     if @jobs.row(id) is some(job) {
       if before.jobs.row(id) is some(earlier) {
-        job.kind == earlier.kind and job.batch == earlier.batch and job.queue == earlier.queue
+        job.kind == earlier.kind
+          and job.batch == earlier.batch
+          and @message_of(id) == before.message_of(id)
       } else if job.kind is :work(_) {
         Int(id) > before.last_id
       } else {
@@ -94,20 +136,37 @@ spec fn State.jobs_follow(self, before: State) -> Bool {
   }
 }
 
-// The change that finishes a batch queues the follow-up that it earned, in that follow-up's queue.
+// The change that finishes a batch queues the follow-up that it earned, as that was registered.
 spec fn State.queues_follow_ups(self, before: State) -> Bool {
   every name: BatchName {
     if @has_just_finished(name, before) and @batches.row(name) is some(batch) {
       @jobs.row(batch.follow_up_id) is some(job)
         and job.batch == name
-        and if batch.stage is :succeeded {
-          job.kind == :follow_up(:success) and job.queue == batch.success_queue
-        } else {
-          job.kind == :follow_up(:failure) and job.queue == batch.failure_queue
-        }
+        and job.kind == :follow_up(verdict_of(batch))
+        and @message_of(batch.follow_up_id) == @follow_up_for(name, verdict_of(batch))
     }
   }
 }
+
+spec fn verdict_of(batch: Batch) -> Verdict {
+  if batch.stage is :succeeded { :success } else { :failure }
+}
+
+// What a batch had registered is still there, apart from a follow-up that it didn't earn.
+pub spec fn State.keeps_follow_ups(self, before: State, name: BatchName) -> Bool {
+  every verdict: Verdict {
+    if before.has_unfinished(name) and @may_send(name, verdict) {
+      @follow_up_for(name, verdict) == before.follow_up_for(name, verdict)
+    }
+  }
+}
+
+spec fn State.may_send(self, name: BatchName, verdict: Verdict) -> Bool {
+  @batches.row(name) is some(batch)
+    and (not batch.stage.is_finished or verdict_of(batch) == verdict)
+}
+
+pub spec fn State.is_open(self, name: BatchName) -> Bool { @batches.row(name)?.stage == :open }
 
 spec fn State.has_finished(self, name: BatchName) -> Bool {
   @batches.row(name) is some(batch) and batch.stage.is_finished
