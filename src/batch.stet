@@ -110,6 +110,7 @@ pub fn Batch.cancel(edit self) {
 
 pub fn Batch.count_job(edit self, ending: Ending) {
   require not @stage.is_finished
+  require (ending is :canceled) == @stage.is_canceled
 
   match ending {
     :succeeded => @tally.succeeded += 1

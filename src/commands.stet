@@ -13,10 +13,7 @@ const page_size = 100
 pub const run_again = ""
 
 pub fn run(edit state: State, command: Command, now: Moment, chunk_size: ChunkSize) -> Text {
-  claim if (old state).is_valid() { state.is_valid() and state.follows(old state) }
-  claim if (old state).is_valid() and command is not :step(_) | :group(_) | :ack(..) {
-    state.registers_nothing(old state)
-  }
+  claim state.keeps_promises(old state, leeway_of(command))
 
   match command {
     :step(step) => run_step(edit state, step, own_batch: none)
@@ -37,10 +34,31 @@ pub fn run(edit state: State, command: Command, now: Moment, chunk_size: ChunkSi
   "OK"
 }
 
+// What each command may do. So only ON replaces a follow-up, and only an ACK counts a success.
+spec fn leeway_of(command: Command) -> Leeway {
+  match command {
+    :step(step) => leeway_of_step(step)
+    :group(_) => Leeway { registers: true, adds: true }
+    :cancel(_) | :take_job(..) => Leeway { drops: true }
+    :forget(_) => Leeway {}
+    :extend(receipt, _) => Leeway.answering(receipt.job, :extension)
+    :ack(receipt, _) => leeway_of_ack(receipt)
+    :fail_job(receipt) => Leeway.answering(receipt.job, :failure)
+  }
+}
+
+spec fn leeway_of_step(step: Step) -> Leeway {
+  Leeway { registers: step is :on(..), adds: step is :add(..) }
+}
+
+spec fn leeway_of_ack(receipt: Receipt) -> Leeway {
+  Leeway { ..Leeway.answering(receipt.job, :success), registers: true, adds: true }
+}
+
 // The change that adds a job's children also removes the job, so no later delivery can add them
 // again.
 fn acknowledge(edit state: State, receipt: Receipt, steps: [Step]) -> Ending {
-  claim if (old state).is_valid() { state.is_valid() and state.follows(old state) }
+  claim state.builds_on(old state, leeway_of_ack(receipt))
 
   // Only the latest delivery of a running job can add children, and adding them ends that job.
   claim if not (old state).is_running(receipt) { fails and identical(state, old state) }
@@ -52,10 +70,10 @@ fn acknowledge(edit state: State, receipt: Receipt, steps: [Step]) -> Ending {
 }
 
 fn run_steps(edit state: State, steps: [Step], own_batch: BatchName?) {
-  claim state.builds_within(old state, Leeway { may_register: true })
+  claim state.builds_on(old state, Leeway { registers: true, adds: true })
 
   for index, step in steps {
-    invariant state.builds_within(old state, Leeway { may_register: true })
+    invariant state.builds_on(old state, Leeway { registers: true, adds: true })
 
     run_step(edit state, step, own_batch) catch reason {
       fail StepRejection { step: index + 1, reason }
@@ -64,7 +82,7 @@ fn run_steps(edit state: State, steps: [Step], own_batch: BatchName?) {
 }
 
 fn run_step(edit state: State, step: Step, own_batch: BatchName?) {
-  claim state.builds_within(old state, Leeway { may_register: step is :on(..) })
+  claim state.builds_on(old state, leeway_of_step(step))
 
   // OPEN and ON register what they were sent.
   claim if succeeds and step is :on(batch, verdict, queue, payload) {

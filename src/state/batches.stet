@@ -9,7 +9,7 @@ pub fn State.open_batch(
   queue: QueueName,
   own_batch: BatchName?,
 ) {
-  claim @builds_on(old self)
+  claim @builds_on(old self, Leeway {})
   claim every verdict: Verdict {
     if succeeds {
       @follow_up_for(name, verdict) == Message { queue, payload: "" }
@@ -30,7 +30,7 @@ pub fn State.set_follow_up(
   queue: QueueName,
   payload: Payload,
 ) {
-  claim @builds_within(old self, Leeway { may_register: true })
+  claim @builds_on(old self, Leeway { registers: true })
 
   // It replaces that one follow-up, and no other.
   claim if succeeds { @follow_up_for(name, verdict) == Message { queue, payload } }
@@ -49,7 +49,7 @@ pub fn State.set_follow_up(
 }
 
 pub fn State.seal(edit self, name: BatchName) {
-  claim @builds_on(old self)
+  claim @builds_on(old self, Leeway {})
 
   var batch = @batch(name)
   batch.seal()
@@ -60,14 +60,14 @@ pub fn State.seal(edit self, name: BatchName) {
 // Finishes the batch if its time has come, and then each batch above it that was only waiting for
 // that.
 fn State.finish_if_settled(edit self, lowest: BatchName) {
-  claim @builds_on(old self)
+  claim @builds_on(old self, Leeway {})
   claim every id: JobId {
     if @has_work(id) { (old self).has_work(id) }
   }
 
   var name = lowest
   loop {
-    invariant @builds_on(old self)
+    invariant @builds_on(old self, Leeway {})
     invariant every id: JobId {
       if @has_work(id) { (old self).has_work(id) }
     }
@@ -78,7 +78,7 @@ fn State.finish_if_settled(edit self, lowest: BatchName) {
 
 // Finishes the batch if its time has come, and then returns its parent, which has counted it.
 fn State.finish_one(edit self, name: BatchName) -> BatchName? {
-  claim @builds_on(old self)
+  claim @builds_on(old self, Leeway {})
   claim every id: JobId {
     if @has_work(id) { (old self).has_work(id) }
   }
@@ -137,15 +137,17 @@ fn State.queue_follow_up(edit self, name: BatchName, batch: Batch, verdict: Verd
 // Removes a finished batch and those beneath it, but not their follow-ups. Returns false if there's
 // more to remove.
 pub fn State.forget(edit self, top: BatchName, chunk_size: ChunkSize) -> Bool {
-  claim if (old self).is_valid() {
-    @is_valid() and @follows(old self) and @registers_nothing(old self)
-  }
+  claim @keeps_promises(old self, Leeway {}) by { forgetting_is_harmless(old self, self) }
 
   if not @batch(top).stage.is_finished { fail Rejection.unfinished }
 
   // A name sorts after its parent's, so going backward leaves no batch without one.
   nested = @batches.all().with_prefix(path_of(top)).reversed().limit(chunk_size).keys()
-  for name in nested { @remove_batch(name) }
+  for name in nested {
+    invariant @only_forgets(old self)
+
+    @remove_batch(name)
+  }
 
   if nested.size == chunk_size { return false }
   @remove_batch(top)

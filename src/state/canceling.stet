@@ -16,7 +16,7 @@ pub SweepIndexes is store.Indexes<BatchName, Sweep> {
 }
 
 pub fn State.cancel(edit self, top: BatchName, now: Moment, chunk_size: ChunkSize) {
-  claim @builds_on(old self)
+  claim @builds_on(old self, Leeway { drops: true })
 
   stage = @batch(top).stage
   if stage.is_canceled { return }
@@ -30,11 +30,11 @@ pub fn State.cancel(edit self, top: BatchName, now: Moment, chunk_size: ChunkSiz
 pub fn State.due_sweeps(self) -> store.Times<BatchName> { @sweeps.times(it => it.due) }
 
 pub fn State.sweep(edit self, top: BatchName, chunk_size: ChunkSize) {
-  claim @builds_on(old self)
+  claim @builds_on(old self, Leeway { drops: true })
 
   var work = 0
   while work < chunk_size {
-    invariant @builds_on(old self)
+    invariant @builds_on(old self, Leeway { drops: true })
 
     if @batches.all_by(it => it.active_path).with_prefix(path_of(top)).limit(1).keys() is [name] {
       work += @mark_canceled(name)
@@ -53,7 +53,7 @@ pub fn State.sweep(edit self, top: BatchName, chunk_size: ChunkSize) {
 // This and the next return how much work they did. That's one, and one more for each batch that
 // they finished, whose follow-up took a turn.
 fn State.mark_canceled(edit self, name: BatchName) -> Int {
-  claim @builds_on(old self)
+  claim @builds_on(old self, Leeway {})
 
   earlier_turn = @last_turn
   var batch = @existing_batch(name)
@@ -64,7 +64,8 @@ fn State.mark_canceled(edit self, name: BatchName) -> Int {
 }
 
 fn State.drop_canceled_job(edit self, id: JobId) -> Int {
-  claim if (old self).has_work(id) { @builds_on(old self) }
+  proved require @jobs.row(id) is some(job) and job.kind is :work(_) and job.progress is :waiting(_)
+  claim @builds_on(old self, Leeway { drops: true })
 
   earlier_turn = @last_turn
   @settle(id, @job(id), :canceled)

@@ -11,7 +11,7 @@ pub fn State.add_job(
   payload: Payload,
   own_batch: BatchName?,
 ) {
-  claim @builds_on(old self)
+  claim @builds_on(old self, Leeway { adds: true })
 
   @batch(batch).check_takes_members(own_batch == batch)
   id = @new_id()
@@ -42,7 +42,7 @@ pub fn State.take_job(
   lease_end: Moment,
   chunk_size: ChunkSize,
 ) -> Taken {
-  claim @builds_on(old self)
+  claim @builds_on(old self, Leeway { drops: true })
 
   // A worker gets a job of the queue that it asked for, with that job's payload.
   claim if result is :delivery(id, job, payload) {
@@ -51,7 +51,7 @@ pub fn State.take_job(
 
   var work = 0
   while work < chunk_size {
-    invariant @builds_on(old self)
+    invariant @builds_on(old self, Leeway { drops: true })
 
     [id] = @jobs.all_by(it => it.waiting_in).under(queue).limit(1).keys() else return :empty
     var job = @job(id)
@@ -70,7 +70,7 @@ pub fn State.take_job(
 }
 
 pub fn State.extend_lease(edit self, receipt: Receipt, lease_end: Moment) {
-  claim @builds_on(old self)
+  claim @builds_on(old self, Leeway.answering(receipt.job, :extension))
 
   var job = @held_job(receipt)
   job.extend(lease_end)
@@ -78,7 +78,7 @@ pub fn State.extend_lease(edit self, receipt: Receipt, lease_end: Moment) {
 }
 
 pub fn State.acknowledge(edit self, receipt: Receipt) -> Ending {
-  claim if (old self).is_valid() { @is_valid() and @follows(old self) }
+  claim @builds_on(old self, Leeway.answering(receipt.job, :success))
   claim if succeeds { not @has_work(receipt.job) }
 
   job = @held_job(receipt)
@@ -89,7 +89,7 @@ pub fn State.acknowledge(edit self, receipt: Receipt) -> Ending {
 
 // Returns none if the job went to the back of its queue for another try.
 pub fn State.fail_job(edit self, receipt: Receipt) -> Ending? {
-  claim @builds_on(old self)
+  claim @builds_on(old self, Leeway.answering(receipt.job, :failure))
 
   var job = @held_job(receipt)
   if job.has_tries_left() and not @is_canceled(job) {
@@ -107,7 +107,7 @@ pub fn State.lease_ends(self) -> store.Times<JobId> { @jobs.times(it => it.lease
 
 // A lease that runs out counts as a failed try.
 pub fn State.expire_lease(edit self, id: JobId) {
-  claim @builds_on(old self)
+  claim @builds_on(old self, Leeway.answering(id, :failure))
 
   _ = @fail_job(Receipt { job: id, attempt: @job(id).attempt }) catch _ {
     panic("a job whose lease is due is running")
@@ -116,16 +116,28 @@ pub fn State.expire_lease(edit self, id: JobId) {
 
 fn State.settle(edit self, id: JobId, job: Job, ending: Ending) {
   proved require @jobs.row(id) == job
-  claim if job.kind is :work(_) { @builds_on(old self) }
+  claim every leeway: Leeway {
+    if leeway.lets_end(id, job, ending) { @builds_on(old self, leeway) }
+  }
+
+  if @count_out(id, job, ending) is some(name) { @finish_if_settled(name) }
+}
+
+// Removes a job, and returns the batch that has counted it.
+fn State.count_out(edit self, id: JobId, job: Job, ending: Ending) -> BatchName? {
+  proved require @jobs.row(id) == job
+  claim every leeway: Leeway {
+    if leeway.lets_end(id, job, ending) { @builds_on(old self, leeway) }
+  }
 
   @jobs.remove(id)
   @payloads.remove((id, job.kind.label()))
 
-  name = job.member_of() else return
+  name = try job.member_of()
   var batch = @existing_batch(name)
   batch.count_job(ending)
   @batches.put(name, batch)
-  @finish_if_settled(name)
+  name
 }
 
 fn State.job(self, id: JobId) -> Job { @jobs.get(id) else panic("an indexed job exists") }

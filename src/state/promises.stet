@@ -93,11 +93,6 @@ pub spec fn State.follows(self, before: State) -> Bool {
     }
 }
 
-// The rule for a change that has no ON in it.
-pub spec fn State.registers_nothing(self, before: State) -> Bool {
-  every name: BatchName { @keeps_follow_ups(before, name) }
-}
-
 // A new batch has a new id, and keeps it. It's never reopened or uncanceled. One that has finished
 // never changes, and no other is removed.
 spec fn State.batches_follow(self, before: State) -> Bool {
@@ -174,6 +169,73 @@ spec fn State.has_finished(self, name: BatchName) -> Bool {
 
 spec fn State.has_just_finished(self, name: BatchName, before: State) -> Bool {
   @has_finished(name) and not before.has_finished(name)
+}
+
+// ## What depends on the request
+
+// What a change may do that others may not.
+pub spec data Leeway {
+  registers: Bool = false,  // Replace the follow-ups of an open batch.
+  adds: Bool = false,       // Add work.
+  drops: Bool = false,      // Drop the waiting jobs of a canceled batch.
+  answer: Answer? = none,   // End or extend one delivery.
+}
+
+// A lease that runs out is a `failure`.
+pub spec type Word = success | failure | extension
+pub spec data Answer { job: JobId, word: Word }
+
+pub spec fn Leeway.answering(job: JobId, word: Word) -> Leeway {
+  Leeway { answer: Answer { job, word } }
+}
+
+pub spec fn State.keeps_promises(self, before: State, leeway: Leeway) -> Bool {
+  if not before.is_valid() { return true }
+  @is_valid() and @follows(before) and @stays_within(before, leeway)
+}
+
+spec fn State.stays_within(self, before: State, leeway: Leeway) -> Bool {
+  follow_ups_are_kept = every name: BatchName {
+    leeway.registers or @keeps_follow_ups(before, name)
+  }
+
+  // A running job is left alone until it's answered, and a job only leaves by being settled.
+  follow_ups_are_kept and every id: JobId {
+    match (before.jobs.row(id), @jobs.row(id)) {
+      (none, none) => true
+      (none, some(job)) => leeway.adds or job.kind is :follow_up(_)
+      (some(job), some(later)) =>
+        later == job or job.progress is :waiting(_) or leeway.answer?.job == id
+      (some(job), none) => if @is_marked(job.batch) and job.kind is :work(_) {
+        leeway.lets_end(id, job, :canceled)
+      } else {
+        leeway.lets_end(id, job, :succeeded) or leeway.lets_end(id, job, :failed)
+      }
+    }
+  }
+}
+
+// How a job may end. Only its ACK ends a follow-up.
+spec fn Leeway.lets_end(self, id: JobId, job: Job, ending: Ending) -> Bool {
+  if job.progress is :waiting(_) {
+    return @drops and ending is :canceled and job.kind is :work(_)
+  }
+
+  match ending {
+    :succeeded => @answer == Answer { job: id, word: :success }
+    :failed => @answer == Answer { job: id, word: :failure }
+      and job.kind is :work(tries)
+      and job.attempt >= tries
+    :canceled => @answer is some(answer)
+      and answer.job == id
+      and answer.word is not :extension
+      and job.kind is :work(_)
+  }
+}
+
+// Whether the batch's own row says that it's canceled.
+spec fn State.is_marked(self, name: BatchName) -> Bool {
+  @batches.row(name) is some(batch) and batch.stage.is_canceled
 }
 
 // ## The harm that those rule out

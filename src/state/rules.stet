@@ -17,7 +17,7 @@ pub State is saved_state.Stored {
 
     // Every change is proved to keep the promises in promises.stet.
     if not tx.skips_proof {
-      proved require if before.is_valid() { after.is_valid() and after.follows(before) }
+      proved require any leeway: Leeway { after.keeps_promises(before, leeway) }
     }
   }
 }
