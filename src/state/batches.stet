@@ -78,7 +78,14 @@ fn State.finish_if_settled(edit self, lowest: BatchName) {
 
 // Finishes the batch if its time has come, and then returns its parent, which has counted it.
 fn State.finish_one(edit self, name: BatchName) -> BatchName? {
-  claim @builds_on(old self, Leeway {})
+  claim @builds_on(old self, Leeway {}) by {
+    if (old self).is_valid()
+        and @has_just_finished(name, old self)
+        and @batches.row(name) is some(row) {
+      counted_by(old self, self, Leeway {}, Ledger { entries: [:batch(name, row)] })
+    }
+  }
+
   claim every id: JobId {
     if @has_work(id) { (old self).has_work(id) }
   }

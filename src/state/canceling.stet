@@ -23,7 +23,10 @@ pub fn State.cancel(edit self, top: BatchName, now: Moment, chunk_size: ChunkSiz
   if stage.is_finished { fail Rejection.finished }
 
   _ = @mark_canceled(top)
+  spec marked = self
   @sweeps.put(top, Sweep { due: now })
+  prove @builds_on(marked, Leeway {})
+  prove @builds_on(old self, Leeway {})
   @sweep(top, chunk_size)
 }
 
@@ -59,6 +62,8 @@ fn State.mark_canceled(edit self, name: BatchName) -> Int {
   var batch = @existing_batch(name)
   batch.cancel()
   @batches.put(name, batch)
+  prove @settles_nothing(old self)
+  prove @builds_on(old self, Leeway {})
   @finish_if_settled(name)
   1 + @last_turn - earlier_turn
 }

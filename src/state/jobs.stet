@@ -128,6 +128,10 @@ fn State.count_out(edit self, id: JobId, job: Job, ending: Ending) -> BatchName?
   proved require @jobs.row(id) == job
   claim every leeway: Leeway {
     if leeway.lets_end(id, job, ending) { @builds_on(old self, leeway) }
+  } by {
+    if job.kind is :work(_) {
+      counted_by(old self, self, leeway, Ledger { entries: [:job(id, job.batch, ending)] })
+    }
   }
 
   @jobs.remove(id)

@@ -6,14 +6,15 @@ part of state
 pub spec fn State.builds_on(self, before: State, leeway: Leeway) -> Bool {
   opaque
   if not before.is_valid() { return true }
-  @keeps_promises(before, leeway) and every name: BatchName {
-    if before.batches.row(name) is not none { @batches.row(name) is not none }
-  }
+  @keeps_promises(before, leeway)
+    and every name: BatchName { not @has_just_forgotten(name, before) }
 }
 
 proof fn builds_on_itself(state: State, leeway: Leeway) {
   about state.builds_on(state, leeway)
   claim state.builds_on(state, leeway)
+
+  nothing_to_count(state, state, leeway)
 }
 
 spec fn Leeway.is_within(self, wider: Leeway) -> Bool {
@@ -23,9 +24,14 @@ spec fn Leeway.is_within(self, wider: Leeway) -> Bool {
     and (@answer is none or @answer == wider.answer)
 }
 
-// No job is both added and ended by the two edits, and none is answered twice.
-spec fn Leeway.can_precede(self, next: Leeway) -> Bool {
-  not (@adds and next.drops) and (@answer is none or (next.answer is none and not next.drops))
+// Two edits make one, unless a job could be both added and ended by them, or answered twice.
+spec fn can_chain(first: State, second: State, one: Leeway, other: Leeway, both: Leeway) -> Bool {
+  one.is_within(both)
+    and other.is_within(both)
+    and not (other.drops and (one.adds or one.answer is not none))
+    and if other.answer is some(answer) {
+      one.answer is none and first.jobs.row(answer.job) == second.jobs.row(answer.job)
+    }
 }
 
 proof fn edits_chain(
@@ -39,12 +45,24 @@ proof fn edits_chain(
   about second.builds_on(first, one), third.builds_on(second, other), third.builds_on(first, both)
 
   require second.builds_on(first, one), third.builds_on(second, other)
-  require one.can_precede(other), one.is_within(both), other.is_within(both)
-  require if other.answer is some(answer) {
-    first.jobs.row(answer.job) == second.jobs.row(answer.job)
-  }
+  require can_chain(first, second, one, other, both)
 
   claim third.builds_on(first, both)
+
+  if not first.is_valid() { return }
+  prove every earlier: Ledger {
+    every later: Ledger {
+      if second.is_explained_by(earlier.entries, first, one)
+          and third.is_explained_by(later.entries, second, other) {
+        third.counts_once(first, both)
+      }
+    }
+  } by {
+    ledgers_join(first, second, third, one, other, both, earlier.entries, later.entries)
+    counted_by(first, third, both, Ledger { entries: earlier.entries + later.entries })
+  }
+
+  prove third.counts_once(first, both)
 }
 
 spec fn State.only_forgets(self, before: State) -> Bool {
@@ -58,4 +76,83 @@ spec fn State.only_forgets(self, before: State) -> Bool {
 proof fn forgetting_is_harmless(before: State, after: State) {
   require after.only_forgets(before)
   claim after.keeps_promises(before, Leeway {})
+
+  nothing_to_count(before, after, Leeway {})
+}
+
+// ## Counting
+
+proof fn counted_by(before: State, after: State, leeway: Leeway, ledger: Ledger) {
+  require after.is_explained_by(ledger.entries, before, leeway)
+  claim after.counts_once(before, leeway)
+}
+
+spec fn State.settles_nothing(self, before: State) -> Bool {
+  jobs_stay = every id: JobId {
+    if before.has_work(id) { @has_job(id) }
+  }
+
+  jobs_stay and every name: BatchName {
+    if @batches.row(name) is some(batch) {
+      not @has_just_finished(name, before)
+        and batch.tally == (before.batches.row(name)?.tally else Tally {})
+    }
+  }
+}
+
+proof fn nothing_to_count(before: State, after: State, leeway: Leeway) {
+  about after.counts_once(before, leeway)
+
+  require after.settles_nothing(before)
+
+  claim after.counts_once(before, leeway)
+
+  counted_by(before, after, leeway, Ledger { entries: [] })
+}
+
+proof fn ledgers_join(
+  first: State,
+  second: State,
+  third: State,
+  one: Leeway,
+  other: Leeway,
+  both: Leeway,
+  earlier: [Entry],
+  later: [Entry],
+) {
+  require first.is_valid(), second.builds_on(first, one), third.builds_on(second, other)
+  require can_chain(first, second, one, other, both)
+  require second.is_explained_by(earlier, first, one), third.is_explained_by(later, second, other)
+
+  claim third.is_explained_by(earlier + later, first, both)
+
+  unfold second.builds_on(first, one)
+  unfold third.builds_on(second, other)
+  prove every entry in earlier { third.agrees_with(entry, first, both) }
+  prove every entry in later { third.agrees_with(entry, first, both) }
+  prove third.lists_jobs(earlier + later, first)
+  prove third.lists_batches(earlier + later, first)
+  prove third.adds_up(earlier + later, first)
+}
+
+proof fn ledger_shows_failures(
+  before: State,
+  after: State,
+  leeway: Leeway,
+  name: BatchName,
+  entries: [Entry],
+) {
+  require after.is_explained_by(entries, before, leeway), not after.has_just_forgotten(name, before)
+
+  claim after.shows_failures(before, leeway, name)
+
+  prove every counter: Counter {
+    after.counted(name, counter) >= before.counted(name, counter)
+  }
+
+  prove every entry in entries {
+    every counter: Counter {
+      entry.share(name, counter) <= after.counted(name, counter) - before.counted(name, counter)
+    }
+  }
 }

@@ -167,6 +167,10 @@ spec fn State.has_finished(self, name: BatchName) -> Bool {
   @batches.row(name) is some(batch) and batch.stage.is_finished
 }
 
+spec fn State.has_just_forgotten(self, name: BatchName, before: State) -> Bool {
+  before.batches.row(name) is not none and @batches.row(name) is none
+}
+
 spec fn State.has_just_finished(self, name: BatchName, before: State) -> Bool {
   @has_finished(name) and not before.has_finished(name)
 }
@@ -191,7 +195,10 @@ pub spec fn Leeway.answering(job: JobId, word: Word) -> Leeway {
 
 pub spec fn State.keeps_promises(self, before: State, leeway: Leeway) -> Bool {
   if not before.is_valid() { return true }
-  @is_valid() and @follows(before) and @stays_within(before, leeway)
+  @is_valid()
+    and @follows(before)
+    and @stays_within(before, leeway)
+    and @counts_once(before, leeway)
 }
 
 spec fn State.stays_within(self, before: State, leeway: Leeway) -> Bool {
