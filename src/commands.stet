@@ -39,7 +39,8 @@ spec fn leeway_of(command: Command) -> Leeway {
   match command {
     :step(step) => leeway_of_step(step)
     :group(_) => Leeway { registers: true, adds: true }
-    :cancel(_) | :take_job(..) => Leeway { drops: true }
+    :cancel(_) => Leeway { cancels: true, drops: true }
+    :take_job(..) => Leeway { delivers: true, drops: true }
     :forget(_) => Leeway {}
     :extend(receipt, _) => Leeway.answering(receipt.job, :extension)
     :ack(receipt, _) => leeway_of_ack(receipt)

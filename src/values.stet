@@ -49,6 +49,8 @@ pub fn parent_of(name: BatchName) -> BatchName? {
 
 // What parent_of returns, for the claims that can't call code that might panic.
 pub spec fn name_above(name: BatchName) -> BatchName? {
+  claim if result is some(parent) { parent.size < name.size }
+
   (parent, last_word) = name.cut_last('/')
   if last_word is none { none } else { BatchName.of(parent) }
 }

@@ -96,6 +96,7 @@ fn State.finish_one(edit self, name: BatchName) -> BatchName? {
   @queue_follow_up(name, batch, verdict)
 
   parent_name = try parent_of(name)
+  proof cancellation_carries(self, old self, parent_name)
   var parent = @existing_batch(parent_name)
   parent.count_nested(batch)
   @batches.put(parent_name, parent)
@@ -174,6 +175,10 @@ pub fn State.batch(self, name: BatchName) -> Batch {
   claim fails == (@batches.row(name) is none)
   claim if succeeds {
     @batches.row(name) is some(stored) and result.is_view_of(stored)
+  }
+
+  claim if succeeds and not result.stage.is_finished {
+    result.stage.is_canceled == @is_canceled_at(name)
   }
 
   var batch = @batches.get(name) else fail Rejection.missing

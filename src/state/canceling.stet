@@ -16,7 +16,7 @@ pub SweepIndexes is store.Indexes<BatchName, Sweep> {
 }
 
 pub fn State.cancel(edit self, top: BatchName, now: Moment, chunk_size: ChunkSize) {
-  claim @builds_on(old self, Leeway { drops: true })
+  claim @builds_on(old self, Leeway { cancels: true, drops: true })
 
   stage = @batch(top).stage
   if stage.is_canceled { return }
@@ -25,19 +25,19 @@ pub fn State.cancel(edit self, top: BatchName, now: Moment, chunk_size: ChunkSiz
   _ = @mark_canceled(top)
   spec marked = self
   @sweeps.put(top, Sweep { due: now })
-  prove @builds_on(marked, Leeway {})
-  prove @builds_on(old self, Leeway {})
+  prove @builds_on(marked, Leeway { cancels: true })
+  prove @builds_on(old self, Leeway { cancels: true })
   @sweep(top, chunk_size)
 }
 
 pub fn State.due_sweeps(self) -> store.Times<BatchName> { @sweeps.times(it => it.due) }
 
 pub fn State.sweep(edit self, top: BatchName, chunk_size: ChunkSize) {
-  claim @builds_on(old self, Leeway { drops: true })
+  claim @builds_on(old self, Leeway { cancels: true, drops: true })
 
   var work = 0
   while work < chunk_size {
-    invariant @builds_on(old self, Leeway { drops: true })
+    invariant @builds_on(old self, Leeway { cancels: true, drops: true })
 
     if @batches.all_by(it => it.active_path).with_prefix(path_of(top)).limit(1).keys() is [name] {
       work += @mark_canceled(name)
@@ -56,14 +56,14 @@ pub fn State.sweep(edit self, top: BatchName, chunk_size: ChunkSize) {
 // This and the next return how much work they did. That's one, and one more for each batch that
 // they finished, whose follow-up took a turn.
 fn State.mark_canceled(edit self, name: BatchName) -> Int {
-  claim @builds_on(old self, Leeway {})
+  claim @builds_on(old self, Leeway { cancels: true })
 
   earlier_turn = @last_turn
   var batch = @existing_batch(name)
   batch.cancel()
   @batches.put(name, batch)
   prove @settles_nothing(old self)
-  prove @builds_on(old self, Leeway {})
+  prove @builds_on(old self, Leeway { cancels: true })
   @finish_if_settled(name)
   1 + @last_turn - earlier_turn
 }
@@ -78,13 +78,21 @@ fn State.drop_canceled_job(edit self, id: JobId) -> Int {
 }
 
 fn State.has_canceled_ancestor(self, name: BatchName) -> Bool {
+  claim result == @is_beneath_canceled(name)
+
   var lower = name
   while parent_of(lower) is some(parent) {
+    invariant @is_beneath_canceled(lower) == @is_beneath_canceled(name)
+
     if @batches.read(parent, batch => batch.stage.is_canceled) == true { return true }
     lower = parent
   }
 
   false
+}
+
+spec fn State.is_beneath_canceled(self, name: BatchName) -> Bool {
+  name_above(name) is some(parent) and @is_canceled_at(parent)
 }
 
 pub fn State.is_canceled(self, job: Job) -> Bool {

@@ -55,7 +55,7 @@ spec fn State.agrees_with(self, entry: Entry, before: State, leeway: Leeway) -> 
     :job(id, batch, ending) => before.jobs.row(id) is some(job)
       and job.batch == batch
       and leeway.lets_end(id, job, ending)
-      and if ending is :canceled { @is_marked(batch) } else { not before.is_marked(batch) }
+      and if ending is :canceled { @is_marked(batch) } else { not before.is_canceled_at(batch) }
     :batch(name, row) => @has_finished(name) and @batches.row(name) == row
   }
 }

@@ -42,7 +42,7 @@ pub fn State.take_job(
   lease_end: Moment,
   chunk_size: ChunkSize,
 ) -> Taken {
-  claim @builds_on(old self, Leeway { drops: true })
+  claim @builds_on(old self, Leeway { delivers: true, drops: true })
 
   // A worker gets a job of the queue that it asked for, with that job's payload.
   claim if result is :delivery(id, job, payload) {
@@ -51,17 +51,20 @@ pub fn State.take_job(
 
   var work = 0
   while work < chunk_size {
-    invariant @builds_on(old self, Leeway { drops: true })
+    invariant @builds_on(old self, Leeway { delivers: true, drops: true })
 
     [id] = @jobs.all_by(it => it.waiting_in).under(queue).limit(1).keys() else return :empty
     var job = @job(id)
+    prove job.queue == queue
     if @is_canceled(job) {
       work += @drop_canceled_job(id)
       continue
     }
 
     job.start(lease_end)
+    spec before = self
     @jobs.put(id, job)
+    prove @builds_on(before, Leeway { delivers: true })
     payload = @payloads.get((id, job.kind.label())) else panic("every job has a payload")
     return :delivery(id, job, payload)
   }

@@ -20,6 +20,8 @@ proof fn builds_on_itself(state: State, leeway: Leeway) {
 spec fn Leeway.is_within(self, wider: Leeway) -> Bool {
   (wider.registers or not @registers)
     and (wider.adds or not @adds)
+    and (wider.cancels or not @cancels)
+    and (wider.delivers or not @delivers)
     and (wider.drops or not @drops)
     and (@answer is none or @answer == wider.answer)
 }
@@ -50,6 +52,7 @@ proof fn edits_chain(
   claim third.builds_on(first, both)
 
   if not first.is_valid() { return }
+  cancellation_lasts(first, second, one)
   prove every earlier: Ledger {
     every later: Ledger {
       if second.is_explained_by(earlier.entries, first, one)
@@ -63,6 +66,34 @@ proof fn edits_chain(
   }
 
   prove third.counts_once(first, both)
+}
+
+pub proof fn cancellation_lasts(before: State, after: State, leeway: Leeway) {
+  require before.is_valid(), after.builds_on(before, leeway)
+
+  claim every name: BatchName {
+    if before.is_canceled_at(name) { after.is_canceled_at(name) }
+  } by {
+    cancellation_carries(before, after, name)
+  }
+
+  claim every name: BatchName {
+    if after.is_canceled_at(name) and not leeway.cancels { before.is_canceled_at(name) }
+  } by {
+    cancellation_carries(after, before, name)
+  }
+}
+
+proof fn cancellation_carries(one: State, other: State, name: BatchName) {
+  require every marked: BatchName {
+    if one.is_marked(marked) { other.is_canceled_at(marked) }
+  }
+
+  decreases name.size
+
+  claim if one.is_canceled_at(name) { other.is_canceled_at(name) }
+
+  if name_above(name) is some(parent) { cancellation_carries(one, other, parent) }
 }
 
 spec fn State.only_forgets(self, before: State) -> Bool {
@@ -126,6 +157,7 @@ proof fn ledgers_join(
 
   claim third.is_explained_by(earlier + later, first, both)
 
+  cancellation_lasts(first, second, one)
   unfold second.builds_on(first, one)
   unfold third.builds_on(second, other)
   prove every entry in earlier { third.agrees_with(entry, first, both) }

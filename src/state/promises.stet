@@ -88,6 +88,7 @@ pub spec fn State.follows(self, before: State) -> Bool {
     and @batches_follow(before)
     and @jobs_follow(before)
     and @queues_follow_ups(before)
+    and @stops_canceled_work(before)
     and every name: BatchName {
       if not before.is_open(name) { @keeps_follow_ups(before, name) }
     }
@@ -163,6 +164,23 @@ spec fn State.may_send(self, name: BatchName, verdict: Verdict) -> Bool {
 
 pub spec fn State.is_open(self, name: BatchName) -> Bool { @batches.row(name)?.stage == :open }
 
+// Beneath a canceled batch, nothing is added, and no job is delivered or retried.
+spec fn State.stops_canceled_work(self, before: State) -> Bool {
+  jobs_stop = every id: JobId {
+    if @jobs.row(id) is some(job) and job.kind is :work(_) and before.is_canceled_at(job.batch) {
+      before.jobs.row(id) is some(earlier)
+        and earlier.attempt == job.attempt
+        and (earlier.progress is :running(_)) == (job.progress is :running(_))
+    }
+  }
+
+  jobs_stop and every name: BatchName {
+    if before.is_canceled_at(name) and @batches.row(name) is not none {
+      before.batches.row(name) is not none
+    }
+  }
+}
+
 spec fn State.has_finished(self, name: BatchName) -> Bool {
   @batches.row(name) is some(batch) and batch.stage.is_finished
 }
@@ -181,6 +199,8 @@ spec fn State.has_just_finished(self, name: BatchName, before: State) -> Bool {
 pub spec data Leeway {
   registers: Bool = false,  // Replace the follow-ups of an open batch.
   adds: Bool = false,       // Add work.
+  cancels: Bool = false,    // Cancel a batch.
+  delivers: Bool = false,   // Lease a waiting job.
   drops: Bool = false,      // Drop the waiting jobs of a canceled batch.
   answer: Answer? = none,   // End or extend one delivery.
 }
@@ -206,13 +226,18 @@ spec fn State.stays_within(self, before: State, leeway: Leeway) -> Bool {
     leeway.registers or @keeps_follow_ups(before, name)
   }
 
+  cancellations_are_old = every name: BatchName {
+    if @is_marked(name) { leeway.cancels or before.is_canceled_at(name) }
+  }
+
   // A running job is left alone until it's answered, and a job only leaves by being settled.
-  follow_ups_are_kept and every id: JobId {
+  follow_ups_are_kept and cancellations_are_old and every id: JobId {
     match (before.jobs.row(id), @jobs.row(id)) {
       (none, none) => true
       (none, some(job)) => leeway.adds or job.kind is :follow_up(_)
-      (some(job), some(later)) =>
-        later == job or job.progress is :waiting(_) or leeway.answer?.job == id
+      (some(job), some(later)) => later == job
+        or (job.progress is :waiting(_) and leeway.delivers)
+        or leeway.answer?.job == id
       (some(job), none) => if @is_marked(job.batch) and job.kind is :work(_) {
         leeway.lets_end(id, job, :canceled)
       } else {
@@ -238,6 +263,13 @@ spec fn Leeway.lets_end(self, id: JobId, job: Job, ending: Ending) -> Bool {
       and answer.word is not :extension
       and job.kind is :work(_)
   }
+}
+
+// Whether the batch, or any above it, has been canceled.
+pub spec fn State.is_canceled_at(self, name: BatchName) -> Bool {
+  decreases name.size
+
+  @is_marked(name) or (name_above(name) is some(parent) and @is_canceled_at(parent))
 }
 
 // Whether the batch's own row says that it's canceled.
