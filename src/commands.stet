@@ -1,9 +1,11 @@
 // Carries out requests on the State, and words their replies. Nothing here waits.
-import ./job { Ending, Receipt, Verdict }
+part commands/promises, commands/lemmas
+
+import ./job { Ending, JobId, Receipt, Verdict }
 import ./protocol { Command, Query, Step }
-import ./rejection { StepRejection }
-import ./state { ChunkSize, Leeway, Message, Report, State, Taken }
-import ./values { BatchName }
+import ./rejection { Rejection, StepRejection }
+import ./state { ChunkSize, Leeway, Message, Report, State, Taken, cancellation_lasts }
+import ./values { BatchName, name_above }
 
 pub const no_job = "NONE"
 const page_size = 100
@@ -14,6 +16,32 @@ pub const run_again = ""
 
 pub fn run(edit state: State, command: Command, now: Moment, chunk_size: ChunkSize) -> Text {
   claim state.keeps_promises(old state, leeway_of(command))
+
+  // An ACK is accepted only for the latest delivery of a running job, and always if its steps just
+  // add jobs to that job's batch. It then ends the job and adds all of its children.
+  claim if command is :ack(receipt, steps) and (old state).is_valid() {
+    if succeeds {
+      (old state).is_running(receipt)
+        and is_acknowledged(receipt, steps, old state, state)
+        and result == if (old state).has_canceled_job(receipt.job) { "OK canceled" } else { "OK" }
+    } else {
+      not (old state).is_running(receipt)
+        or not adds_only_to((old state).batch_of(receipt.job), steps)
+    }
+  }
+
+  // Nor is a producer's step dropped.
+  claim if command is :group(steps) and (old state).is_valid() and succeeds {
+    are_done(steps, old state, state)
+  }
+
+  claim if command is :step(step) and (old state).is_valid() {
+    if is_allowed(step, old state, none) {
+      succeeds and is_done_alone(step, old state, state)
+    } else {
+      fails
+    }
+  }
 
   match command {
     :step(step) => run_step(edit state, step, own_batch: none)
@@ -34,28 +62,6 @@ pub fn run(edit state: State, command: Command, now: Moment, chunk_size: ChunkSi
   "OK"
 }
 
-// What each command may do. So only ON replaces a follow-up, and only an ACK counts a success.
-spec fn leeway_of(command: Command) -> Leeway {
-  match command {
-    :step(step) => leeway_of_step(step)
-    :group(_) => Leeway { registers: true, adds: true }
-    :cancel(_) => Leeway { cancels: true, drops: true }
-    :take_job(..) => Leeway { delivers: true, drops: true }
-    :forget(_) => Leeway {}
-    :extend(receipt, _) => Leeway.answering(receipt.job, :extension)
-    :ack(receipt, _) => leeway_of_ack(receipt)
-    :fail_job(receipt) => Leeway.answering(receipt.job, :failure)
-  }
-}
-
-spec fn leeway_of_step(step: Step) -> Leeway {
-  Leeway { registers: step is :on(..), adds: step is :add(..) }
-}
-
-spec fn leeway_of_ack(receipt: Receipt) -> Leeway {
-  Leeway { ..Leeway.answering(receipt.job, :success), registers: true, adds: true }
-}
-
 // The change that adds a job's children also removes the job, so no later delivery can add them
 // again.
 fn acknowledge(edit state: State, receipt: Receipt, steps: [Step]) -> Ending {
@@ -65,25 +71,70 @@ fn acknowledge(edit state: State, receipt: Receipt, steps: [Step]) -> Ending {
   claim if not (old state).is_running(receipt) { fails and identical(state, old state) }
   claim if succeeds { not state.has_work(receipt.job) }
 
+  claim if succeeds and (old state).is_valid() {
+    is_acknowledged(receipt, steps, old state, state)
+      and (result is :canceled) == (old state).has_canceled_job(receipt.job)
+  }
+
+  // That delivery's ACK is only refused for one of its steps.
+  claim if (old state).is_valid() and (old state).is_running(receipt) and fails {
+    run_step failed _ and not adds_only_to((old state).batch_of(receipt.job), steps)
+  }
+
   job = state.held_job(receipt)
   if not state.is_canceled(job) { run_steps(edit state, steps, job.member_of()) }
-  state.acknowledge(receipt)
+  spec stepped = state
+  spec done = if (old state).has_canceled_job(receipt.job) { [] } else { steps }
+  proof if (old state).is_valid() { steps_leave_job(old state, stepped, receipt.job) }
+  prove if (old state).is_valid() { are_done(done, old state, stepped) }
+
+  ending = state.acknowledge(receipt)
+  proof if (old state).is_valid() {
+    children_outlive_parent(done, old state, stepped, state, receipt)
+  }
+
+  ending
 }
 
 fn run_steps(edit state: State, steps: [Step], own_batch: BatchName?) {
-  claim state.builds_on(old state, Leeway { registers: true, adds: true })
+  claim state.builds_on(old state, leeway_of_steps())
+  claim if succeeds and (old state).is_valid() { are_done(steps, old state, state) }
+
+  // Each step is run, in order, and the steps are only refused if one of them is.
+  claim before run_step(_, step, batch) {
+    steps.get(run_step.calls.size) == step and batch == own_batch
+  }
+
+  claim if succeeds { run_step.calls.size == steps.size }
+  claim fails == (run_step failed _)
+  claim if (old state).is_valid()
+      and adds_only_to(own_batch, steps)
+      and has_room(old state, own_batch) {
+    succeeds
+  }
 
   for index, step in steps {
-    invariant state.builds_on(old state, Leeway { registers: true, adds: true })
+    invariant state.builds_on(old state, leeway_of_steps())
+    invariant if (old state).is_valid() { are_done(steps[..index], old state, state) }
+    invariant if (old state).is_valid()
+        and adds_only_to(own_batch, steps)
+        and has_room(old state, own_batch) {
+      has_room(state, own_batch)
+    }
 
+    spec earlier = state
     run_step(edit state, step, own_batch) catch reason {
       fail StepRejection { step: index + 1, reason }
     }
+
+    proof if (old state).is_valid() { one_more_step(steps, index, old state, earlier, state) }
   }
 }
 
 fn run_step(edit state: State, step: Step, own_batch: BatchName?) {
   claim state.builds_on(old state, leeway_of_step(step))
+  claim succeeds == is_allowed(step, old state, own_batch)
+  claim if succeeds and (old state).is_valid() { is_done_alone(step, old state, state) }
 
   // OPEN and ON register what they were sent.
   claim if succeeds and step is :on(batch, verdict, queue, payload) {

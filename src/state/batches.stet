@@ -50,6 +50,10 @@ pub fn State.set_follow_up(
 
 pub fn State.seal(edit self, name: BatchName) {
   claim @builds_on(old self, Leeway {})
+  claim @adds_no_work(old self)
+  claim if succeeds and (old self).is_valid() {
+    @batches.row(name) is some(batch) and batch.stage is not :open
+  }
 
   var batch = @batch(name)
   batch.seal()
@@ -61,16 +65,12 @@ pub fn State.seal(edit self, name: BatchName) {
 // that.
 fn State.finish_if_settled(edit self, lowest: BatchName) {
   claim @builds_on(old self, Leeway {})
-  claim every id: JobId {
-    if @has_work(id) { (old self).has_work(id) }
-  }
+  claim @adds_no_work(old self)
 
   var name = lowest
   loop {
     invariant @builds_on(old self, Leeway {})
-    invariant every id: JobId {
-      if @has_work(id) { (old self).has_work(id) }
-    }
+    invariant @adds_no_work(old self)
 
     name = @finish_one(name) else return
   }
@@ -86,9 +86,7 @@ fn State.finish_one(edit self, name: BatchName) -> BatchName? {
     }
   }
 
-  claim every id: JobId {
-    if @has_work(id) { (old self).has_work(id) }
-  }
+  claim @adds_no_work(old self)
 
   var batch = @existing_batch(name)
   verdict = try batch.try_finish(@unsettled_members(name))

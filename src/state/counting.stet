@@ -122,7 +122,7 @@ pub proof fn no_failure_is_hidden(before: State, after: State, leeway: Leeway, n
 spec fn State.shows_failures(self, before: State, leeway: Leeway, name: BatchName) -> Bool {
   added = @failures_of(name) - before.failures_of(name)
   jobs_show = every id: JobId {
-    if before.jobs.row(id)?.member_of() == name and not @has_job(id) {
+    if before.batch_of(id) == name and not @has_job(id) {
       added >= 1 or leeway.answer == Answer { job: id, word: :success }
     }
   }

@@ -12,6 +12,9 @@ pub fn State.add_job(
   own_batch: BatchName?,
 ) {
   claim @builds_on(old self, Leeway { adds: true })
+  claim if succeeds {
+    @is_waiting_child(JobId(@last_id), batch, tries, Message { queue, payload })
+  }
 
   @batch(batch).check_takes_members(own_batch == batch)
   id = @new_id()
@@ -82,7 +85,12 @@ pub fn State.extend_lease(edit self, receipt: Receipt, lease_end: Moment) {
 
 pub fn State.acknowledge(edit self, receipt: Receipt) -> Ending {
   claim @builds_on(old self, Leeway.answering(receipt.job, :success))
+  claim @adds_no_work(old self)
+  claim succeeds == (old self).is_running(receipt)
   claim if succeeds { not @has_work(receipt.job) }
+  claim if succeeds and (old self).is_valid() {
+    not @has_job(receipt.job) and (result is :canceled) == (old self).has_canceled_job(receipt.job)
+  }
 
   job = @held_job(receipt)
   ending: Ending = if @is_canceled(job) { :canceled } else { :succeeded }
@@ -93,6 +101,8 @@ pub fn State.acknowledge(edit self, receipt: Receipt) -> Ending {
 // Returns none if the job went to the back of its queue for another try.
 pub fn State.fail_job(edit self, receipt: Receipt) -> Ending? {
   claim @builds_on(old self, Leeway.answering(receipt.job, :failure))
+  claim succeeds == (old self).is_running(receipt)
+  claim if succeeds and (old self).is_valid() { @has_job(receipt.job) == (result is none) }
 
   var job = @held_job(receipt)
   if job.has_tries_left() and not @is_canceled(job) {

@@ -96,6 +96,12 @@ proof fn cancellation_carries(one: State, other: State, name: BatchName) {
   if name_above(name) is some(parent) { cancellation_carries(one, other, parent) }
 }
 
+spec fn State.adds_no_work(self, before: State) -> Bool {
+  @last_id == before.last_id and every id: JobId {
+    if @has_work(id) { before.has_work(id) }
+  }
+}
+
 spec fn State.only_forgets(self, before: State) -> Bool {
   identical(self, State { ..before, batches: @batches, sweeps: @sweeps })
     and every name: BatchName {

@@ -277,6 +277,44 @@ spec fn State.is_marked(self, name: BatchName) -> Bool {
   @batches.row(name) is some(batch) and batch.stage.is_canceled
 }
 
+// ## For the claims about commands, which can't read the tables
+
+pub spec fn State.batch_row(self, name: BatchName) -> Batch? { @batches.row(name) }
+
+pub spec fn State.job_row(self, id: JobId) -> Job? { @jobs.row(id) }
+
+pub spec fn State.last_issued(self) -> Int { @last_id }
+
+pub spec fn State.takes_members(self, name: BatchName, own_batch: BatchName?) -> Bool {
+  @batches.row(name) is some(batch)
+    and (batch.stage is :open or (batch.stage is :sealed and own_batch == name))
+    and not @is_canceled_at(name)
+}
+
+// The batch that waits for a job, which a follow-up doesn't have.
+pub spec fn State.batch_of(self, id: JobId) -> BatchName? {
+  if @jobs.row(id) is some(job) and job.kind is :work(_) { job.batch } else { none }
+}
+
+pub spec fn State.has_canceled_job(self, id: JobId) -> Bool {
+  @batch_of(id) is some(name) and @is_canceled_at(name)
+}
+
+pub spec fn State.is_waiting_child(
+  self,
+  id: JobId,
+  batch: BatchName,
+  tries: Tries,
+  message: Message,
+) -> Bool {
+  @jobs.row(id) is some(job)
+    and job.kind == :work(tries)
+    and job.batch == batch
+    and job.progress is :waiting(_)
+    and job.attempt == 0
+    and @message_of(id) == message
+}
+
 // ## The harm that those rule out
 
 // No job has this id, and no batch is keeping it for a follow-up.
