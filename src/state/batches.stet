@@ -58,19 +58,29 @@ pub fn State.seal(edit self, name: BatchName) {
   var batch = @batch(name)
   batch.seal()
   @batches.put(name, batch)
+  prove @settles_nothing(old self)
+  prove @is_edit_of(old self, Leeway {})
   @finish_if_settled(name)
 }
 
 // Finishes the batch if its time has come, and then each batch above it that was only waiting for
 // that.
 fn State.finish_if_settled(edit self, lowest: BatchName) {
-  claim @builds_on(old self, Leeway {})
+  claim @is_edit_of(old self, Leeway {})
   claim @adds_no_work(old self)
+  claim every due: BatchName {
+    if (old self).is_valid() and @is_due(due) { (old self).is_due(due) and due != lowest }
+  }
 
   var name = lowest
   loop {
-    invariant @builds_on(old self, Leeway {})
+    invariant @is_edit_of(old self, Leeway {})
     invariant @adds_no_work(old self)
+    invariant every due: BatchName {
+      if (old self).is_valid() and @is_due(due) {
+        due == name or ((old self).is_due(due) and due != lowest)
+      }
+    }
 
     name = @finish_one(name) else return
   }
@@ -78,7 +88,7 @@ fn State.finish_if_settled(edit self, lowest: BatchName) {
 
 // Finishes the batch if its time has come, and then returns its parent, which has counted it.
 fn State.finish_one(edit self, name: BatchName) -> BatchName? {
-  claim @builds_on(old self, Leeway {}) by {
+  claim @is_edit_of(old self, Leeway {}) by {
     if (old self).is_valid()
         and @has_just_finished(name, old self)
         and @batches.row(name) is some(row) {
@@ -87,6 +97,11 @@ fn State.finish_one(edit self, name: BatchName) -> BatchName? {
   }
 
   claim @adds_no_work(old self)
+  claim every due: BatchName {
+    if (old self).is_valid() and @is_due(due) {
+      result == due or ((old self).is_due(due) and due != name)
+    }
+  }
 
   var batch = @existing_batch(name)
   verdict = try batch.try_finish(@unsettled_members(name))
@@ -105,19 +120,46 @@ fn State.finish_one(edit self, name: BatchName) -> BatchName? {
 }
 
 fn State.unsettled_members(self, name: BatchName) -> Size {
-  claim if result == 0 {
-    every id: JobId {
-      if @jobs.row(id) is some(job) and job.kind is :work(_) { job.batch != name }
-    }
+  claim (result > 0) == @is_waiting_for_member(name)
+
+  @count_jobs_in(name) + @count_unfinished_in(name)
+}
+
+fn State.count_jobs_in(self, name: BatchName) -> Size {
+  claim every id: JobId {
+    if @batch_of(id) == name { result > 0 }
   }
 
-  claim if result == 0 {
-    every nested: BatchName {
-      if @has_unfinished(nested) { name_above(nested) != name }
-    }
+  claim if result > 0 {
+    any id: JobId { @batch_of(id) == name }
   }
 
-  @jobs.count_by(it => it.member_of, name) + @batches.count_by(it => it.unfinished_in, name)
+  spec rows = @jobs.rows_with(it => it.member_of, name)
+  prove if rows.size() > 0 {
+    rows.has(rows.keys()[0]) and @batch_of(rows.keys()[0]) == name
+  }
+
+  @jobs.count_by(it => it.member_of, name)
+}
+
+fn State.count_unfinished_in(self, name: BatchName) -> Size {
+  claim every nested: BatchName {
+    if @has_unfinished(nested) and name_above(nested) == name { result > 0 }
+  }
+
+  claim if result > 0 {
+    any nested: BatchName { @has_unfinished(nested) and name_above(nested) == name }
+  }
+
+  spec rows = @batches.rows_with(it => it.unfinished_in, name)
+  prove name != ""
+  prove if rows.size() > 0 {
+    rows.has(rows.keys()[0])
+      and @has_unfinished(rows.keys()[0])
+      and name_above(rows.keys()[0]) == name
+  }
+
+  @batches.count_by(it => it.unfinished_in, name)
 }
 
 fn State.queue_follow_up(edit self, name: BatchName, batch: Batch, verdict: Verdict) {

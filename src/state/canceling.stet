@@ -63,7 +63,7 @@ fn State.mark_canceled(edit self, name: BatchName) -> Int {
   batch.cancel()
   @batches.put(name, batch)
   prove @settles_nothing(old self)
-  prove @builds_on(old self, Leeway { cancels: true })
+  prove @is_edit_of(old self, Leeway { cancels: true })
   @finish_if_settled(name)
   1 + @last_turn - earlier_turn
 }

@@ -140,11 +140,15 @@ fn State.settle(edit self, id: JobId, job: Job, ending: Ending) {
 fn State.count_out(edit self, id: JobId, job: Job, ending: Ending) -> BatchName? {
   proved require @jobs.row(id) == job
   claim every leeway: Leeway {
-    if leeway.lets_end(id, job, ending) { @builds_on(old self, leeway) }
+    if leeway.lets_end(id, job, ending) { @is_edit_of(old self, leeway) }
   } by {
     if job.kind is :work(_) {
       counted_by(old self, self, leeway, Ledger { entries: [:job(id, job.batch, ending)] })
     }
+  }
+
+  claim every due: BatchName {
+    if (old self).is_valid() and @is_due(due) { result == due or (old self).is_due(due) }
   }
 
   @jobs.remove(id)

@@ -4,15 +4,23 @@ part of state
 // Keeps the promises, and forgets no batch. That carries over from one edit to the next, so a
 // change can be proved an edit at a time.
 pub spec fn State.builds_on(self, before: State, leeway: Leeway) -> Bool {
+  @is_edit_of(before, leeway) and if before.is_valid() { @finishes_on_time(before) }
+}
+
+// The same, for partway through a change, when a batch may still be due to finish.
+pub spec fn State.is_edit_of(self, before: State, leeway: Leeway) -> Bool {
   opaque
   if not before.is_valid() { return true }
-  @keeps_promises(before, leeway)
+  @is_valid()
+    and @follows(before)
+    and @stays_within(before, leeway)
+    and @counts_once(before, leeway)
     and every name: BatchName { not @has_just_forgotten(name, before) }
 }
 
-proof fn builds_on_itself(state: State, leeway: Leeway) {
-  about state.builds_on(state, leeway)
-  claim state.builds_on(state, leeway)
+proof fn no_edit(state: State, leeway: Leeway) {
+  about state.is_edit_of(state, leeway)
+  claim state.is_edit_of(state, leeway)
 
   nothing_to_count(state, state, leeway)
 }
@@ -44,12 +52,14 @@ proof fn edits_chain(
   other: Leeway,
   both: Leeway,
 ) {
-  about second.builds_on(first, one), third.builds_on(second, other), third.builds_on(first, both)
+  about second.is_edit_of(first, one),
+    third.is_edit_of(second, other),
+    third.is_edit_of(first, both)
 
-  require second.builds_on(first, one), third.builds_on(second, other)
+  require second.is_edit_of(first, one), third.is_edit_of(second, other)
   require can_chain(first, second, one, other, both)
 
-  claim third.builds_on(first, both)
+  claim third.is_edit_of(first, both)
 
   if not first.is_valid() { return }
   cancellation_lasts(first, second, one)
@@ -69,7 +79,7 @@ proof fn edits_chain(
 }
 
 pub proof fn cancellation_lasts(before: State, after: State, leeway: Leeway) {
-  require before.is_valid(), after.builds_on(before, leeway)
+  require before.is_valid(), after.is_edit_of(before, leeway)
 
   claim every name: BatchName {
     if before.is_canceled_at(name) { after.is_canceled_at(name) }
@@ -157,15 +167,15 @@ proof fn ledgers_join(
   earlier: [Entry],
   later: [Entry],
 ) {
-  require first.is_valid(), second.builds_on(first, one), third.builds_on(second, other)
+  require first.is_valid(), second.is_edit_of(first, one), third.is_edit_of(second, other)
   require can_chain(first, second, one, other, both)
   require second.is_explained_by(earlier, first, one), third.is_explained_by(later, second, other)
 
   claim third.is_explained_by(earlier + later, first, both)
 
   cancellation_lasts(first, second, one)
-  unfold second.builds_on(first, one)
-  unfold third.builds_on(second, other)
+  unfold second.is_edit_of(first, one)
+  unfold third.is_edit_of(second, other)
   prove every entry in earlier { third.agrees_with(entry, first, both) }
   prove every entry in later { third.agrees_with(entry, first, both) }
   prove third.lists_jobs(earlier + later, first)

@@ -8,7 +8,10 @@ pub spec fn State.is_valid(self) -> Bool {
   @awaits_all_members() and @has_distinct_ids() and @has_payloads()
 }
 
-pub proof fn new_state_is_valid() { claim State {}.is_valid() }
+pub proof fn new_state_is_valid() {
+  claim State {}.is_valid()
+  claim every name: BatchName { not State {}.is_due(name) }
+}
 
 // Every unsettled job, and every unfinished nested batch, is in a batch that hasn't finished. So
 // nothing is unsettled at any depth beneath one that has.
@@ -193,6 +196,23 @@ spec fn State.has_just_finished(self, name: BatchName, before: State) -> Bool {
   @has_finished(name) and not before.has_finished(name)
 }
 
+// No change leaves a batch overdue. A new server has none that is, so none ever is.
+spec fn State.finishes_on_time(self, before: State) -> Bool {
+  every name: BatchName {
+    if @is_due(name) { before.is_due(name) }
+  }
+}
+
+// The batch is closed, and has nothing to wait for, but hasn't finished.
+spec fn State.is_due(self, name: BatchName) -> Bool {
+  @has_unfinished(name) and not @is_open(name) and not @is_waiting_for_member(name)
+}
+
+spec fn State.is_waiting_for_member(self, name: BatchName) -> Bool {
+  has_job = any id: JobId { @batch_of(id) == name }
+  has_job or any nested: BatchName { @has_unfinished(nested) and name_above(nested) == name }
+}
+
 // ## What depends on the request
 
 // What a change may do that others may not.
@@ -219,6 +239,7 @@ pub spec fn State.keeps_promises(self, before: State, leeway: Leeway) -> Bool {
     and @follows(before)
     and @stays_within(before, leeway)
     and @counts_once(before, leeway)
+    and @finishes_on_time(before)
 }
 
 spec fn State.stays_within(self, before: State, leeway: Leeway) -> Bool {
