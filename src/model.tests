@@ -1,43 +1,68 @@
 // Compares the server with a slow model that's written from the spec, and shares none of its code.
 // The model keeps every job for good, and works out a batch's state afresh whenever it's asked.
+// The spec leaves open how fast a cancellation is swept, so the model follows the server in that.
 import sim
 import ./client { Client }
 import ./job { JobId }
 
 const names: List<Text> = ["a", "a/b", "a/b/c", "a/d", "a/d/e", "ab", "ab/f"]
 
+// Work and follow-ups share these.
+const queues: List<Text> = ["q", "r"]
+
 type Fate = waiting | running | succeeded | failed | canceled
 
-data ModelJob { batch: Text, tries: Int, attempt: Int = 0, fate: Fate = :waiting }
-data ModelBatch { allowance: Int, is_open: Bool = true, is_canceled: Bool = false }
+data Message { queue: Text, payload: Text = "" }
 
-data Model {
-  batches: Map<Text, ModelBatch> = Map(),
-  jobs: List<ModelJob> = [],  // A job's payload is its position here.
-  queue: List<Int> = [],
+data ModelJob {
+  kind: Text,
+  batch: Text,
+  message: Message,
+  turn: Int,  // Follow-ups that are queued together have the same one.
+  tries: Int? = none,
+  attempt: Int = 0,
+  fate: Fate = :waiting,
 }
+
+data ModelBatch {
+  allowance: Int,
+  follow_ups: Map<Text, Message>,  // by their kind
+  is_open: Bool = true,
+  is_canceled: Bool = false,
+  awaits_sweep: Bool = false,  // It's canceled, and hasn't been seen to finish.
+  is_announced: Bool = false,
+}
+
+data Model { batches: Map<Text, ModelBatch> = Map(), jobs: List<ModelJob> = [], turn: Int = 0 }
 
 fn is_within(name: Str, top: Str) -> Bool { name == top or name.starts_with("{top}/") }
 
+fn ModelJob.is_work_within(self, top: Str) -> Bool { @kind == "work" and is_within(@batch, top) }
+
+fn Model.next_turn(edit self) -> Int {
+  @turn += 1
+  @turn
+}
+
 fn Model.count(self, top: Str, fate: Fate) -> Int {
-  @jobs.count(job => is_within(job.batch, top) and job.fate == fate)
+  @jobs.count(job => job.fate == fate and job.is_work_within(top))
 }
 
 fn Model.is_finished(self, top: Str) -> Bool {
-  @count(top, :waiting) + @count(top, :running) == 0
-    and not @batches.any((name, batch) => is_within(name, top) and batch.is_open)
+  not @batches.any((name, batch) => (batch.is_open or batch.awaits_sweep) and is_within(name, top))
+    and @count(top, :waiting) + @count(top, :running) == 0
 }
 
 fn Model.failures(self, top: Str) -> Int {
   canceled_batches = @batches.count((name, batch) => {
-    name != top and is_within(name, top) and batch.is_canceled and @is_finished(name)
+    batch.is_canceled and name != top and is_within(name, top) and @is_finished(name)
   })
 
   @count(top, :failed) + @count(top, :canceled) + canceled_batches
 }
 
 fn Model.stage(self, name: Str) -> Text {
-  batch = @batches[name]
+  batch = @batches.get(name) else return "missing"
   if batch.is_canceled {
     return if @is_finished(name) { "canceled" } else { "canceling" }
   }
@@ -53,95 +78,172 @@ fn Model.status(self, name: Str) -> Text {
   "OK {@stage(name)} {counts} failures={@failures(name)} allowance={@batches[name].allowance}"
 }
 
-fn Model.follow_ups(self) -> List<Text> {
-  finished = @batches.keys().filter(name => @is_finished(name))
-  finished.map(name => "{if @stage(name) == "succeeded" { "success" } else { "failure" }} {name}")
+fn Model.queue_follow_ups(edit self) {
+  turn = @next_turn()
+  for name in @batches.keys() {
+    if @batches[name].is_announced or not @is_finished(name) { continue }
+    kind: Text = if @stage(name) == "succeeded" { "success" } else { "failure" }
+    @jobs.push(ModelJob { kind, batch: name, message: @batches[name].follow_ups[kind], turn })
+    @batches[name] = ModelBatch { ..@batches[name], is_announced: true }
+  }
 }
 
-fn Model.takes_members(self, name: Str, own_batch: Str) -> Bool {
-  @batches.get(name) is some(batch) and (batch.is_open or name == own_batch)
+fn Model.is_ready(self, job: ModelJob) -> Bool { job.fate is :waiting and not @is_canceled(job) }
+
+// Returns the jobs that may be at the front of a queue. Of the follow-ups that were queued
+// together, a nested batch's comes before its parent's.
+fn Model.front_of(self, queue: Str) -> List<Int> {
+  waiting = List
+    .filled_by(@jobs.size, number => number)
+    .filter(number => @jobs[number].message.queue == queue and @is_ready(@jobs[number]))
+  turn = waiting.map(number => @jobs[number].turn).min() else return []
+  tied = waiting.filter(number => @jobs[number].turn == turn)
+  tied.filter(number => {
+    not tied.any(other => other != number and is_within(@jobs[other].batch, @jobs[number].batch))
+  })
 }
 
-// Makes up a step and takes it. Returns its line, and whether it's allowed.
-fn Model.random_step(edit self, own_batch: Str) -> (Text, Bool) {
+// ## Steps
+// Each of these takes a step, unless it returns the word that the step is refused with.
+
+fn Model.refusal_to_join(self, name: Str, own_batch: Str) -> Text? {
+  match @stage(name) {
+    "open" => none
+    "sealed" => if name == own_batch { none } else { "sealed" }
+    "canceling" | "canceled" => "canceled"
+    "succeeded" | "failed" => "finished"
+    else => "missing"
+  }
+}
+
+fn Model.open(edit self, name: Str, allowance: Int, queue: Str, own_batch: Str) -> Text? {
+  if @batches.has(name) { return "exists" }
+  (parent, last_word) = name.cut_last('/')
+  if last_word is not none and @refusal_to_join(parent, own_batch) is some(word) { return word }
+
+  var batch = ModelBatch { allowance, follow_ups: Map() }
+  for kind in ["success", "failure"] { batch.follow_ups[kind] = Message { queue } }
+  @batches[name] = batch
+  none
+}
+
+fn Model.register(edit self, name: Str, kind: Str, message: Message) -> Text? {
+  if @refusal_to_join(name, own_batch: "") is some(word) { return word }
+  edit batch = @batches.get(name) else return "missing"
+  batch.follow_ups[kind] = message
+  none
+}
+
+fn Model.add(edit self, name: Str, tries: Int, message: Message, own_batch: Str) -> Text? {
+  if @refusal_to_join(name, own_batch) is some(word) { return word }
+  turn = @next_turn()
+  @jobs.push(ModelJob { kind: "work", batch: name, message, turn, tries })
+  none
+}
+
+fn Model.seal(edit self, name: Str) -> Text? {
+  edit batch = @batches.get(name) else return "missing"
+  if batch.is_canceled { return "canceled" }
+  batch.is_open = false
+  @queue_follow_ups()
+  none
+}
+
+// Makes up a step and takes it. Returns its line, and its refusal if it has one.
+fn Model.random_step(edit self, own_batch: Str) -> (Text, Text?) {
   // Most steps name a batch that they could work on, or few would get far.
-  kind = Sim.below(8)
-  likely = names.filter(name => if kind < 3 {
+  choice = Sim.below(10)
+  likely = names.filter(name => if choice < 3 {
     not @batches.has(name)
   } else {
-    @takes_members(name, own_batch)
+    @refusal_to_join(name, own_batch) is none
   })
 
   name = sim.one_of(if likely.is_empty() or Sim.below(6) == 0 { names } else { likely })
-  match kind {
+  message = Message { queue: sim.one_of(queues), payload: "payload {@next_turn()}" }
+  match choice {
     0..=2 => {
-      (parent, last_word) = name.cut_last('/')
-      is_allowed =
-        not @batches.has(name) and (last_word is none or @takes_members(parent, own_batch))
       allowance = Sim.below(3)
-      if is_allowed { @batches[name] = ModelBatch { allowance } }
-      ("OPEN {name} {allowance} done", is_allowed)
+      ("OPEN {name} {allowance} {message.queue}", @open(name, allowance, message.queue, own_batch))
     }
-    3 => {
-      edit batch = @batches.get(name) else return ("SEAL {name}", false)
-      batch.is_open = false
-      ("SEAL {name}", not batch.is_canceled)
+    3 => ("SEAL {name}", @seal(name))
+    4 | 5 => {
+      kind = if choice == 4 { "success" } else { "failure" }
+      ("ON {name} {kind} {message.queue} {message.payload}", @register(name, kind, message))
     }
     else => {
-      (number, tries) = (@jobs.size, 1 + Sim.below(2))
-      @jobs.push(ModelJob { batch: name, tries })
-      @queue.push(number)
-      ("ADD {name} q {tries} {number}", @takes_members(name, own_batch))
+      tries = 1 + Sim.below(2)
+      line = "ADD {name} {message.queue} {tries} {message.payload}"
+      (line, @add(name, tries, message, own_batch))
     }
   }
 }
 
-fn Model.cancel(edit self, top: Str) {
+// ## Other requests
+// Each of these returns its reply.
+
+fn Model.cancel(edit self, top: Str) -> Text {
+  if not @batches.has(top) { return "ERR missing" }
+  if @stage(top) is "succeeded" | "failed" { return "ERR finished" }
   for name in @batches.keys().filter(name => is_within(name, top) and not @is_finished(name)) {
-    @batches[name] = ModelBatch { ..@batches[name], is_open: false, is_canceled: true }
+    @batches[name] = ModelBatch {
+      ..@batches[name],
+      is_open: false,
+      is_canceled: true,
+      awaits_sweep: true,
+    }
   }
 
-  for edit job in @jobs {
-    if is_within(job.batch, top) and job.fate is :waiting { job.fate = :canceled }
+  "OK"
+}
+
+// Drops a canceled batch's waiting jobs until only so many are left beneath it.
+fn Model.drop_jobs(edit self, name: Str, left: Int) {
+  while @count(name, :waiting) > left {
+    edit job = @jobs.first_where(
+      job => job.kind == "work" and job.batch == name and job.fate is :waiting
+    ) else return
+    job.fate = :canceled
   }
 }
 
-// Ends a job's attempt, and returns the reply that a FAIL would get.
+fn Model.is_canceled(self, job: ModelJob) -> Bool {
+  job.kind == "work" and @batches[job.batch].is_canceled
+}
+
+// The reply is the one that a FAIL would get.
 fn Model.end_attempt(edit self, number: Int, has_succeeded: Bool) -> Text {
-  is_canceled = @batches[@jobs[number].batch].is_canceled
+  (is_canceled, turn) = (@is_canceled(@jobs[number]), @next_turn())
   edit job = @jobs[number]
+  job.turn = turn
   job.fate = if is_canceled {
     :canceled
   } else if has_succeeded {
     :succeeded
-  } else if job.attempt < job.tries {
-    :waiting
-  } else {
+  } else if job.tries == job.attempt {
     :failed
+  } else {
+    :waiting
   }
 
-  if job.fate is not :waiting { return "OK {job.fate.name}" }
-  @queue.push(number)
-  "OK retry"
+  if job.fate is :waiting { "OK retry" } else { "OK {job.fate.name}" }
 }
+
+// ## Running both
 
 data Delivery { id: Int, attempt: Int, number: Int }
 
-// The server and the model, with what their clients have received.
-data Trial {
-  client: Client,
-  model: Model = Model {},
-  deliveries: List<Delivery> = [],
-  follow_ups: List<Text> = [],
-}
+// The server and the model, with what their workers have received.
+data Trial { client: Client, model: Model = Model {}, deliveries: List<Delivery> = [] }
 
 // Sends a request with some steps, and returns whether they were all allowed.
 fn Trial.send_steps(edit self, header: Str, own_batch: Str) -> Bool {
   var draft = copy @model
   steps = List.filled_by(Sim.below(3), _ => draft.random_step(own_batch))
   reply = @client.send("{header} {steps.size}{steps.map(step => "\n{step.0}").join("")}")
-  if steps.find_where(step => not step.1) is some(index) {
-    expect reply.starts_with("ERR ") and reply.ends_with(" {index + 1}")
+  for index, step in steps {
+    word = step.1 else continue
+    expect reply == "ERR {word} {index + 1}"
     return false
   }
 
@@ -150,21 +252,29 @@ fn Trial.send_steps(edit self, header: Str, own_batch: Str) -> Bool {
   true
 }
 
-fn Trial.take_job(edit self) {
-  reply = @client.send("TAKE q 30")
-  @model.queue = @model.queue.filter(number => @model.jobs[number].fate is :waiting)
-  if @model.queue.is_empty() {
+// Returns false if the queue was empty.
+fn Trial.take_job(edit self, queue: Str) -> Bool {
+  reply = @client.send("TAKE {queue} 30")
+  @follow_sweeps()  // A TAKE may drop jobs, and then deliver the follow-up of their batch.
+  front = @model.front_of(queue)
+  if front.is_empty() {
     expect reply == "NONE"
-    return
+    return false
   }
 
-  number = @model.queue.remove(0)
+  id = reply.split(' ').get(1)?.to_int() else panic("no job was delivered")
+  replies = front.map(number => {
+    job = @model.jobs[number]
+    "JOB {id} {job.attempt + 1} {job.kind} {job.batch} {job.message.payload}"
+  })
+
+  number = front[replies.find(reply) else panic("{reply} isn't one of {replies}")]
+  expect @deliveries.all(earlier => (earlier.id == id) == (earlier.number == number))
   edit job = @model.jobs[number]
   job.fate = :running
   job.attempt += 1
-  id = reply.split(' ').get(1)?.to_int() else panic("no job was delivered")
-  expect reply == "JOB {id} {job.attempt} work {job.batch} {number}"
   @deliveries.push(Delivery { id, attempt: job.attempt, number })
+  true
 }
 
 // Answers a recent delivery, which may have been answered already.
@@ -174,10 +284,21 @@ fn Trial.answer_delivery(edit self) {
   job = @model.jobs[number]
   (ack, child) = ("ACK {id} {attempt}", "1\nADD {job.batch} q 1 unwanted")
   if job.fate is not :running or job.attempt != attempt {
-    expect @client.send("{ack} {child}") is "ERR stale" | "ERR gone"
+    reply = @client.send(sim.one_of(["{ack} {child}", "FAIL {id} {attempt}"]))
+
+    // The model knows how many of a canceled batch's jobs have been dropped, but not which.
+    if @model.is_canceled(job)
+        and job.fate is :waiting | :canceled
+        and not @model.is_finished(job.batch) {
+      expect reply is "ERR stale" | "ERR gone"
+      return
+    }
+
+    expect reply == if job.fate is :waiting | :running { "ERR stale" } else { "ERR gone" }
     return
   }
 
+  own_batch = if job.kind == "work" { job.batch } else { "" }
   match Sim.below(4) {
     0 => expect @client.send("FAIL {id} {attempt}") == @model.end_attempt(number, false)
     1 => {
@@ -186,35 +307,36 @@ fn Trial.answer_delivery(edit self) {
       @client.commit(draft)
       _ = @model.end_attempt(number, false)
     }
-    _ if @model.batches[job.batch].is_canceled => {
+    _ if @model.is_canceled(job) => {
       expect @client.send("{ack} {child}") == @model.end_attempt(number, true)
     }
-    else => if @send_steps(ack, job.batch) { _ = @model.end_attempt(number, true) }
+    else => if @send_steps(ack, own_batch) { _ = @model.end_attempt(number, true) }
   }
 }
 
 fn Trial.cancel(edit self, name: Str) {
-  if not @model.batches.has(name) { return }
-  is_too_late = @model.stage(name) is "succeeded" | "failed"
-  expect @client.send("CANCEL {name}") == if is_too_late { "ERR finished" } else { "OK" }
-  @model.cancel(name)
+  expect @client.send("CANCEL {name}") == @model.cancel(name)
+}
 
-  // A slow sweep would delay the batch above, which the model can't follow. At the top level
-  // there's none, so there the sweep is left to race with the requests.
-  if name.has('/') { @client.finish_sweeps() }
+// Drops as many canceled jobs as the server has, and lets the same canceled batches finish. When no
+// sweep is left, that has to be all of them.
+fn Trial.follow_sweeps(edit self) {
+  is_swept = @client.state.sweeps.size() == 0
+  for name in reverse names {
+    if @model.batches.get(name)?.awaits_sweep != true { continue }
+    status = @client.send("STATUS {name}")
+    waiting = status.split(' ').get(2)?.trim_prefix("waiting=").to_int() else panic("no status")
+    @model.drop_jobs(name, if is_swept { 0 } else { waiting })
+    if is_swept or status.starts_with("OK canceled ") {
+      @model.batches[name] = ModelBatch { ..@model.batches[name], awaits_sweep: false }
+    }
+  }
+
+  @model.queue_follow_ups()
 }
 
 fn Trial.compare(edit self) {
-  while @client.send("TAKE done 30").split(' ').list() is ["JOB", id, attempt, kind, name, _] {
-    @follow_ups.push("{kind} {name}")
-    expect @client.send("ACK {id} {attempt}") == "OK"
-  }
-
-  expected = @model.follow_ups()
-  expect @follow_ups.all(follow_up => expected.has(follow_up))
-  if @client.state.sweeps.size() > 0 { return }
-
-  expect @follow_ups.sorted() == expected.sorted()
+  @follow_sweeps()
   for name in names { expect @client.send("STATUS {name}") == @model.status(name) }
 }
 
@@ -224,10 +346,10 @@ fn run_trial() {
     match Sim.below(16) {
       _ if turn < 25 => _ = trial.send_steps("GROUP", own_batch: "")
       0..=3 => _ = trial.send_steps("GROUP", own_batch: "")
-      4..=7 => trial.take_job()
-      8..=13 => trial.answer_delivery()
+      4..=8 => _ = trial.take_job(sim.one_of(queues))
+      9..=13 => trial.answer_delivery()
       14 => _ = trial.client.sweep()
-      else => if Sim.below(3) == 0 { trial.cancel(sim.one_of(names)) }
+      else => if Sim.below(2) == 0 { trial.cancel(sim.one_of(names)) }
     }
 
     trial.compare()
@@ -235,6 +357,11 @@ fn run_trial() {
 
   trial.client.finish_sweeps()
   trial.compare()
+
+  // No follow-up has been lost, and there's none to spare.
+  for queue in queues {
+    while trial.take_job(queue) {}
+  }
 }
 
 test "the server agrees with the model" {
