@@ -1,6 +1,7 @@
 // A client for tests, which has a State and a clock to itself.
 import server/saved_state
 import ./commands
+import ./job { JobId }
 import ./protocol
 import ./rejection { Rejection, StepRejection }
 import ./state { ChunkSize, State, usual_chunk_size }
@@ -46,6 +47,12 @@ pub fn Client.commit(edit self, take draft: State) {
   saved_state.run_rules(@state, draft, edit tx)
   expect tx.broken_rule is none
   @state = draft
+}
+
+pub fn Client.expire_lease(edit self, id: JobId) {
+  var draft = copy @state
+  draft.expire_lease(id)
+  @commit(draft)
 }
 
 // Does one chunk of a sweep, as the server would in the background. Returns false if none is due.

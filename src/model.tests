@@ -3,7 +3,7 @@
 // The spec leaves open how fast a cancellation is swept, so the model follows the server in that.
 import sim
 import ./client { Client }
-import ./job { JobId }
+import ./job { JobId, Receipt }
 
 const names: List<Text> = ["a", "a/b", "a/b/c", "a/d", "a/d/e", "ab", "ab/f"]
 
@@ -22,6 +22,7 @@ data ModelJob {
   tries: Int? = none,
   attempt: Int = 0,
   fate: Fate = :waiting,
+  lease_end: Moment = Moment.epoch(),
 }
 
 data ModelBatch {
@@ -211,6 +212,11 @@ fn Model.is_canceled(self, job: ModelJob) -> Bool {
   job.kind == "work" and @batches[job.batch].is_canceled
 }
 
+fn Model.extend(edit self, number: Int, lease_end: Moment) -> Text {
+  @jobs[number].lease_end = lease_end
+  if @is_canceled(@jobs[number]) { "OK canceled" } else { "OK" }
+}
+
 // The reply is the one that a FAIL would get.
 fn Model.end_attempt(edit self, number: Int, has_succeeded: Bool) -> Text {
   (is_canceled, turn) = (@is_canceled(@jobs[number]), @next_turn())
@@ -254,7 +260,8 @@ fn Trial.send_steps(edit self, header: Str, own_batch: Str) -> Bool {
 
 // Returns false if the queue was empty.
 fn Trial.take_job(edit self, queue: Str) -> Bool {
-  reply = @client.send("TAKE {queue} 30")
+  lease = 1 + Sim.below(30)
+  reply = @client.send("TAKE {queue} {lease}")
   @follow_sweeps()  // A TAKE may drop jobs, and then deliver the follow-up of their batch.
   front = @model.front_of(queue)
   if front.is_empty() {
@@ -273,6 +280,7 @@ fn Trial.take_job(edit self, queue: Str) -> Bool {
   edit job = @model.jobs[number]
   job.fate = :running
   job.attempt += 1
+  job.lease_end = @client.now + Duration.from_seconds(lease)
   @deliveries.push(Delivery { id, attempt: job.attempt, number })
   true
 }
@@ -284,7 +292,8 @@ fn Trial.answer_delivery(edit self) {
   job = @model.jobs[number]
   (ack, child) = ("ACK {id} {attempt}", "1\nADD {job.batch} q 1 unwanted")
   if job.fate is not :running or job.attempt != attempt {
-    reply = @client.send(sim.one_of(["{ack} {child}", "FAIL {id} {attempt}"]))
+    reply =
+      @client.send(sim.one_of(["{ack} {child}", "FAIL {id} {attempt}", "EXTEND {id} {attempt} 9"]))
 
     // The model knows how many of a canceled batch's jobs have been dropped, but not which.
     if @model.is_canceled(job)
@@ -302,15 +311,30 @@ fn Trial.answer_delivery(edit self) {
   match Sim.below(4) {
     0 => expect @client.send("FAIL {id} {attempt}") == @model.end_attempt(number, false)
     1 => {
-      var draft = copy @client.state
-      draft.expire_lease(JobId(id))
-      @client.commit(draft)
-      _ = @model.end_attempt(number, false)
+      lease = 1 + Sim.below(30)
+      expect @client.send("EXTEND {id} {attempt} {lease}")
+        == @model.extend(number, @client.now + Duration.from_seconds(lease))
     }
     _ if @model.is_canceled(job) => {
       expect @client.send("{ack} {child}") == @model.end_attempt(number, true)
     }
     else => if @send_steps(ack, own_batch) { _ = @model.end_attempt(number, true) }
+  }
+}
+
+// Moves the clock on, and ends each lease that has run out, as the server would in the background.
+fn Trial.pass_time(edit self) {
+  @client.now += Duration.from_seconds(Sim.below(15))
+  for delivery in copy @deliveries {
+    job = @model.jobs[delivery.number]
+    if job.fate is not :running or job.attempt != delivery.attempt { continue }
+    receipt = Receipt { job: JobId(delivery.id), attempt: delivery.attempt }
+    expect @client.state.held_job(receipt).progress == :running(job.lease_end)
+    if job.lease_end > @client.now { continue }
+
+    @client.expire_lease(receipt.job)
+    _ = @model.end_attempt(delivery.number, false)
+    @follow_sweeps()
   }
 }
 
@@ -343,12 +367,13 @@ fn Trial.compare(edit self) {
 fn run_trial() {
   var trial = Trial { client: Client { chunk_size: 1 + Sim.below(3) } }
   for turn in 0..120 {
-    match Sim.below(16) {
+    match Sim.below(17) {
       _ if turn < 25 => _ = trial.send_steps("GROUP", own_batch: "")
       0..=3 => _ = trial.send_steps("GROUP", own_batch: "")
       4..=8 => _ = trial.take_job(sim.one_of(queues))
       9..=13 => trial.answer_delivery()
       14 => _ = trial.client.sweep()
+      15 => trial.pass_time()
       else => if Sim.below(2) == 0 { trial.cancel(sim.one_of(names)) }
     }
 
