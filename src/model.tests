@@ -79,6 +79,16 @@ fn Model.status(self, name: Str) -> Text {
   "OK {@stage(name)} {counts} failures={@failures(name)} allowance={@batches[name].allowance}"
 }
 
+fn Model.list(self, parent: Str) -> Text {
+  if parent != "/" and not @batches.has(parent) { return "ERR missing" }
+  children = names.filter(name => {
+    @batches.has(name)
+      and if name.has('/') { name.cut_last('/').0 == parent } else { parent == "/" }
+  })
+
+  "OK {children.size}{children.map(name => "\n{name} {@stage(name)}").join("")}"
+}
+
 fn Model.queue_follow_ups(edit self) {
   turn = @next_turn()
   for name in @batches.keys() {
@@ -198,6 +208,25 @@ fn Model.cancel(edit self, top: Str) -> Text {
   "OK"
 }
 
+// What's forgotten still counts in the batches above. So it's kept, under a name that no client can
+// send.
+fn Model.forget(edit self, top: Str) -> Text {
+  if not @batches.has(top) { return "ERR missing" }
+  if not @is_finished(top) { return "ERR unfinished" }
+
+  hidden = "{top}~{@next_turn()}"
+  for name in @batches.keys().filter(name => is_within(name, top)) {
+    batch = @batches.swap_remove(name) else continue
+    @batches["{hidden}{name[top.size..]}"] = batch
+  }
+
+  for edit job in @jobs {
+    if job.is_work_within(top) { job.batch = "{hidden}{job.batch[top.size..]}" }
+  }
+
+  "OK"
+}
+
 // Drops a canceled batch's waiting jobs until only so many are left beneath it.
 fn Model.drop_jobs(edit self, name: Str, left: Int) {
   while @count(name, :waiting) > left {
@@ -290,7 +319,7 @@ fn Trial.answer_delivery(edit self) {
   if @deliveries.is_empty() { return }
   Delivery { id, attempt, number } = sim.one_of(@deliveries.last_items(3))
   job = @model.jobs[number]
-  (ack, child) = ("ACK {id} {attempt}", "1\nADD {job.batch} q 1 unwanted")
+  (ack, child) = ("ACK {id} {attempt}", "1\nADD {job.batch.cut('~').0} q 1 unwanted")
   if job.fate is not :running or job.attempt != attempt {
     reply =
       @client.send(sim.one_of(["{ack} {child}", "FAIL {id} {attempt}", "EXTEND {id} {attempt} 9"]))
@@ -342,6 +371,13 @@ fn Trial.cancel(edit self, name: Str) {
   expect @client.send("CANCEL {name}") == @model.cancel(name)
 }
 
+// Mostly picks a batch that has finished, whose name is then free to be used again.
+fn Trial.forget(edit self) {
+  finished = names.filter(name => @model.batches.has(name) and @model.is_finished(name))
+  name = sim.one_of(if finished.is_empty() or Sim.below(3) == 0 { names } else { finished })
+  expect @client.send("FORGET {name}") == @model.forget(name)
+}
+
 // Drops as many canceled jobs as the server has, and lets the same canceled batches finish. When no
 // sweep is left, that has to be all of them.
 fn Trial.follow_sweeps(edit self) {
@@ -362,18 +398,20 @@ fn Trial.follow_sweeps(edit self) {
 fn Trial.compare(edit self) {
   @follow_sweeps()
   for name in names { expect @client.send("STATUS {name}") == @model.status(name) }
+  for name in ["/", "a", "a/b"] { expect @client.send("LIST {name}") == @model.list(name) }
 }
 
 fn run_trial() {
   var trial = Trial { client: Client { chunk_size: 1 + Sim.below(3) } }
-  for turn in 0..120 {
-    match Sim.below(17) {
+  for turn in 0..200 {
+    match Sim.below(18) {
       _ if turn < 25 => _ = trial.send_steps("GROUP", own_batch: "")
       0..=3 => _ = trial.send_steps("GROUP", own_batch: "")
       4..=8 => _ = trial.take_job(sim.one_of(queues))
       9..=13 => trial.answer_delivery()
       14 => _ = trial.client.sweep()
       15 => trial.pass_time()
+      16 => trial.forget()
       else => if Sim.below(2) == 0 { trial.cancel(sim.one_of(names)) }
     }
 
