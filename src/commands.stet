@@ -3,7 +3,7 @@ part commands/promises, commands/lemmas
 
 import ./job { Ending, JobId, Receipt, Verdict }
 import ./protocol { Command, Query, Step }
-import ./rejection { Rejection, StepRejection }
+import ./rejection { StepRejection }
 import ./state { ChunkSize, Leeway, Message, Report, State, Taken, cancellation_lasts }
 import ./values { BatchName, name_above }
 
@@ -41,6 +41,10 @@ pub fn run(edit state: State, command: Command, now: Moment, chunk_size: ChunkSi
     } else {
       fails
     }
+  }
+
+  claim if command is :cancel(batch) and (old state).is_valid() and succeeds {
+    state.is_canceled_at(batch)
   }
 
   match command {
@@ -135,17 +139,6 @@ fn run_step(edit state: State, step: Step, own_batch: BatchName?) {
   claim state.builds_on(old state, leeway_of_step(step))
   claim succeeds == is_allowed(step, old state, own_batch)
   claim if succeeds and (old state).is_valid() { is_done_alone(step, old state, state) }
-
-  // OPEN and ON register what they were sent.
-  claim if succeeds and step is :on(batch, verdict, queue, payload) {
-    state.follow_up_for(batch, verdict) == Message { queue, payload }
-  }
-
-  claim if succeeds and step is :open(batch, _, queue) {
-    every verdict: Verdict {
-      state.follow_up_for(batch, verdict) == Message { queue, payload: "" }
-    }
-  }
 
   match step {
     :open(batch, allowance, queue) => state.open_batch(batch, allowance, queue, own_batch)

@@ -16,13 +16,13 @@ spec fn leeway_of(command: Command) -> Leeway {
 }
 
 spec fn leeway_of_step(step: Step) -> Leeway {
-  Leeway { registers: step is :on(..), adds: step is :add(..) }
+  Leeway { registers: step is :on(..), adds: step is :add(..), seals: step is :seal(_) }
 }
 
-spec fn leeway_of_steps() -> Leeway { Leeway { registers: true, adds: true } }
+spec fn leeway_of_steps() -> Leeway { Leeway { registers: true, adds: true, seals: true } }
 
 spec fn leeway_of_ack(receipt: Receipt) -> Leeway {
-  Leeway { ..Leeway.answering(receipt.job, :success), registers: true, adds: true }
+  Leeway { ..Leeway.answering(receipt.job, :success), registers: true, adds: true, seals: true }
 }
 
 // ## Steps
@@ -63,10 +63,11 @@ spec fn are_done(steps: [Step], before: State, after: State) -> Bool {
     }
 }
 
-// What `are_done` says, for one step.
+// What `are_done` says, for one step, along with what it registers.
 spec fn is_done_alone(step: Step, before: State, after: State) -> Bool {
   number = before.last_issued() + 1
   is_done(step, number, after)
+    and is_registered(step, after)
     and after.last_issued() == before.last_issued() + if takes_id(step) { 1 } else { 0 }
     and every id: JobId {
       if after.has_work(id) and not before.has_work(id) { step is :add(..) and Int(id) == number }
@@ -82,7 +83,7 @@ spec fn id_of(steps: [Step], at: Int, before: State) -> Int {
   before.last_issued() + 1 + steps[..at].count(step => takes_id(step))
 }
 
-// A later ON may replace an earlier one, so what ON does is claimed in run_step.
+// A later ON may replace an earlier one, so what ON does is only claimed of one step at a time.
 spec fn is_done(step: Step, number: Int, state: State) -> Bool {
   match step {
     :open(batch, allowance, _) => state.batch_row(batch) is some(row)
@@ -93,6 +94,17 @@ spec fn is_done(step: Step, number: Int, state: State) -> Bool {
       Int(id) == number and state.is_waiting_child(id, batch, tries, Message { queue, payload })
     }
     :seal(batch) => state.batch_row(batch) is some(row) and row.stage is not :open
+  }
+}
+
+spec fn is_registered(step: Step, state: State) -> Bool {
+  match step {
+    :open(batch, _, queue) => every verdict: Verdict {
+      state.follow_up_for(batch, verdict) == Message { queue, payload: "" }
+    }
+    :on(batch, verdict, queue, payload) => state.follow_up_for(batch, verdict)
+      == Message { queue, payload }
+    :add(..) | :seal(_) => true
   }
 }
 

@@ -49,7 +49,7 @@ pub fn State.set_follow_up(
 }
 
 pub fn State.seal(edit self, name: BatchName) {
-  claim @builds_on(old self, Leeway {})
+  claim @builds_on(old self, Leeway { seals: true })
   claim @adds_no_work(old self)
   claim if succeeds and (old self).is_valid() {
     @batches.row(name) is some(batch) and batch.stage is not :open
@@ -59,7 +59,7 @@ pub fn State.seal(edit self, name: BatchName) {
   batch.seal()
   @batches.put(name, batch)
   prove @settles_nothing(old self)
-  prove @is_edit_of(old self, Leeway {})
+  prove @is_edit_of(old self, Leeway { seals: true })
   @finish_if_settled(name)
 }
 

@@ -17,6 +17,7 @@ pub SweepIndexes is store.Indexes<BatchName, Sweep> {
 
 pub fn State.cancel(edit self, top: BatchName, now: Moment, chunk_size: ChunkSize) {
   claim @builds_on(old self, Leeway { cancels: true, drops: true })
+  claim if succeeds and (old self).is_valid() { @is_canceled_at(top) }
 
   stage = @batch(top).stage
   if stage.is_canceled { return }
@@ -27,6 +28,7 @@ pub fn State.cancel(edit self, top: BatchName, now: Moment, chunk_size: ChunkSiz
   @sweeps.put(top, Sweep { due: now })
   prove @builds_on(marked, Leeway { cancels: true })
   prove @builds_on(old self, Leeway { cancels: true })
+  prove if (old self).is_valid() { @is_valid() and @is_marked(top) }
   @sweep(top, chunk_size)
 }
 
@@ -57,6 +59,7 @@ pub fn State.sweep(edit self, top: BatchName, chunk_size: ChunkSize) {
 // they finished, whose follow-up took a turn.
 fn State.mark_canceled(edit self, name: BatchName) -> Int {
   claim @builds_on(old self, Leeway { cancels: true })
+  claim if (old self).is_valid() { @is_marked(name) }
 
   earlier_turn = @last_turn
   var batch = @existing_batch(name)

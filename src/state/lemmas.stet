@@ -28,6 +28,7 @@ proof fn no_edit(state: State, leeway: Leeway) {
 spec fn Leeway.is_within(self, wider: Leeway) -> Bool {
   (wider.registers or not @registers)
     and (wider.adds or not @adds)
+    and (wider.seals or not @seals)
     and (wider.cancels or not @cancels)
     and (wider.delivers or not @delivers)
     and (wider.drops or not @drops)

@@ -167,7 +167,8 @@ spec fn State.may_send(self, name: BatchName, verdict: Verdict) -> Bool {
 
 pub spec fn State.is_open(self, name: BatchName) -> Bool { @batches.row(name)?.stage == :open }
 
-// Beneath a canceled batch, nothing is added, and no job is delivered or retried.
+// Beneath a canceled batch, nothing is added, no job is delivered or retried, and a batch can only
+// finish as canceled.
 spec fn State.stops_canceled_work(self, before: State) -> Bool {
   jobs_stop = every id: JobId {
     if @jobs.row(id) is some(job) and job.kind is :work(_) and before.is_canceled_at(job.batch) {
@@ -180,6 +181,7 @@ spec fn State.stops_canceled_work(self, before: State) -> Bool {
   jobs_stop and every name: BatchName {
     if before.is_canceled_at(name) and @batches.row(name) is not none {
       before.batches.row(name) is not none
+        and if @has_just_finished(name, before) { @is_marked(name) }
     }
   }
 }
@@ -219,6 +221,7 @@ spec fn State.is_waiting_for_member(self, name: BatchName) -> Bool {
 pub spec data Leeway {
   registers: Bool = false,  // Replace the follow-ups of an open batch.
   adds: Bool = false,       // Add work.
+  seals: Bool = false,      // Close a batch without canceling it.
   cancels: Bool = false,    // Cancel a batch.
   delivers: Bool = false,   // Lease a waiting job.
   drops: Bool = false,      // Drop the waiting jobs of a canceled batch.
@@ -247,12 +250,18 @@ spec fn State.stays_within(self, before: State, leeway: Leeway) -> Bool {
     leeway.registers or @keeps_follow_ups(before, name)
   }
 
+  open_stay_open = every name: BatchName {
+    if @batches.row(name) is not none and not @is_open(name) and not @is_marked(name) {
+      leeway.seals or (before.batches.row(name) is not none and not before.is_open(name))
+    }
+  }
+
   cancellations_are_old = every name: BatchName {
     if @is_marked(name) { leeway.cancels or before.is_canceled_at(name) }
   }
 
   // A running job is left alone until it's answered, and a job only leaves by being settled.
-  follow_ups_are_kept and cancellations_are_old and every id: JobId {
+  follow_ups_are_kept and open_stay_open and cancellations_are_old and every id: JobId {
     match (before.jobs.row(id), @jobs.row(id)) {
       (none, none) => true
       (none, some(job)) => leeway.adds or job.kind is :follow_up(_)
