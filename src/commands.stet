@@ -118,8 +118,6 @@ fn run_steps(edit state: State, steps: [Step], own_batch: BatchName?) {
   }
 
   for index, step in steps {
-    invariant state.builds_on(old state, leeway_of_steps())
-    invariant if (old state).is_valid() { are_done(steps[..index], old state, state) }
     invariant if (old state).is_valid()
         and adds_only_to(own_batch, steps)
         and has_room(old state, own_batch) {

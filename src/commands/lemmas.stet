@@ -18,14 +18,8 @@ proof fn one_more_step(steps: [Step], index: Int, first: State, second: State, t
   claim are_done(steps[..index + 1], first, third)
   claim every name: BatchName { third.is_canceled_at(name) == second.is_canceled_at(name) }
 
-  prove second.is_valid()
-
   cancellation_lasts(second, third, leeway_of_step(steps[index]))
-  prove every at in 0..index {
-    id_of(steps[..index + 1], at, first) == id_of(steps[..index], at, first)
-  }
 
-  prove id_of(steps[..index + 1], index, first) == second.last_issued() + 1
   prove every at in 0..index { is_done(steps[at], id_of(steps[..index], at, first), third) } by {
     stays_done(
       steps[at],

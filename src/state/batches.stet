@@ -75,7 +75,6 @@ fn State.finish_if_settled(edit self, lowest: BatchName) {
   var name = lowest
   loop {
     invariant @is_edit_of(old self, Leeway {})
-    invariant @adds_no_work(old self)
     invariant every due: BatchName {
       if (old self).is_valid() and @is_due(due) {
         due == name or ((old self).is_due(due) and due != lowest)
@@ -113,6 +112,8 @@ fn State.finish_one(edit self, name: BatchName) -> BatchName? {
   var parent = @existing_batch(parent_name)
   parent.count_nested(batch)
   @batches.put(parent_name, parent)
+
+  // The search is much shorter with the parts of `is_valid` taken one at a time.
   prove if (old self).is_valid() { @awaits_all_members() }
   prove if (old self).is_valid() { @has_distinct_ids() }
   prove if (old self).is_valid() { @has_payloads() }
@@ -191,11 +192,7 @@ pub fn State.forget(edit self, top: BatchName, chunk_size: ChunkSize) -> Bool {
 
   // A name sorts after its parent's, so going backward leaves no batch without one.
   nested = @batches.all().with_prefix(path_of(top)).reversed().limit(chunk_size).keys()
-  for name in nested {
-    invariant @only_forgets(old self)
-
-    @remove_batch(name)
-  }
+  for name in nested { @remove_batch(name) }
 
   if nested.size == chunk_size { return false }
   @remove_batch(top)

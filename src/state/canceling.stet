@@ -28,7 +28,6 @@ pub fn State.cancel(edit self, top: BatchName, now: Moment, chunk_size: ChunkSiz
   @sweeps.put(top, Sweep { due: now })
   prove @builds_on(marked, Leeway { cancels: true })
   prove @builds_on(old self, Leeway { cancels: true })
-  prove if (old self).is_valid() { @is_valid() and @is_marked(top) }
   @sweep(top, chunk_size)
 }
 

@@ -21,8 +21,6 @@ pub spec fn State.is_edit_of(self, before: State, leeway: Leeway) -> Bool {
 proof fn no_edit(state: State, leeway: Leeway) {
   about state.is_edit_of(state, leeway)
   claim state.is_edit_of(state, leeway)
-
-  nothing_to_count(state, state, leeway)
 }
 
 spec fn Leeway.is_within(self, wider: Leeway) -> Bool {
@@ -90,8 +88,6 @@ pub proof fn cancellation_lasts(before: State, after: State, leeway: Leeway) {
 
   claim every name: BatchName {
     if after.is_canceled_at(name) and not leeway.cancels { before.is_canceled_at(name) }
-  } by {
-    cancellation_carries(after, before, name)
   }
 }
 
