@@ -36,6 +36,39 @@ test "batches and their progress survive a power failure" {
   })
 }
 
+test "a registered follow-up survives a power failure" {
+  (answer, queue, follow_up) = each(
+    ("ACK 2 1", "publish", "JOB 1 1 success a all well"),
+    ("FAIL 2 1", "alerts", "JOB 1 1 failure a oh no"),
+  )
+
+  with_server(() => {
+    prepare(["OPEN a 0 done", "ON a success publish all well", "ON a failure alerts oh no"])
+    prepare(["ADD a q 1", "SEAL a"])
+    expect send("before", "TAKE q 600") == "JOB 2 1 work a "
+
+    power_loss()
+    start([])
+    expect send("after", answer).starts_with("OK")
+    expect send("after", "TAKE {queue} 600") == follow_up
+  })
+}
+
+test "a restart doesn't bring an id back into use, even if nothing is left that had it" {
+  with_server(() => {
+    prepare_running_job()
+    prepare(["ACK 2 1"])
+    expect drain("done") == ["success a"]
+    prepare(["ACK 1 1", "FORGET a"])
+
+    power_loss()
+    start([])
+    expect send("after", "GROUP 2\nOPEN a 0 done\nADD a parents 1") == "OK"
+    expect send("after", "TAKE parents 600") == "JOB 4 1 work a "
+    expect send("after", ack_with_children) == "ERR gone"
+  })
+}
+
 test "a line that isn't a command closes the connection, and the lines after it aren't run" {
   with_server(() => {
     reply = write_bytes("stranger", "HELLO\nOPEN export 0 done\n", 1s)
@@ -67,6 +100,18 @@ test "no step runs if its group is malformed or cut off" {
     expect send("quitter", "GROUP 2\nOPEN d 0 done") == ""
     close("quitter")
     expect send("client", "LIST /") == "OK 0"
+  })
+}
+
+test "a request with a refused step saves none of its steps" {
+  with_server(() => {
+    prepare_running_job()
+    expect send("producer", "GROUP 3\nOPEN b 0 done\nADD b q 1\nADD a q 1") == "ERR sealed 3"
+    expect send("producer", "STATUS b") == "ERR missing"
+
+    expect send("worker", "ACK 2 1 2\nADD a q 1\nADD b q 1") == "ERR missing 2"
+    expect send("worker", "ACK 2 1 1\nADD a q 1") == "OK"
+    expect drain("q") == ["work a"]
   })
 }
 
@@ -309,5 +354,18 @@ test "whatever fails, a lease that runs out is counted once" {
     expect send("reader", "STATUS a")
       == "OK succeeded waiting=0 running=0 succeeded=0 failed=1 canceled=0 failures=1 allowance=1"
     expect drain("done") == ["success a"]
+  })
+}
+
+test "whatever fails, a group that's sent again adds its jobs once" {
+  with_server(() => {
+    group = "GROUP 4\nOPEN a 0 done\nADD a q 1\nADD a q 1\nSEAL a"
+    first_reply = simulate(() => send("producer", group))
+
+    second_reply = send("retry", group)
+    if first_reply == "OK" { expect second_reply == "ERR exists 1" }
+    if first_reply == "ERR unavailable" { expect second_reply == "OK" }
+    expect send("retry", "STATUS a").starts_with("OK sealed waiting=2 running=0 succeeded=0 ")
+    expect drain("q") == ["work a", "work a"]
   })
 }

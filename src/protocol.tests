@@ -21,8 +21,10 @@ test "a malformed line is refused" {
     "TAKE q 604801",
     "TAKE q 30 3601",
     "ACK 1",
+    "ACK 1 9223372036854775807",
     "STATUS /",
     "LIST",
+    "LIST a/",
     "ACK 1 1 1 more",
     "GROUP 1 more",
     "GROUP 10001",
@@ -30,6 +32,10 @@ test "a malformed line is refused" {
     "GROUP 1\nGROUP 0",
   )
   expect parse(line) fails :syntax
+}
+
+test "a line that isn't UTF-8 is refused" {
+  expect read_request(() => concat(["ADD a q 1 ", [0xff]])) fails :syntax
 }
 
 test "names and payloads are accepted up to their limits" {
