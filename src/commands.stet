@@ -43,8 +43,13 @@ pub fn run(edit state: State, command: Command, now: Moment, chunk_size: ChunkSi
     }
   }
 
-  claim if command is :cancel(batch) and (old state).is_valid() and succeeds {
-    state.is_canceled_at(batch)
+  // A batch can be canceled until it has succeeded or failed. That spreads downward, and only so.
+  claim if command is :cancel(batch) and (old state).is_valid() {
+    if (old state).batch_row(batch) is some(row) and row.stage is not (:succeeded | :failed) {
+      succeeds and state.adds_cancellation(old state, batch)
+    } else {
+      fails
+    }
   }
 
   match command {

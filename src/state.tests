@@ -1,4 +1,6 @@
 // These tests break each of the store's rules on purpose, which the commands never do.
+import sim
+import tasks
 import ./client { Client }
 
 // Returns the name of the first rule that an edit breaks. It starts from these batches:
@@ -82,4 +84,13 @@ test "a canceled batch can't retry a job or gain a member" {
   expect broken_by(state => { _ = state.jobs.update(JobId(7), job => job.requeue(99)) }) == rule
   expect broken_by(state => state.sneak_in(state.new_id(), :work(1), "canceling")) == rule
   expect broken_by(state => state.batches.put("canceling/b", Batch(0, "q", state.new_id()))) == rule
+}
+
+test "a sweep that has no cancellation behind it stops, and cancels nothing" {
+  sim.allow_panics(1)
+  client = Client.after(["OPEN a 0 done"])
+  expect tasks.isolated(() => {
+    var draft = copy client.state
+    draft.sweep("a", usual_chunk_size)
+  }) fails tasks.StopReport { .. }
 }

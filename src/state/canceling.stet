@@ -17,28 +17,42 @@ pub SweepIndexes is store.Indexes<BatchName, Sweep> {
 
 pub fn State.cancel(edit self, top: BatchName, now: Moment, chunk_size: ChunkSize) {
   claim @builds_on(old self, Leeway { cancels: true, drops: true })
-  claim if succeeds and (old self).is_valid() { @is_canceled_at(top) }
+  claim fails == ((old @batches).row(top)?.stage is none | some(:succeeded | :failed))
+  claim if succeeds and (old self).is_valid() { @adds_cancellation(old self, top) }
 
-  stage = @batch(top).stage
-  if stage.is_canceled { return }
-  if stage.is_finished { fail Rejection.finished }
+  var batch = @batch(top)
+  if batch.stage.is_canceled {
+    proof mark_spreads(self, self, top)
+    return
+  }
 
-  _ = @mark_canceled(top)
-  spec marked = self
+  if batch.stage.is_finished { fail Rejection.finished }
+
+  batch.cancel()
+  @batches.put(top, batch)
   @sweeps.put(top, Sweep { due: now })
-  prove @builds_on(marked, Leeway { cancels: true })
+  spec marked = self
+  prove @settles_nothing(old self)
+  prove @is_edit_of(old self, Leeway { cancels: true })
+  @finish_if_settled(top)
   prove @builds_on(old self, Leeway { cancels: true })
+  spec finished = self
   @sweep(top, chunk_size)
+  proof if (old self).is_valid() {
+    mark_spreads(old self, marked, top)
+    cancellation_lasts(marked, finished, Leeway {})
+    cancellation_lasts(finished, self, Leeway { drops: true })
+  }
 }
 
 pub fn State.due_sweeps(self) -> store.Times<BatchName> { @sweeps.times(it => it.due) }
 
 pub fn State.sweep(edit self, top: BatchName, chunk_size: ChunkSize) {
-  claim @builds_on(old self, Leeway { cancels: true, drops: true })
+  claim @builds_on(old self, Leeway { drops: true })
 
   var work = 0
   while work < chunk_size {
-    invariant @builds_on(old self, Leeway { cancels: true, drops: true })
+    invariant @builds_on(old self, Leeway { drops: true })
 
     if @batches.all_by(it => it.active_path).with_prefix(path_of(top)).limit(1).keys() is [name] {
       work += @mark_canceled(name)
@@ -57,15 +71,14 @@ pub fn State.sweep(edit self, top: BatchName, chunk_size: ChunkSize) {
 // This and the next return how much work they did. That's one, and one more for each batch that
 // they finished, whose follow-up took a turn.
 fn State.mark_canceled(edit self, name: BatchName) -> Int {
-  claim @builds_on(old self, Leeway { cancels: true })
-  claim if (old self).is_valid() { @is_marked(name) }
+  claim @builds_on(old self, Leeway {})
 
   earlier_turn = @last_turn
-  var batch = @existing_batch(name)
-  batch.cancel()
+  batch = @existing_batch(name)
+  if batch.stage is not :canceling { panic("a sweep stays beneath a canceled batch") }
   @batches.put(name, batch)
   prove @settles_nothing(old self)
-  prove @is_edit_of(old self, Leeway { cancels: true })
+  prove @is_edit_of(old self, Leeway {})
   @finish_if_settled(name)
   1 + @last_turn - earlier_turn
 }

@@ -103,6 +103,33 @@ proof fn cancellation_carries(one: State, other: State, name: BatchName) {
   if name_above(name) is some(parent) { cancellation_carries(one, other, parent) }
 }
 
+spec fn State.marks_only(self, before: State, top: BatchName) -> Bool {
+  @is_canceled_at(top) and every name: BatchName {
+    @is_marked(name) == before.is_marked(name) or (name == top and @is_marked(name))
+  }
+}
+
+proof fn mark_spreads(before: State, after: State, top: BatchName) {
+  require after.marks_only(before, top)
+
+  claim after.adds_cancellation(before, top)
+
+  prove every name: BatchName {
+    after.is_canceled_at(name) == (before.is_canceled_at(name) or is_within(name, top))
+  } by {
+    mark_spreads_to(before, after, top, name)
+  }
+}
+
+proof fn mark_spreads_to(before: State, after: State, top: BatchName, name: BatchName) {
+  require after.marks_only(before, top)
+  decreases name.size
+
+  claim after.is_canceled_at(name) == (before.is_canceled_at(name) or is_within(name, top))
+
+  if name_above(name) is some(parent) { mark_spreads_to(before, after, top, parent) }
+}
+
 spec fn State.adds_no_work(self, before: State) -> Bool {
   @last_id == before.last_id and every id: JobId {
     if @has_work(id) { before.has_work(id) }

@@ -302,6 +302,19 @@ pub spec fn State.is_canceled_at(self, name: BatchName) -> Bool {
   @is_marked(name) or (name_above(name) is some(parent) and @is_canceled_at(parent))
 }
 
+// That batch and all beneath it are now canceled, and no other has joined them.
+pub spec fn State.adds_cancellation(self, before: State, top: BatchName) -> Bool {
+  every name: BatchName {
+    @is_canceled_at(name) == (before.is_canceled_at(name) or is_within(name, top))
+  }
+}
+
+spec fn is_within(name: BatchName, top: BatchName) -> Bool {
+  decreases name.size
+
+  name == top or (name_above(name) is some(parent) and is_within(parent, top))
+}
+
 // Whether the batch's own row says that it's canceled.
 spec fn State.is_marked(self, name: BatchName) -> Bool {
   @batches.row(name) is some(batch) and batch.stage.is_canceled
