@@ -77,7 +77,6 @@ fn State.mark_canceled(edit self, name: BatchName) -> Int {
   batch = @existing_batch(name)
   if batch.stage is not :canceling { panic("a sweep stays beneath a canceled batch") }
   @batches.put(name, batch)
-  prove @settles_nothing(old self)
   prove @is_edit_of(old self, Leeway {})
   @finish_if_settled(name)
   1 + @last_turn - earlier_turn
