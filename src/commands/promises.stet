@@ -48,11 +48,13 @@ spec fn is_acknowledged(receipt: Receipt, steps: [Step], before: State, after: S
     and are_done(if before.has_canceled_job(receipt.job) { [] } else { steps }, before, after)
 }
 
-// The steps have all taken effect, and no other work has been added.
+// The steps have all taken effect, no other work has been added, and no other batch has been
+// closed.
 spec fn are_done(steps: [Step], before: State, after: State) -> Bool {
   each_is_done = every at in 0..steps.size { is_done(steps[at], id_of(steps, at, before), after) }
 
   each_is_done
+    and closes_only(steps, before, after)
     and after.last_issued() == before.last_issued() + steps.count(step => takes_id(step))
     and every id: JobId {
       if after.has_work(id) and not before.has_work(id) {
@@ -68,10 +70,15 @@ spec fn is_done_alone(step: Step, before: State, after: State) -> Bool {
   number = before.last_issued() + 1
   is_done(step, number, after)
     and is_registered(step, after)
+    and closes_only([step], before, after)
     and after.last_issued() == before.last_issued() + if takes_id(step) { 1 } else { 0 }
     and every id: JobId {
       if after.has_work(id) and not before.has_work(id) { step is :add(..) and Int(id) == number }
     }
+}
+
+spec fn closes_only(steps: [Step], before: State, after: State) -> Bool {
+  every name: BatchName { steps.has(:seal(name)) or after.leaves_open(before, name) }
 }
 
 // Each OPEN and each ADD takes the next id, so no two steps can be met by the same job.

@@ -51,6 +51,10 @@ pub fn State.set_follow_up(
 pub fn State.seal(edit self, name: BatchName) {
   claim @builds_on(old self, Leeway { seals: true })
   claim @adds_no_work(old self)
+  claim every other: BatchName {
+    if (old self).is_valid() and other != name { @leaves_open(old self, other) }
+  }
+
   claim if succeeds and (old self).is_valid() {
     @batches.row(name) is some(batch) and batch.stage is not :open
   }

@@ -167,6 +167,11 @@ spec fn State.may_send(self, name: BatchName, verdict: Verdict) -> Bool {
 
 pub spec fn State.is_open(self, name: BatchName) -> Bool { @batches.row(name)?.stage == :open }
 
+// If the batch was open, and not canceled from above, then it still is.
+pub spec fn State.leaves_open(self, before: State, name: BatchName) -> Bool {
+  if before.takes_members(name, none) { @takes_members(name, none) }
+}
+
 // Beneath a canceled batch, nothing is added, no job is delivered or retried, and a batch can only
 // finish as canceled.
 spec fn State.stops_canceled_work(self, before: State) -> Bool {
