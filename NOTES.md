@@ -18,7 +18,9 @@ SPEC.md is silent on these. Each has the answer that the program goes by.
    batch wasn't canceled and its failures are within its allowance.
 4. However often a job is delivered, its children are added at most once, and all together.
 5. Once a batch is canceled, no job beneath it is handed out, and nothing is added beneath it.
+   No other batch is canceled with it.
 6. Whatever the server has answered with OK survives a crash, and progress counts each job once.
+7. A job or a follow-up leaves only by being settled, and its id is never used again.
 
 ## Other rules
 - A batch doesn't finish early when it goes over its allowance. Its other jobs still run.

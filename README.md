@@ -93,19 +93,36 @@ After `unsure` or a lost reply, it's safe to send an ACK again, since a repeat g
 A name has up to 512 bytes, and batches nest 64 deep. A payload has up to 16 KiB, and no CR or LF. One request has up to 10,000 steps, with 8 MiB between them. A lease lasts up to a week, and a wait up to an hour. Jobs and batches are limited only by memory.
 
 ## How sure it is
-**Proved,** taking the store's word for how its tables work:
-- Whatever clients send, a finished batch has no unsettled job or unfinished batch beneath it.
-- A batch that's asked to finish does so exactly when it's closed and is told that it has no unsettled member, and never a second time. It then chooses success exactly when it wasn't canceled and the failures that it has counted are within its allowance. That the count is right is only tested.
-- Adding a nested batch to its parent's count adds exactly its jobs, and at least one failure if it failed or was canceled.
-- An ACK for anything but a running job's latest delivery is refused, and adds nothing. One that's accepted removes the job.
+**Proved of every change,** whether a request, a lease's end or a background sweep makes it (src/state/promises.stet):
+- A finished batch has no unsettled job or unfinished batch beneath it, and never changes until it's forgotten. A batch that's closed, and has nothing to wait for, is never left unfinished.
+- A batch stays open until a SEAL names it, or a CANCEL names it or one above it.
+- A batch succeeds exactly when it finishes uncanceled, with its failures within its allowance.
+- Each job that settles is counted once in its batch, and each nested batch that finishes is counted once in its parent, with all of its jobs. Only its ACK makes a job a success, and it has failed only once it's out of tries. So no failure is hidden from an allowance.
+- The change that finishes a batch queues one follow-up, with the queue and the payload that were registered for its verdict. No other change queues one.
+- A job leaves only by being settled, and a follow-up only by its ACK. Neither ever comes back, and no id is used twice, even if a batch's name is.
+- Beneath a canceled batch nothing is added, no job is delivered or retried, and a batch can only finish as canceled.
 
-**Checked on every change,** which isn't saved if it breaks one of these (src/state/rules.stet):
-- A batch that's closed and has no unsettled member is finished in that change, and then never changes.
-- The change that finishes a batch queues its follow-up, of the kind that it chose, and no other change queues one.
-- A job's id is never used again. With the proof about ACK, that's why children are never added twice.
-- No job is added, delivered or retried beneath a canceled batch.
+**Proved of requests** (src/commands.stet):
+- An ACK is refused unless it's for a running job's latest delivery. One that's accepted removes the job and adds exactly the jobs that it lists, or none if the job was canceled. So children are never added twice.
+- That delivery's ACK is only refused if one of its steps is, and never if they just add jobs to the job's own batch. A step is accepted exactly when the batches that it needs allow it, and then takes effect.
+- A CANCEL is accepted for any batch that hasn't succeeded or failed. It cancels that batch and those beneath it, and no others.
+- A job that TAKE delivers is from the queue that was asked for, and has its own payload.
 
-**Only tested:** progress counts, the order of delivery, tries, leases, waiting, parsing, that a cancellation is carried through, and surviving crashes. The tests compare the server with a model of the spec, simulate races, power cuts and bad disks, and run the built server through an export of 11,000 jobs with two kills, its largest requests and a full memory.
+**Where the proofs stop:**
+- They take the store's word for how its tables work, and start from an empty data folder. Nothing checks the saved data against them at startup.
+- They go from a parsed request to the change that it makes. They don't cover parsing, the wording of most replies, or that the change is saved, or discarded if it's refused.
+- Who may seal, cancel or settle is claimed of the three functions that make changes today: `commands.run`, `State.expire_lease` and `State.sweep`. A fourth would need such a claim of its own.
+- What OPEN and ON register is proved a step at a time, along with the order of the steps, and not of a whole GROUP or ACK.
+- They're about changes that don't panic. One that does saves nothing.
+- The code and the claims find a batch's parent by the same cut of its name.
+
+**Checked on every change,** which isn't saved if it fails:
+- The rules in src/state/rules.stet repeat what's proved about finishing, queuing a follow-up, ids and canceled work.
+- A sweep only touches what's already canceled, a job counts as canceled exactly when its batch is, and FORGET only removes finished batches. The proofs of those rest on these checks.
+
+**Only tested:** what the proofs stop short of, and also how STATUS adds up the counts, LIST, that a waiting job is delivered and in what order, the numbering of attempts, when leases end, waiting, that a sweep is carried through, which batches FORGET removes, and surviving crashes.
+
+The tests send every kind of request to both the commands and a model of the spec, with names that are used again and sweeps that race at any depth. They simulate races, power cuts and bad disks on the whole server, and run the built one through an export of 11,000 jobs with two kills, its largest requests and a full memory.
 
 ## The code
 - **main.stet** opens the store, and starts the listener and the background work.
@@ -113,3 +130,4 @@ A name has up to 512 bytes, and batches nest 64 deep. A payload has up to 16 KiB
 - **protocol.stet** parses a request, using the types in **values.stet**, and **commands.stet** carries it out.
 - **state.stet** and **state/** have the tables, the changes to them and their rules.
 - **batch.stet** and **job.stet** have the rules for one batch and one job.
+- The **promises.stet** in state/ and in commands/, and **state/counting.stet**, define what's proved. Each **lemmas.stet** only helps the prover.
