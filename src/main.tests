@@ -2,6 +2,7 @@
 import tasks
 import server/scenarios {
   checkpoint, close, power_loss, send_sigterm, set_disk_fault, start, wait, write_bytes,
+  write_bytes_until,
 }
 
 with scenarios
@@ -210,6 +211,19 @@ test "a shutdown doesn't wait for a waiting worker" {
     send_sigterm()
     expect since.exit_codes() == [0] and checkpoint().at - since.at < 2000
     expect receive("worker") == "NONE"
+  })
+}
+
+// ## Pipelining
+
+test "a job reaches its worker before its lease ends, even with requests queued behind the TAKE" {
+  with_server(() => {
+    prepare(["OPEN a 0 done", "ADD a q 1", "SEAL a", "OPEN b 0 done"])
+    set_disk_fault(:slow(200ms))
+    pipeline = "TAKE q 2\n{"ADD b other 1\n".repeat(50)}"
+    reply = write_bytes_until("worker", pipeline, 20s, sent => sent.bytes().has('\n'))
+    expect reply.bytes().starts_with("JOB 2 1 work a \n")
+    expect send("helper", "ACK 2 1") == "OK"
   })
 }
 
