@@ -227,6 +227,47 @@ test "a job reaches its worker before its lease ends, even with requests queued 
   })
 }
 
+// One request of each kind that writes. After `prepare_for_writes`, each has something to save.
+const writes: List<Text> = [
+  "OPEN new 0 done",
+  "ON b success done",
+  "ADD b q 1",
+  "SEAL c",
+  "GROUP 1\nADD b q 1",
+  "CANCEL d",
+  "FORGET e",
+  "TAKE q 600",
+  "EXTEND 2 1 900",
+  "ACK 3 1",
+  "FAIL 4 1",
+]
+
+fn prepare_for_writes() {
+  prepare(["GROUP 5\nOPEN a 0 done{"\nADD a q 1".repeat(4)}"])
+  for _ in 0..3 { _ = send("producer", "TAKE q 600") }
+  prepare(["GROUP 5\nOPEN b 0 done\nOPEN c 0 done\nOPEN d 0 done\nOPEN e 0 done\nSEAL e"])
+}
+
+test "no reply waits for a later request to be saved" {
+  requests = writes + ["STATUS a", "LIST a", "SEAL missing", "TAKE empty 600"]
+  first = each(0..requests.size)
+  pipeline = requests[first..] + requests[..first]
+
+  with_server(() => {
+    prepare_for_writes()
+    set_disk_fault(:slow(2s))
+    var replies = write_bytes("client", "{pipeline.join("\n")}\n", 10ms).bytes()
+    for index, request in pipeline {
+      if writes.has(request) {
+        wait(2s)
+        replies.extend(write_bytes("client", "", 10ms).bytes())
+      }
+
+      expect replies.count(byte => byte == '\n') > index
+    }
+  })
+}
+
 // ## Canceling
 
 test "a large cancellation is carried through, even across a power failure" {
