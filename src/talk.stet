@@ -34,6 +34,7 @@ pub fn handle_connection(edit connection: listener.Connection) {
 
     reply = respond(edit connection, request)
     connection.send("{reply}\n")
+    connection.flush()  // The next request may wait for the disk, while a job's lease runs.
     if reply == unsure { return }
   }
 }
