@@ -1,4 +1,5 @@
 // These tests run the real main on a simulated network, disk and clock.
+import runtime
 import tasks
 import server/scenarios {
   checkpoint, close, power_loss, send_sigterm, set_disk_fault, start, wait, write_bytes,
@@ -265,6 +266,18 @@ test "no reply waits for a later request to be saved" {
 
       expect replies.count(byte => byte == '\n') > index
     }
+  })
+}
+
+test "a SEAL isn't run behind an ADD that the server had no room for" {
+  with_server(() => {
+    prepare(["OPEN export 0 done"])
+    runtime.simulate_memory_shortage(true)
+    reply = write_bytes("client", "ADD export q 1 {"p".repeat(9_000)}\nSEAL export\n", 10s)
+    runtime.simulate_memory_shortage(false)
+
+    expect drain("done") == []
+    expect reply.bytes() == "ERR unavailable\n" and reply.is_closed()
   })
 }
 
