@@ -437,3 +437,20 @@ test "whatever fails, a group that's sent again adds its jobs once" {
     expect drain("q") == ["work a", "work a"]
   })
 }
+
+test "whatever fails, a pipeline's requests take effect in order, and none is skipped" {
+  with_server(() => {
+    prepare(["OPEN a 0 done"])
+    pipeline = "ADD a first 1\nADD a second 1\nADD a third 1\nSEAL a\n"
+    replies = simulate(() => {
+      write_bytes_until("client", pipeline, 10s, sent => sent.bytes().count(c => c == '\n') == 4)
+    })
+      .bytes()
+      .utf8_lossy()
+
+    var is_done = ["first", "second", "third"].map(queue => drain(queue) == ["work a"])
+    is_done.push(not send("reader", "STATUS a").starts_with("OK open "))
+    expect is_done.reversed().is_sorted()
+    expect is_done.count(it => it) >= replies.count("OK")
+  })
+}
