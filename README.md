@@ -83,9 +83,11 @@ A request that's refused changes nothing, except that a large FORGET may stop pa
 | `sealed`, `canceled`, `finished`, `unfinished` | The batch's stage doesn't allow that |
 | `stale` | That attempt is over, and the job is waiting or another worker has it |
 | `gone` | The job has settled |
-| `unavailable` | The server is short of disk, memory or connections. Try again later |
+| `unavailable` | The server is short of disk, memory or connections. The connection is closed, so try again later on a new one |
 | `syntax`, `too_long` | The request is malformed or over a limit, and the connection is closed |
 | `unsure` | The disk failed, so the request may or may not have been saved. The connection is closed |
+
+When the connection is closed, the requests that were pipelined behind the refused one aren't run. After any other refusal they are, so send steps that depend on each other as a GROUP.
 
 After `unsure` or a lost reply, it's safe to send an ACK again, since a repeat gets `gone`. The same goes for a GROUP that opens its batch, whose repeat gets `exists`. A lone ADD that's sent twice adds two jobs, so workers should add children only in their ACK.
 

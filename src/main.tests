@@ -2,7 +2,7 @@
 import runtime
 import tasks
 import server/scenarios {
-  checkpoint, close, power_loss, send_sigterm, set_disk_fault, start, wait, write_bytes,
+  checkpoint, close, move_clock, power_loss, send_sigterm, set_disk_fault, start, wait, write_bytes,
   write_bytes_until,
 }
 
@@ -91,7 +91,7 @@ test "a write is refused while the disk is full, and works afterward" {
     set_disk_fault(:full)
     expect send("client", "OPEN export 0 done") == "ERR unavailable"
     set_disk_fault(:ok)
-    expect send("client", "OPEN export 0 done") == "OK"
+    expect send("retry", "OPEN export 0 done") == "OK"
   })
 }
 

@@ -10,8 +10,9 @@ import ./rejection { Rejection, StepRejection }
 import ./state { database, usual_chunk_size }
 import ./waiting
 
-// The reply to a write that may or may not have been saved. It ends the connection, since the
-// client's later requests may depend on that write.
+// The replies to a write that the store didn't save, and to one that it may have. They end the
+// connection, since the requests behind that write may depend on it, as a SEAL does on an ADD.
+const unavailable = "ERR unavailable"
 const unsure = "ERR unsure"
 
 pub const options: listener.Options = listener.Options {
@@ -35,7 +36,7 @@ pub fn handle_connection(edit connection: listener.Connection) {
     reply = respond(edit connection, request)
     connection.send("{reply}\n")
     connection.flush()  // The next request may wait for the disk, while a job's lease runs.
-    if reply == unsure { return }
+    if reply == unavailable or reply == unsure { return }
   }
 }
 
@@ -72,7 +73,7 @@ fn save_one_change(command: Command) -> Text {
       StepRejection(rejection) => return rejection.reply()
       error.Error(failure) => {
         Log.line("can't save a change: {failure}")
-        return if failure.had_no_effect() { "ERR unavailable" } else { unsure }
+        return if failure.had_no_effect() { unavailable } else { unsure }
       }
     }
   }

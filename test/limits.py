@@ -30,8 +30,9 @@ def deepest_nesting(client):
     check(client.status(names[0])["canceled"], MAX_STEPS)
 
 
-def runaway_batch(client):
+def runaway_batch(server):
     """A batch that has filled the server can still be worked on, canceled and forgotten."""
+    client = server.connect()
     check(client.send("OPEN runaway 0 cleanup"), "OK")
     for number in count():
         steps = [f"OPEN runaway/{number} 0 parts"] + [f"ADD runaway/{number} q 1 {'p' * 100}"] * 499
@@ -40,6 +41,7 @@ def runaway_batch(client):
             break
     check(reply, "ERR unavailable")
 
+    client = server.connect()
     check(client.send(f"ACK {client.take('q').receipt}"), "OK")
     with timed(f"canceling {number * 499} jobs"):
         check(client.send("CANCEL runaway"), "OK")
@@ -54,4 +56,4 @@ with Server() as server:
     deepest_nesting(server.connect())
 
 with Server(folder="small", STET_MEMORY="64M") as server:
-    runaway_batch(server.connect())
+    runaway_batch(server)
