@@ -299,6 +299,18 @@ test "a large cancellation is carried through, even across a power failure" {
   })
 }
 
+test "a large cancellation is carried through, even if the clock is set back" {
+  with_server(() => {
+    prepare(["GROUP 2501\nOPEN a 0 done{"\nADD a q 1".repeat(2_500)}"])
+    set_disk_fault(:slow(1s))
+    expect send("operator", "CANCEL a") == "OK"
+    move_clock(-1h)
+    set_disk_fault(:ok)
+
+    expect send("publisher", "TAKE done 30 5") == "JOB 1 1 failure a "
+  })
+}
+
 // ## Clients at the same time
 
 // Takes every job that's waiting in a queue, and returns the kind and the batch of each.
