@@ -299,13 +299,16 @@ test "a large cancellation is carried through, even across a power failure" {
   })
 }
 
-test "a large cancellation is carried through, even if the clock is set back" {
+test "a large cancellation is carried through, however the clock is set" {
+  (shift, restarts) = (each(-8760h, -1h, -30s, 1h), each(false, true))
   with_server(() => {
     prepare(["GROUP 2501\nOPEN a 0 done{"\nADD a q 1".repeat(2_500)}"])
     set_disk_fault(:slow(1s))
     expect send("operator", "CANCEL a") == "OK"
-    move_clock(-1h)
+    move_clock(shift)
+    if restarts { power_loss() }
     set_disk_fault(:ok)
+    if restarts { start([]) }
 
     expect send("publisher", "TAKE done 30 5") == "JOB 1 1 failure a "
   })
