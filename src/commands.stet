@@ -55,7 +55,7 @@ pub fn run(edit state: State, command: Command, now: Moment, chunk_size: ChunkSi
   match command {
     :step(step) => run_step(edit state, step, own_batch: none)
     :group(steps) => run_steps(edit state, steps, own_batch: none)
-    :cancel(batch) => state.cancel(batch, now, chunk_size)
+    :cancel(batch) => state.cancel(batch, chunk_size)
     :forget(batch) => if not state.forget(batch, chunk_size) { return run_again }
     :take_job(queue, lease, _) => return describe(state.take_job(queue, now + lease, chunk_size))
     :extend(receipt, lease) => {

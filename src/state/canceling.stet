@@ -6,7 +6,8 @@
 // clean up under a worker.
 part of state
 
-// When a sweep is next due. There's one for each canceled batch that may have more to sweep.
+// When a sweep is next due. There's one for each canceled batch that may have more to sweep. Its
+// time is long past, so that it's due whatever the clock is set to.
 pub data Sweep { due: Moment }
 
 pub data SweepIndexes { due: store.Due }
@@ -15,7 +16,7 @@ pub SweepIndexes is store.Indexes<BatchName, Sweep> {
   fn add_keys(edit self, _top: BatchName, sweep: Sweep) { @due.add(sweep.due) }
 }
 
-pub fn State.cancel(edit self, top: BatchName, now: Moment, chunk_size: ChunkSize) {
+pub fn State.cancel(edit self, top: BatchName, chunk_size: ChunkSize) {
   claim @builds_on(old self, Leeway { cancels: true, drops: true })
   claim fails == ((old @batches).row(top)?.stage is none | some(:succeeded | :failed))
   claim if succeeds and (old self).is_valid() { @adds_cancellation(old self, top) }
@@ -30,7 +31,7 @@ pub fn State.cancel(edit self, top: BatchName, now: Moment, chunk_size: ChunkSiz
 
   batch.cancel()
   @batches.put(top, batch)
-  @sweeps.put(top, Sweep { due: now })
+  @sweeps.put(top, Sweep { due: Moment.epoch() })
   spec marked = self
   prove @settles_nothing(old self)
   prove @is_edit_of(old self, Leeway { cancels: true })
