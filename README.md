@@ -92,7 +92,7 @@ When the connection is closed, the requests that were pipelined behind the refus
 After `unsure` or a lost reply, it's safe to send an ACK again, since a repeat gets `gone`. The same goes for a GROUP that opens its batch, whose repeat gets `exists`. A lone ADD that's sent twice adds two jobs, so workers should add children only in their ACK.
 
 ### Limits
-A name has up to 512 bytes, and batches nest 64 deep. A payload has up to 16 KiB, and no CR or LF. One request has up to 10,000 steps, with 8 MiB between them. A lease lasts up to a week, and a wait up to an hour. Jobs and batches are limited only by memory.
+A name has up to 512 bytes, and batches nest 64 deep. A payload has up to 16 KiB, and no CR or LF. One request has up to 10,000 steps, with 8 MiB between them. A lease lasts up to a week, and a wait up to an hour. Jobs and batches are limited only by memory, which is the machine's unless `STET_MEMORY` is set. New work is refused at 70% of it, counting 2 KiB that each unfinished batch keeps for its follow-up. So a GiB holds about 300,000 unfinished batches.
 
 ## How sure it is
 **Proved of every change,** whether a request, a lease's end or a background sweep makes it (src/state/promises.stet):

@@ -8,6 +8,7 @@ import ./state { ChunkSize, Leeway, Message, Report, State, Taken, cancellation_
 import ./values { BatchName, name_above }
 
 pub const no_job = "NONE"
+pub const job_canceled = "OK canceled"
 const page_size = 100
 
 // Takes the place of a reply when a command has more to do than fits in one change. Save what it
@@ -60,10 +61,10 @@ pub fn run(edit state: State, command: Command, now: Moment, chunk_size: ChunkSi
     :take_job(queue, lease, _) => return describe(state.take_job(queue, now + lease, chunk_size))
     :extend(receipt, lease) => {
       state.extend_lease(receipt, now + lease)
-      if state.is_canceled(state.held_job(receipt)) { return "OK canceled" }
+      if state.is_canceled(state.held_job(receipt)) { return job_canceled }
     }
     :ack(receipt, steps) => {
-      if acknowledge(edit state, receipt, steps) is :canceled { return "OK canceled" }
+      if acknowledge(edit state, receipt, steps) is :canceled { return job_canceled }
     }
     :fail_job(receipt) => return "OK {state.fail_job(receipt)?.name else "retry"}"
   }

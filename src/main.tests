@@ -95,6 +95,19 @@ test "a write is refused while the disk is full, and works afterward" {
   })
 }
 
+test "when memory is full, only a request that would add work is refused for that" {
+  with_server(() => {
+    prepare_running_job()
+    runtime.simulate_memory_shortage(true)
+    expect send("parent", ack_with_children) == "ERR unavailable"
+    expect send("client", "GROUP 1\nOPEN a 0 done") == "ERR exists 1"
+    expect send("client", "CANCEL a") == "OK"
+    expect send("client", ack_with_children) == "OK canceled"
+    expect send("client", ack_with_children) == "ERR gone"
+    expect drain("done") == ["failure a"]
+  })
+}
+
 test "no step runs if its group is malformed or cut off" {
   with_server(() => {
     expect send("typo", "GROUP one\nOPEN a 0 done") == "ERR syntax"

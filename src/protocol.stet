@@ -34,16 +34,6 @@ pub type Step =
   | add(batch: BatchName, queue: QueueName, tries: Tries, payload: Payload)
   | seal(BatchName)
 
-// Whether the command can only move work along or clear it away. A full server still runs those, or
-// it could never drain.
-pub fn Command.adds_no_work(self) -> Bool {
-  match self {
-    :step(step) => step is :seal(_)
-    :group(steps) | :ack(_, steps) => steps.all(step => step is :seal(_))
-    :cancel(_) | :forget(_) | :take_job(..) | :extend(..) | :fail_job(_) => true
-  }
-}
-
 // Reads one request, and no lines beyond it.
 pub fn read_request<E>(next_line: fn() -> List<u8> fails E) -> Request {
   line = next_line()

@@ -10,9 +10,10 @@ import ./job { Ending, Job, JobId, Kind, Receipt, Verdict }
 import ./rejection { Rejection }
 import ./values { Allowance, BatchName, Payload, QueueName, Tries, name_above, parent_of, path_of }
 
-// About how many jobs or batches one change clears away. Other writes wait for it.
+// About how many jobs or batches one change clears away. Other writes wait for it, and it has to
+// fit in what a full server has to spare.
 pub type ChunkSize = Int where 1 <= it
-pub const usual_chunk_size: ChunkSize = 1_000
+pub const usual_chunk_size: ChunkSize = 100
 
 data BatchIndexes {
   child_of: store.Index<Text>,       // by its parent's name, which is empty at the top level

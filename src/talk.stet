@@ -7,6 +7,7 @@ import server/rules
 import ./commands
 import ./protocol { Command, Request }
 import ./rejection { Rejection, StepRejection }
+import ./room
 import ./state { database, usual_chunk_size }
 import ./waiting
 
@@ -61,16 +62,26 @@ fn save(command: Command) -> Text {
   }
 }
 
+type NoRoom {}
+
 fn save_one_change(command: Command) -> Text {
+  fits = room.fits(command, database.state())
   (reply, fed_queues) = database.change(rules.no_caller(), (state, tx) => {
-    if command.adds_no_work() { tx.allow_when_full() }
+    if room.adds_no_work(command) { tx.allow_when_full() }
     before = copy state
     outcome = commands.run(edit state, command, tx.now, usual_chunk_size)
+
+    // A request that's refused anyway, or whose steps are dropped, needs no room.
+    if not fits and outcome != commands.job_canceled { fail NoRoom {} }
     (outcome, state.queues_fed_since(before))
   }) catch e {
     match e {
       Rejection(rejection) => return rejection.reply()
       StepRejection(rejection) => return rejection.reply()
+      NoRoom(_) => {
+        Log.line("memory is too full for more work")
+        return unavailable
+      }
       error.Error(failure) => {
         Log.line("can't save a change: {failure}")
         return if failure.had_no_effect() { unavailable } else { unsure }
