@@ -30,6 +30,19 @@ def deepest_nesting(client):
     check(client.status(names[0])["canceled"], MAX_STEPS)
 
 
+def oversized_cascade(client):
+    """A request that finishes more batches than one change can save isn't worth sending again."""
+    seals = []
+    for chain in range(420):
+        names = [f"{chain:0380}" + "/a" * depth for depth in range(MAX_DEPTH)]
+        steps = [f"OPEN {name} 0 {'q' * 512}" for name in names] + [f"SEAL {name}" for name in names]
+        seals.append(steps.pop())
+        check(client.send("GROUP", steps), "OK")
+    with timed("refusing an oversized cascade"):
+        check(client.send("GROUP", seals), "ERR too_long")
+    check(client.replies.read(), "")
+
+
 def runaway_batch(server):
     """A batch that has filled the server can still be worked on, canceled and forgotten."""
     client = server.connect()
@@ -54,6 +67,7 @@ def runaway_batch(server):
 with Server() as server:
     largest_acknowledgments(server.connect())
     deepest_nesting(server.connect())
+    oversized_cascade(server.connect())
 
 with Server(folder="small", STET_MEMORY="64M") as server:
     runaway_batch(server)
