@@ -11,8 +11,9 @@ import ./room
 import ./state { database, usual_chunk_size }
 import ./waiting
 
-// The replies to a write that the store didn't save, and to one that it may have. They end the
-// connection, since the requests behind that write may depend on it, as a SEAL does on an ADD.
+// The replies to a write that the store can never save, can't save now, or may have saved. They end
+// the connection, since the requests behind that write may depend on it, as a SEAL does on an ADD.
+const too_long = "ERR too_long"
 const unavailable = "ERR unavailable"
 const unsure = "ERR unsure"
 
@@ -37,7 +38,7 @@ pub fn handle_connection(edit connection: listener.Connection) {
     reply = respond(edit connection, request)
     connection.send("{reply}\n")
     connection.flush()  // The next request may wait for the disk, while a job's lease runs.
-    if reply == unavailable or reply == unsure { return }
+    if [too_long, unavailable, unsure].has(reply) { return }
   }
 }
 
@@ -84,6 +85,7 @@ fn save_one_change(command: Command) -> Text {
       }
       error.Error(failure) => {
         Log.line("can't save a change: {failure}")
+        if failure.was_rejected() { return too_long }
         return if failure.had_no_effect() { unavailable } else { unsure }
       }
     }
