@@ -33,11 +33,12 @@ spec fn Leeway.is_within(self, wider: Leeway) -> Bool {
     and (@answer is none or @answer == wider.answer)
 }
 
-// Two edits make one, unless a job could be both added and ended by them, or answered twice.
+// Two edits make one, unless a job could be both added and ended by them, or changed by each.
 spec fn can_chain(first: State, second: State, one: Leeway, other: Leeway, both: Leeway) -> Bool {
   one.is_within(both)
     and other.is_within(both)
     and not (other.drops and (one.adds or one.answer is not none))
+    and not (other.delivers and one.answer is not none)
     and if other.answer is some(answer) {
       one.answer is none and first.jobs.row(answer.job) == second.jobs.row(answer.job)
     }

@@ -270,9 +270,7 @@ spec fn State.stays_within(self, before: State, leeway: Leeway) -> Bool {
     match (before.jobs.row(id), @jobs.row(id)) {
       (none, none) => true
       (none, some(job)) => leeway.adds or job.kind is :follow_up(_)
-      (some(job), some(later)) => later == job
-        or (job.progress is :waiting(_) and leeway.delivers)
-        or leeway.answer?.job == id
+      (some(job), some(later)) => later == job or leeway.lets_become(id, job, later)
       (some(job), none) => if @is_marked(job.batch) and job.kind is :work(_) {
         leeway.lets_end(id, job, :canceled)
       } else {
@@ -280,6 +278,22 @@ spec fn State.stays_within(self, before: State, leeway: Leeway) -> Bool {
       }
     }
   }
+}
+
+// How a job may change. Each delivery has the next attempt's number, and nothing else changes that.
+// So a receipt names one delivery, and a job gets no more of them than it has tries.
+spec fn Leeway.lets_become(self, id: JobId, job: Job, later: Job) -> Bool {
+  if job.progress is :waiting(_) {
+    return @delivers and later.progress is :running(_) and later.attempt == job.attempt + 1
+  }
+
+  later.attempt == job.attempt
+    and if later.progress is :running(_) {
+      @answer == Answer { job: id, word: :extension }
+    } else {
+      @answer == Answer { job: id, word: :failure }
+        and if job.kind is :work(tries) { job.attempt < tries }
+    }
 }
 
 // How a job may end. Only its ACK ends a follow-up.
@@ -377,4 +391,19 @@ pub proof fn nothing_comes_back(before: State, after: State, id: JobId) {
 
   claim if before.has_job(id) and not after.has_job(id) { after.is_spent(id) }
   claim if before.is_spent(id) { after.is_spent(id) }
+}
+
+// That delivery has been made, and has ended.
+spec fn State.is_over(self, receipt: Receipt) -> Bool {
+  job = @jobs.row(receipt.job) else return @is_spent(receipt.job)
+  receipt.attempt <= job.attempt and not @is_running(receipt)
+}
+
+// A worker that has lost a job never holds it again with the same receipt, so it can't settle the
+// job or add children in place of the worker that has it now.
+pub proof fn no_receipt_comes_back(before: State, after: State, leeway: Leeway, receipt: Receipt) {
+  require before.is_valid(), after.keeps_promises(before, leeway)
+
+  claim if before.is_running(receipt) { after.is_running(receipt) or after.is_over(receipt) }
+  claim if before.is_over(receipt) { after.is_over(receipt) }
 }
