@@ -53,6 +53,23 @@ pub fn run(edit state: State, command: Command, now: Moment, chunk_size: ChunkSi
     }
   }
 
+  // Only the worker that holds a job can fail it or extend its lease, and that worker always can.
+  claim if command is :fail_job(receipt) and (old state).is_valid() {
+    succeeds == (old state).is_running(receipt) and if succeeds { not state.is_running(receipt) }
+  }
+
+  claim if command is :extend(receipt, lease) {
+    succeeds == (old state).is_running(receipt)
+      and if succeeds {
+        state.job_row(receipt.job)?.progress == :running(now + lease)
+      }
+  }
+
+  // A TAKE is for the queue and the lease that the worker asked for.
+  claim before State.take_job(_, queue, lease_end, _) {
+    command is :take_job(asked, lease, _) and queue == asked and lease_end == now + lease
+  }
+
   match command {
     :step(step) => run_step(edit state, step, own_batch: none)
     :group(steps) => run_steps(edit state, steps, own_batch: none)

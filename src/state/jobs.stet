@@ -52,9 +52,25 @@ pub fn State.take_job(
     @jobs.row(id) == job and @message_of(id) == Message { queue, payload }
   }
 
+  // That job was waiting and is now leased, and no other is leased with it.
+  claim if result is :delivery(id, job, _) and (old self).is_valid() {
+    job.progress == :running(lease_end) and not (old self).is_leased(id)
+  }
+
+  claim every other: JobId {
+    if (old self).is_valid() and @is_leased(other) and not (old self).is_leased(other) {
+      result is :delivery(id, _, _) and id == other
+    }
+  }
+
+  // A worker is only turned away from an empty queue.
+  claim every id: JobId {
+    if result is :empty and @jobs.row(id) is some(job) and job.queue == queue { @is_leased(id) }
+  }
+
   var work = 0
   while work < chunk_size {
-    invariant @builds_on(old self, Leeway { delivers: true, drops: true })
+    invariant @builds_on(old self, Leeway { drops: true })
 
     [id] = @jobs.all_by(it => it.waiting_in).under(queue).limit(1).keys() else return :empty
     var job = @job(id)
@@ -174,6 +190,8 @@ pub spec fn State.is_running(self, receipt: Receipt) -> Bool {
     and job.progress is :running(_)
     and job.attempt == receipt.attempt
 }
+
+spec fn State.is_leased(self, id: JobId) -> Bool { @jobs.row(id)?.progress is some(:running(_)) }
 
 pub spec fn State.has_work(self, id: JobId) -> Bool {
   @jobs.row(id) is some(job) and job.kind is :work(_)

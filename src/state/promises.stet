@@ -269,7 +269,8 @@ spec fn State.stays_within(self, before: State, leeway: Leeway) -> Bool {
   follow_ups_are_kept and open_stay_open and cancellations_are_old and every id: JobId {
     match (before.jobs.row(id), @jobs.row(id)) {
       (none, none) => true
-      (none, some(job)) => leeway.adds or job.kind is :follow_up(_)
+      (none, some(job)) => (leeway.adds or job.kind is :follow_up(_))
+        and (leeway.delivers or job.progress is :waiting(_))
       (some(job), some(later)) => later == job or leeway.lets_become(id, job, later)
       (some(job), none) => if @is_marked(job.batch) and job.kind is :work(_) {
         leeway.lets_end(id, job, :canceled)
