@@ -158,6 +158,18 @@ test "a worker can extend its lease" {
   })
 }
 
+test "an EXTEND holds, even if the old lease runs out while it's being saved" {
+  with_server(() => {
+    prepare(["OPEN a 0 done", "ADD a q 1 one"])
+    _ = send("worker", "TAKE q 10")
+    wait(9s)
+    set_disk_fault(:slow(2s))
+    expect send("worker", "EXTEND 2 1 100") == "OK"
+    wait(10s)
+    expect send("worker", "ACK 2 1") == "OK"
+  })
+}
+
 test "a lease survives a restart, and when the last one runs out the job has failed" {
   with_server(() => {
     prepare(["OPEN a 0 done", "ADD a q 1 one", "SEAL a"])
