@@ -92,7 +92,7 @@ When the connection is closed, the requests that were pipelined behind the refus
 After `unsure` or a lost reply, it's safe to send an ACK again, since a repeat gets `gone`. The same goes for a GROUP that opens its batch, whose repeat gets `exists` until that batch is forgotten. A lone ADD that's sent twice adds two jobs, so workers should add children only in their ACK.
 
 ### Limits
-A name has up to 512 bytes, and batches nest 64 deep. A payload has up to 16 KiB, and no CR or LF. One request has up to 10,000 steps, with 8 MiB between them, and may save 64 MiB, counting the batches that it finishes and their follow-ups. A lease lasts up to a week, and a wait up to an hour. Jobs and batches are limited only by memory, which is the machine's unless `STET_MEMORY` is set. New work is refused at 70% of it, counting 2 KiB that each unfinished batch keeps for its follow-up. So a GiB holds about 300,000 unfinished batches.
+A name has up to 512 bytes, and batches nest 64 deep. A payload has up to 16 KiB, and no CR or LF. One request has up to 10,000 steps, with 8 MiB between them, and may save 64 MiB, counting the batches that it finishes and their follow-ups. A lease lasts up to a week, and a wait up to an hour. Jobs and batches are limited only by memory, which is the machine's unless `STET_MEMORY` is set. New work is refused at 70% of it, counting 2 KiB that each unfinished batch keeps for its follow-up. So a GiB holds up to about 300,000 unfinished batches.
 
 ## How sure it is
 **Proved of every change,** whether a request, a lease's end or a background sweep makes it (src/state/promises.stet):
@@ -109,6 +109,7 @@ A name has up to 512 bytes, and batches nest 64 deep. A payload has up to 16 KiB
 - An ACK is refused unless it's for a running job's latest delivery. One that's accepted removes the job and adds exactly the jobs that it lists, or none if the job was canceled. So children are never added twice.
 - That delivery's ACK is only refused if one of its steps is, and never if they just add jobs to the job's own batch. A step is accepted exactly when the batches that it needs allow it, and then takes effect.
 - A CANCEL is accepted for any batch that hasn't succeeded or failed. It cancels that batch and those beneath it, and no others.
+- No request but FORGET removes a batch, and it removes none outside the one that it names.
 - A job that TAKE delivers is from the queue that was asked for, and has its own payload. No other worker held it, it's now leased for as long as was asked, and no other job is leased with it. A TAKE that gets its turn finds nothing only if no job is waiting there.
 - A FAIL or an EXTEND is accepted exactly when it's for a running job's latest delivery. It then ends that delivery, or sets its lease.
 
@@ -124,7 +125,7 @@ A name has up to 512 bytes, and batches nest 64 deep. A payload has up to 16 KiB
 - The rules in src/state/rules.stet repeat what's proved about finishing, queuing a follow-up, ids and canceled work.
 - A sweep only touches what's already canceled, a job counts as canceled exactly when its batch is, and FORGET only removes finished batches. The proofs of those rest on these checks.
 
-**Only tested:** what the proofs stop short of, and also how STATUS adds up the counts, LIST, the order of deliveries, when a TAKE gets its turn, that a lease is ended at its time, pipelining, that a sweep is carried through, which batches are forgotten, that a full server can be cleared, and surviving crashes.
+**Only tested:** what the proofs stop short of, and also how STATUS adds up the counts, LIST, the order of deliveries, when a TAKE gets its turn, that a lease is ended at its time, pipelining, that a sweep is carried through, that FORGET leaves none of its batches behind, that a full server can be cleared, and surviving crashes.
 
 The tests send every kind of request to both the commands and a model of the spec, with names that are used again and sweeps that race at any depth. They simulate races, power cuts and bad disks on the whole server, and run the built one through an export of 11,000 jobs with two kills, its largest requests, and a memory that's filled in eight ways.
 

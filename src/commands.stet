@@ -65,7 +65,15 @@ pub fn run(edit state: State, command: Command, now: Moment, chunk_size: ChunkSi
       }
   }
 
-  // A TAKE is for the queue and the lease that the worker asked for.
+  // Only FORGET removes a batch, and only the one that it names and those beneath it.
+  claim every name: BatchName {
+    if (old state).is_valid() and state.has_just_forgotten(name, old state) {
+      command is :forget(top) and (name == top or name.starts_with("{top}/"))
+    }
+  }
+
+  // A TAKE is run once, with the queue and the lease that the worker asked for.
+  claim if command is :take_job(..) { State.take_job.calls.size == 1 }
   claim before State.take_job(_, queue, lease_end, _) {
     command is :take_job(asked, lease, _) and queue == asked and lease_end == now + lease
   }

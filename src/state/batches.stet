@@ -193,6 +193,9 @@ fn State.queue_follow_up(edit self, name: BatchName, batch: Batch, verdict: Verd
 // more to remove.
 pub fn State.forget(edit self, top: BatchName, chunk_size: ChunkSize) -> Bool {
   claim @keeps_promises(old self, Leeway {}) by { forgetting_is_harmless(old self, self) }
+  claim every name: BatchName {
+    if @has_just_forgotten(name, old self) { name == top or name.starts_with("{top}/") }
+  }
 
   if not @batch(top).stage.is_finished { fail Rejection.unfinished }
 

@@ -195,7 +195,7 @@ spec fn State.has_finished(self, name: BatchName) -> Bool {
   @batches.row(name) is some(batch) and batch.stage.is_finished
 }
 
-spec fn State.has_just_forgotten(self, name: BatchName, before: State) -> Bool {
+pub spec fn State.has_just_forgotten(self, name: BatchName, before: State) -> Bool {
   before.batches.row(name) is not none and @batches.row(name) is none
 }
 
