@@ -1,24 +1,7 @@
 # Notes
 
 ## Open questions
-SPEC.md is silent on these. Each has the answer that the program goes by.
-- **Which follow-up does a canceled batch queue?** Its failure one, even if what it lost fits its
-  allowance. Going by the allowance alone would announce a canceled export as a success.
-- **How do failures in a nested batch count?** They count toward the allowance of every batch above
-  it too, even if the nested batch tolerated them. So does each canceled job, and each canceled
-  nested batch.
-- **Does a batch wait for its nested batches' follow-ups to be handled?** No. A follow-up is a
-  message about a batch, and isn't a member of any.
-- **Should a job lose a try when the server is at fault?** It does. Leases run on while the server is
-  down, its disk is full, or it has no room for an ACK's children, and a TAKE whose reply is lost
-  counts too. So a job on its last try can fail although it was done, or was never seen. The
-  alternative is to count only FAILs, which retries forever a job that kills its workers.
-- **Should a batch that's left open time out?** No. It waits forever, and so do those above it,
-  until it's sealed or canceled. The alternative is a deadline in OPEN.
-- **May one request hold up every other writer?** Yes. The largest GROUP takes a few seconds at the
-  greatest depth, and one whose SEALs each finish 64 batches can take a minute, while leases run on.
-  The alternative is a lower limit on depth, or on the batches that one request may finish.
-- **Who may connect?** Anyone who can reach the address, and they may do everything.
+None.
 
 ## Rules that must always hold
 1. A batch never finishes while it's open, or while any job or batch beneath it is unsettled.
@@ -30,8 +13,27 @@ SPEC.md is silent on these. Each has the answer that the program goes by.
    No other batch is canceled with it.
 6. Whatever the server has answered with OK survives a crash, and progress counts each job once.
 7. A job or a follow-up leaves only by being settled, and its id is never used again.
+8. A finished batch's stage and counts never change.
+9. A failed job is copied at most once, however RERUNs are repeated, raced, cut off by a crash, or
+   given sources that overlap. Its record shows a copy exactly when one was added.
+10. Every job that counts as failed has exactly one record until its batch is forgotten, and no other
+    job has one. Jobs that failed before the server kept records stay counted, and have none.
 
 ## Other rules
+The owner has settled these:
+- A canceled batch queues its failure follow-up, even if what it lost fits its allowance.
+- A nested batch's failures count toward the allowance of every batch above it, even if it tolerated
+  them. So does each canceled job, and each canceled nested batch.
+- A batch doesn't wait for its nested batches' follow-ups to be handled.
+- A job loses a try even when the server is at fault. Leases run on while the server is down, its
+  disk is full, or it has no room for an ACK's children, and a TAKE whose reply is lost counts too.
+- A batch that's left open never times out.
+- One request may hold up every other writer, for as much as a minute, while leases run on.
+- Anyone who can reach the address may connect, and may do everything.
+- A lone ADD that's repeated adds two jobs.
+- A pipeline continues after an ordinary refusal, but `unavailable` closes the connection.
+
+These are the program's own:
 - A batch doesn't finish early when it goes over its allowance. Its other jobs still run.
 - Sealing or canceling a batch again does nothing. SEAL is refused for a canceled batch, and CANCEL
   for one that has succeeded or failed.
@@ -47,7 +49,10 @@ SPEC.md is silent on these. Each has the answer that the program goes by.
 - Waiting workers are served in the order they asked. A shutdown answers them with NONE. One that
   closes its sending side is disconnected, and its later requests aren't run.
 - A forgotten batch's name can be used again, and its jobs still count in its parent. A FORGET that
-  fails or is cut off may have removed some of the nested batches, so send it again.
+  fails or is cut off may have removed some of the nested batches, so send it again. A batch that's
+  still there has all of its records.
+- FAILED's `after_batch` may be any name, even one outside the batch that's listed.
+- A reason that makes its line longer than 20 KiB gets `too_long`, as a payload does.
 - When memory is full, requests that add work are refused, and those that drain it still run.
   That refuses an ACK with children too. A large request may lose its connection with no reply.
 - A connection that's silent for an hour is closed.
