@@ -3,6 +3,7 @@ part commands/promises, commands/lemmas
 
 import ./job { Ending, JobId, Receipt, Verdict }
 import ./protocol { Command, Query, Step }
+import ./record { RecordKey }
 import ./rejection { StepRejection }
 import ./state { ChunkSize, Leeway, Message, Report, State, Taken, cancellation_lasts }
 import ./values { BatchName, name_above }
@@ -54,7 +55,7 @@ pub fn run(edit state: State, command: Command, now: Moment, chunk_size: ChunkSi
   }
 
   // Only the worker that holds a job can fail it or extend its lease, and that worker always can.
-  claim if command is :fail_job(receipt) and (old state).is_valid() {
+  claim if command is :fail_job(receipt, _) and (old state).is_valid() {
     succeeds == (old state).is_running(receipt) and if succeeds { not state.is_running(receipt) }
   }
 
@@ -91,7 +92,9 @@ pub fn run(edit state: State, command: Command, now: Moment, chunk_size: ChunkSi
     :ack(receipt, steps) => {
       if acknowledge(edit state, receipt, steps) is :canceled { return job_canceled }
     }
-    :fail_job(receipt) => return "OK {state.fail_job(receipt)?.name else "retry"}"
+    :fail_job(receipt, reason) => {
+      return "OK {state.fail_job(receipt, :reported(reason))?.name else "retry"}"
+    }
   }
 
   "OK"
@@ -202,5 +205,23 @@ pub fn answer(state: State, query: Query) -> Text {
       for name in children { reply.add("\n{name} {state.batch(name).stage.name}") }
       reply
     }
+    :failed(top, after) => {
+      _ = state.batch(top)
+      keys = state.list_records(top, after, page_size)
+      var reply: Text = "OK {keys.size}"
+      for key in keys { reply.add("\n{describe_record(state, key)}") }
+      reply
+    }
   }
+}
+
+fn describe_record(state: State, key: RecordKey) -> Text {
+  (batch, id) = key
+  record = state.record(key)
+  cause: Text = match record.cause {
+    :reported(reason) => "fail {reason}"
+    :expired => "expired"
+  }
+
+  "{batch} {Int(id)} {record.queue} {record.tries} - {state.recorded_payload(id)}\n{cause}"
 }

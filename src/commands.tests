@@ -1,5 +1,6 @@
 // These tests send requests straight to a State, with no server.
 import ./client { Client }
+import ./job { JobId }
 
 test "jobs are delivered once each, in the order they were added to their queue" {
   var client =
@@ -377,4 +378,90 @@ test "a forgotten nested batch still counts in its parent" {
   for request in ["TAKE q 30", "FAIL 3 1", "FORGET a/b", "SEAL a"] { _ = client.send(request) }
   expect client.send("LIST a") == "OK 0"
   expect client.send("TAKE done 30") == "JOB 1 1 failure a "
+}
+
+// ## Records
+
+// Adds jobs to an open batch, and fails each of them.
+fn Client.fail_jobs(edit self, batch: Str, count: Int, payload: Str = "p") {
+  for _ in 0..count {
+    expect @send("ADD {batch} doomed 1 {payload}") == "OK"
+    id = @send("TAKE doomed 30").split(' ').get(1)?.to_int() else panic("no job was delivered")
+    expect @send("FAIL {id} 1 why") == "OK failed"
+  }
+}
+
+// Returns the batch, the id and the copy of each record that a request lists.
+fn Client.listed(edit self, request: Str) -> List<Text> {
+  reply = @send(request)
+  expect reply.starts_with("OK ")
+  reply.lines().filter_map(line => {
+    [batch, id, _, _, copy_id, ..] = line.split(' ').list() else return none
+    "{batch} {id} {copy_id}"
+  })
+}
+
+test "a record has the cause of its job's last delivery" {
+  var client = Client.after(["OPEN a 0 done", "ADD a q 2 one", "ADD a q 2", "ADD a q 2 é 3"])
+  for id in 2..=4 {
+    _ = client.send("TAKE q 30")
+    expect client.send("FAIL {id} 1 first") == "OK retry"
+  }
+
+  expect client.send("FAILED a") == "OK 0"
+  for _ in 2..=4 { _ = client.send("TAKE q 30") }
+  client.expire_lease(JobId(4))
+  expect client.send("FAIL 3 2") == "OK failed"
+  expect client.send("FAIL 2 2  two  words ") == "OK failed"
+  expect client.send("FAILED a")
+    == "OK 3\na 2 q 2 - one\nfail  two  words \na 3 q 2 - \nfail \na 4 q 2 - é 3\nexpired"
+}
+
+test "a record outlasts CANCEL, and a success, a canceled job and a follow-up leave none" {
+  var client = Client.after(["OPEN a 0 done", "ADD a q 1", "ADD a q 1", "ADD a q 1"])
+  client.fail_jobs("a", 1)
+  for request in ["TAKE q 30", "TAKE q 30", "ACK 2 1", "CANCEL a"] { _ = client.send(request) }
+  expect client.send("FAIL 3 1 stopped") == "OK canceled"
+  _ = client.send("TAKE done 30")
+  expect client.send("FAIL 1 1 later") == "OK retry"
+  expect client.listed("FAILED a") == ["a 5 -"]
+}
+
+test "records are listed by name and then by id, without those of a batch with a similar name" {
+  var client = Client {}
+  for name in ["a", "a-b", "a0", "a/b", "a/b/c", "a/b.c"] {
+    expect client.send("OPEN {name} 0 done") == "OK"
+    client.fail_jobs(name, 1)
+  }
+
+  client.fail_jobs("a", 1)
+  records: List<Text> = ["a 2 -", "a 13 -", "a/b 8 -", "a/b.c 12 -", "a/b/c 10 -"]
+  (cursor, skipped) = each(
+    ("", 0),
+    (" A 99", 0),
+    (" a 2", 1),
+    (" a 3", 1),
+    (" a-b 0", 2),
+    (" a/b 8", 3),
+    (" a0 0", 5),
+  )
+  expect client.listed("FAILED a{cursor}") == records[skipped..]
+  expect client.listed("FAILED a/b") == ["a/b 8 -", "a/b/c 10 -"]
+}
+
+test "records are listed 100 at a time" {
+  var client = Client.after(["OPEN a 0 done", "OPEN a/b 0 done"])
+  for name in ["a", "a/b"] { client.fail_jobs(name, 51) }
+  page = client.listed("FAILED a")
+  expect page.size == 100 and page.last() == "a/b 102 -"
+  expect client.listed("FAILED a a/b 102") == ["a/b 103 -", "a/b 104 -"]
+}
+
+test "records go with their batch" {
+  var client = Client.after(["OPEN a 0 done", "OPEN a/b 0 done"])
+  for name in ["a", "a/b"] { client.fail_jobs(name, 1) }
+  for request in ["SEAL a/b", "FORGET a/b"] { expect client.send(request) == "OK" }
+  expect client.send("FAILED a/b") == "ERR missing"
+  expect client.send("OPEN a/b 0 done") == "OK"
+  expect client.listed("FAILED a") == ["a 3 -"]
 }

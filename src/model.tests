@@ -15,6 +15,7 @@ type Fate = waiting | running | succeeded | failed | canceled
 data Message { queue: Text, payload: Text = "" }
 
 data ModelJob {
+  id: Int,
   kind: Text,
   batch: Text,
   message: Message,
@@ -23,9 +24,11 @@ data ModelJob {
   attempt: Int = 0,
   fate: Fate = :waiting,
   lease_end: Moment = Moment.epoch(),
+  cause: Text = "",  // What FAILED would say of its last delivery.
 }
 
 data ModelBatch {
+  follow_up_id: Int,
   allowance: Int,
   follow_ups: Map<Text, Message>,  // by their kind
   is_open: Bool = true,
@@ -34,7 +37,12 @@ data ModelBatch {
   is_announced: Bool = false,
 }
 
-data Model { batches: Map<Text, ModelBatch> = Map(), jobs: List<ModelJob> = [], turn: Int = 0 }
+data Model {
+  batches: Map<Text, ModelBatch> = Map(),
+  jobs: List<ModelJob> = [],
+  turn: Int = 0,
+  last_id: Int = 0,
+}
 
 fn is_within(name: Str, top: Str) -> Bool { name == top or name.starts_with("{top}/") }
 
@@ -43,6 +51,11 @@ fn ModelJob.is_work_within(self, top: Str) -> Bool { @kind == "work" and is_with
 fn Model.next_turn(edit self) -> Int {
   @turn += 1
   @turn
+}
+
+fn Model.next_id(edit self) -> Int {
+  @last_id += 1
+  @last_id
 }
 
 fn Model.count(self, top: Str, fate: Fate) -> Int {
@@ -89,12 +102,30 @@ fn Model.list(self, parent: Str) -> Text {
   "OK {children.size}{children.map(name => "\n{name} {@stage(name)}").join("")}"
 }
 
+// Returns the jobs that have a record in a batch or beneath it. A forgotten batch's name has a `~`.
+fn Model.recorded(self, top: Str) -> List<ModelJob> {
+  @jobs
+    .filter(job => job.fate is :failed and job.is_work_within(top) and not job.batch.has('~'))
+    .sorted_by(job => (job.batch[..], job.id))
+}
+
+fn Model.failed(self, top: Str, after: (Text, Int)) -> Text {
+  if not @batches.has(top) { return "ERR missing" }
+  records = @recorded(top).filter(job => (job.batch, job.id) > after).map(job => {
+    Message { queue, payload } = job.message
+    "\n{job.batch} {job.id} {queue} {job.attempt} - {payload}\n{job.cause}"
+  })
+
+  "OK {records.size}{records.join("")}"
+}
+
 fn Model.queue_follow_ups(edit self) {
   turn = @next_turn()
   for name in @batches.keys() {
     if @batches[name].is_announced or not @is_finished(name) { continue }
     kind: Text = if @stage(name) == "succeeded" { "success" } else { "failure" }
-    @jobs.push(ModelJob { kind, batch: name, message: @batches[name].follow_ups[kind], turn })
+    (id, message) = (@batches[name].follow_up_id, @batches[name].follow_ups[kind])
+    @jobs.push(ModelJob { id, kind, batch: name, message, turn })
     @batches[name] = ModelBatch { ..@batches[name], is_announced: true }
   }
 }
@@ -132,7 +163,7 @@ fn Model.open(edit self, name: Str, allowance: Int, queue: Str, own_batch: Str) 
   (parent, last_word) = name.cut_last('/')
   if last_word is not none and @refusal_to_join(parent, own_batch) is some(word) { return word }
 
-  var batch = ModelBatch { allowance, follow_ups: Map() }
+  var batch = ModelBatch { follow_up_id: @next_id(), allowance, follow_ups: Map() }
   for kind in ["success", "failure"] { batch.follow_ups[kind] = Message { queue } }
   @batches[name] = batch
   none
@@ -147,8 +178,8 @@ fn Model.register(edit self, name: Str, kind: Str, message: Message) -> Text? {
 
 fn Model.add(edit self, name: Str, tries: Int, message: Message, own_batch: Str) -> Text? {
   if @refusal_to_join(name, own_batch) is some(word) { return word }
-  turn = @next_turn()
-  @jobs.push(ModelJob { kind: "work", batch: name, message, turn, tries })
+  (id, turn) = (@next_id(), @next_turn())
+  @jobs.push(ModelJob { id, kind: "work", batch: name, message, turn, tries })
   none
 }
 
@@ -246,14 +277,15 @@ fn Model.extend(edit self, number: Int, lease_end: Moment) -> Text {
   if @is_canceled(@jobs[number]) { "OK canceled" } else { "OK" }
 }
 
-// The reply is the one that a FAIL would get.
-fn Model.end_attempt(edit self, number: Int, has_succeeded: Bool) -> Text {
+// An attempt that succeeded has no cause. The reply is the one that a FAIL would get.
+fn Model.end_attempt(edit self, number: Int, cause: Text?) -> Text {
   (is_canceled, turn) = (@is_canceled(@jobs[number]), @next_turn())
   edit job = @jobs[number]
   job.turn = turn
+  job.cause = cause else ""
   job.fate = if is_canceled {
     :canceled
-  } else if has_succeeded {
+  } else if cause is none {
     :succeeded
   } else if job.tries == job.attempt {
     :failed
@@ -301,7 +333,7 @@ fn Trial.take_job(edit self, queue: Str) -> Bool {
   id = reply.split(' ').get(1)?.to_int() else panic("no job was delivered")
   replies = front.map(number => {
     job = @model.jobs[number]
-    "JOB {id} {job.attempt + 1} {job.kind} {job.batch} {job.message.payload}"
+    "JOB {job.id} {job.attempt + 1} {job.kind} {job.batch} {job.message.payload}"
   })
 
   number = front[replies.find(reply) else panic("{reply} isn't one of {replies}")]
@@ -338,16 +370,20 @@ fn Trial.answer_delivery(edit self) {
 
   own_batch = if job.kind == "work" { job.batch } else { "" }
   match Sim.below(4) {
-    0 => expect @client.send("FAIL {id} {attempt}") == @model.end_attempt(number, false)
+    0 => {
+      reason: Text = if Sim.below(2) == 0 { "" } else { "reason {@model.turn}" }
+      expect @client.send("FAIL {id} {attempt} {reason}".trim_end())
+        == @model.end_attempt(number, "fail {reason}")
+    }
     1 => {
       lease = 1 + Sim.below(30)
       expect @client.send("EXTEND {id} {attempt} {lease}")
         == @model.extend(number, @client.now + Duration.from_seconds(lease))
     }
     _ if @model.is_canceled(job) => {
-      expect @client.send("{ack} {child}") == @model.end_attempt(number, true)
+      expect @client.send("{ack} {child}") == @model.end_attempt(number, cause: none)
     }
-    else => if @send_steps(ack, own_batch) { _ = @model.end_attempt(number, true) }
+    else => if @send_steps(ack, own_batch) { _ = @model.end_attempt(number, cause: none) }
   }
 }
 
@@ -362,7 +398,7 @@ fn Trial.pass_time(edit self) {
     if job.lease_end > @client.now { continue }
 
     @client.expire_lease(receipt.job)
-    _ = @model.end_attempt(delivery.number, false)
+    _ = @model.end_attempt(delivery.number, "expired")
     @follow_sweeps()
   }
 }
@@ -399,6 +435,12 @@ fn Trial.compare(edit self) {
   @follow_sweeps()
   for name in names { expect @client.send("STATUS {name}") == @model.status(name) }
   for name in ["/", "a", "a/b"] { expect @client.send("LIST {name}") == @model.list(name) }
+  for name in ["a", "ab"] {
+    expect @client.send("FAILED {name}") == @model.failed(name, ("", 0))
+  }
+
+  (top, batch, id) = (sim.one_of(names), sim.one_of(names), Sim.below(@model.last_id + 1))
+  expect @client.send("FAILED {top} {batch} {id}") == @model.failed(top, (batch, id))
 }
 
 fn run_trial() {

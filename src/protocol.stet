@@ -1,6 +1,9 @@
 // Parses the requests that clients send.
 import ./job { JobId, Receipt, Verdict }
-import ./values { Allowance, BatchName, LeaseSeconds, Payload, QueueName, Tries, WaitSeconds }
+import ./record { RecordKey }
+import ./values {
+  Allowance, BatchName, LeaseSeconds, Payload, QueueName, Reason, Tries, WaitSeconds,
+}
 
 pub const max_line_size = 20 << 10
 const max_steps_size = 8 << 20  // The bytes in all of one request's steps.
@@ -14,7 +17,10 @@ pub type Malformed =
 pub type Request = query(Query) | command(Command)
 
 // A request that only reads.
-pub type Query = status(BatchName) | list(parent: BatchName?, after: BatchName?)
+pub type Query =
+  | status(BatchName)
+  | list(parent: BatchName?, after: BatchName?)
+  | failed(top: BatchName, after: RecordKey?)
 
 // A request that writes.
 pub type Command =
@@ -25,7 +31,7 @@ pub type Command =
   | take_job(queue: QueueName, lease: Duration, patience: Duration)
   | extend(receipt: Receipt, lease: Duration)
   | ack(receipt: Receipt, steps: List<Step>)
-  | fail_job(Receipt)
+  | fail_job(receipt: Receipt, reason: Reason)
 
 // A command that builds a batch. It may be sent alone, or with others that take effect together.
 pub type Step =
@@ -41,6 +47,7 @@ pub fn read_request<E>(next_line: fn() -> List<u8> fails E) -> Request {
   request: Request = match words.word() {
     "STATUS" => :query(:status(words.batch()))
     "LIST" => :query(:list(words.parent(), words.optional_batch()))
+    "FAILED" => :query(:failed(words.batch(), words.optional_record_key()))
     "GROUP" => {
       count = words.step_count()
       words.check_end()
@@ -56,7 +63,7 @@ pub fn read_request<E>(next_line: fn() -> List<u8> fails E) -> Request {
       words.check_end()
       :command(:ack(receipt, read_steps(count, next_line)))
     }
-    "FAIL" => :command(:fail_job(words.receipt()))
+    "FAIL" => :command(:fail_job(words.receipt(), words.reason()))
     else => return :command(:step(parse_step(line)))
   }
 
@@ -115,6 +122,10 @@ fn Words.optional_batch(edit self) -> BatchName? {
   if @rest is none { none } else { @batch() }
 }
 
+fn Words.optional_record_key(edit self) -> RecordKey? {
+  if @rest is none { none } else { (@batch(), JobId(@number())) }
+}
+
 // A slash stands for the top level.
 fn Words.parent(edit self) -> BatchName? {
   word = @word()
@@ -149,3 +160,5 @@ fn Words.receipt(edit self) -> Receipt {
 fn Words.payload(edit self) -> Payload {
   Payload.of(@rest.take() else "") else fail Malformed.syntax
 }
+
+fn Words.reason(edit self) -> Reason { Reason.of(@payload()) else fail Malformed.syntax }

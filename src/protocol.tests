@@ -25,6 +25,12 @@ test "a malformed line is refused" {
     "STATUS /",
     "LIST",
     "LIST a/",
+    "FAILED",
+    "FAILED /",
+    "FAILED a a",
+    "FAILED a a -1",
+    "FAILED a a 1 more",
+    "FAIL 1 1 carriage\rreturn",
     "ACK 1 1 1 more",
     "GROUP 1 more",
     "GROUP 10001",
@@ -44,6 +50,11 @@ test "names and payloads are accepted up to their limits" {
   expect parse("ADD {name}n {name} 1 {payload}") fails :syntax
   expect parse("ADD {name} {name}n 1 {payload}") fails :syntax
   expect parse("ADD {name} {name} 1 {payload}p") fails :syntax
+}
+
+test "a reason may have 1,024 bytes" {
+  expect parse("FAIL 1 1 {"é".repeat(512)}") is :command(:fail_job(..))
+  expect parse("FAIL 1 1 {"é".repeat(512)}r") fails :syntax
 }
 
 test "a request's steps may have 8 MiB between them" {

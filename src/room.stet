@@ -25,7 +25,7 @@ fn command_size(command: Command) -> Int {
   match command {
     :step(step) => step_size(step)
     :group(steps) | :ack(_, steps) => steps.sum(step => step_size(step))
-    :cancel(_) | :forget(_) | :take_job(..) | :extend(..) | :fail_job(_) => 0
+    :cancel(_) | :forget(_) | :take_job(..) | :extend(..) | :fail_job(..) => 0
   }
 }
 

@@ -1,12 +1,13 @@
 // The stored tables, and the changes that can be made to them. A change edits a draft, which is
 // discarded if it fails, so a method doesn't have to undo its earlier edits.
-part state/batches, state/jobs, state/canceling, state/progress, state/rules
+part state/batches, state/jobs, state/canceling, state/records, state/progress, state/rules
 part state/promises, state/counting, state/lemmas
 
 import server/saved_state
 import server/store
 import ./batch { Batch, Tally }
 import ./job { Ending, Job, JobId, Kind, Receipt, Verdict }
+import ./record { Cause, Record, RecordKey }
 import ./rejection { Rejection }
 import ./values { Allowance, BatchName, Payload, QueueName, Tries, name_above, parent_of, path_of }
 
@@ -60,10 +61,11 @@ pub type State {
   batches: store.Table<BatchName, Batch, store.InMemory, BatchIndexes> = store.Table(),
   jobs: store.Table<JobId, Job, store.InMemory, JobIndexes> = store.Table(),
   pub readonly sweeps: store.Table<BatchName, Sweep, store.InMemory, SweepIndexes> = store.Table(),
+  records: store.Table<RecordKey, Record> = store.Table(),
 
   // These are kept apart, so that they aren't written again whenever a job changes. A follow-up's
   // is saved when it's registered, and the key has the label of its Kind to tell a batch's two
-  // apart.
+  // apart. A failed job's stays for as long as its record does.
   payloads: store.Table<(JobId, Text), Payload> = store.Table(),
 
   last_id: Int = 0,

@@ -4,6 +4,7 @@
 const max_name_size = 512
 const max_depth = 64
 const max_payload_size = 16 << 10
+const max_reason_size = 1 << 10
 
 pub type QueueName = Text where it.size <= max_name_size and is_word(it)
 
@@ -12,6 +13,9 @@ pub type BatchName = Text where is_batch_name(it)
 
 // What a job says. It's sent as the end of a line.
 pub type Payload = Text where it.size <= max_payload_size and not it.has('\r') and not it.has('\n')
+
+// Why a worker says that a job failed.
+pub type Reason = Payload where it.size <= max_reason_size
 
 // How long a worker may keep a job, which is a week at most.
 pub type LeaseSeconds = Int where 1 <= it <= 7 * 24 * 60 * 60

@@ -212,6 +212,7 @@ fn State.remove_batch(edit self, name: BatchName) {
   batch = @batches.get(name) else panic("a listed batch exists")
   if not batch.stage.is_finished { panic("all that's beneath a finished batch has finished") }
   @batches.remove(name)
+  @remove_records(name)
   @sweeps.remove(name)  // One that's left over would cancel the next batch to have this name.
 }
 

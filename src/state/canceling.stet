@@ -88,7 +88,7 @@ fn State.drop_canceled_job(edit self, id: JobId) -> Int {
   claim @builds_on(old self, Leeway { drops: true })
 
   earlier_turn = @last_turn
-  @settle(id, @job(id), :canceled)
+  @settle(id, @job(id), :canceled, cause: none)
   1 + @last_turn - earlier_turn
 }
 

@@ -110,12 +110,12 @@ pub fn State.acknowledge(edit self, receipt: Receipt) -> Ending {
 
   job = @held_job(receipt)
   ending: Ending = if @is_canceled(job) { :canceled } else { :succeeded }
-  @settle(receipt.job, job, ending)
+  @settle(receipt.job, job, ending, cause: none)
   ending
 }
 
 // Returns none if the job went to the back of its queue for another try.
-pub fn State.fail_job(edit self, receipt: Receipt) -> Ending? {
+pub fn State.fail_job(edit self, receipt: Receipt, cause: Cause) -> Ending? {
   claim @builds_on(old self, Leeway.answering(receipt.job, :failure))
   claim succeeds == (old self).is_running(receipt)
   claim if succeeds and (old self).is_valid() { @has_job(receipt.job) == (result is none) }
@@ -128,7 +128,7 @@ pub fn State.fail_job(edit self, receipt: Receipt) -> Ending? {
   }
 
   ending: Ending = if @is_canceled(job) { :canceled } else { :failed }
-  @settle(receipt.job, job, ending)
+  @settle(receipt.job, job, ending, cause)
   ending
 }
 
@@ -138,22 +138,23 @@ pub fn State.lease_ends(self) -> store.Times<JobId> { @jobs.times(it => it.lease
 pub fn State.expire_lease(edit self, id: JobId) {
   claim @builds_on(old self, Leeway.answering(id, :failure))
 
-  _ = @fail_job(Receipt { job: id, attempt: @job(id).attempt }) catch _ {
+  _ = @fail_job(Receipt { job: id, attempt: @job(id).attempt }, :expired) catch _ {
     panic("a job whose lease is due is running")
   }
 }
 
-fn State.settle(edit self, id: JobId, job: Job, ending: Ending) {
+// `cause` is why the job's last delivery failed, if it did.
+fn State.settle(edit self, id: JobId, job: Job, ending: Ending, cause: Cause?) {
   proved require @jobs.row(id) == job
   claim every leeway: Leeway {
     if leeway.lets_end(id, job, ending) { @builds_on(old self, leeway) }
   }
 
-  if @count_out(id, job, ending) is some(name) { @finish_if_settled(name) }
+  if @count_out(id, job, ending, cause) is some(name) { @finish_if_settled(name) }
 }
 
 // Removes a job, and returns the batch that has counted it.
-fn State.count_out(edit self, id: JobId, job: Job, ending: Ending) -> BatchName? {
+fn State.count_out(edit self, id: JobId, job: Job, ending: Ending, cause: Cause?) -> BatchName? {
   proved require @jobs.row(id) == job
   claim every leeway: Leeway {
     if leeway.lets_end(id, job, ending) { @is_edit_of(old self, leeway) }
@@ -168,7 +169,12 @@ fn State.count_out(edit self, id: JobId, job: Job, ending: Ending) -> BatchName?
   }
 
   @jobs.remove(id)
-  @payloads.remove((id, job.kind.label()))
+  if ending is :failed and job.kind is :work(tries) {
+    record = Record(job.queue, tries, cause else panic("a job fails only when a delivery does"))
+    @records.insert((job.batch, id), record)
+  } else {
+    @payloads.remove((id, job.kind.label()))
+  }
 
   name = try job.member_of()
   var batch = @existing_batch(name)
