@@ -5,6 +5,7 @@ import ./job { JobId }
 import ./protocol
 import ./rejection { Rejection, StepRejection }
 import ./state { ChunkSize, State, usual_chunk_size }
+import ./values { BatchName }
 
 pub data Client {
   state: State = State.new(),
@@ -60,6 +61,15 @@ pub fn Client.sweep(edit self) -> Bool {
   [top] = @state.sweeps.all().limit(1).keys() else return false
   var draft = copy @state
   draft.sweep(top, @chunk_size)
+  @commit(draft)
+  true
+}
+
+// The same for a purge of that batch, or of one beneath it.
+pub fn Client.purge(edit self, top: BatchName) -> Bool {
+  name = @state.next_purge(top) else return false
+  var draft = copy @state
+  _ = draft.purge(name, @chunk_size)
   @commit(draft)
   true
 }

@@ -465,3 +465,31 @@ test "records go with their batch" {
   expect client.send("OPEN a/b 0 done") == "OK"
   expect client.listed("FAILED a") == ["a 3 -"]
 }
+
+test "a name that's used again has only its own records, before the purge and after it" {
+  var client = Client.after(["OPEN a 0 done", "OPEN a/b 0 done"])
+  client.chunk_size = 1
+  client.fail_jobs("a/b", 5)
+  for request in ["SEAL a/b", "FORGET a/b"] { expect client.send(request) == "OK" }
+  expect client.send("FAILED a") == "OK 0"
+
+  expect client.send("OPEN a/b 0 done") == "OK"
+  client.fail_jobs("a/b", 1)
+  expect client.purge("a")
+  while client.purge("a") { expect client.listed("FAILED a") == ["a/b 9 -"] }
+}
+
+test "a FORGET that stops partway leaves each remaining batch all of its records" {
+  names: List<Text> = ["a", "a/b", "a/c"]
+  var client = Client { chunk_size: each(1..=4) }
+  for name in names {
+    expect client.send("OPEN {name} 0 done") == "OK"
+    client.fail_jobs(name, 3)
+  }
+
+  for name in names { expect client.send("SEAL {name}") == "OK" }
+  while not client.state.forget("a", client.chunk_size) {
+    remaining = names.count(name => client.send("STATUS {name}") != "ERR missing")
+    expect client.listed("FAILED a").size == 3 * remaining
+  }
+}

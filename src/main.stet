@@ -39,6 +39,17 @@ fn sweep_canceled_batches() {
   )
 }
 
+fn purge_forgotten_records() {
+  jobs.when_due(
+    database,
+    state => state.due_purges(),
+    (state, tx, name) => {
+      tx.allow_when_full()
+      _ = state.purge(name, usual_chunk_size)
+    },
+  )
+}
+
 fn run_listener(address: net.Address) {
   has_listened = listener.serve(
     address.host,
@@ -47,7 +58,9 @@ fn run_listener(address: net.Address) {
     port => Console.line("listening on {address.line_with_port(port)}"),
     connection => talk.handle_connection(edit connection),
     talk.send_goodbye,
-    background: () => { _ = tasks.all(expire_leases, sweep_canceled_batches) },
+    background: () => {
+      _ = tasks.all(expire_leases, sweep_canceled_batches, purge_forgotten_records)
+    },
   )
   if not has_listened { tasks.quit(1) }
 }

@@ -339,6 +339,29 @@ test "a large cancellation is carried through, however the clock is set" {
   })
 }
 
+// ## Records
+
+// Leaves the batch `a` finished, with that many failed jobs. Their ids start at 2.
+fn prepare_failures(count: Size) {
+  prepare(["GROUP {count + 2}\nOPEN a 0 done{"\nADD a q 1 p".repeat(count)}\nSEAL a"])
+  expect drain("q").size == count
+  for id in 2..count + 2 { prepare(["FAIL {id} 1 why"]) }
+}
+
+test "a power failure during a large FORGET leaves none of the batch's records to be seen" {
+  with_server(() => {
+    prepare_failures(350)
+    set_disk_fault(:slow(1s))
+    expect write_bytes("operator", "FORGET a\n", 1500ms).bytes().is_empty()
+    power_loss()
+    set_disk_fault(:ok)
+    start([])
+
+    expect send("after", "OPEN a 0 done") == "OK"
+    expect send("after", "FAILED a") == "OK 0"
+  })
+}
+
 // ## Clients at the same time
 
 // Takes every job that's waiting in a queue, and returns the kind and the batch of each.
@@ -430,12 +453,13 @@ test "whatever fails, each batch queues exactly one follow-up" {
     prepare_running_job()
     prepare(["ACK 2 1 3\nOPEN a/b 1 done\nADD a/b q 1\nSEAL a/b"])
     expect send("producer", "TAKE q 3600") == "JOB 4 1 work a/b "
-    _ = simulate(() => send("worker", "FAIL 4 1"))
+    _ = simulate(() => send("worker", "FAIL 4 1 why"))
 
-    expect send("retry", "FAIL 4 1") is "OK failed" | "ERR gone"
+    expect send("retry", "FAIL 4 1 why") is "OK failed" | "ERR gone"
     power_loss()
     start([])
     expect drain("done") == ["success a/b", "failure a"]
+    expect send("reader", "FAILED a") == "OK 1\na/b 4 q 1 - \nfail why"
   })
 }
 
@@ -462,6 +486,7 @@ test "whatever fails, a lease that runs out is counted once" {
     expect send("reader", "STATUS a")
       == "OK succeeded waiting=0 running=0 succeeded=0 failed=1 canceled=0 failures=1 allowance=1"
     expect drain("done") == ["success a"]
+    expect send("reader", "FAILED a") == "OK 1\na 2 q 1 - \nexpired"
   })
 }
 

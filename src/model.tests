@@ -451,7 +451,7 @@ fn run_trial() {
       0..=3 => _ = trial.send_steps("GROUP", own_batch: "")
       4..=8 => _ = trial.take_job(sim.one_of(queues))
       9..=13 => trial.answer_delivery()
-      14 => _ = trial.client.sweep()
+      14 => _ = trial.client.sweep() or trial.client.purge("a") or trial.client.purge("ab")
       15 => trial.pass_time()
       16 => trial.forget()
       else => if Sim.below(2) == 0 { trial.cancel(sim.one_of(names)) }

@@ -62,6 +62,7 @@ pub type State {
   jobs: store.Table<JobId, Job, store.InMemory, JobIndexes> = store.Table(),
   pub readonly sweeps: store.Table<BatchName, Sweep, store.InMemory, SweepIndexes> = store.Table(),
   records: store.Table<RecordKey, Record> = store.Table(),
+  purges: store.Table<BatchName, Sweep, store.InMemory, SweepIndexes> = store.Table(),
 
   // These are kept apart, so that they aren't written again whenever a job changes. A follow-up's
   // is saved when it's registered, and the key has the label of its Kind to tell a batch's two

@@ -94,3 +94,17 @@ test "a sweep that has no cancellation behind it stops, and cancels nothing" {
     draft.sweep("a", usual_chunk_size)
   }) fails tasks.StopReport { .. }
 }
+
+test "a purge leaves no row behind" {
+  var client = Client.after(["GROUP 6\nOPEN a 0 done{"\nADD a q 1".repeat(4)}\nSEAL a"])
+  client.chunk_size = each(1..=5)
+  for id in 2..=5 {
+    _ = client.send("TAKE q 30")
+    expect client.send("FAIL {id} 1") == "OK failed"
+  }
+
+  for request in ["TAKE done 30", "ACK 1 1", "FORGET a"] { _ = client.send(request) }
+  while client.purge("a") {}
+  state = client.state
+  expect (state.records.size(), state.payloads.size(), state.purges.size()) == (0, 0, 0)
+}

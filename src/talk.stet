@@ -9,6 +9,7 @@ import ./protocol { Command, Request }
 import ./rejection { Rejection, StepRejection }
 import ./room
 import ./state { database, usual_chunk_size }
+import ./values { BatchName }
 import ./waiting
 
 // The replies to a write that the store can never save, can't save now, or may have saved. They end
@@ -45,12 +46,30 @@ pub fn handle_connection(edit connection: listener.Connection) {
 fn respond(edit connection: listener.Connection, request: Request) -> Text {
   match request {
     :query(query) => commands.answer(database.state(), query) catch rejection { rejection.reply() }
+    :command(:forget(top)) => {
+      reply = save(:forget(top))
+      if reply == "OK" { finish_purges(top) }
+      reply
+    }
     :command(command) => {
       :take_job(queue, _, patience) = command else return save(command)
       waiting.take_in_turn(edit connection, queue, patience, () => {
         reply = save(command)
         if reply == commands.no_job { none } else { reply }  // Another worker got there first.
       }) else commands.no_job
+    }
+  }
+}
+
+// Frees the memory of a forgotten batch's records, so that the client's next request can use it. If
+// that fails, they're still forgotten, and the rest are purged in the background.
+fn finish_purges(top: BatchName) {
+  while database.state().next_purge(top) is some(name) {
+    database.change(rules.no_caller(), (state, tx) => {
+      tx.allow_when_full()
+      _ = state.purge(name, usual_chunk_size)
+    }) catch failure {
+      return Log.line("can't purge forgotten records: {failure}")
     }
   }
 }

@@ -189,8 +189,8 @@ fn State.queue_follow_up(edit self, name: BatchName, batch: Batch, verdict: Verd
   }
 }
 
-// Removes a finished batch and those beneath it, but not their follow-ups. Returns false if there's
-// more to remove.
+// Removes a finished batch and those beneath it, with their records but not their follow-ups.
+// Returns false if there's more to remove.
 pub fn State.forget(edit self, top: BatchName, chunk_size: ChunkSize) -> Bool {
   claim @keeps_promises(old self, Leeway {}) by { forgetting_is_harmless(old self, self) }
   claim every name: BatchName {
@@ -201,10 +201,15 @@ pub fn State.forget(edit self, top: BatchName, chunk_size: ChunkSize) -> Bool {
 
   // A name sorts after its parent's, so going backward leaves no batch without one.
   nested = @batches.all().with_prefix(path_of(top)).reversed().limit(chunk_size).keys()
-  for name in nested { @remove_batch(name) }
+  var work = 0
+  for name in nested {
+    @remove_batch(name)
+    work += max(1, @purge(name, chunk_size))
+    if work >= chunk_size { return false }
+  }
 
-  if nested.size == chunk_size { return false }
   @remove_batch(top)
+  _ = @purge(top, chunk_size)
   true
 }
 
@@ -212,7 +217,6 @@ fn State.remove_batch(edit self, name: BatchName) {
   batch = @batches.get(name) else panic("a listed batch exists")
   if not batch.stage.is_finished { panic("all that's beneath a finished batch has finished") }
   @batches.remove(name)
-  @remove_records(name)
   @sweeps.remove(name)  // One that's left over would cancel the next batch to have this name.
 }
 

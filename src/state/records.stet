@@ -1,11 +1,40 @@
 // The records of failed jobs.
+//
+// A batch's records are forgotten with it, all at once, but it may have too many to remove in one
+// change. So a *purge* removes their rows afterward, and until then they're skipped.
 part of state
 
 // Returns the records in a batch and beneath it, in the order of their keys.
 pub fn State.list_records(self, top: BatchName, after: RecordKey?, limit: Int) -> List<RecordKey> {
-  // These are two ranges, since a name such as `a-b` sorts between `a` and `a/b`.
-  own = @records.all().under(top).after(after).limit(limit).keys()
-  own + @records.all().with_prefix(path_of(top)).after(after).limit(limit - own.size).keys()
+  var keys = List<RecordKey>(), cursor = after
+  while keys.size < limit and @next_record(top, cursor) is some(key) {
+    keys.push(key)
+    cursor = key
+  }
+
+  keys
+}
+
+fn State.next_record(self, top: BatchName, after: RecordKey?) -> RecordKey? {
+  var cursor = after
+  loop {
+    (name, id) = try @next_row(top, cursor)
+    forgotten = @forgotten_through(name)
+    if Int(id) > Int(forgotten) { return (name, id) }
+    cursor = (name, forgotten)
+  }
+}
+
+// These are two ranges, since a name such as `a-b` sorts between `a` and `a/b`.
+fn State.next_row(self, top: BatchName, after: RecordKey?) -> RecordKey? {
+  if @records.all().under(top).after(after).limit(1).keys() is [key] { return key }
+  @records.all().with_prefix(path_of(top)).after(after).limit(1).keys().first()
+}
+
+// Rows with this name, up to this id, are from a batch that has been forgotten. That's because a
+// batch takes its follow-up's id before any of its jobs take theirs.
+fn State.forgotten_through(self, name: BatchName) -> JobId {
+  @batches.read(name, batch => batch.follow_up_id) else JobId(@last_id)
 }
 
 pub fn State.record(self, key: RecordKey) -> Record {
@@ -16,9 +45,30 @@ pub fn State.recorded_payload(self, id: JobId) -> Payload {
   @payloads.get((id, "work")) else panic("every record has a payload")
 }
 
-fn State.remove_records(edit self, name: BatchName) {
-  for key in @records.all().under(name).keys() {
+// ## Purging
+
+pub fn State.due_purges(self) -> store.Times<BatchName> { @purges.times(it => it.due) }
+
+pub fn State.next_purge(self, top: BatchName) -> BatchName? {
+  if @purges.has(top) { return top }
+  @purges.all().with_prefix(path_of(top)).limit(1).keys().first()
+}
+
+// Removes a chunk of a forgotten batch's rows, and returns how many that was.
+pub fn State.purge(edit self, name: BatchName, chunk_size: ChunkSize) -> Size {
+  keys =
+    @records.all().under(name).through((name, @forgotten_through(name))).limit(chunk_size).keys()
+  for key in keys {
     @records.remove(key)
     @payloads.remove((key.1, "work"))
   }
+
+  if keys.size < chunk_size {
+    @purges.remove(name)
+  } else {
+    // As with a sweep, the rest is due at once, but its time has to change.
+    @purges.put(name, Sweep { due: (@purges.get(name)?.due else Moment.epoch()) + 1ms })
+  }
+
+  keys.size
 }
