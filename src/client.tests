@@ -4,13 +4,14 @@ import ./commands
 import ./job { JobId }
 import ./protocol
 import ./rejection { Rejection, StepRejection }
-import ./state { ChunkSize, State, usual_chunk_size }
+import ./state { ChunkSize, Quota, State, usual_chunk_size }
 import ./values { BatchName }
 
 pub data Client {
   state: State = State.new(),
   now: Moment = Moment.epoch(),
   chunk_size: ChunkSize = usual_chunk_size,
+  quota: Quota = Quota {},
 }
 
 // Returns a client that has sent these requests, each of which has to be accepted.
@@ -35,7 +36,7 @@ fn Client.respond(edit self, request: protocol.Request) -> Text {
     :query(query) => commands.answer(@state, query)
     :command(command) => {
       var draft = copy @state
-      reply = commands.run(edit draft, command, @now, @chunk_size)
+      reply = commands.run(edit draft, command, @now, @chunk_size, @quota)
       @commit(draft)
       if reply == commands.run_again { @respond(request) } else { reply }
     }

@@ -4,8 +4,8 @@ part commands/promises, commands/lemmas
 import ./job { Ending, JobId, Receipt, Verdict }
 import ./protocol { Command, Query, Step }
 import ./record { RecordKey }
-import ./rejection { StepRejection }
-import ./state { ChunkSize, Leeway, Message, Report, State, Taken, cancellation_lasts }
+import ./rejection { Rejection, StepRejection }
+import ./state { ChunkSize, Leeway, Message, Quota, Report, State, Taken, cancellation_lasts }
 import ./values { BatchName, name_above }
 
 pub const no_job = "NONE"
@@ -16,7 +16,13 @@ const page_size = 100
 // has done, and run it again.
 pub const run_again = ""
 
-pub fn run(edit state: State, command: Command, now: Moment, chunk_size: ChunkSize) -> Text {
+pub fn run(
+  edit state: State,
+  command: Command,
+  now: Moment,
+  chunk_size: ChunkSize,
+  quota: Quota,
+) -> Text {
   claim state.keeps_promises(old state, leeway_of(command))
 
   // An ACK is accepted only for the latest delivery of a running job, and always if its steps just
@@ -80,8 +86,9 @@ pub fn run(edit state: State, command: Command, now: Moment, chunk_size: ChunkSi
   }
 
   match command {
-    :step(step) => run_step(edit state, step, own_batch: none)
-    :group(steps) => run_steps(edit state, steps, own_batch: none)
+    :step(:rerun(source, target)) => return rerun_some(edit state, source, target, quota)
+    :step(step) => _ = run_step(edit state, step, own_batch: none, quota)
+    :group(steps) => run_steps(edit state, steps, own_batch: none, quota)
     :cancel(batch) => state.cancel(batch, chunk_size)
     :forget(batch) => if not state.forget(batch, chunk_size) { return run_again }
     :take_job(queue, lease, _) => return describe(state.take_job(queue, now + lease, chunk_size))
@@ -90,7 +97,7 @@ pub fn run(edit state: State, command: Command, now: Moment, chunk_size: ChunkSi
       if state.is_canceled(state.held_job(receipt)) { return job_canceled }
     }
     :ack(receipt, steps) => {
-      if acknowledge(edit state, receipt, steps) is :canceled { return job_canceled }
+      if acknowledge(edit state, receipt, steps, quota) is :canceled { return job_canceled }
     }
     :fail_job(receipt, reason) => {
       return "OK {state.fail_job(receipt, :reported(reason))?.name else "retry"}"
@@ -102,7 +109,7 @@ pub fn run(edit state: State, command: Command, now: Moment, chunk_size: ChunkSi
 
 // The change that adds a job's children also removes the job, so no later delivery can add them
 // again.
-fn acknowledge(edit state: State, receipt: Receipt, steps: [Step]) -> Ending {
+fn acknowledge(edit state: State, receipt: Receipt, steps: [Step], quota: Quota) -> Ending {
   claim state.builds_on(old state, leeway_of_ack(receipt))
 
   // Only the latest delivery of a running job can add children, and adding them ends that job.
@@ -120,7 +127,7 @@ fn acknowledge(edit state: State, receipt: Receipt, steps: [Step]) -> Ending {
   }
 
   job = state.held_job(receipt)
-  if not state.is_canceled(job) { run_steps(edit state, steps, job.member_of()) }
+  if not state.is_canceled(job) { run_steps(edit state, steps, job.member_of(), quota) }
   spec stepped = state
   spec done = if (old state).has_canceled_job(receipt.job) { [] } else { steps }
   proof if (old state).is_valid() { steps_leave_job(old state, stepped, receipt.job) }
@@ -134,12 +141,12 @@ fn acknowledge(edit state: State, receipt: Receipt, steps: [Step]) -> Ending {
   ending
 }
 
-fn run_steps(edit state: State, steps: [Step], own_batch: BatchName?) {
+fn run_steps(edit state: State, steps: [Step], own_batch: BatchName?, quota: Quota) {
   claim state.builds_on(old state, leeway_of_steps())
   claim if succeeds and (old state).is_valid() { are_done(steps, old state, state) }
 
   // Each step is run, in order, and the steps are only refused if one of them is.
-  claim before run_step(_, step, batch) {
+  claim before run_step(_, step, batch, _) {
     steps.get(run_step.calls.size) == step and batch == own_batch
   }
 
@@ -151,6 +158,7 @@ fn run_steps(edit state: State, steps: [Step], own_batch: BatchName?) {
     succeeds
   }
 
+  var unused = quota
   for index, step in steps {
     invariant if (old state).is_valid()
         and adds_only_to(own_batch, steps)
@@ -159,7 +167,7 @@ fn run_steps(edit state: State, steps: [Step], own_batch: BatchName?) {
     }
 
     spec earlier = state
-    run_step(edit state, step, own_batch) catch reason {
+    unused = run_step(edit state, step, own_batch, unused) catch reason {
       fail StepRejection { step: index + 1, reason }
     }
 
@@ -167,17 +175,32 @@ fn run_steps(edit state: State, steps: [Step], own_batch: BatchName?) {
   }
 }
 
-fn run_step(edit state: State, step: Step, own_batch: BatchName?) {
+// Returns what's left of the quota.
+fn run_step(edit state: State, step: Step, own_batch: BatchName?, quota: Quota) -> Quota {
   claim state.builds_on(old state, leeway_of_step(step))
   claim succeeds == is_allowed(step, old state, own_batch)
   claim if succeeds and (old state).is_valid() { is_done_alone(step, old state, state) }
 
+  var unused = quota
   match step {
     :open(batch, allowance, queue) => state.open_batch(batch, allowance, queue, own_batch)
     :on(batch, verdict, queue, payload) => state.set_follow_up(batch, verdict, queue, payload)
     :add(batch, queue, tries, payload) => state.add_job(batch, queue, tries, payload, own_batch)
     :seal(batch) => state.seal(batch)
+    :rerun(source, target) => {
+      state.rerun(source, target, own_batch, edit unused)
+      if state.count_uncopied(source) > 0 { fail Rejection.too_many }
+    }
   }
+
+  unused
+}
+
+// Only a RERUN that's sent alone may leave some records uncopied.
+fn rerun_some(edit state: State, source: BatchName, target: BatchName, quota: Quota) -> Text {
+  var unused = quota
+  state.rerun(source, target, own_batch: none, edit unused)
+  "OK {quota.copies - unused.copies} {state.count_uncopied(source)}"
 }
 
 fn describe(taken: Taken) -> Text {
@@ -217,11 +240,12 @@ pub fn answer(state: State, query: Query) -> Text {
 
 fn describe_record(state: State, key: RecordKey) -> Text {
   (batch, id) = key
-  record = state.record(key)
+  (record, payload) = (state.record(key), state.recorded_payload(id))
+  copy_id: Text = if record.copy_id is some(job) { "{Int(job)}" } else { "-" }
   cause: Text = match record.cause {
     :reported(reason) => "fail {reason}"
     :expired => "expired"
   }
 
-  "{batch} {Int(id)} {record.queue} {record.tries} - {state.recorded_payload(id)}\n{cause}"
+  "{batch} {Int(id)} {record.queue} {record.tries} {copy_id} {payload}\n{cause}"
 }

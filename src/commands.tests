@@ -493,3 +493,92 @@ test "a FORGET that stops partway leaves each remaining batch all of its records
     expect client.listed("FAILED a").size == 3 * remaining
   }
 }
+
+// ## Rerunning
+
+// Jobs 4 and 5 have failed in `a/b`, and 6 in `a`. Both have finished, and `again` is open.
+fn client_with_failures() -> Client {
+  var client = Client.after(["OPEN a 9 done", "OPEN a/b 0 done", "OPEN again 0 done"])
+  client.fail_jobs("a/b", 2)
+  client.fail_jobs("a", 1)
+  for request in ["SEAL a/b", each("SEAL a", "CANCEL a")] { expect client.send(request) == "OK" }
+  client
+}
+
+test "a lone RERUN copies the first records that have no copy, and counts the rest" {
+  var client = client_with_failures()
+  client.quota.copies = 2
+  expect client.send("RERUN a again") == "OK 2 1"
+  expect client.listed("FAILED a") == ["a 6 7", "a/b 4 8", "a/b 5 -"]
+  expect client.send("RERUN a/b again") == "OK 1 0"
+  expect client.send("RERUN a again") == "OK 0 0"
+}
+
+test "a RERUN's source is checked first, and its target even if there's nothing to copy" {
+  var client =
+    Client.after(["OPEN a 0 done", "SEAL a", "OPEN b 0 done", "OPEN c 0 done", "CANCEL c"])
+  expect client.send("RERUN nowhere c") == "ERR missing"
+  expect client.send("RERUN b nowhere") == "ERR unfinished"
+  expect client.send("RERUN a nowhere") == "ERR missing"
+  expect client.send("RERUN a a") == "ERR finished"
+  expect client.send("RERUN a c") == "ERR canceled"
+}
+
+test "a request's RERUNs share one limit, and a record that two of them cover counts once" {
+  var client = client_with_failures()
+  group = "GROUP 3\nRERUN a/b again\nRERUN a again\nRERUN a again"
+  client.quota.copies = 2
+  expect client.send(group) == "ERR too_many 2"
+  expect client.listed("FAILED a") == ["a 6 -", "a/b 4 -", "a/b 5 -"]
+
+  client.quota.copies = 3
+  expect client.send(group) == "OK"
+  expect client.listed("FAILED a") == ["a 6 9", "a/b 4 7", "a/b 5 8"]
+}
+
+test "a job's ACK can rerun into its own sealed batch, unless that was canceled" {
+  var client = client_with_failures()
+  for request in ["ADD again q 1", "SEAL again", "TAKE q 30"] { _ = client.send(request) }
+  expect client.send("RERUN a again") == "ERR sealed"
+  if each(true, false) {
+    expect client.send("ACK 7 1 1\nRERUN a/b again") == "OK"
+    expect client.listed("FAILED a/b") == ["a/b 4 8", "a/b 5 9"]
+  } else {
+    expect client.send("CANCEL again") == "OK"
+    expect client.send("ACK 7 1 1\nRERUN a/b again") == "OK canceled"
+    expect client.listed("FAILED a/b") == ["a/b 4 -", "a/b 5 -"]
+  }
+}
+
+test "a copy that fails can be rerun, and a record keeps its copy whatever becomes of that" {
+  var client = client_with_failures()
+  for request in [
+    "RERUN a again", "TAKE doomed 30", "FAIL 7 1", "CANCEL again", "OPEN third 0 done",
+  ] {
+    _ = client.send(request)
+  }
+
+  expect client.send("RERUN again third") == "OK 1 0"
+  expect client.listed("FAILED again") == ["again 7 11"]
+  expect client.send("FORGET again") == "OK"
+  expect client.send("RERUN a third") == "OK 0 0"
+  expect client.listed("FAILED a") == ["a 6 7", "a/b 4 8", "a/b 5 9"]
+  expect client.send("TAKE doomed 30") == "JOB 11 1 work third p"
+}
+
+test "forgotten records that are still to be purged aren't copied or counted" {
+  var client = Client.after(["OPEN again 0 done"])
+  (client.chunk_size, client.quota.copies) = (1, 1)
+  for round in 0..2 {
+    if round > 0 { expect client.send("FORGET a") == "OK" }
+    expect client.send("GROUP 2\nOPEN a 0 done\nOPEN a/b 0 done") == "OK"
+    for name in ["a", "a/b"] {
+      client.fail_jobs(name, 3)
+      expect client.send("SEAL {name}") == "OK"
+    }
+  }
+
+  for left in reverse 0..6 { expect client.send("RERUN a again") == "OK 1 {left}" }
+  expect client.send("RERUN a again") == "OK 0 0"
+  expect client.purge("a")
+}

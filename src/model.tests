@@ -25,6 +25,7 @@ data ModelJob {
   fate: Fate = :waiting,
   lease_end: Moment = Moment.epoch(),
   cause: Text = "",  // What FAILED would say of its last delivery.
+  copy_id: Text = "-",
 }
 
 data ModelBatch {
@@ -42,6 +43,7 @@ data Model {
   jobs: List<ModelJob> = [],
   turn: Int = 0,
   last_id: Int = 0,
+  copies_left: Size = 0,  // How many more jobs the current request may copy.
 }
 
 fn is_within(name: Str, top: Str) -> Bool { name == top or name.starts_with("{top}/") }
@@ -113,7 +115,7 @@ fn Model.failed(self, top: Str, after: (Text, Int)) -> Text {
   if not @batches.has(top) { return "ERR missing" }
   records = @recorded(top).filter(job => (job.batch, job.id) > after).map(job => {
     Message { queue, payload } = job.message
-    "\n{job.batch} {job.id} {queue} {job.attempt} - {payload}\n{job.cause}"
+    "\n{job.batch} {job.id} {queue} {job.attempt} {job.copy_id} {payload}\n{job.cause}"
   })
 
   "OK {records.size}{records.join("")}"
@@ -191,10 +193,40 @@ fn Model.seal(edit self, name: Str) -> Text? {
   none
 }
 
+fn Model.uncopied(self, top: Str) -> List<ModelJob> {
+  @recorded(top).filter(job => job.copy_id == "-")
+}
+
+fn Model.rerun_some(edit self, source: Str, target: Str, own_batch: Str) -> Text? {
+  if not @batches.has(source) { return "missing" }
+  if not @is_finished(source) { return "unfinished" }
+  if @refusal_to_join(target, own_batch) is some(word) { return word }
+  for failed in copy @uncopied(source).first_items(@copies_left) {
+    _ = @add(target, failed.attempt, failed.message, own_batch)
+    @copies_left -= 1
+    for edit job in @jobs {
+      if job.id == failed.id { job.copy_id = "{@last_id}" }
+    }
+  }
+
+  none
+}
+
+fn Model.rerun_all(edit self, source: Str, target: Str, own_batch: Str) -> Text? {
+  if @rerun_some(source, target, own_batch) is some(word) { return word }
+  if @uncopied(source).is_empty() { none } else { "too_many" }
+}
+
+// Mostly picks a batch that has something to rerun.
+fn Model.random_source(self) -> Text {
+  likely = names.filter(name => @is_finished(name) and not @uncopied(name).is_empty())
+  sim.one_of(if likely.is_empty() or Sim.below(6) == 0 { names } else { likely })
+}
+
 // Makes up a step and takes it. Returns its line, and its refusal if it has one.
 fn Model.random_step(edit self, own_batch: Str) -> (Text, Text?) {
   // Most steps name a batch that they could work on, or few would get far.
-  choice = Sim.below(10)
+  choice = Sim.below(11)
   likely = names.filter(name => if choice < 3 {
     not @batches.has(name)
   } else {
@@ -212,6 +244,10 @@ fn Model.random_step(edit self, own_batch: Str) -> (Text, Text?) {
     4 | 5 => {
       kind = if choice == 4 { "success" } else { "failure" }
       ("ON {name} {kind} {message.queue} {message.payload}", @register(name, kind, message))
+    }
+    6 => {
+      source = @random_source()
+      ("RERUN {source} {name}", @rerun_all(source, name, own_batch))
     }
     else => {
       tries = 1 + Sim.below(2)
@@ -305,7 +341,7 @@ data Trial { client: Client, model: Model = Model {}, deliveries: List<Delivery>
 
 // Sends a request with some steps, and returns whether they were all allowed.
 fn Trial.send_steps(edit self, header: Str, own_batch: Str) -> Bool {
-  var draft = copy @model
+  var draft = Model { ..@model, copies_left: @client.quota.copies }
   steps = List.filled_by(Sim.below(3), _ => draft.random_step(own_batch))
   reply = @client.send("{header} {steps.size}{steps.map(step => "\n{step.0}").join("")}")
   for index, step in steps {
@@ -403,6 +439,26 @@ fn Trial.pass_time(edit self) {
   }
 }
 
+fn Trial.rerun(edit self) {
+  open = names.filter(name => @model.stage(name) == "open")
+  (source, target) =
+    (@model.random_source(), sim.one_of(if open.is_empty() { names } else { open }))
+  earlier_jobs = @model.jobs.size
+  @model.copies_left = @client.quota.copies
+  expect @client.send("RERUN {source} {target}")
+    == match @model.rerun_some(source, target, own_batch: "") {
+      some(word) => "ERR {word}"
+      none => "OK {@model.jobs.size - earlier_jobs} {@model.uncopied(source).size}"
+    }
+}
+
+// Fails what's waiting in a queue, so that there are records to rerun.
+fn Trial.fail_queue(edit self, queue: Str) {
+  while @take_job(queue) {}
+  @client.now += 30s
+  @pass_time()
+}
+
 fn Trial.cancel(edit self, name: Str) {
   expect @client.send("CANCEL {name}") == @model.cancel(name)
 }
@@ -445,8 +501,9 @@ fn Trial.compare(edit self) {
 
 fn run_trial() {
   var trial = Trial { client: Client { chunk_size: 1 + Sim.below(3) } }
-  for turn in 0..200 {
-    match Sim.below(18) {
+  trial.client.quota.copies = 1 + Sim.below(4)
+  for turn in 0..220 {
+    match Sim.below(20) {
       _ if turn < 25 => _ = trial.send_steps("GROUP", own_batch: "")
       0..=3 => _ = trial.send_steps("GROUP", own_batch: "")
       4..=8 => _ = trial.take_job(sim.one_of(queues))
@@ -454,6 +511,8 @@ fn run_trial() {
       14 => _ = trial.client.sweep() or trial.client.purge("a") or trial.client.purge("ab")
       15 => trial.pass_time()
       16 => trial.forget()
+      17 => trial.rerun()
+      18 => if Sim.below(3) == 0 { trial.fail_queue(sim.one_of(queues)) }
       else => if Sim.below(2) == 0 { trial.cancel(sim.one_of(names)) }
     }
 

@@ -39,6 +39,7 @@ pub type Step =
   | on(batch: BatchName, verdict: Verdict, queue: QueueName, payload: Payload)
   | add(batch: BatchName, queue: QueueName, tries: Tries, payload: Payload)
   | seal(BatchName)
+  | rerun(source: BatchName, target: BatchName)
 
 // Reads one request, and no lines beyond it.
 pub fn read_request<E>(next_line: fn() -> List<u8> fails E) -> Request {
@@ -90,6 +91,7 @@ fn parse_step(line: [u8]) -> Step {
     "ON" => :on(words.batch(), words.verdict(), words.queue(), words.payload())
     "ADD" => :add(words.batch(), words.queue(), words.tries(), words.payload())
     "SEAL" => :seal(words.batch())
+    "RERUN" => :rerun(words.batch(), words.batch())
     else => fail Malformed.syntax
   }
 

@@ -25,6 +25,8 @@ test "a malformed line is refused" {
     "STATUS /",
     "LIST",
     "LIST a/",
+    "RERUN a",
+    "RERUN a b more",
     "FAILED",
     "FAILED /",
     "FAILED a a",

@@ -13,10 +13,17 @@ pub type Record {
   pub readonly queue: QueueName,
   pub readonly tries: Tries,
   pub readonly cause: Cause,
+  pub readonly copy_id: JobId? = none,  // The job that RERUN made from this one.
 }
 
 pub Record is store.Row
 
 pub fn Record.new(queue: QueueName, tries: Tries, cause: Cause) -> Record {
   Record { queue, tries, cause }
+}
+
+pub fn Record.set_copy(edit self, id: JobId) {
+  require @copy_id is none
+
+  @copy_id = id
 }

@@ -8,6 +8,7 @@ pub type Rejection =
   | unfinished  // The batch hasn't finished.
   | gone        // The job has settled, or never existed.
   | stale       // That delivery of the job is over, and the job hasn't settled.
+  | too_many    // The request's RERUNs would copy more jobs than one request may.
 
 // One of a request's steps was refused, so none took effect. They count from 1.
 pub data StepRejection { step: Int, reason: Rejection }

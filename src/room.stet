@@ -36,5 +36,6 @@ fn step_size(step: Step) -> Int {
     :on(batch, _, queue, payload) | :add(batch, queue, _, payload) =>
       step_overhead + 5 * (batch.size + queue.size) + 2 * payload.size
     :seal(_) => 0
+    :rerun(..) => step_overhead
   }
 }

@@ -1,7 +1,7 @@
 // The stored tables, and the changes that can be made to them. A change edits a draft, which is
 // discarded if it fails, so a method doesn't have to undo its earlier edits.
-part state/batches, state/jobs, state/canceling, state/records, state/progress, state/rules
-part state/promises, state/counting, state/lemmas
+part state/batches, state/jobs, state/canceling, state/records, state/rerunning
+part state/progress, state/rules, state/promises, state/counting, state/lemmas
 
 import server/saved_state
 import server/store
@@ -57,11 +57,21 @@ JobIndexes is store.Indexes<JobId, Job> {
   }
 }
 
+data RecordIndexes {
+  uncopied: store.Index<RecordKey>,  // by its own key, until it has a copy
+}
+
+RecordIndexes is store.Indexes<RecordKey, Record> {
+  fn add_keys(edit self, key: RecordKey, record: Record) {
+    if record.copy_id is none { @uncopied.add(key) }
+  }
+}
+
 pub type State {
   batches: store.Table<BatchName, Batch, store.InMemory, BatchIndexes> = store.Table(),
   jobs: store.Table<JobId, Job, store.InMemory, JobIndexes> = store.Table(),
   pub readonly sweeps: store.Table<BatchName, Sweep, store.InMemory, SweepIndexes> = store.Table(),
-  records: store.Table<RecordKey, Record> = store.Table(),
+  records: store.Table<RecordKey, Record, store.InMemory, RecordIndexes> = store.Table(),
   purges: store.Table<BatchName, Sweep, store.InMemory, SweepIndexes> = store.Table(),
 
   // These are kept apart, so that they aren't written again whenever a job changes. A follow-up's

@@ -8,7 +8,7 @@ import ./commands
 import ./protocol { Command, Request }
 import ./rejection { Rejection, StepRejection }
 import ./room
-import ./state { database, usual_chunk_size }
+import ./state { Quota, database, usual_chunk_size }
 import ./values { BatchName }
 import ./waiting
 
@@ -89,7 +89,7 @@ fn save_one_change(command: Command) -> Text {
   (reply, fed_queues) = database.change(rules.no_caller(), (state, tx) => {
     if room.adds_no_work(command) { tx.allow_when_full() }
     before = copy state
-    outcome = commands.run(edit state, command, tx.now, usual_chunk_size)
+    outcome = commands.run(edit state, command, tx.now, usual_chunk_size, Quota {})
 
     // A request that's refused anyway, or whose steps are dropped, needs no room.
     if not fits and outcome != commands.job_canceled { fail NoRoom {} }

@@ -16,7 +16,11 @@ spec fn leeway_of(command: Command) -> Leeway {
 }
 
 spec fn leeway_of_step(step: Step) -> Leeway {
-  Leeway { registers: step is :on(..), adds: step is :add(..), seals: step is :seal(_) }
+  Leeway {
+    registers: step is :on(..),
+    adds: step is :add(..) | :rerun(..),
+    seals: step is :seal(_),
+  }
 }
 
 spec fn leeway_of_steps() -> Leeway { Leeway { registers: true, adds: true, seals: true } }
@@ -39,6 +43,9 @@ spec fn is_allowed(step: Step, state: State, own_batch: BatchName?) -> Bool {
       } else {
         not state.is_canceled_at(batch)
       }
+    :rerun(source, target) => state.batch_row(source) is some(row)
+      and row.stage.is_finished
+      and state.takes_members(target, own_batch)
   }
 }
 
@@ -101,6 +108,7 @@ spec fn is_done(step: Step, number: Int, state: State) -> Bool {
       Int(id) == number and state.is_waiting_child(id, batch, tries, Message { queue, payload })
     }
     :seal(batch) => state.batch_row(batch) is some(row) and row.stage is not :open
+    :rerun(..) => true
   }
 }
 
@@ -111,7 +119,7 @@ spec fn is_registered(step: Step, state: State) -> Bool {
     }
     :on(batch, verdict, queue, payload) => state.follow_up_for(batch, verdict)
       == Message { queue, payload }
-    :add(..) | :seal(_) => true
+    :add(..) | :seal(_) | :rerun(..) => true
   }
 }
 

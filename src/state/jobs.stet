@@ -17,10 +17,21 @@ pub fn State.add_job(
   }
 
   @batch(batch).check_takes_members(own_batch == batch)
+  _ = @queue_job(batch, queue, tries, payload)
+}
+
+fn State.queue_job(
+  edit self,
+  batch: BatchName,
+  queue: QueueName,
+  tries: Tries,
+  payload: Payload,
+) -> JobId {
   id = @new_id()
   kind = Kind.work(tries)
   @jobs.insert(id, Job(kind, batch, queue, @next_turn()))
   @payloads.insert((id, kind.label()), payload)
+  id
 }
 
 pub fn State.count_waiting(self, queue: QueueName) -> Size {

@@ -4,10 +4,12 @@
 // change. So a *purge* removes their rows afterward, and until then they're skipped.
 part of state
 
+type Selection = all | uncopied
+
 // Returns the records in a batch and beneath it, in the order of their keys.
 pub fn State.list_records(self, top: BatchName, after: RecordKey?, limit: Int) -> List<RecordKey> {
   var keys = List<RecordKey>(), cursor = after
-  while keys.size < limit and @next_record(top, cursor) is some(key) {
+  while keys.size < limit and @next_record(:all, top, cursor) is some(key) {
     keys.push(key)
     cursor = key
   }
@@ -15,10 +17,10 @@ pub fn State.list_records(self, top: BatchName, after: RecordKey?, limit: Int) -
   keys
 }
 
-fn State.next_record(self, top: BatchName, after: RecordKey?) -> RecordKey? {
+fn State.next_record(self, selection: Selection, top: BatchName, after: RecordKey?) -> RecordKey? {
   var cursor = after
   loop {
-    (name, id) = try @next_row(top, cursor)
+    (name, id) = try @next_row(selection, top, cursor)
     forgotten = @forgotten_through(name)
     if Int(id) > Int(forgotten) { return (name, id) }
     cursor = (name, forgotten)
@@ -26,9 +28,21 @@ fn State.next_record(self, top: BatchName, after: RecordKey?) -> RecordKey? {
 }
 
 // These are two ranges, since a name such as `a-b` sorts between `a` and `a/b`.
-fn State.next_row(self, top: BatchName, after: RecordKey?) -> RecordKey? {
-  if @records.all().under(top).after(after).limit(1).keys() is [key] { return key }
-  @records.all().with_prefix(path_of(top)).after(after).limit(1).keys().first()
+fn State.next_row(self, selection: Selection, top: BatchName, after: RecordKey?) -> RecordKey? {
+  path = path_of(top)
+  match selection {
+    :all => {
+      if @records.all().under(top).after(after).limit(1).keys() is [key] { return key }
+      @records.all().with_prefix(path).after(after).limit(1).keys().first()
+    }
+    :uncopied => {
+      if @records.all_by(it => it.uncopied).under(top).after(after).limit(1).keys() is [key] {
+        return key
+      }
+
+      @records.all_by(it => it.uncopied).with_prefix(path).after(after).limit(1).keys().first()
+    }
+  }
 }
 
 // Rows with this name, up to this id, are from a batch that has been forgotten. That's because a

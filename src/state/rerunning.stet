@@ -1,0 +1,42 @@
+// Running failed jobs again.
+part of state
+
+// How much more one request may copy.
+pub data Quota { copies: Size = 10_000 }
+
+// Copies the uncopied records in `source` and beneath it, in order, for as long as the quota lasts.
+pub fn State.rerun(
+  edit self,
+  source: BatchName,
+  target: BatchName,
+  own_batch: BatchName?,
+  edit quota: Quota,
+) {
+  if not @batch(source).stage.is_finished { fail Rejection.unfinished }
+  @batch(target).check_takes_members(own_batch == target)
+
+  var cursor: RecordKey? = none
+  while quota.copies > 0 and @next_record(:uncopied, source, cursor) is some(key) {
+    @copy_job(key, target)
+    quota.copies -= 1
+    cursor = key
+  }
+}
+
+fn State.copy_job(edit self, key: RecordKey, target: BatchName) {
+  var record = @record(key)
+  record.set_copy(@queue_job(target, record.queue, record.tries, @recorded_payload(key.1)))
+  @records.put(key, record)
+}
+
+pub fn State.count_uncopied(self, top: BatchName) -> Int {
+  var count = @records.all_by(it => it.uncopied).under(top).count() - @count_unpurged(top)
+  count += @records.all_by(it => it.uncopied).with_prefix(path_of(top)).count()
+  for purge in @purges.all().with_prefix(path_of(top)) { count -= @count_unpurged(purge.key()) }
+  count
+}
+
+// Counts the rows with this name that have no copy, but have been forgotten.
+fn State.count_unpurged(self, name: BatchName) -> Size {
+  @records.all_by(it => it.uncopied).under(name).through((name, @forgotten_through(name))).count()
+}
