@@ -341,11 +341,116 @@ test "a large cancellation is carried through, however the clock is set" {
 
 // ## Records
 
+test "a night's failures are listed, and run again in the morning" {
+  with_server(() => {
+    // Only the last reason is kept, and records show before the batch finishes.
+    group = [
+      "GROUP 7",
+      "OPEN night 0 done",
+      "OPEN night/users 5 parts",
+      "ADD night/users w 1 page 1",
+      "ADD night w 2 the index",
+      "ADD night slow 1 the archive",
+      "SEAL night/users",
+      "SEAL night",
+    ].join("\n")
+    expect send("client", group) == "OK"
+    expect send("client", "TAKE w 60") == "JOB 3 1 work night/users page 1"
+    expect send("client", "FAIL 3 1") == "OK failed"
+    expect send("client", "TAKE w 60") == "JOB 4 1 work night the index"
+    expect send("client", "FAIL 4 1 timed out") == "OK retry"
+    expect send("client", "TAKE w 60") == "JOB 4 2 work night the index"
+    expect send("client", "FAIL 4 2 disk is full") == "OK failed"
+    expect send("client", "FAILED night")
+      == [
+        "OK 2",
+        "night 4 w 2 - the index",
+        "fail disk is full",
+        "night/users 3 w 1 - page 1",
+        "fail ",
+      ].join("\n")
+
+    // The source is checked first.
+    expect send("client", "FAILED nowhere") == "ERR missing"
+    expect send("client", "RERUN night nowhere") == "ERR unfinished"
+    expect send("client", "RERUN night/users nowhere") == "ERR missing"
+    expect send("client", "RERUN night/users night") == "ERR sealed"
+
+    // A lease runs out, and a listing goes on from a record.
+    expect send("client", "TAKE slow 1") == "JOB 5 1 work night the archive"
+    expect send("client", "TAKE done 600 5") == "JOB 1 1 failure night "
+    expect send("client", "FAILED night night 4")
+      == [
+        "OK 2",
+        "night 5 slow 1 - the archive",
+        "expired",
+        "night/users 3 w 1 - page 1",
+        "fail ",
+      ].join("\n")
+
+    // A GROUP that's refused copies nothing. A failure that was tolerated can be rerun, once.
+    expect send("client", "GROUP 3\nOPEN again 0 parts\nRERUN night again\nSEAL nowhere")
+      == "ERR missing 3"
+    expect send("client", "OPEN again 0 parts") == "OK"
+    expect send("client", "RERUN night/users again") == "OK 1 0"
+    expect send("client", "RERUN night/users again") == "OK 0 0"
+
+    // The failure follow-up's ACK reruns the rest.
+    expect send("client", "ACK 1 1 3\nOPEN morning 0 done\nRERUN night morning\nSEAL morning")
+      == "OK"
+    power_loss()
+    start([])
+    expect send("after", "FAILED night")
+      == [
+        "OK 3",
+        "night 4 w 2 9 the index",
+        "fail disk is full",
+        "night 5 slow 1 10 the archive",
+        "expired",
+        "night/users 3 w 1 7 page 1",
+        "fail ",
+      ].join("\n")
+    expect send("after", "STATUS morning")
+      == "OK sealed waiting=2 running=0 succeeded=0 failed=0 canceled=0 failures=0 allowance=0"
+
+    // A canceled copy leaves no record, and the first batch stays as it was.
+    expect send("after", "TAKE w 60") == "JOB 7 1 work again page 1"
+    expect send("after", "CANCEL again") == "OK"
+    expect send("after", "FAIL 7 1 stopped") == "OK canceled"
+    expect send("after", "FAILED again") == "OK 0"
+    expect send("after", "TAKE w 60") == "JOB 9 1 work morning the index"
+    expect send("after", "ACK 9 1") == "OK"
+    expect send("after", "TAKE slow 60") == "JOB 10 1 work morning the archive"
+    expect send("after", "ACK 10 1") == "OK"
+    expect send("after", "TAKE done 60") == "JOB 8 1 success morning "
+    expect send("after", "STATUS night")
+      == "OK failed waiting=0 running=0 succeeded=0 failed=3 canceled=0 failures=3 allowance=0"
+
+    // Records go with their batch.
+    expect send("after", "FORGET night/users") == "OK"
+    expect send("after", "FAILED night night 4") == "OK 1\nnight 5 slow 1 10 the archive\nexpired"
+    expect send("after", "FORGET night") == "OK"
+    expect send("after", "OPEN night 0 done") == "OK"
+    expect send("after", "FAILED night") == "OK 0"
+  })
+}
+
 // Leaves the batch `a` finished, with that many failed jobs. Their ids start at 2.
 fn prepare_failures(count: Size) {
   prepare(["GROUP {count + 2}\nOPEN a 0 done{"\nADD a q 1 p".repeat(count)}\nSEAL a"])
-  expect drain("q").size == count
-  for id in 2..count + 2 { prepare(["FAIL {id} 1 why"]) }
+  for id in 2..count + 2 {
+    expect send("producer", "TAKE q 600") == "JOB {id} 1 work a p"
+    prepare(["FAIL {id} 1 why"])
+  }
+}
+
+test "a waiting worker gets a copy at once" {
+  with_server(() => {
+    prepare_failures(1)
+    begin_waiting("worker", "q")
+    prepare(["OPEN again 0 done", "RERUN a again"])
+    expect receive("worker") == "JOB 4 1 work again p"
+  })
 }
 
 test "a power failure during a large FORGET leaves none of the batch's records to be seen" {
@@ -427,6 +532,21 @@ test "when a cancellation races with an acknowledgment, no child is left to run"
       } else {
         ("OK canceled", "OK", ["failure a"])
       }
+  })
+}
+
+test "when RERUNs with overlapping sources race, each failed job is copied once" {
+  with_server(() => {
+    prepare(["GROUP 6\nOPEN a 0 done\nOPEN a/b 0 done\nADD a q 1\nADD a/b q 1\nSEAL a/b\nSEAL a"])
+    expect drain("q").size == 2
+    prepare(["FAIL 3 1", "FAIL 4 1", "OPEN again 0 done"])
+    replies = simulate(only: [], () => {
+      requests = ["RERUN a again", "RERUN a/b again", "GROUP 1\nRERUN a again"]
+      tasks.map_index(3, i => send("operator-{i}", requests[i]))
+    })
+
+    expect replies.all(reply => reply.starts_with("OK"))
+    expect drain("q") == ["work again", "work again"]
   })
 }
 
@@ -517,5 +637,19 @@ test "whatever fails, a pipeline's requests take effect in order, and none is sk
     is_done.push(not send("reader", "STATUS a").starts_with("OK open "))
     expect is_done.reversed().is_sorted()
     expect is_done.count(it => it) >= replies.count("OK")
+  })
+}
+
+test "whatever fails, a failed job is copied once, and its record says whether it has been" {
+  with_server(() => {
+    prepare_failures(2)
+    prepare(["OPEN again 0 done"])
+    first_reply = simulate(() => send("operator", "RERUN a again"))
+
+    second_reply = send("retry", "RERUN a again")
+    if first_reply == "OK 2 0" { expect second_reply == "OK 0 0" }
+    if first_reply == "ERR unavailable" { expect second_reply == "OK 2 0" }
+    expect send("retry", "FAILED a") == "OK 2\na 2 q 1 5 p\nfail why\na 3 q 1 6 p\nfail why"
+    expect drain("q") == ["work again", "work again"]
   })
 }
