@@ -3,7 +3,7 @@ import server/saved_state
 import ./commands
 import ./job { JobId }
 import ./protocol
-import ./rejection { Rejection, StepRejection }
+import ./rejection { NoRoom, Rejection, StepRejection }
 import ./state { ChunkSize, Quota, State, usual_chunk_size }
 import ./values { BatchName }
 
@@ -11,7 +11,7 @@ pub data Client {
   state: State = State.new(),
   now: Moment = Moment.epoch(),
   chunk_size: ChunkSize = usual_chunk_size,
-  quota: Quota = Quota {},
+  quota: Quota = Quota { bytes: 1 << 30 },
 }
 
 // Returns a client that has sent these requests, each of which has to be accepted.
@@ -27,6 +27,7 @@ pub fn Client.send(edit self, text: Str) -> Text {
     match e {
       Rejection(rejection) => rejection.reply()
       StepRejection(rejection) => rejection.reply()
+      NoRoom(_) => "ERR unavailable"
     }
   }
 }

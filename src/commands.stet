@@ -4,7 +4,7 @@ part commands/promises, commands/lemmas
 import ./job { Ending, JobId, Receipt, Verdict }
 import ./protocol { Command, Query, Step }
 import ./record { RecordKey }
-import ./rejection { Rejection, StepRejection }
+import ./rejection { NoRoom, Rejection, StepRejection }
 import ./state { ChunkSize, Leeway, Message, Quota, Report, State, Taken, cancellation_lasts }
 import ./values { BatchName, name_above }
 
@@ -167,7 +167,7 @@ fn run_steps(edit state: State, steps: [Step], own_batch: BatchName?, quota: Quo
     }
 
     spec earlier = state
-    unused = run_step(edit state, step, own_batch, unused) catch reason {
+    unused = run_step(edit state, step, own_batch, unused) catch Rejection(reason) {
       fail StepRejection { step: index + 1, reason }
     }
 
@@ -189,7 +189,9 @@ fn run_step(edit state: State, step: Step, own_batch: BatchName?, quota: Quota) 
     :seal(batch) => state.seal(batch)
     :rerun(source, target) => {
       state.rerun(source, target, own_batch, edit unused)
-      if state.count_uncopied(source) > 0 { fail Rejection.too_many }
+      left = state.count_uncopied(source)
+      if left > unused.copies { fail Rejection.too_many }
+      if left > 0 { fail NoRoom {} }
     }
   }
 
@@ -200,7 +202,9 @@ fn run_step(edit state: State, step: Step, own_batch: BatchName?, quota: Quota) 
 fn rerun_some(edit state: State, source: BatchName, target: BatchName, quota: Quota) -> Text {
   var unused = quota
   state.rerun(source, target, own_batch: none, edit unused)
-  "OK {quota.copies - unused.copies} {state.count_uncopied(source)}"
+  (added, left) = (quota.copies - unused.copies, state.count_uncopied(source))
+  if added == 0 and left > 0 { fail NoRoom {} }
+  "OK {added} {left}"
 }
 
 fn describe(taken: Taken) -> Text {

@@ -582,3 +582,12 @@ test "forgotten records that are still to be purged aren't copied or counted" {
   expect client.send("RERUN a again") == "OK 0 0"
   expect client.purge("a")
 }
+
+test "with room for only some copies, a lone RERUN makes those, and a GROUP none" {
+  var client = Client.after(["OPEN a 0 done", "OPEN again 0 done"])
+  client.fail_jobs("a", 3, "p".repeat(10_000))
+  client.quota.bytes = 50_000
+  expect client.send("GROUP 2\nSEAL a\nRERUN a again") == "ERR unavailable"
+  expect client.send("SEAL a") == "OK"
+  expect client.send("RERUN a again") == "OK 2 1"
+}

@@ -3,6 +3,7 @@
 // A job server with nested batches and follow-up messages. README.md describes its protocol.
 import cli
 import net
+import semaphore
 import system
 import tasks
 import server/jobs
@@ -71,7 +72,9 @@ fn main() {
   system.private_file_modes()  // so that this machine's other users can't read what it saves
   options = cli.read<Options>("batches")
   folder: Path = options.data?.path() else "data"
-  with saved_state.Store = database.open_in(folder), waiting.Workers = waiting.Lines.new() {
+  with saved_state.Store = database.open_in(folder),
+      waiting.Workers = waiting.Lines.new(),
+      talk.Reruns = semaphore.Semaphore.new(1) {
     database.upkeep().run(() => run_listener(options.listen))
   }
 }

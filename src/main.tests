@@ -444,6 +444,19 @@ fn prepare_failures(count: Size) {
   }
 }
 
+test "when memory is full, RERUN is refused, but jobs are recorded, listed and forgotten" {
+  with_server(() => {
+    prepare_running_job()
+    prepare(["OPEN again 0 done"])
+    runtime.simulate_memory_shortage(true)
+    expect send("client", "FAIL 2 1 why") == "OK failed"
+    expect send("client", "RERUN a nowhere") == "ERR missing"
+    expect send("operator", each("RERUN a again", "GROUP 1\nRERUN a again")) == "ERR unavailable"
+    expect send("client", "FAILED a") == "OK 1\na 2 parents 1 - \nfail "
+    expect send("client", "FORGET a") == "OK"
+  })
+}
+
 test "a waiting worker gets a copy at once" {
   with_server(() => {
     prepare_failures(1)

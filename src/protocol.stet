@@ -41,6 +41,14 @@ pub type Step =
   | seal(BatchName)
   | rerun(source: BatchName, target: BatchName)
 
+pub fn Command.has_rerun(self) -> Bool {
+  match self {
+    :step(step) => step is :rerun(..)
+    :group(steps) | :ack(_, steps) => steps.any(step => step is :rerun(..))
+    :cancel(_) | :forget(_) | :take_job(..) | :extend(..) | :fail_job(..) => false
+  }
+}
+
 // Reads one request, and no lines beyond it.
 pub fn read_request<E>(next_line: fn() -> List<u8> fails E) -> Request {
   line = next_line()

@@ -13,6 +13,9 @@ pub type Rejection =
 // One of a request's steps was refused, so none took effect. They count from 1.
 pub data StepRejection { step: Int, reason: Rejection }
 
+// The server's memory can't hold what a request would add.
+pub data NoRoom {}
+
 pub fn Rejection.reply(self) -> Text { "ERR {@name}" }
 
 pub fn StepRejection.reply(self) -> Text { "{@reason.reply()} {@step}" }

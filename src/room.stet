@@ -4,11 +4,23 @@
 // refused while there's still room for those, and well before the store would refuse it.
 import server/config
 import ./protocol { Command, Step }
-import ./state { State }
+import ./record { Record }
+import ./state { Quota, State }
+import ./values { BatchName, Payload, QueueName, Reason }
 
 // These are generous guesses, in bytes.
 const follow_up_size = 2 << 10  // What finishing a batch adds, with the longest names.
 const step_overhead = 256       // What a step adds besides its names and its payload.
+
+// Copies take up to this many times their `copy_size` until they've been saved.
+const saving_factor = 3
+
+// The bytes in a request's quota. A server that can't spare the least is too full for a RERUN, and
+// the most holds 10,000 of the largest copies. A copy saves less than half of its `copy_size`, so
+// a lone RERUN stays within the 64 MiB that one change may save.
+const least_quota = 256 << 10
+const most_quota = 512 << 20
+const lone_quota = 120 << 20
 
 // Whether the command can only move work along or clear it away. A full server still runs those, or
 // it could never drain.
@@ -16,9 +28,31 @@ pub fn adds_no_work(command: Command) -> Bool { command_size(command) == 0 }
 
 pub fn fits(command: Command, state: State) -> Bool {
   adds_no_work(command)
-    or config.has_memory_for_growth(
-      command_size(command) + state.count_unfinished() * follow_up_size
+    or has_room(
+      state,
+      command_size(command) + if command.has_rerun() { saving_factor * least_quota } else { 0 },
     )
+}
+
+// Apart from its reason, a record takes no more memory than its job did. So a job can always fail.
+pub fn fits_reason(reason: Reason, state: State) -> Bool {
+  reason.is_empty() or has_room(state, 2 * reason.size)
+}
+
+// What a RERUN adds isn't known until it runs, so it's told how much there's room for.
+pub fn quota_for(command: Command, state: State) -> Quota {
+  if not command.has_rerun() { return Quota { bytes: 0 } }
+  other_steps = command_size(command)
+  var bytes = if command is :step(_) { lone_quota } else { most_quota }
+  while bytes > least_quota and not has_room(state, other_steps + saving_factor * bytes) {
+    bytes -= bytes / 8
+  }
+
+  Quota { bytes }
+}
+
+fn has_room(state: State, bytes: Int) -> Bool {
+  config.has_memory_for_growth(bytes + state.count_unfinished() * follow_up_size)
 }
 
 fn command_size(command: Command) -> Int {
@@ -34,8 +68,18 @@ fn step_size(step: Step) -> Int {
   match step {
     :open(batch, _, queue) => step_overhead + 5 * (batch.size + queue.size) + follow_up_size
     :on(batch, _, queue, payload) | :add(batch, queue, _, payload) =>
-      step_overhead + 5 * (batch.size + queue.size) + 2 * payload.size
+      job_size(batch, queue, payload)
     :seal(_) => 0
     :rerun(..) => step_overhead
   }
+}
+
+fn job_size(batch: BatchName, queue: QueueName, payload: Payload) -> Int {
+  step_overhead + 5 * (batch.size + queue.size) + 2 * payload.size
+}
+
+// A copy adds a job, and writes its record again.
+pub fn copy_size(source: BatchName, record: Record, payload: Payload, target: BatchName) -> Int {
+  reason_size = if record.cause is :reported(reason) { reason.size } else { 0 }
+  job_size(target, record.queue, payload) + step_overhead + 2 * (source.size + reason_size)
 }

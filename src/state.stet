@@ -9,6 +9,7 @@ import ./batch { Batch, Tally }
 import ./job { Ending, Job, JobId, Kind, Receipt, Verdict }
 import ./record { Cause, Record, RecordKey }
 import ./rejection { Rejection }
+import ./room
 import ./values { Allowance, BatchName, Payload, QueueName, Tries, name_above, parent_of, path_of }
 
 // About how many jobs or batches one change clears away. Other writes wait for it, and it has to

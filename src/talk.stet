@@ -2,13 +2,14 @@
 // what's on disk.
 import error
 import net
+import semaphore
 import server/listener
 import server/rules
 import ./commands
 import ./protocol { Command, Request }
-import ./rejection { Rejection, StepRejection }
+import ./rejection { NoRoom, Rejection, StepRejection }
 import ./room
-import ./state { Quota, database, usual_chunk_size }
+import ./state { database, usual_chunk_size }
 import ./values { BatchName }
 import ./waiting
 
@@ -23,6 +24,9 @@ pub const options: listener.Options = listener.Options {
   request_read_timeout: 60s,
   shutdown_timeout: 4s,
 }
+
+// Requests with a RERUN go one at a time, or each would be promised the same free memory.
+pub shared port Reruns = semaphore.Semaphore
 
 pub fn handle_connection(edit connection: listener.Connection) {
   loop {
@@ -50,6 +54,12 @@ fn respond(edit connection: listener.Connection, request: Request) -> Text {
       reply = save(:forget(top))
       if reply == "OK" { finish_purges(top) }
       reply
+    }
+    :command(:fail_job(receipt, reason)) => {
+      save(:fail_job(receipt, if room.fits_reason(reason, database.state()) { reason } else { "" }))
+    }
+    :command(command) if command.has_rerun() => {
+      semaphore.with_permit(Reruns, () => save(command)) catch _ { unavailable }
     }
     :command(command) => {
       :take_job(queue, _, patience) = command else return save(command)
@@ -82,14 +92,13 @@ fn save(command: Command) -> Text {
   }
 }
 
-type NoRoom {}
-
 fn save_one_change(command: Command) -> Text {
   fits = room.fits(command, database.state())
+  quota = room.quota_for(command, database.state())
   (reply, fed_queues) = database.change(rules.no_caller(), (state, tx) => {
     if room.adds_no_work(command) { tx.allow_when_full() }
     before = copy state
-    outcome = commands.run(edit state, command, tx.now, usual_chunk_size, Quota {})
+    outcome = commands.run(edit state, command, tx.now, usual_chunk_size, quota)
 
     // A request that's refused anyway, or whose steps are dropped, needs no room.
     if not fits and outcome != commands.job_canceled { fail NoRoom {} }

@@ -1,8 +1,8 @@
 // Running failed jobs again.
 part of state
 
-// How much more one request may copy.
-pub data Quota { copies: Size = 10_000 }
+// How much more one request may copy, in jobs and in memory.
+pub data Quota { copies: Size = 10_000, bytes: Int }
 
 // Copies the uncopied records in `source` and beneath it, in order, for as long as the quota lasts.
 pub fn State.rerun(
@@ -17,8 +17,10 @@ pub fn State.rerun(
 
   var cursor: RecordKey? = none
   while quota.copies > 0 and @next_record(:uncopied, source, cursor) is some(key) {
+    size = room.copy_size(key.0, @record(key), @recorded_payload(key.1), target)
+    if size > quota.bytes { return }
     @copy_job(key, target)
-    quota.copies -= 1
+    quota = Quota { copies: quota.copies - 1, bytes: quota.bytes - size }
     cursor = key
   }
 }
