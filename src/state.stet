@@ -58,21 +58,17 @@ JobIndexes is store.Indexes<JobId, Job> {
   }
 }
 
-data RecordIndexes {
-  uncopied: store.Index<RecordKey>,  // by its own key, until it has a copy
-}
-
-RecordIndexes is store.Indexes<RecordKey, Record> {
-  fn add_keys(edit self, key: RecordKey, record: Record) {
-    if record.copy_id is none { @uncopied.add(key) }
-  }
-}
+type Records = store.Table<RecordKey, Record>
 
 pub type State {
   batches: store.Table<BatchName, Batch, store.InMemory, BatchIndexes> = store.Table(),
   jobs: store.Table<JobId, Job, store.InMemory, JobIndexes> = store.Table(),
   pub readonly sweeps: store.Table<BatchName, Sweep, store.InMemory, SweepIndexes> = store.Table(),
-  records: store.Table<RecordKey, Record, store.InMemory, RecordIndexes> = store.Table(),
+
+  // A record moves from one of these to the other when its job is copied. With an index instead, a
+  // record could take more memory than its job did, and a full server couldn't save it.
+  uncopied: Records = store.Table(),
+  copied: Records = store.Table(),
   purges: store.Table<BatchName, Sweep, store.InMemory, SweepIndexes> = store.Table(),
 
   // These are kept apart, so that they aren't written again whenever a job changes. A follow-up's

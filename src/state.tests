@@ -103,8 +103,13 @@ test "a purge leaves no row behind" {
     expect client.send("FAIL {id} 1") == "OK failed"
   }
 
-  for request in ["TAKE done 30", "ACK 1 1", "FORGET a"] { _ = client.send(request) }
+  client.quota.copies = 2
+  for request in ["OPEN b 0 done", "RERUN a b", "CANCEL b"] { _ = client.send(request) }
+  client.finish_sweeps()
+  for _ in 0..2 { _ = client.send("TAKE done 30") }
+  for request in ["ACK 1 1", "ACK 6 1", "FORGET a"] { expect client.send(request) == "OK" }
   while client.purge("a") {}
   state = client.state
-  expect (state.records.size(), state.payloads.size(), state.purges.size()) == (0, 0, 0)
+  expect (state.uncopied.size(), state.copied.size(), state.payloads.size()) == (0, 0, 0)
+  expect state.purges.size() == 0
 }

@@ -182,7 +182,7 @@ fn State.count_out(edit self, id: JobId, job: Job, ending: Ending, cause: Cause?
   @jobs.remove(id)
   if ending is :failed and job.kind is :work(tries) {
     record = Record(job.queue, tries, cause else panic("a job fails only when a delivery does"))
-    @records.insert((job.batch, id), record)
+    @uncopied.insert((job.batch, id), record)
   } else {
     @payloads.remove((id, job.kind.label()))
   }

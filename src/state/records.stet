@@ -4,12 +4,21 @@
 // change. So a *purge* removes their rows afterward, and until then they're skipped.
 part of state
 
-type Selection = all | uncopied
-
 // Returns the records in a batch and beneath it, in the order of their keys.
-pub fn State.list_records(self, top: BatchName, after: RecordKey?, limit: Int) -> List<RecordKey> {
+pub fn State.list_records(self, top: BatchName, after: RecordKey?, limit: Size) -> List<RecordKey> {
+  keys = @list_in(@uncopied, top, after, limit) + @list_in(@copied, top, after, limit)
+  keys.sorted_by(((name, id)) => (name[..], Int(id))).first_items(limit)
+}
+
+fn State.list_in(
+  self,
+  records: Records,
+  top: BatchName,
+  after: RecordKey?,
+  limit: Size,
+) -> List<RecordKey> {
   var keys = List<RecordKey>(), cursor = after
-  while keys.size < limit and @next_record(:all, top, cursor) is some(key) {
+  while keys.size < limit and @next_record(records, top, cursor) is some(key) {
     keys.push(key)
     cursor = key
   }
@@ -17,10 +26,10 @@ pub fn State.list_records(self, top: BatchName, after: RecordKey?, limit: Int) -
   keys
 }
 
-fn State.next_record(self, selection: Selection, top: BatchName, after: RecordKey?) -> RecordKey? {
+fn State.next_record(self, records: Records, top: BatchName, after: RecordKey?) -> RecordKey? {
   var cursor = after
   loop {
-    (name, id) = try @next_row(selection, top, cursor)
+    (name, id) = try next_row(records, top, cursor)
     forgotten = @forgotten_through(name)
     if Int(id) > Int(forgotten) { return (name, id) }
     cursor = (name, forgotten)
@@ -28,21 +37,9 @@ fn State.next_record(self, selection: Selection, top: BatchName, after: RecordKe
 }
 
 // These are two ranges, since a name such as `a-b` sorts between `a` and `a/b`.
-fn State.next_row(self, selection: Selection, top: BatchName, after: RecordKey?) -> RecordKey? {
-  path = path_of(top)
-  match selection {
-    :all => {
-      if @records.all().under(top).after(after).limit(1).keys() is [key] { return key }
-      @records.all().with_prefix(path).after(after).limit(1).keys().first()
-    }
-    :uncopied => {
-      if @records.all_by(it => it.uncopied).under(top).after(after).limit(1).keys() is [key] {
-        return key
-      }
-
-      @records.all_by(it => it.uncopied).with_prefix(path).after(after).limit(1).keys().first()
-    }
-  }
+fn next_row(records: Records, top: BatchName, after: RecordKey?) -> RecordKey? {
+  if records.all().under(top).after(after).limit(1).keys() is [key] { return key }
+  records.all().with_prefix(path_of(top)).after(after).limit(1).keys().first()
 }
 
 // Rows with this name, up to this id, are from a batch that has been forgotten. That's because a
@@ -52,7 +49,7 @@ fn State.forgotten_through(self, name: BatchName) -> JobId {
 }
 
 pub fn State.record(self, key: RecordKey) -> Record {
-  @records.get(key) else panic("a listed record exists")
+  @uncopied.get(key) else @copied.get(key) else panic("a listed record exists")
 }
 
 pub fn State.recorded_payload(self, id: JobId) -> Payload {
@@ -70,10 +67,11 @@ pub fn State.next_purge(self, top: BatchName) -> BatchName? {
 
 // Removes a chunk of a forgotten batch's rows, and returns how many that was.
 pub fn State.purge(edit self, name: BatchName, chunk_size: ChunkSize) -> Size {
-  keys =
-    @records.all().under(name).through((name, @forgotten_through(name))).limit(chunk_size).keys()
+  last = (name, @forgotten_through(name))
+  var keys = @uncopied.all().under(name).through(last).limit(chunk_size).keys()
+  keys += @copied.all().under(name).through(last).limit(chunk_size - keys.size).keys()
   for key in keys {
-    @records.remove(key)
+    if @uncopied.has(key) { @uncopied.remove(key) } else { @copied.remove(key) }
     @payloads.remove((key.1, "work"))
   }
 

@@ -16,7 +16,7 @@ pub fn State.rerun(
   @batch(target).check_takes_members(own_batch == target)
 
   var cursor: RecordKey? = none
-  while quota.copies > 0 and @next_record(:uncopied, source, cursor) is some(key) {
+  while quota.copies > 0 and @next_record(@uncopied, source, cursor) is some(key) {
     size = room.copy_size(key.0, @record(key), @recorded_payload(key.1), target)
     if size > quota.bytes { return }
     @copy_job(key, target)
@@ -28,17 +28,18 @@ pub fn State.rerun(
 fn State.copy_job(edit self, key: RecordKey, target: BatchName) {
   var record = @record(key)
   record.set_copy(@queue_job(target, record.queue, record.tries, @recorded_payload(key.1)))
-  @records.put(key, record)
+  @uncopied.remove(key)
+  @copied.insert(key, record)
 }
 
 pub fn State.count_uncopied(self, top: BatchName) -> Int {
-  var count = @records.all_by(it => it.uncopied).under(top).count() - @count_unpurged(top)
-  count += @records.all_by(it => it.uncopied).with_prefix(path_of(top)).count()
+  var count = @uncopied.all().under(top).count() - @count_unpurged(top)
+  count += @uncopied.all().with_prefix(path_of(top)).count()
   for purge in @purges.all().with_prefix(path_of(top)) { count -= @count_unpurged(purge.key()) }
   count
 }
 
 // Counts the rows with this name that have no copy, but have been forgotten.
 fn State.count_unpurged(self, name: BatchName) -> Size {
-  @records.all_by(it => it.uncopied).under(name).through((name, @forgotten_through(name))).count()
+  @uncopied.all().under(name).through((name, @forgotten_through(name))).count()
 }
