@@ -34,7 +34,11 @@ pub fn Client.send(edit self, text: Str) -> Text {
 
 fn Client.respond(edit self, request: protocol.Request) -> Text {
   match request {
-    :query(query) => commands.answer(@state, query)
+    :query(query) => {
+      var start: Text = ""
+      rest = commands.answer(@state, query, part => start.add(part))
+      start + rest
+    }
     :command(command) => {
       var draft = copy @state
       reply = commands.run(edit draft, command, @now, @chunk_size, @quota)

@@ -11,6 +11,7 @@ import ./values { BatchName, name_above }
 pub const no_job = "NONE"
 pub const job_canceled = "OK canceled"
 const page_size = 100
+const part_size = 32 << 10
 
 // Takes the place of a reply when a command has more to do than fits in one change. Save what it
 // has done, and run it again.
@@ -216,7 +217,9 @@ fn describe(taken: Taken) -> Text {
   }
 }
 
-pub fn answer(state: State, query: Query) -> Text {
+// A page of records may be more than a full server can hold. So the start of a long reply goes to
+// `send_part`, a little at a time, and only the rest is returned.
+pub fn answer<E>(state: State, query: Query, send_part: fn(Str) fails E) -> Text {
   match query {
     :status(name) => {
       batch = state.batch(name)
@@ -236,7 +239,11 @@ pub fn answer(state: State, query: Query) -> Text {
       _ = state.batch(top)
       keys = state.list_records(top, after, page_size)
       var reply: Text = "OK {keys.size}"
-      for key in keys { reply.add("\n{describe_record(state, key)}") }
+      for key in keys {
+        if reply.size >= part_size { send_part(replace(edit reply, "")) }
+        reply.add("\n{describe_record(state, key)}")
+      }
+
       reply
     }
   }

@@ -457,6 +457,14 @@ test "records are listed 100 at a time" {
   expect client.listed("FAILED a a/b 102") == ["a/b 103 -", "a/b 104 -"]
 }
 
+test "a long page of records arrives whole" {
+  var client = Client.after(["OPEN a 0 done"])
+  payload = "p".repeat(16_384)
+  client.fail_jobs("a", 5, payload)
+  records = List.filled_by(5, index => "\na {index + 2} doomed 1 - {payload}\nfail why")
+  expect client.send("FAILED a") == "OK 5{records.join("")}"
+}
+
 test "records go with their batch" {
   var client = Client.after(["OPEN a 0 done", "OPEN a/b 0 done"])
   for name in ["a", "a/b"] { client.fail_jobs(name, 1) }

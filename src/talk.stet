@@ -49,7 +49,15 @@ pub fn handle_connection(edit connection: listener.Connection) {
 
 fn respond(edit connection: listener.Connection, request: Request) -> Text {
   match request {
-    :query(query) => commands.answer(database.state(), query) catch rejection { rejection.reply() }
+    :query(query) => {
+      commands.answer(
+        database.state(),
+        query,
+        part => connection.send(part),
+      ) catch Rejection(rejection) {
+        rejection.reply()
+      }
+    }
     :command(:forget(top)) => {
       reply = save(:forget(top))
       if reply == "OK" { finish_purges(top) }
