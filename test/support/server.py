@@ -4,11 +4,13 @@ import socket
 import subprocess
 import time
 from collections import namedtuple
+from concurrent.futures import ThreadPoolExecutor
 from contextlib import contextmanager
 
 PORT = int(os.environ["PORT"])
 
 Job = namedtuple("Job", "receipt kind batch payload")
+Record = namedtuple("Record", "batch id queue tries copy payload cause")
 
 
 def check(actual, expected):
@@ -50,6 +52,19 @@ class Server:
     def connect(self):
         return Client()
 
+    def fail_all(self, queue, reason="", workers=32):
+        """Fails every job that's waiting in a queue, and returns how many there were."""
+        def work(_):
+            client, failed = self.connect(), 0
+            while jobs := [job for job in client.pipeline([f"TAKE {queue} 600"] * 20) if job != "NONE"]:
+                fails = ["FAIL {1} {2} ".format(*job.split(" ", 3)) + reason for job in jobs]
+                check(client.pipeline(fails), ["OK failed"] * len(jobs))
+                failed += len(jobs)
+            return failed
+
+        with ThreadPoolExecutor(workers) as pool:
+            return sum(pool.map(work, range(workers)))
+
 
 class Client:
     def __init__(self):
@@ -76,3 +91,18 @@ class Client:
         _, stage, *counts = self.send(f"STATUS {batch}").split(" ")
         pairs = (count.split("=") for count in counts)
         return {"stage": stage} | {name: int(value) for name, value in pairs}
+
+    def pipeline(self, requests):
+        """Sends requests without waiting. There have to be few enough to fit the socket's buffers."""
+        self.socket.sendall("".join(f"{line}\n" for line in requests).encode())
+        return [self.replies.readline()[:-1] for _ in requests]
+
+    def records(self, batch):
+        """Yields each record that FAILED lists, on all of its pages."""
+        cursor = ""
+        while (reply := self.send(f"FAILED {batch}{cursor}")) != "OK 0":
+            check(reply[:3], "OK ")
+            for _ in range(int(reply[3:])):
+                record = Record(*self.replies.readline()[:-1].split(" ", 5), self.replies.readline()[:-1])
+                yield record
+            cursor = f" {record.batch} {record.id}"
