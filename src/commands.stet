@@ -46,7 +46,11 @@ pub fn run(
 
   claim if command is :step(step) and (old state).is_valid() {
     if is_allowed(step, old state, none) {
-      succeeds and is_done_alone(step, old state, state)
+      if succeeds {
+        is_done_alone(step, old state, state)
+      } else {
+        step is :rerun(..) and fails NoRoom
+      }
     } else {
       fails
     }
@@ -64,6 +68,10 @@ pub fn run(
   // Only the worker that holds a job can fail it or extend its lease, and that worker always can.
   claim if command is :fail_job(receipt, _) and (old state).is_valid() {
     succeeds == (old state).is_running(receipt) and if succeeds { not state.is_running(receipt) }
+  }
+
+  claim if command is :fail_job(receipt, reason) and (old state).is_valid() and succeeds {
+    state.has_cause(receipt.job, :reported(reason))
   }
 
   claim if command is :extend(receipt, lease) {
@@ -132,6 +140,10 @@ fn acknowledge(edit state: State, receipt: Receipt, steps: [Step], quota: Quota)
   spec stepped = state
   spec done = if (old state).has_canceled_job(receipt.job) { [] } else { steps }
   proof if (old state).is_valid() { steps_leave_job(old state, stepped, receipt.job) }
+  proof if (old state).is_valid() and (old state).has_canceled_job(receipt.job) {
+    numbered_by(Numbering { last_ids: [state.last_issued()] }, [], old state, stepped)
+  }
+
   prove if (old state).is_valid() { are_done(done, old state, stepped) }
 
   ending = state.acknowledge(receipt)
@@ -160,7 +172,12 @@ fn run_steps(edit state: State, steps: [Step], own_batch: BatchName?, quota: Quo
   }
 
   var unused = quota
+  spec var last_ids: List<Int> = [state.last_issued()]
   for index, step in steps {
+    invariant if (old state).is_valid() {
+      are_done_with(last_ids, steps[..index], old state, state)
+    }
+
     invariant if (old state).is_valid()
         and adds_only_to(own_batch, steps)
         and has_room(old state, own_batch) {
@@ -172,14 +189,24 @@ fn run_steps(edit state: State, steps: [Step], own_batch: BatchName?, quota: Quo
       fail StepRejection { step: index + 1, reason }
     }
 
-    proof if (old state).is_valid() { one_more_step(steps, index, old state, earlier, state) }
+    proof if (old state).is_valid() {
+      one_more_step(steps, index, last_ids, old state, earlier, state)
+    }
+
+    spec last_ids = last_ids + [state.last_issued()]
   }
+
+  proof if (old state).is_valid() { numbered_by(Numbering { last_ids }, steps, old state, state) }
 }
 
 // Returns what's left of the quota.
 fn run_step(edit state: State, step: Step, own_batch: BatchName?, quota: Quota) -> Quota {
   claim state.builds_on(old state, leeway_of_step(step))
-  claim succeeds == is_allowed(step, old state, own_batch)
+
+  // A step that's allowed is accepted, unless it's a RERUN that can't copy all of its records.
+  claim succeeds
+    == (is_allowed(step, old state, own_batch)
+      and if step is :rerun(source, _) { state.count_uncopied(source) <= 0 })
   claim if succeeds and (old state).is_valid() { is_done_alone(step, old state, state) }
 
   var unused = quota

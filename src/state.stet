@@ -1,7 +1,7 @@
 // The stored tables, and the changes that can be made to them. A change edits a draft, which is
 // discarded if it fails, so a method doesn't have to undo its earlier edits.
 part state/batches, state/jobs, state/canceling, state/records, state/rerunning
-part state/progress, state/rules, state/promises, state/counting, state/lemmas
+part state/progress, state/rules, state/promises, state/counting, state/recording, state/lemmas
 
 import server/saved_state
 import server/store

@@ -1,29 +1,42 @@
 // How the claims about commands are proved.
 part of commands
 
-proof fn stays_done(step: Step, number: Int, before: State, after: State, leeway: Leeway) {
-  require before.is_valid(), after.builds_on(before, leeway), is_done(step, number, before)
+proof fn stays_done(step: Step, start: Int, end: Int, before: State, after: State, leeway: Leeway) {
+  require before.is_valid(), after.builds_on(before, leeway), is_done(step, start, end, before)
   require not leeway.delivers, not leeway.drops
-  require if leeway.answer is some(answer) { Int(answer.job) != number }
+  require if leeway.answer is some(answer) { Int(answer.job) <= start }
 
-  claim is_done(step, number, after)
+  claim is_done(step, start, end, after)
 }
 
-proof fn one_more_step(steps: [Step], index: Int, first: State, second: State, third: State) {
+proof fn numbered_by(numbering: Numbering, steps: [Step], before: State, after: State) {
+  require are_done_with(numbering.last_ids, steps, before, after)
+  claim are_done(steps, before, after)
+}
+
+proof fn one_more_step(
+  steps: [Step],
+  index: Int,
+  last_ids: [Int],
+  first: State,
+  second: State,
+  third: State,
+) {
   require 0 <= index < steps.size, first.is_valid(), second.builds_on(first, leeway_of_steps())
-  require are_done(steps[..index], first, second)
+  require are_done_with(last_ids, steps[..index], first, second)
   require third.builds_on(second, leeway_of_step(steps[index])),
     is_done_alone(steps[index], second, third)
 
-  claim are_done(steps[..index + 1], first, third)
+  claim are_done_with(last_ids + [third.last_issued()], steps[..index + 1], first, third)
   claim every name: BatchName { third.is_canceled_at(name) == second.is_canceled_at(name) }
 
   cancellation_lasts(second, third, leeway_of_step(steps[index]))
 
-  prove every at in 0..index { is_done(steps[at], id_of(steps[..index], at, first), third) } by {
+  prove every at in 0..index { is_done(steps[at], last_ids[at], last_ids[at + 1], third) } by {
     stays_done(
       steps[at],
-      id_of(steps[..index], at, first),
+      last_ids[at],
+      last_ids[at + 1],
       second,
       third,
       leeway_of_step(steps[index]),
@@ -56,7 +69,16 @@ proof fn children_outlive_parent(
 
   claim are_done(steps, first, third)
 
-  prove every at in 0..steps.size { is_done(steps[at], id_of(steps, at, first), third) } by {
-    stays_done(steps[at], id_of(steps, at, first), second, third, leeway)
+  prove every numbering: Numbering {
+    if are_done_with(numbering.last_ids, steps, first, second) { are_done(steps, first, third) }
+  } by {
+    spec last_ids = numbering.last_ids
+    prove every at in 0..steps.size {
+      is_done(steps[at], last_ids[at], last_ids[at + 1], third)
+    } by {
+      stays_done(steps[at], last_ids[at], last_ids[at + 1], second, third, leeway)
+    }
+
+    numbered_by(numbering, steps, first, third)
   }
 }

@@ -19,14 +19,23 @@ spec fn leeway_of_step(step: Step) -> Leeway {
   Leeway {
     registers: step is :on(..),
     adds: step is :add(..) | :rerun(..),
+    copies: step is :rerun(..),
     seals: step is :seal(_),
   }
 }
 
-spec fn leeway_of_steps() -> Leeway { Leeway { registers: true, adds: true, seals: true } }
+spec fn leeway_of_steps() -> Leeway {
+  Leeway { registers: true, adds: true, copies: true, seals: true }
+}
 
 spec fn leeway_of_ack(receipt: Receipt) -> Leeway {
-  Leeway { ..Leeway.answering(receipt.job, :success), registers: true, adds: true, seals: true }
+  Leeway {
+    ..Leeway.answering(receipt.job, :success),
+    registers: true,
+    adds: true,
+    copies: true,
+    seals: true,
+  }
 }
 
 // ## Steps
@@ -58,15 +67,28 @@ spec fn is_acknowledged(receipt: Receipt, steps: [Step], before: State, after: S
 // The steps have all taken effect, no other work has been added, and no other batch has been
 // closed.
 spec fn are_done(steps: [Step], before: State, after: State) -> Bool {
-  each_is_done = every at in 0..steps.size { is_done(steps[at], id_of(steps, at, before), after) }
+  any numbering: Numbering { are_done_with(numbering.last_ids, steps, before, after) }
+}
+
+// The last id that had been issued before each step, and at the end. Each step has the ids between
+// two of these to itself, so no two steps can be met by the same job.
+spec data Numbering { last_ids: List<Int> }
+
+spec fn are_done_with(last_ids: [Int], steps: [Step], before: State, after: State) -> Bool {
+  if last_ids.size != steps.size + 1 { return false }
+  each_is_done = every at in 0..steps.size {
+    before.last_issued() <= last_ids[at]
+      and is_done(steps[at], last_ids[at], last_ids[at + 1], after)
+  }
 
   each_is_done
     and closes_only(steps, before, after)
-    and after.last_issued() == before.last_issued() + steps.count(step => takes_id(step))
+    and last_ids[0] == before.last_issued()
+    and last_ids[steps.size] == after.last_issued()
     and every id: JobId {
       if after.has_work(id) and not before.has_work(id) {
         any at in 0..steps.size {
-          steps[at] is :add(..) and id_of(steps, at, before) == Int(id)
+          steps[at] is :add(..) | :rerun(..) and last_ids[at] < Int(id) <= last_ids[at + 1]
         }
       }
     }
@@ -74,13 +96,13 @@ spec fn are_done(steps: [Step], before: State, after: State) -> Bool {
 
 // What `are_done` says, for one step, along with what it registers.
 spec fn is_done_alone(step: Step, before: State, after: State) -> Bool {
-  number = before.last_issued() + 1
-  is_done(step, number, after)
+  is_done(step, before.last_issued(), after.last_issued(), after)
     and is_registered(step, after)
     and closes_only([step], before, after)
-    and after.last_issued() == before.last_issued() + if takes_id(step) { 1 } else { 0 }
     and every id: JobId {
-      if after.has_work(id) and not before.has_work(id) { step is :add(..) and Int(id) == number }
+      if after.has_work(id) and not before.has_work(id) {
+        step is :add(..) | :rerun(..) and before.last_issued() < Int(id) <= after.last_issued()
+      }
     }
 }
 
@@ -88,27 +110,20 @@ spec fn closes_only(steps: [Step], before: State, after: State) -> Bool {
   every name: BatchName { steps.has(:seal(name)) or after.leaves_open(before, name) }
 }
 
-// Each OPEN and each ADD takes the next id, so no two steps can be met by the same job.
-spec fn takes_id(step: Step) -> Bool { step is :open(..) | :add(..) }
-
-spec fn id_of(steps: [Step], at: Int, before: State) -> Int {
-  require 0 <= at <= steps.size
-
-  before.last_issued() + 1 + steps[..at].count(step => takes_id(step))
-}
-
-// A later ON may replace an earlier one, so what ON does is only claimed of one step at a time.
-spec fn is_done(step: Step, number: Int, state: State) -> Bool {
+// The step took the ids after `start`, up to `end`. A later ON may replace an earlier one, so what
+// ON does is only claimed of one step at a time.
+spec fn is_done(step: Step, start: Int, end: Int, state: State) -> Bool {
   match step {
-    :open(batch, allowance, _) => state.batch_row(batch) is some(row)
-      and Int(row.follow_up_id) == number
+    :open(batch, allowance, _) => end == start + 1
+      and state.batch_row(batch) is some(row)
+      and Int(row.follow_up_id) == end
       and row.allowance == allowance
-    :on(..) => true
-    :add(batch, queue, tries, payload) => any id: JobId {
-      Int(id) == number and state.is_waiting_child(id, batch, tries, Message { queue, payload })
+    :on(..) => end == start
+    :add(batch, queue, tries, payload) => end == start + 1 and any id: JobId {
+      Int(id) == end and state.is_waiting_child(id, batch, tries, Message { queue, payload })
     }
-    :seal(batch) => state.batch_row(batch) is some(row) and row.stage is not :open
-    :rerun(..) => true
+    :seal(batch) => end == start and state.batch_row(batch) is some(row) and row.stage is not :open
+    :rerun(_, target) => state.are_copies(start, end, target)
   }
 }
 

@@ -110,6 +110,9 @@ fn State.finish_one(edit self, name: BatchName) -> BatchName? {
   verdict = try batch.try_finish(@unsettled_members(name))
   @batches.put(name, batch)
   @queue_follow_up(name, batch, verdict)
+  prove if (old self).is_valid() { @has_sound_records() }
+  prove if (old self).is_valid() { @records_follow(old self) }
+  prove if (old self).is_valid() { @stays_within(old self, Leeway {}) }
 
   parent_name = try parent_of(name)
   proof cancellation_carries(self, old self, parent_name)
@@ -121,6 +124,7 @@ fn State.finish_one(edit self, name: BatchName) -> BatchName? {
   prove if (old self).is_valid() { @awaits_all_members() }
   prove if (old self).is_valid() { @has_distinct_ids() }
   prove if (old self).is_valid() { @has_payloads() }
+  prove if (old self).is_valid() { @has_sound_records() }
   parent_name
 }
 
@@ -176,8 +180,9 @@ fn State.queue_follow_up(edit self, name: BatchName, batch: Batch, verdict: Verd
     and job.kind == :follow_up(verdict)
     and job.batch == name
     and job.queue == batch.queue_for(verdict)
+    and job.progress is :waiting(_)
   claim every key: (JobId, Text) {
-    if key.0 != batch.follow_up_id or key.1 == verdict.name {
+    if key.0 != batch.follow_up_id or key.1 == verdict.name or key.1 == "work" {
       @payloads.row(key) == (old @payloads).row(key)
     }
   }
@@ -203,21 +208,29 @@ pub fn State.forget(edit self, top: BatchName, chunk_size: ChunkSize) -> Bool {
   nested = @batches.all().with_prefix(path_of(top)).reversed().limit(chunk_size).keys()
   var work = 0
   for name in nested {
-    @remove_batch(name)
-    work += max(1, @purge(name, chunk_size))
+    invariant @only_forgets(old self)
+    invariant every gone: BatchName {
+      if @has_just_forgotten(gone, old self) { gone.starts_with("{top}/") }
+    }
+
+    work += max(1, @remove_batch(name, chunk_size))
     if work >= chunk_size { return false }
   }
 
-  @remove_batch(top)
-  _ = @purge(top, chunk_size)
+  _ = @remove_batch(top, chunk_size)
   true
 }
 
-fn State.remove_batch(edit self, name: BatchName) {
+// Returns how many of its records' rows were removed with it. A purge removes any others.
+fn State.remove_batch(edit self, name: BatchName, chunk_size: ChunkSize) -> Size {
+  claim @only_forgets(old self) and @batches.differs_only_at(old @batches, name)
+
   batch = @batches.get(name) else panic("a listed batch exists")
   if not batch.stage.is_finished { panic("all that's beneath a finished batch has finished") }
   @batches.remove(name)
   @sweeps.remove(name)  // One that's left over would cancel the next batch to have this name.
+  prove @only_forgets(old self)
+  @purge(name, chunk_size)
 }
 
 // Returns a batch as clients see it. It's canceled as soon as any batch above it is, even if the

@@ -49,12 +49,14 @@ spec fn State.adds_up(self, entries: [Entry], before: State) -> Bool {
   }
 }
 
-// A job is listed in its own batch, under the way that it ended.
+// A job is listed in its own batch, under the way that it ended, and has a record exactly if that
+// was by failing.
 spec fn State.agrees_with(self, entry: Entry, before: State, leeway: Leeway) -> Bool {
   match entry {
     :job(id, batch, ending) => before.jobs.row(id) is some(job)
       and job.batch == batch
       and leeway.lets_end(id, job, ending)
+      and (ending is :failed) == (@record_of((batch, id)) is not none)
       and if ending is :canceled { @is_marked(batch) } else { not before.is_canceled_at(batch) }
     :batch(name, row) => @has_finished(name) and @batches.row(name) == row
   }

@@ -130,6 +130,7 @@ pub fn State.fail_job(edit self, receipt: Receipt, cause: Cause) -> Ending? {
   claim @builds_on(old self, Leeway.answering(receipt.job, :failure))
   claim succeeds == (old self).is_running(receipt)
   claim if succeeds and (old self).is_valid() { @has_job(receipt.job) == (result is none) }
+  claim if succeeds and (old self).is_valid() { @has_cause(receipt.job, cause) }
 
   var job = @held_job(receipt)
   if job.has_tries_left() and not @is_canceled(job) {
@@ -148,6 +149,7 @@ pub fn State.lease_ends(self) -> store.Times<JobId> { @jobs.times(it => it.lease
 // A lease that runs out counts as a failed try.
 pub fn State.expire_lease(edit self, id: JobId) {
   claim @builds_on(old self, Leeway.answering(id, :failure))
+  claim if (old self).is_valid() { @has_cause(id, :expired) }
 
   _ = @fail_job(Receipt { job: id, attempt: @job(id).attempt }, :expired) catch _ {
     panic("a job whose lease is due is running")
@@ -158,7 +160,10 @@ pub fn State.expire_lease(edit self, id: JobId) {
 fn State.settle(edit self, id: JobId, job: Job, ending: Ending, cause: Cause?) {
   proved require @jobs.row(id) == job
   claim every leeway: Leeway {
-    if leeway.lets_end(id, job, ending) { @builds_on(old self, leeway) }
+    if leeway.lets_end(id, job, ending) {
+      @builds_on(old self, leeway)
+        and if (old self).is_valid() and cause is some(given) { @has_cause(id, given) }
+    }
   }
 
   if @count_out(id, job, ending, cause) is some(name) { @finish_if_settled(name) }
@@ -178,6 +183,9 @@ fn State.count_out(edit self, id: JobId, job: Job, ending: Ending, cause: Cause?
   claim every due: BatchName {
     if (old self).is_valid() and @is_due(due) { result == due or (old self).is_due(due) }
   }
+
+  claim if (old self).is_valid() and cause is some(given) { @has_cause(id, given) }
+  claim not @has_job(id)
 
   @jobs.remove(id)
   if ending is :failed and job.kind is :work(tries) {

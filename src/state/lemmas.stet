@@ -14,6 +14,7 @@ pub spec fn State.is_edit_of(self, before: State, leeway: Leeway) -> Bool {
   @is_valid()
     and @follows(before)
     and @stays_within(before, leeway)
+    and @adds_its_copies(before, leeway)
     and @counts_once(before, leeway)
     and every name: BatchName { not @has_just_forgotten(name, before) }
 }
@@ -26,6 +27,7 @@ proof fn no_edit(state: State, leeway: Leeway) {
 spec fn Leeway.is_within(self, wider: Leeway) -> Bool {
   (wider.registers or not @registers)
     and (wider.adds or not @adds)
+    and (wider.copies or not @copies)
     and (wider.seals or not @seals)
     and (wider.cancels or not @cancels)
     and (wider.delivers or not @delivers)
@@ -37,7 +39,7 @@ spec fn Leeway.is_within(self, wider: Leeway) -> Bool {
 spec fn can_chain(first: State, second: State, one: Leeway, other: Leeway, both: Leeway) -> Bool {
   one.is_within(both)
     and other.is_within(both)
-    and not (other.drops and (one.adds or one.answer is not none))
+    and not (other.drops and (one.adds or one.copies or one.answer is not none))
     and not (other.delivers and one.answer is not none)
     and if other.answer is some(answer) {
       one.answer is none and first.jobs.row(answer.job) == second.jobs.row(answer.job)
@@ -138,11 +140,40 @@ spec fn State.adds_no_work(self, before: State) -> Bool {
 }
 
 spec fn State.only_forgets(self, before: State) -> Bool {
-  identical(self, State { ..before, batches: @batches, sweeps: @sweeps })
+  identical(@jobs, before.jobs)
+    and @last_id == before.last_id
+    and @only_purges(before)
     and every name: BatchName {
       @batches.row(name) == before.batches.row(name)
         or (before.has_finished(name) and @batches.row(name) is none)
     }
+}
+
+spec fn State.only_purges(self, before: State) -> Bool {
+  if not before.is_valid() { return true }
+  payloads_stay = every key: (JobId, Text) {
+    if key.1 != "work" or before.has_work(key.0) { @payloads.row(key) == before.payloads.row(key) }
+  }
+
+  payloads_stay and every key: RecordKey {
+    if @record_row(key) is none {
+      before.record_row(key) is none or not @is_current(key)
+    } else {
+      @uncopied.row(key) == before.uncopied.row(key)
+        and @copied.row(key) == before.copied.row(key)
+        and @work_payload(key.1) == before.work_payload(key.1)
+    }
+  }
+}
+
+proof fn forgetting_chains(first: State, second: State, third: State) {
+  about second.only_forgets(first), third.only_forgets(second)
+
+  require second.only_forgets(first), third.only_forgets(second)
+
+  claim third.only_forgets(first)
+
+  forgetting_is_harmless(first, second)
 }
 
 proof fn forgetting_is_harmless(before: State, after: State) {

@@ -5,7 +5,11 @@ part of state
 // ## What's true of every saved state
 
 pub spec fn State.is_valid(self) -> Bool {
-  @awaits_all_members() and @has_distinct_ids() and @has_payloads()
+  @awaits_all_members()
+    and @has_distinct_ids()
+    and @has_payloads()
+    and @has_sound_records()
+    and @has_distinct_copies()
 }
 
 pub proof fn new_state_is_valid() {
@@ -90,6 +94,7 @@ pub spec fn State.follows(self, before: State) -> Bool {
   before.last_id <= @last_id
     and @batches_follow(before)
     and @jobs_follow(before)
+    and @records_follow(before)
     and @queues_follow_ups(before)
     and @stops_canceled_work(before)
     and every name: BatchName {
@@ -226,6 +231,7 @@ spec fn State.is_waiting_for_member(self, name: BatchName) -> Bool {
 pub spec data Leeway {
   registers: Bool = false,  // Replace the follow-ups of an open batch.
   adds: Bool = false,       // Add work.
+  copies: Bool = false,     // Give a record its copy.
   seals: Bool = false,      // Close a batch without canceling it.
   cancels: Bool = false,    // Cancel a batch.
   delivers: Bool = false,   // Lease a waiting job.
@@ -246,6 +252,7 @@ pub spec fn State.keeps_promises(self, before: State, leeway: Leeway) -> Bool {
   @is_valid()
     and @follows(before)
     and @stays_within(before, leeway)
+    and @adds_its_copies(before, leeway)
     and @counts_once(before, leeway)
     and @finishes_on_time(before)
 }

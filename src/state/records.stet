@@ -27,6 +27,10 @@ fn State.list_in(
 }
 
 fn State.next_record(self, records: Records, top: BatchName, after: RecordKey?) -> RecordKey? {
+  claim if result is some(key) {
+    records.row(key) is not none and (@is_current(key) or Int(key.1) > @last_id)
+  }
+
   var cursor = after
   loop {
     (name, id) = try next_row(records, top, cursor)
@@ -67,10 +71,15 @@ pub fn State.next_purge(self, top: BatchName) -> BatchName? {
 
 // Removes a chunk of a forgotten batch's rows, and returns how many that was.
 pub fn State.purge(edit self, name: BatchName, chunk_size: ChunkSize) -> Size {
+  claim @only_forgets(old self)
+  claim @keeps_promises(old self, Leeway {}) by { forgetting_is_harmless(old self, self) }
+
   last = (name, @forgotten_through(name))
   var keys = @uncopied.all().under(name).through(last).limit(chunk_size).keys()
   keys += @copied.all().under(name).through(last).limit(chunk_size - keys.size).keys()
   for key in keys {
+    invariant @only_purges(old self)
+
     if @uncopied.has(key) { @uncopied.remove(key) } else { @copied.remove(key) }
     @payloads.remove((key.1, "work"))
   }

@@ -12,11 +12,25 @@ pub fn State.rerun(
   own_batch: BatchName?,
   edit quota: Quota,
 ) {
+  claim @builds_on(old self, Leeway { adds: true, copies: true })
+  claim succeeds
+    == ((old self).has_finished(source) and (old self).takes_members(target, own_batch))
+
+  // Each job that it adds is a copy, and counts against the quota.
+  claim @last_id - old @last_id == old quota.copies - quota.copies
+  claim if (old self).is_valid() { @are_copies(old @last_id, @last_id, target) }
+
   if not @batch(source).stage.is_finished { fail Rejection.unfinished }
   @batch(target).check_takes_members(own_batch == target)
 
   var cursor: RecordKey? = none
   while quota.copies > 0 and @next_record(@uncopied, source, cursor) is some(key) {
+    invariant @builds_on(old self, Leeway { adds: true, copies: true })
+    invariant @last_id - old @last_id == old quota.copies - quota.copies
+    invariant if (old self).is_valid() {
+      @takes_members(target, target) and @are_copies(old @last_id, @last_id, target)
+    }
+
     size = room.copy_size(key.0, @record(key), @recorded_payload(key.1), target)
     if size > quota.bytes { return }
     @copy_job(key, target)
@@ -26,6 +40,13 @@ pub fn State.rerun(
 }
 
 fn State.copy_job(edit self, key: RecordKey, target: BatchName) {
+  spec is_allowed = (old self).is_valid()
+    and (old self).is_current(key)
+    and (old self).takes_members(target, target)
+  claim if is_allowed {
+    @builds_on(old self, Leeway { adds: true, copies: true }) and @takes_members(target, target)
+  }
+
   var record = @record(key)
   record.set_copy(@queue_job(target, record.queue, record.tries, @recorded_payload(key.1)))
   @uncopied.remove(key)
