@@ -144,8 +144,6 @@ fn acknowledge(edit state: State, receipt: Receipt, steps: [Step], quota: Quota)
     numbered_by(Numbering { last_ids: [state.last_issued()] }, [], old state, stepped)
   }
 
-  prove if (old state).is_valid() { are_done(done, old state, stepped) }
-
   ending = state.acknowledge(receipt)
   proof if (old state).is_valid() {
     children_outlive_parent(done, old state, stepped, state, receipt)

@@ -230,13 +230,11 @@ proof fn ledgers_join(
   claim third.is_explained_by(earlier + later, first, both)
 
   cancellation_lasts(first, second, one)
-  unfold second.is_edit_of(first, one)
-  unfold third.is_edit_of(second, other)
   prove every entry in earlier { third.agrees_with(entry, first, both) }
   prove every entry in later { third.agrees_with(entry, first, both) }
   prove third.lists_jobs(earlier + later, first)
   prove third.lists_batches(earlier + later, first)
-  prove third.adds_up(earlier + later, first)
+  prove third.adds_up(earlier + later, first)  // Each tally has grown by its share of both lists.
 }
 
 proof fn ledger_shows_failures(

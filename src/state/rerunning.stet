@@ -26,7 +26,6 @@ pub fn State.rerun(
   var cursor: RecordKey? = none
   while quota.copies > 0 and @next_record(@uncopied, source, cursor) is some(key) {
     invariant @builds_on(old self, Leeway { adds: true, copies: true })
-    invariant @last_id - old @last_id == old quota.copies - quota.copies
     invariant if (old self).is_valid() {
       @takes_members(target, target) and @are_copies(old @last_id, @last_id, target)
     }
