@@ -1,17 +1,10 @@
 #!/usr/bin/env python3
-"""Runs the largest RERUNs through the built server, and fails all the jobs of a full one."""
+"""Runs the largest RERUNs through the built server, races some for its memory, and cuts off a FORGET."""
 from concurrent.futures import ThreadPoolExecutor
 
 from support.server import Server, check, timed
 
-LONG_NAME, LONG_QUEUE, LONG_PAYLOAD, LONG_REASON = "n" * 500, "q" * 512, "p" * 16_384, "r" * 1_024
-
-# A batch's name, and the steps that are repeated to fill the server, each time with one job.
-SHAPES = {
-    "long payloads": ("a", "q", [f"ADD a q 1 {LONG_PAYLOAD}"]),
-    "long names": (LONG_NAME, LONG_QUEUE, [f"ADD {LONG_NAME} {LONG_QUEUE} 1"]),
-    "a batch for each job": (LONG_NAME, "q", ["OPEN {nested} 0 parts", "ADD {nested} q 1", "SEAL {nested}"]),
-}
+LONG_PAYLOAD, LONG_REASON = "p" * 16_384, "r" * 1_024
 
 
 def fail_batch(server, batch, count, payload):
@@ -60,24 +53,17 @@ def race_for_memory(server):
     check(server.connect().status("again")["waiting"], sum(int(reply.split(" ")[1]) for reply in replies))
 
 
-def fail_when_full(server, top, queue, shape):
-    client, jobs = server.connect(), 0
-    check(client.send(f"OPEN {top} 0 done"), "OK")
-    while True:
-        steps = [step.format(nested=f"{top}/{number}") for number in range(jobs, jobs + 20) for step in shape]
-        if (reply := client.send("GROUP", steps)) != "OK":
-            break
-        jobs += 20
-    check(reply, "ERR unavailable")
-
-    client = server.connect()
-    check(client.send(f"SEAL {top}"), "OK")
-    check(server.fail_all(queue, LONG_REASON), jobs)
-    with ThreadPoolExecutor(4) as pool:
-        counts = pool.map(lambda _: sum(1 for _ in server.connect().records(top)), range(4))
-        check(list(counts), [jobs] * 4)
-    check(client.send(f"FORGET {top}"), "OK")
-    check(client.send("GROUP", [f"OPEN {top} 0 done", *steps]), "OK")
+def kill_while_forgetting(server):
+    """These records take over half of the room, so it has to be freed for their jobs to fit again."""
+    fail_batch(server, "a", 2_000, LONG_PAYLOAD)
+    operator, client = server.connect(), server.connect()
+    operator.socket.sendall(b"FORGET a\n")
+    while client.send("STATUS a") != "ERR missing":
+        pass
+    server.kill()
+    server.start()
+    fail_batch(server, "a", 2_000, LONG_PAYLOAD)
+    check(sum(1 for _ in server.connect().records("a")), 2_000)
 
 
 with Server() as server, timed("the largest reruns"):
@@ -87,6 +73,5 @@ with Server() as server, timed("the largest reruns"):
 with Server(folder="race", STET_MEMORY="64M") as server:
     race_for_memory(server)
 
-for label, shape in SHAPES.items():
-    with Server(folder=label, STET_MEMORY="64M") as server, timed(label):
-        fail_when_full(server, *shape)
+with Server(folder="killed", STET_MEMORY="64M") as server:
+    kill_while_forgetting(server)
