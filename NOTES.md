@@ -55,4 +55,6 @@ These are the program's own:
 - A reason that makes its line longer than 20 KiB gets `too_long`, as a payload does.
 - When memory is full, requests that add work are refused, and those that drain it still run.
   That refuses an ACK with children too. A large request may lose its connection with no reply.
+- When memory is short, a lone RERUN copies as many as fit. A full server refuses a RERUN even if
+  there's nothing to copy.
 - A connection that's silent for an hour is closed.

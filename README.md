@@ -1,5 +1,5 @@
 # batches
-A TCP job server. Jobs belong to batches, batches nest, and a running job can add more of both as it's acknowledged. When a batch is closed and everything beneath it has settled, it queues one follow-up message, for success or for failure. Every change is on disk before it's answered.
+A TCP job server. Jobs belong to batches, batches nest, and a running job can add more of both as it's acknowledged. When a batch is closed and everything beneath it has settled, it queues one follow-up message, for success or for failure. Each job that fails leaves a record, from which it can be run again. Every change is on disk before it's answered.
 
     stet build
     tmp/main --listen 127.0.0.1:7000 --data data
@@ -46,7 +46,7 @@ The follow-up comes once the nested batch has settled too:
 ## The protocol
 A request is a line of UTF-8, with one space between words. Requests may be pipelined, and the reply is `OK` unless a table says otherwise. A name has letters, digits and `-_.:`, and a batch's name is a path, so `export/users` is nested in `export`. A payload is the rest of its line, and may be empty. Times are in seconds.
 
-These four are *steps*, which may be sent alone, in a GROUP or in an ACK:
+These five are *steps*, which may be sent alone, in a GROUP or in an ACK:
 
 | Step | What it does |
 |-|-|
@@ -54,6 +54,7 @@ These four are *steps*, which may be sent alone, in a GROUP or in an ACK:
 | `ON batch success queue payload`, `ON batch failure queue payload` | Replaces one of an open batch's follow-ups |
 | `ADD batch queue tries payload` | Adds a job to an open batch. The job has failed once `tries` deliveries have |
 | `SEAL batch` | Closes a batch, so that it can finish |
+| `RERUN source target` | Adds to `target` a copy of each failed job in or beneath the finished batch `source`, unless that job has one already. See [Failed jobs](#failed-jobs) |
 
 | For producers | What it does |
 |-|-|
@@ -61,18 +62,31 @@ These four are *steps*, which may be sent alone, in a GROUP or in an ACK:
 | `CANCEL batch` | Cancels a batch and all beneath it. Waiting jobs are dropped, and running ones are waited for |
 | `STATUS batch` | Gives its stage, and counts the jobs beneath it at any depth. The stage is `open`, `sealed` or `canceling`, and once it has finished `succeeded`, `failed` or `canceled` |
 | `LIST batch [after]` | Replies `OK n` and n lines of `name stage`, for up to 100 of the batches directly in it. `LIST /` is the top level. For more, pass the last name as `after` |
-| `FORGET batch` | Removes a finished batch and those beneath it. Nothing else does |
+| `FAILED batch [after_batch after_id]` | Replies `OK n` and two lines for each of up to 100 records in or beneath it, in order of batch name, bytewise, and then id. For more, pass the last record's batch and id |
+| `FORGET batch` | Removes a finished batch and those beneath it, with their records. Nothing else does |
 
 | For workers | What it does |
 |-|-|
 | `TAKE queue lease [wait]` | Leases the queue's first job, waiting up to `wait` for one. Replies `JOB id attempt kind batch payload` or `NONE`. The kind is `work`, or for a follow-up `success` or `failure` |
 | `ACK id attempt [n]` | Settles the job and runs the next n lines as steps, all together or not at all. They may add jobs and batches to the job's own batch even if it's sealed |
-| `FAIL id attempt` | Sends the job to the back of its queue (`OK retry`), unless it's out of tries (`OK failed`). A lease that runs out does the same |
+| `FAIL id attempt [reason]` | Sends the job to the back of its queue (`OK retry`), unless it's out of tries (`OK failed`). A lease that runs out does the same |
 | `EXTEND id attempt lease` | Makes the lease end that long from now |
 
 If the job's batch has been canceled, ACK, FAIL and EXTEND reply `OK canceled`. The job then isn't retried, and an ACK's steps are dropped.
 
 A batch succeeds if it wasn't canceled, and its `failures` are no more than its allowance. Those are the failed jobs, canceled jobs and canceled batches anywhere beneath it. A follow-up is queued once, but like any job it can be delivered again, with the same id, until it's acknowledged.
+
+### Failed jobs
+Each job that counts as failed leaves a record, which FAILED shows as:
+
+    batch id queue tries copy payload
+    fail reason
+
+The reason is the rest of the last delivery's FAIL line, and may be empty. If that delivery's lease ran out, the second line is `expired`. `copy` is `-`, or the id of the job that RERUN made from this one. Jobs that failed before the server kept records are counted, but have none. Once a data folder has records, a build from before then won't open it.
+
+RERUN copies jobs in FAILED's order, each with a new id and the same queue, payload and full tries. It checks `source` first, and then `target` as ADD would. It takes back no failure, verdict or follow-up, and a copy that fails leaves its own record.
+- Alone, it copies up to 10,000 and replies `OK added left`, so send it until none is left. It stops sooner if no more can be saved at once, but copies at least one if any is left.
+- In a GROUP or an ACK it copies all or none, and the request's RERUNs may copy 10,000 between them.
 
 ### Errors and retries
 A request that's refused changes nothing, except that a large FORGET may stop partway. Its reply is `ERR word`, followed by the step's number if a step in a GROUP or an ACK was at fault.
@@ -83,19 +97,20 @@ A request that's refused changes nothing, except that a large FORGET may stop pa
 | `sealed`, `canceled`, `finished`, `unfinished` | The batch's stage doesn't allow that |
 | `stale` | That attempt is over, and the job is waiting or another worker has it |
 | `gone` | The job has settled |
+| `too_many` | The request's RERUNs would copy over 10,000 jobs |
 | `unavailable` | The server is short of disk, memory or connections. The connection is closed, so try again later on a new one |
 | `syntax`, `too_long` | The request is malformed or over a limit, and the connection is closed |
 | `unsure` | The disk failed, so the request may or may not have been saved. The connection is closed |
 
 When the connection is closed, the requests that were pipelined behind the refused one aren't run. After any other refusal they are, so send steps that depend on each other as a GROUP.
 
-After `unsure` or a lost reply, it's safe to send an ACK again, since a repeat gets `gone`. The same goes for a GROUP that opens its batch, whose repeat gets `exists` until that batch is forgotten. A lone ADD that's sent twice adds two jobs, so workers should add children only in their ACK.
+After `unsure` or a lost reply, it's safe to send an ACK again, since a repeat gets `gone`. The same goes for a GROUP that opens its batch, whose repeat gets `exists` until that batch is forgotten. A repeated RERUN copies no job twice. A lone ADD that's sent twice adds two jobs, so workers should add children only in their ACK.
 
 ### Limits
-A name has up to 512 bytes, and batches nest 64 deep. A payload has up to 16 KiB, and no CR or LF. One request has up to 10,000 steps, with 8 MiB between them, and may save 64 MiB, counting the batches that it finishes and their follow-ups. A lease lasts up to a week, and a wait up to an hour. Jobs and batches are limited only by memory, which is the machine's unless `STET_MEMORY` is set. New work is refused at 70% of it, counting 2 KiB that each unfinished batch keeps for its follow-up. So a GiB holds up to about 300,000 unfinished batches.
+A name has up to 512 bytes, and batches nest 64 deep. A payload has up to 16 KiB and a reason up to 1,024 bytes, with no CR or LF. One request has up to 10,000 steps, with 8 MiB between them, and may save 64 MiB, counting the jobs that it copies, the batches that it finishes and their follow-ups. A lease lasts up to a week, and a wait up to an hour. Jobs, batches and records are limited only by memory, which is the machine's unless `STET_MEMORY` is set. New work is refused at 70% of it, counting 2 KiB that each unfinished batch keeps for its follow-up. So a GiB holds up to about 300,000 unfinished batches. A record keeps its job's payload in memory until FORGET. A full server refuses RERUN, and records failures with an empty reason.
 
 ## How sure it is
-**Proved of every change,** whether a request, a lease's end or a background sweep makes it (src/state/promises.stet):
+**Proved of every change,** whether a request, a lease's end, or a background sweep or purge makes it (src/state/promises.stet):
 - A finished batch has no unsettled job or unfinished batch beneath it, and never changes until it's forgotten. A batch that's closed, and has nothing to wait for, is never left unfinished.
 - A batch stays open until a SEAL names it, or a CANCEL names it or one above it.
 - A batch succeeds exactly when it finishes uncanceled, with its failures within its allowance.
@@ -104,19 +119,22 @@ A name has up to 512 bytes, and batches nest 64 deep. A payload has up to 16 KiB
 - A job leaves only by being settled, and a follow-up only by its ACK. Neither ever comes back, and no id is used twice, even if a batch's name is.
 - Each delivery of a job that was already queued has the next attempt's number, and a job that's out of tries isn't retried. A receipt whose delivery is over never works again.
 - Beneath a canceled batch nothing is added, no job is delivered or retried, and a batch can only finish as canceled.
+- A job that settles gets a record exactly if it's counted as failed, with its queue, tries and payload. No job has two, and a record lasts until its batch is forgotten, and no longer.
+- A record changes only by gaining a copy, once, in the change that adds that job. The copy has the record's queue, tries and payload, and no other record shows it.
 
 **Proved of requests** (src/commands.stet, and `State.take_job`):
-- An ACK is refused unless it's for a running job's latest delivery. One that's accepted removes the job and adds exactly the jobs that it lists, or none if the job was canceled. So children are never added twice.
-- That delivery's ACK is only refused if one of its steps is, and never if they just add jobs to the job's own batch. A step is accepted exactly when the batches that it needs allow it, and then takes effect.
+- An ACK is refused unless it's for a running job's latest delivery. One that's accepted removes the job and adds exactly the jobs that it lists and its RERUNs' copies, or none if the job was canceled. So children are never added twice.
+- That delivery's ACK is only refused if one of its steps is, and never if they just add jobs to the job's own batch. A step is accepted exactly when the batches that it needs allow it, and then takes effect, except that a RERUN may also be refused for its size.
+- Each job that a RERUN adds is waiting in its target with full tries, and a record shows it as its copy. So no failed job is copied twice. Which records it copies, and how many, is only tested.
 - A CANCEL is accepted for any batch that hasn't succeeded or failed. It cancels that batch and those beneath it, and no others.
 - No request but FORGET removes a batch, and it removes none outside the one that it names.
 - A job that TAKE delivers is from the queue that was asked for, and has its own payload. No other worker held it, it's now leased for as long as was asked, and no other job is leased with it. A TAKE that gets its turn finds nothing only if no job is waiting there.
-- A FAIL or an EXTEND is accepted exactly when it's for a running job's latest delivery. It then ends that delivery, or sets its lease.
+- A FAIL or an EXTEND is accepted exactly when it's for a running job's latest delivery. It then ends that delivery, or sets its lease. A record has the reason of the FAIL that made it, or `expired` if a lease's end did.
 
 **Where the proofs stop:**
 - They take the store's word for how its tables work, and start from an empty data folder. Nothing checks the saved data against them at startup.
 - They go from a parsed request to the change that it makes. They don't cover parsing, the wording of most replies, or that the change is saved, or discarded if it's refused.
-- Who may seal, cancel or settle is claimed of the three functions that make changes today: `commands.run`, `State.expire_lease` and `State.sweep`. A fourth would need such a claim of its own.
+- Who may seal, cancel or settle is claimed of the four functions that make changes today: `commands.run`, `State.expire_lease`, `State.sweep` and `State.purge`. A fifth would need such a claim of its own.
 - What OPEN and ON register is proved a step at a time, along with the order of the steps, and not of a whole GROUP or ACK.
 - They're about changes that don't panic. One that does saves nothing.
 - The code and the claims find a batch's parent by the same cut of its name.
@@ -125,14 +143,14 @@ A name has up to 512 bytes, and batches nest 64 deep. A payload has up to 16 KiB
 - The rules in src/state/rules.stet repeat what's proved about finishing, queuing a follow-up, ids and canceled work.
 - A sweep only touches what's already canceled, a job counts as canceled exactly when its batch is, and FORGET only removes finished batches. The proofs of those rest on these checks.
 
-**Only tested:** what the proofs stop short of, and also how STATUS adds up the counts, LIST, the order of deliveries, when a TAKE gets its turn, that a lease is ended at its time, pipelining, that a sweep is carried through, that FORGET leaves none of its batches behind, that a full server can be cleared, and surviving crashes.
+**Only tested:** what the proofs stop short of, and also how STATUS adds up the counts, LIST, FAILED, RERUN's order, limits and counts, the order of deliveries, when a TAKE gets its turn, that a lease is ended at its time, pipelining, that a sweep or a purge is carried through, that FORGET leaves none of its batches behind, that a full server can be cleared and still records failures, opening an older data folder, and surviving crashes.
 
-The tests send every kind of request to both the commands and a model of the spec, with names that are used again and sweeps that race at any depth. They simulate races, power cuts and bad disks on the whole server, and run the built one through an export of 11,000 jobs with two kills, its largest requests, and a memory that's filled in eight ways.
+The tests send every kind of request to both the commands and a model of the spec, with names that are used again and sweeps that race at any depth. They simulate races, power cuts and bad disks on the whole server, and run the built one through an export of 11,000 jobs with two kills, its largest requests, and a memory that's filled in eleven ways. slow/many_records.py times 200,000 records, and is run by hand.
 
 ## The code
 - **main.stet** opens the store, and starts the listener and the background work.
 - **talk.stet** handles a connection, **waiting.stet** keeps waiting workers in line, and **room.stet** decides whether more work fits in memory.
 - **protocol.stet** parses a request, using the types in **values.stet**, and **commands.stet** carries it out.
 - **state.stet** and **state/** have the tables, the changes to them and their rules.
-- **batch.stet** and **job.stet** have the rules for one batch and one job.
-- The **promises.stet** in state/ and in commands/, and **state/counting.stet**, define what's proved. Each **lemmas.stet** only helps the prover.
+- **batch.stet**, **job.stet** and **record.stet** have the rules for one batch, one job and one record.
+- The **promises.stet** in state/ and in commands/, with **state/counting.stet** and **state/recording.stet**, define what's proved. Each **lemmas.stet** only helps the prover.
