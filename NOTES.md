@@ -18,6 +18,7 @@ None.
    given sources that overlap. Its record shows a copy exactly when one was added.
 10. Every job that counts as failed has exactly one record until its batch is forgotten, and no other
     job has one. Jobs that failed before the server kept records stay counted, and have none.
+11. A job is never handed out before its delay is over, even after a crash.
 
 ## Other rules
 The owner has settled these:
@@ -46,6 +47,11 @@ These are the program's own:
 - A lease belongs to no connection, so a worker may reconnect and then acknowledge. Leases go by the
   machine's clock.
 - An ACK that's late is still accepted until the server has noticed that the lease ran out.
+- A delay starts when its RETRY gets its turn to be saved, which is a little before the reply. Delays
+  that end in the same millisecond end in the order of their RETRYs.
+- A delayed job is a waiting one to CANCEL, which drops it without waiting for its delay. A delayed
+  follow-up stays, and keeps its delay.
+- A delayed job can't join its queue while the disk is full. It does once there's room, in its order.
 - Waiting workers are served in the order they asked. A shutdown answers them with NONE. One that
   closes its sending side is disconnected, and its later requests aren't run.
 - A forgotten batch's name can be used again, and its jobs still count in its parent. A FORGET that
