@@ -62,6 +62,16 @@ pub fn Client.expire_lease(edit self, id: JobId) {
   @commit(draft)
 }
 
+// Ends one chunk of the delays that are over, as the server would in the background. Returns false
+// if none is.
+pub fn Client.end_delays(edit self) -> Bool {
+  if not @state.has_ended_delay(@now) { return false }
+  var draft = copy @state
+  draft.end_delays(@now, @chunk_size)
+  @commit(draft)
+  true
+}
+
 // Does one chunk of a sweep, as the server would in the background. Returns false if none is due.
 pub fn Client.sweep(edit self) -> Bool {
   [top] = @state.sweeps.all().limit(1).keys() else return false

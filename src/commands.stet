@@ -66,11 +66,11 @@ pub fn run(
   }
 
   // Only the worker that holds a job can fail it or extend its lease, and that worker always can.
-  claim if command is :fail_job(receipt, _) and (old state).is_valid() {
+  claim if command is :fail_job(receipt, _, _) and (old state).is_valid() {
     succeeds == (old state).is_running(receipt) and if succeeds { not state.is_running(receipt) }
   }
 
-  claim if command is :fail_job(receipt, reason) and (old state).is_valid() and succeeds {
+  claim if command is :fail_job(receipt, _, reason) and (old state).is_valid() and succeeds {
     state.has_cause(receipt.job, :reported(reason))
   }
 
@@ -108,8 +108,9 @@ pub fn run(
     :ack(receipt, steps) => {
       if acknowledge(edit state, receipt, steps, quota) is :canceled { return job_canceled }
     }
-    :fail_job(receipt, reason) => {
-      return "OK {state.fail_job(receipt, :reported(reason))?.name else "retry"}"
+    :fail_job(receipt, delay, reason) => {
+      delay_end: Moment? = if delay > 0s { now + delay } else { none }
+      return "OK {state.fail_job(receipt, :reported(reason), delay_end)?.name else "retry"}"
     }
   }
 

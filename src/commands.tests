@@ -116,6 +116,82 @@ test "a follow-up is delivered until it's acknowledged" {
   }
 }
 
+// ## Delays
+
+// Moves the clock on, and ends the delays that are then over.
+fn Client.pass(edit self, time: Duration) {
+  @now += time
+  while @end_delays() {}
+}
+
+test "a delayed job waits out its whole delay, and keeps its batch from finishing" {
+  var client = client_with_running_job()
+  expect client.send("RETRY 2 1 60 busy") == "OK retry"
+  client.pass(59_999ms)
+  for queue in ["q", "done"] { expect client.send("TAKE {queue} 30") == "NONE" }
+  expect client.send("STATUS a").starts_with("OK sealed waiting=1 running=0 succeeded=0 failed=0 ")
+  for request in ["ACK 2 1", "FAIL 2 1", "RETRY 2 1 0", "EXTEND 2 1 30"] {
+    expect client.send(request) == "ERR stale"
+  }
+
+  client.pass(1ms)
+  expect client.send("TAKE q 30") == "JOB 2 2 work a parent"
+}
+
+test "a delay applies once" {
+  var client = client_with_running_job()
+  expect client.send("RETRY 2 1 60") == "OK retry"
+  client.pass(60s)
+  expect client.send("TAKE q 30") == "JOB 2 2 work a parent"
+  if each(true, false) { client.expire_lease(JobId(2)) } else { _ = client.send("FAIL 2 2") }
+  expect client.send("TAKE q 30") == "JOB 2 3 work a parent"
+}
+
+test "delayed jobs join in the order that their delays end, and ties in the order of their RETRYs" {
+  var client = Client.after(["GROUP 6\nOPEN a 0 done{"\nADD a q 2".repeat(5)}"])
+  client.chunk_size = each(1, 3, 100)
+  for _ in 2..=5 { _ = client.send("TAKE q 30") }
+  for request in ["RETRY 2 1 9", "RETRY 5 1 5", "RETRY 3 1 5", "RETRY 4 1 1"] {
+    expect client.send(request) == "OK retry"
+  }
+
+  client.pass(1h)
+  expect client.send("TAKE q 30") == "JOB 6 1 work a "
+  for id in [4, 5, 3, 2] { expect client.send("TAKE q 30") == "JOB {id} 2 work a " }
+}
+
+test "canceling drops a delayed job at once, and a canceled job isn't delayed" {
+  var client = Client.after(["GROUP 3\nOPEN a 0 done\nADD a q 2\nADD a q 2"])
+  for request in ["TAKE q 30", "TAKE q 30", "RETRY 2 1 600", "CANCEL a"] {
+    _ = client.send(request)
+  }
+
+  expect client.send("RETRY 3 1 600") == "OK canceled"
+  expect client.send("TAKE done 30") == "JOB 1 1 failure a "
+  expect client.send("STATUS a")
+    == "OK canceled waiting=0 running=0 succeeded=0 failed=0 canceled=2 failures=2 allowance=0"
+}
+
+test "a canceled job whose delay ends before the sweep gets there is dropped" {
+  var client =
+    Client.after(["GROUP 4\nOPEN a 0 done\nOPEN a/b 0 done\nOPEN a/c 0 done\nADD a/c q 2"])
+  client.chunk_size = 1
+  for request in ["TAKE q 30", "RETRY 4 1 5", "CANCEL a"] { _ = client.send(request) }
+  expect client.send("STATUS a").starts_with("OK canceling waiting=1 ")
+  client.pass(5s)
+  expect client.send("STATUS a")
+    == "OK canceled waiting=0 running=0 succeeded=0 failed=0 canceled=1 failures=3 allowance=0"
+}
+
+test "a follow-up keeps its delay when its batch is forgotten, and the one above it is canceled" {
+  var client = Client.after(["OPEN a 0 other", "OPEN a/b 0 done", "SEAL a/b", "TAKE done 30"])
+  expect client.send("RETRY 2 1 5") == "OK retry"
+  for request in ["CANCEL a", "FORGET a"] { expect client.send(request) == "OK" }
+  expect client.send("TAKE done 30") == "NONE"
+  client.pass(5s)
+  expect client.send("TAKE done 30") == "JOB 2 2 success a/b "
+}
+
 // ## Nested batches
 
 test "a batch waits for its nested batches, and their follow-ups come before its own" {

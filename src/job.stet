@@ -24,8 +24,12 @@ pub fn Kind.label(self) -> Str {
 // How a job settled.
 pub type Ending = succeeded | failed | canceled
 
-// The job with the lowest turn is at the front of its queue.
-pub type Progress = waiting(turn: Int) | running(lease_end: Moment)
+// The waiting job with the lowest turn is at the front of its queue. A delayed one isn't in its
+// queue yet, and its turn only orders delays that end together.
+pub type Progress =
+  | waiting(turn: Int)
+  | running(lease_end: Moment)
+  | delayed(until: Moment, turn: Int)
 
 // A job that hasn't settled. One that has is only counted.
 pub type Job {
@@ -71,8 +75,14 @@ pub fn Job.has_tries_left(self) -> Bool {
   }
 }
 
-pub fn Job.requeue(edit self, turn: Int) {
+pub fn Job.requeue(edit self, turn: Int, delay_end: Moment? = none) {
   require @has_tries_left()
+
+  @progress = if delay_end is some(until) { :delayed(until, turn) } else { :waiting(turn) }
+}
+
+pub fn Job.end_delay(edit self, now: Moment, turn: Int) {
+  require @progress is :delayed(until, _) and until <= now
 
   @progress = :waiting(turn)
 }

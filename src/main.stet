@@ -8,10 +8,13 @@ import system
 import tasks
 import server/jobs
 import server/listener
+import server/rules
 import server/saved_state
 import ./state { database, usual_chunk_size }
 import ./talk
 import ./waiting
+
+const delay_check_period = 500ms  // A job has two seconds to join its queue.
 
 data Options is cli.Cli {
   listen: net.Address,  // where clients connect
@@ -27,6 +30,28 @@ fn expire_leases() {
       state.expire_lease(id)
     },
   )
+}
+
+// This doesn't use `jobs.when_due`, whose steps may run out of order.
+fn end_delays() {
+  while tasks.sleep(delay_check_period) is :woke {
+    end_due_delays() catch failure {
+      if not tasks.is_canceled() { Log.line("can't end delays: {failure}") }
+    }
+  }
+}
+
+fn end_due_delays() {
+  while database.state().has_ended_delay(Clock.now()) {
+    fed_queues = database.change(rules.no_caller(), (state, tx) => {
+      tx.allow_when_full()
+      before = copy state
+      state.end_delays(tx.now, usual_chunk_size)
+      state.queues_fed_since(before)
+    })
+
+    for queue in fed_queues { waiting.announce(queue) }
+  }
 }
 
 fn sweep_canceled_batches() {
@@ -60,7 +85,7 @@ fn run_listener(address: net.Address) {
     connection => talk.handle_connection(edit connection),
     talk.send_goodbye,
     background: () => {
-      _ = tasks.all(expire_leases, sweep_canceled_batches, purge_forgotten_records)
+      _ = tasks.all(expire_leases, end_delays, sweep_canceled_batches, purge_forgotten_records)
     },
   )
   if not has_listened { tasks.quit(1) }

@@ -240,6 +240,73 @@ test "a shutdown doesn't wait for a waiting worker" {
   })
 }
 
+// ## Delays
+
+// Waits for the reply to a TAKE, and checks that it comes within two seconds of `delay_end`.
+fn take_after_delay(connection: Str, queue: Str, delay_end: Moment) -> Text {
+  reply = send(connection, "TAKE {queue} 60 9")
+  expect delay_end <= Clock.now() <= delay_end + 2s
+  reply
+}
+
+test "a worker puts jobs back for later" {
+  with_server(() => {
+    // A delayed job isn't handed out, and the one behind it is.
+    prepare(["GROUP 4\nOPEN night 0 done\nADD night w 2 page 1\nADD night w 3 page 2\nSEAL night"])
+    expect send("client", "TAKE w 60") == "JOB 2 1 work night page 1"
+    var delay_end = Clock.now() + 4s
+    expect send("client", "RETRY 2 1 4 rate limited") == "OK retry"
+    expect send("client", "TAKE w 60") == "JOB 3 1 work night page 2"
+    expect send("client", "TAKE w 60") == "NONE"
+    expect send("client", "STATUS night")
+      == "OK sealed waiting=1 running=1 succeeded=0 failed=0 canceled=0 failures=0 allowance=0"
+
+    // A waiting worker gets it.
+    expect take_after_delay("client", "w", delay_end) == "JOB 2 2 work night page 1"
+
+    // On the last try it fails at once. The refusals are those of FAIL.
+    expect send("client", "RETRY 2 2 600 still limited") == "OK failed"
+    expect send("client", "FAILED night") == "OK 1\nnight 2 w 2 - page 1\nfail still limited"
+    expect send("client", "RETRY 2 2 600") == "ERR gone"
+    expect send("client", "RETRY 3 2 600") == "ERR stale"
+
+    // With a delay of 0 it comes straight back.
+    expect send("client", "RETRY 3 1 0") == "OK retry"
+    expect send("client", "TAKE w 60") == "JOB 3 2 work night page 2"
+    expect send("client", "ACK 3 2") == "OK"
+
+    // A follow-up is delayed, across a crash.
+    expect send("client", "TAKE done 60") == "JOB 1 1 failure night "
+    delay_end = Clock.now() + 6s
+    expect send("client", "RETRY 1 1 6") == "OK retry"
+    power_loss()
+    start([])
+    expect send("after", "TAKE done 60") == "NONE"
+    expect take_after_delay("after", "done", delay_end) == "JOB 1 2 failure night "
+
+    // Delayed jobs join the back of the queue, in the order that their delays end.
+    expect send("after", "GROUP 3\nOPEN day 0 done\nADD day w 2 a\nADD day w 2 b") == "OK"
+    expect send("after", "TAKE w 60") == "JOB 5 1 work day a"
+    expect send("after", "TAKE w 60") == "JOB 6 1 work day b"
+    expect send("after", "RETRY 5 1 4") == "OK retry"
+    expect send("after", "RETRY 6 1 2") == "OK retry"
+    expect send("after", "ADD day w 2 c") == "OK"
+    wait(7s)
+    expect send("after", "ADD day w 2 d") == "OK"
+    for job in ["7 1 work day c", "6 2 work day b", "5 2 work day a", "8 1 work day d"] {
+      expect send("after", "TAKE w 60") == "JOB {job}"
+    }
+
+    // A delay is a whole number of seconds, up to a week.
+    for request in ["RETRY 7 1", "RETRY 7 1 soon", "RETRY 7 1 -1", "RETRY 7 1 604801"] {
+      expect send(request, request) == "ERR syntax"
+    }
+
+    expect send("after", "RETRY 7 1 604800") == "OK retry"
+    expect send("after", "TAKE w 60") == "NONE"
+  })
+}
+
 // ## Pipelining
 
 test "a job reaches its worker before its lease ends, even with requests queued behind the TAKE" {

@@ -2,7 +2,7 @@
 import ./job { JobId, Receipt, Verdict }
 import ./record { RecordKey }
 import ./values {
-  Allowance, BatchName, LeaseSeconds, Payload, QueueName, Reason, Tries, WaitSeconds,
+  Allowance, BatchName, DelaySeconds, LeaseSeconds, Payload, QueueName, Reason, Tries, WaitSeconds,
 }
 
 pub const max_line_size = 20 << 10
@@ -31,7 +31,7 @@ pub type Command =
   | take_job(queue: QueueName, lease: Duration, patience: Duration)
   | extend(receipt: Receipt, lease: Duration)
   | ack(receipt: Receipt, steps: List<Step>)
-  | fail_job(receipt: Receipt, reason: Reason)
+  | fail_job(receipt: Receipt, delay: Duration, reason: Reason)  // FAIL is a RETRY with no delay.
 
 // A command that builds a batch. It may be sent alone, or with others that take effect together.
 pub type Step =
@@ -72,7 +72,8 @@ pub fn read_request<E>(next_line: fn() -> List<u8> fails E) -> Request {
       words.check_end()
       :command(:ack(receipt, read_steps(count, next_line)))
     }
-    "FAIL" => :command(:fail_job(words.receipt(), words.reason()))
+    "FAIL" => :command(:fail_job(words.receipt(), 0s, words.reason()))
+    "RETRY" => :command(:fail_job(words.receipt(), words.delay(), words.reason()))
     else => return :command(:step(parse_step(line)))
   }
 
@@ -155,6 +156,10 @@ fn Words.step_count(edit self) -> StepCount { StepCount.of(@number()) else fail 
 
 fn Words.lease(edit self) -> Duration {
   Duration.from_seconds(LeaseSeconds.of(@number()) else fail Malformed.syntax)
+}
+
+fn Words.delay(edit self) -> Duration {
+  Duration.from_seconds(DelaySeconds.of(@number()) else fail Malformed.syntax)
 }
 
 fn Words.patience(edit self) -> Duration {

@@ -33,6 +33,13 @@ test "a malformed line is refused" {
     "FAILED a a -1",
     "FAILED a a 1 more",
     "FAIL 1 1 carriage\rreturn",
+    "RETRY 1 1",
+    "RETRY 1 1 ",
+    "RETRY 1 1 1.5",
+    "RETRY 1 1 +1",
+    "RETRY 1 1 604801",
+    "RETRY 1 1 5 carriage\rreturn",
+    "GROUP 1\nRETRY 1 1 5",
     "ACK 1 1 1 more",
     "GROUP 1 more",
     "GROUP 10001",
@@ -55,8 +62,14 @@ test "names and payloads are accepted up to their limits" {
 }
 
 test "a reason may have 1,024 bytes" {
-  expect parse("FAIL 1 1 {"é".repeat(512)}") is :command(:fail_job(..))
-  expect parse("FAIL 1 1 {"é".repeat(512)}r") fails :syntax
+  request = each("FAIL 1 1", "RETRY 1 1 604800")
+  expect parse("{request} {"é".repeat(512)}") is :command(:fail_job(..))
+  expect parse("{request} {"é".repeat(512)}r") fails :syntax
+}
+
+test "a RETRY with no delay is a FAIL" {
+  reason = each("", " ", " 5  words ")
+  expect parse("RETRY 2 1 0{reason}") == parse("FAIL 2 1{reason}")
 }
 
 test "a request's steps may have 8 MiB between them" {

@@ -1,6 +1,6 @@
 // The stored tables, and the changes that can be made to them. A change edits a draft, which is
 // discarded if it fails, so a method doesn't have to undo its earlier edits.
-part state/batches, state/jobs, state/canceling, state/records, state/rerunning
+part state/batches, state/jobs, state/delays, state/canceling, state/records, state/rerunning
 part state/progress, state/rules, state/promises, state/counting, state/recording, state/lemmas
 
 import server/saved_state
@@ -35,9 +35,10 @@ BatchIndexes is store.Indexes<BatchName, Batch> {
 // The first three leave out follow-ups.
 data JobIndexes {
   member_of: store.Index<Text>,               // by its batch's name
-  waiting_path: store.Index<Text>,            // by its batch's path, while it waits
+  waiting_path: store.Index<Text>,            // by its batch's path, while it waits or is delayed
   running_path: store.Index<Text>,            // by its batch's path, while it runs
   waiting_in: store.Index<(QueueName, Int)>,  // by its queue and its turn
+  delay_end: store.Index<(Moment, Int)>,      // by when its delay ends, and its turn
   lease_end: store.Due,
 }
 
@@ -46,7 +47,7 @@ JobIndexes is store.Indexes<JobId, Job> {
     if job.member_of() is some(batch) {
       @member_of.add(batch)
       match job.progress {
-        :waiting(_) => @waiting_path.add(path_of(batch))
+        :waiting(_) | :delayed(..) => @waiting_path.add(path_of(batch))
         :running(_) => @running_path.add(path_of(batch))
       }
     }
@@ -54,6 +55,7 @@ JobIndexes is store.Indexes<JobId, Job> {
     match job.progress {
       :waiting(turn) => @waiting_in.add((job.queue, turn))
       :running(lease_end) => @lease_end.add(lease_end)
+      :delayed(until, turn) => @delay_end.add((until, turn))
     }
   }
 }

@@ -63,8 +63,9 @@ fn respond(edit connection: listener.Connection, request: Request) -> Text {
       if reply == "OK" { finish_purges(top) }
       reply
     }
-    :command(:fail_job(receipt, reason)) => {
-      save(:fail_job(receipt, if room.fits_reason(reason, database.state()) { reason } else { "" }))
+    :command(:fail_job(receipt, delay, reason)) => {
+      fits = room.fits_reason(reason, database.state())
+      save(:fail_job(receipt, delay, if fits { reason } else { "" }))
     }
     :command(command) if command.has_rerun() => {
       semaphore.with_permit(Reruns, () => save(command)) catch _ { unavailable }

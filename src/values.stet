@@ -23,6 +23,9 @@ pub type LeaseSeconds = Int where 1 <= it <= 7 * 24 * 60 * 60
 // How long a worker may wait for a job, which is an hour at most.
 pub type WaitSeconds = Int where 0 <= it <= 60 * 60
 
+// How long a job may be put back for, which is a week at most.
+pub type DelaySeconds = Int where 0 <= it <= 7 * 24 * 60 * 60
+
 // How many times a job may be delivered before it counts as failed.
 pub type Tries = Int where 1 <= it
 

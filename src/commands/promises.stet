@@ -11,7 +11,7 @@ spec fn leeway_of(command: Command) -> Leeway {
     :forget(_) => Leeway {}
     :extend(receipt, _) => Leeway.answering(receipt.job, :extension)
     :ack(receipt, _) => leeway_of_ack(receipt)
-    :fail_job(receipt, _) => Leeway.answering(receipt.job, :failure)
+    :fail_job(receipt, _, _) => Leeway.answering(receipt.job, :failure)
   }
 }
 

@@ -84,7 +84,9 @@ fn State.mark_canceled(edit self, name: BatchName) -> Int {
 }
 
 fn State.drop_canceled_job(edit self, id: JobId) -> Int {
-  proved require @jobs.row(id) is some(job) and job.kind is :work(_) and job.progress is :waiting(_)
+  proved require @jobs.row(id) is some(job)
+    and job.kind is :work(_)
+    and job.progress is not :running(_)
   claim @builds_on(old self, Leeway { drops: true })
 
   earlier_turn = @last_turn

@@ -125,8 +125,9 @@ pub fn State.acknowledge(edit self, receipt: Receipt) -> Ending {
   ending
 }
 
-// Returns none if the job went to the back of its queue for another try.
-pub fn State.fail_job(edit self, receipt: Receipt, cause: Cause) -> Ending? {
+// Returns none if the job will have another try. It then goes to the back of its queue, at
+// `delay_end` if there is one.
+pub fn State.fail_job(edit self, receipt: Receipt, cause: Cause, delay_end: Moment?) -> Ending? {
   claim @builds_on(old self, Leeway.answering(receipt.job, :failure))
   claim succeeds == (old self).is_running(receipt)
   claim if succeeds and (old self).is_valid() { @has_job(receipt.job) == (result is none) }
@@ -134,7 +135,7 @@ pub fn State.fail_job(edit self, receipt: Receipt, cause: Cause) -> Ending? {
 
   var job = @held_job(receipt)
   if job.has_tries_left() and not @is_canceled(job) {
-    job.requeue(@next_turn())
+    job.requeue(@next_turn(), delay_end)
     @jobs.put(receipt.job, job)
     return none
   }
@@ -151,7 +152,8 @@ pub fn State.expire_lease(edit self, id: JobId) {
   claim @builds_on(old self, Leeway.answering(id, :failure))
   claim if (old self).is_valid() { @has_cause(id, :expired) }
 
-  _ = @fail_job(Receipt { job: id, attempt: @job(id).attempt }, :expired) catch _ {
+  receipt = Receipt { job: id, attempt: @job(id).attempt }
+  _ = @fail_job(receipt, :expired, delay_end: none) catch _ {
     panic("a job whose lease is due is running")
   }
 }

@@ -1,0 +1,26 @@
+// Ending the delays that RETRY starts.
+part of state
+
+pub fn State.has_ended_delay(self, now: Moment) -> Bool { @first_ended_delay(now) is not none }
+
+fn State.first_ended_delay(self, now: Moment) -> JobId? {
+  [id] = @jobs.all_by(it => it.delay_end).limit(1).keys() else return none
+  if @job(id).progress is :delayed(until, _) and until <= now { id } else { none }
+}
+
+// Sends a chunk of the jobs whose delays are over to the backs of their queues, in the order that
+// those ended. It drops any canceled ones that a sweep hasn't reached.
+pub fn State.end_delays(edit self, now: Moment, chunk_size: ChunkSize) {
+  var work = 0
+  while work < chunk_size and @first_ended_delay(now) is some(id) {
+    var job = @job(id)
+    if @is_canceled(job) {
+      work += @drop_canceled_job(id)
+      continue
+    }
+
+    job.end_delay(now, @next_turn())
+    @jobs.put(id, job)
+    work += 1
+  }
+}
