@@ -24,12 +24,9 @@ pub fn Kind.label(self) -> Str {
 // How a job settled.
 pub type Ending = succeeded | failed | canceled
 
-// The waiting job with the lowest turn is at the front of its queue. A delayed one isn't in its
-// queue yet, and its turn only orders delays that end together.
-pub type Progress =
-  | waiting(turn: Int)
-  | running(lease_end: Moment)
-  | delayed(until: Moment, turn: Int)
+// The job with the lowest turn is at the front of its queue. A delayed job has to be no larger than
+// a running one, or the fullest server would accept FAIL and refuse RETRY.
+pub type Progress = waiting(turn: Int) | running(lease_end: Moment) | delayed(until: Moment)
 
 // A job that hasn't settled. One that has is only counted.
 pub type Job {
@@ -75,14 +72,20 @@ pub fn Job.has_tries_left(self) -> Bool {
   }
 }
 
-pub fn Job.requeue(edit self, turn: Int, delay_end: Moment? = none) {
+pub fn Job.requeue(edit self, turn: Int) {
   require @has_tries_left()
 
-  @progress = if delay_end is some(until) { :delayed(until, turn) } else { :waiting(turn) }
+  @progress = :waiting(turn)
+}
+
+pub fn Job.delay(edit self, until: Moment) {
+  require @has_tries_left()
+
+  @progress = :delayed(until)
 }
 
 pub fn Job.end_delay(edit self, now: Moment, turn: Int) {
-  require @progress is :delayed(until, _) and until <= now
+  require @progress is :delayed(until) and until <= now
 
   @progress = :waiting(turn)
 }

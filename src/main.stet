@@ -35,14 +35,15 @@ fn expire_leases() {
 // This doesn't use `jobs.when_due`, whose steps may run out of order.
 fn end_delays() {
   while tasks.sleep(delay_check_period) is :woke {
-    end_due_delays() catch failure {
+    tasks.isolated(end_due_delays) catch failure {
       if not tasks.is_canceled() { Log.line("can't end delays: {failure}") }
     }
   }
 }
 
 fn end_due_delays() {
-  while database.state().has_ended_delay(Clock.now()) {
+  // A change's time is rounded down, so it may be up to a millisecond behind the clock.
+  while database.state().has_ended_delay(Clock.now() - 1ms) {
     fed_queues = database.change(rules.no_caller(), (state, tx) => {
       tx.allow_when_full()
       before = copy state

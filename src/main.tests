@@ -307,6 +307,23 @@ test "a worker puts jobs back for later" {
   })
 }
 
+test "when memory is full, RETRY is accepted, and its job joins its queue" {
+  with_server(() => {
+    prepare(["OPEN a 0 done", "ADD a q 2", "ADD a q 1"])
+    expect drain("q").size == 2
+    runtime.simulate_memory_shortage(true)
+    expect send("worker", "RETRY 2 1 5 why") == "OK retry"
+    expect send("worker", "RETRY 3 1 5 why") == "OK failed"
+    expect send("worker", "FAILED a") == "OK 1\na 3 q 1 - \nfail "
+    wait(7s)
+
+    // This is beyond the store's reserve, where it refuses whatever makes a row larger, as TAKE
+    // does.
+    runtime.simulate_memory_shortage(false)
+    expect send("worker", "TAKE q 60") == "JOB 2 2 work a "
+  })
+}
+
 // ## Pipelining
 
 test "a job reaches its worker before its lease ends, even with requests queued behind the TAKE" {

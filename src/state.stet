@@ -38,7 +38,7 @@ data JobIndexes {
   waiting_path: store.Index<Text>,            // by its batch's path, while it waits or is delayed
   running_path: store.Index<Text>,            // by its batch's path, while it runs
   waiting_in: store.Index<(QueueName, Int)>,  // by its queue and its turn
-  delay_end: store.Index<(Moment, Int)>,      // by when its delay ends, and its turn
+  delay_end: store.Index<Moment>,
   lease_end: store.Due,
 }
 
@@ -47,7 +47,7 @@ JobIndexes is store.Indexes<JobId, Job> {
     if job.member_of() is some(batch) {
       @member_of.add(batch)
       match job.progress {
-        :waiting(_) | :delayed(..) => @waiting_path.add(path_of(batch))
+        :waiting(_) | :delayed(_) => @waiting_path.add(path_of(batch))
         :running(_) => @running_path.add(path_of(batch))
       }
     }
@@ -55,7 +55,7 @@ JobIndexes is store.Indexes<JobId, Job> {
     match job.progress {
       :waiting(turn) => @waiting_in.add((job.queue, turn))
       :running(lease_end) => @lease_end.add(lease_end)
-      :delayed(until, turn) => @delay_end.add((until, turn))
+      :delayed(until) => @delay_end.add(until)
     }
   }
 }

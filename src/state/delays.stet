@@ -1,11 +1,20 @@
 // Ending the delays that RETRY starts.
 part of state
 
+// A change's time is in whole milliseconds. So delays that would end together are kept a
+// microsecond apart, in the order of their RETRYs.
+fn State.behind_ties(self, until: Moment) -> Moment {
+  ties = @jobs.all_by(it => it.delay_end).from(until).before(until + 1ms)
+  [last] = ties.reversed().limit(1).values() else return until
+  :delayed(last_end) = last.progress else panic("a job with a delay's end is delayed")
+  last_end + 1us
+}
+
 pub fn State.has_ended_delay(self, now: Moment) -> Bool { @first_ended_delay(now) is not none }
 
 fn State.first_ended_delay(self, now: Moment) -> JobId? {
   [id] = @jobs.all_by(it => it.delay_end).limit(1).keys() else return none
-  if @job(id).progress is :delayed(until, _) and until <= now { id } else { none }
+  if @job(id).progress is :delayed(until) and until <= now { id } else { none }
 }
 
 // Sends a chunk of the jobs whose delays are over to the backs of their queues, in the order that

@@ -135,7 +135,11 @@ pub fn State.fail_job(edit self, receipt: Receipt, cause: Cause, delay_end: Mome
 
   var job = @held_job(receipt)
   if job.has_tries_left() and not @is_canceled(job) {
-    job.requeue(@next_turn(), delay_end)
+    match delay_end {
+      some(until) => job.delay(@behind_ties(until))
+      none => job.requeue(@next_turn())
+    }
+
     @jobs.put(receipt.job, job)
     return none
   }
