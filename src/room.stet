@@ -1,7 +1,8 @@
 // Decides whether there's memory for more work.
 //
-// Draining takes memory too, since each batch that finishes queues a follow-up. So new work is
-// refused while there's still room for those, and well before the store would refuse it.
+// Draining takes memory too, since each batch that finishes queues a follow-up, and any job may be
+// delayed. So new work is refused while there's still room for those, and well before the store
+// would refuse it.
 import server/config
 import ./protocol { Command, Step }
 import ./record { Record }
@@ -10,6 +11,7 @@ import ./values { BatchName, Payload, QueueName, Reason }
 
 // These are generous guesses, in bytes.
 const follow_up_size = 2 << 10  // What finishing a batch adds, with the longest names.
+const delay_size = 16           // How much larger a job is while it's delayed than in its queue.
 const step_overhead = 256       // What a step adds besides its names and its payload.
 
 // Copies take up to this many times their `copy_size` until they've been saved.
@@ -52,7 +54,8 @@ pub fn quota_for(command: Command, state: State) -> Quota {
 }
 
 fn has_room(state: State, bytes: Int) -> Bool {
-  config.has_memory_for_growth(bytes + state.count_unfinished() * follow_up_size)
+  reserved = state.count_unfinished() * follow_up_size + state.count_jobs() * delay_size
+  config.has_memory_for_growth(bytes + reserved)
 }
 
 fn command_size(command: Command) -> Int {

@@ -34,6 +34,8 @@ fn State.queue_job(
   id
 }
 
+pub fn State.count_jobs(self) -> Size { @jobs.size() }
+
 pub fn State.count_waiting(self, queue: QueueName) -> Size {
   @jobs.all_by(it => it.waiting_in).under(queue).count()
 }

@@ -52,15 +52,27 @@ class Server:
     def connect(self):
         return Client()
 
+    def fill(self, step):
+        """Repeats a step until memory is full, and returns how many times it ran."""
+        client, count = self.connect(), 0
+        while (reply := client.send("GROUP", [step] * 100)) == "OK":
+            count += 100
+        check(reply, "ERR unavailable")
+        return count
+
     def fail_all(self, queue, reason="", workers=32):
         """Fails every job that's waiting in a queue, and returns how many there were."""
+        return self.answer_all(queue, lambda receipt: (f"FAIL {receipt} {reason}", "OK failed"), workers)
+
+    def answer_all(self, queue, answer, workers=32):
+        """The same, where `answer` gives the request for a receipt, and the reply that it should get."""
         def work(_):
-            client, failed = self.connect(), 0
+            client, answered = self.connect(), 0
             while jobs := [job for job in client.pipeline([f"TAKE {queue} 600"] * 20) if job != "NONE"]:
-                fails = ["FAIL {1} {2} ".format(*job.split(" ", 3)) + reason for job in jobs]
-                check(client.pipeline(fails), ["OK failed"] * len(jobs))
-                failed += len(jobs)
-            return failed
+                requests, replies = zip(*(answer(" ".join(job.split(" ")[1:3])) for job in jobs))
+                check(client.pipeline(requests), list(replies))
+                answered += len(jobs)
+            return answered
 
         with ThreadPoolExecutor(workers) as pool:
             return sum(pool.map(work, range(workers)))
