@@ -24,7 +24,8 @@ data ModelJob {
   attempt: Int = 0,
   fate: Fate = :waiting,
   lease_end: Moment = Moment.epoch(),
-  cause: Text = "",  // What FAILED would say of its last delivery.
+  delay_end: Moment? = none,  // It's waiting, but hasn't joined its queue.
+  cause: Text = "",           // What FAILED would say of its last delivery.
   copy_id: Text = "-",
 }
 
@@ -132,7 +133,9 @@ fn Model.queue_follow_ups(edit self) {
   }
 }
 
-fn Model.is_ready(self, job: ModelJob) -> Bool { job.fate is :waiting and not @is_canceled(job) }
+fn Model.is_ready(self, job: ModelJob) -> Bool {
+  job.fate is :waiting and job.delay_end is none and not @is_canceled(job)
+}
 
 // Returns the jobs that may be at the front of a queue. Of the follow-ups that were queued
 // together, a nested batch's comes before its parent's.
@@ -332,6 +335,27 @@ fn Model.end_attempt(edit self, number: Int, cause: Text?) -> Text {
   if job.fate is :waiting { "OK retry" } else { "OK {job.fate.name}" }
 }
 
+fn Model.retry(edit self, number: Int, cause: Text, now: Moment, delay: Int) -> Text {
+  reply = @end_attempt(number, cause)
+  if reply == "OK retry" and delay > 0 {
+    @jobs[number].delay_end = now + Duration.from_seconds(delay)
+  }
+
+  reply
+}
+
+// Sends each job whose delay is over to the back of its queue. A delayed job's turn is its RETRY's.
+fn Model.end_delays(edit self, now: Moment) {
+  ended = List
+    .filled_by(@jobs.size, number => number)
+    .filter(number => @jobs[number].delay_end is some(end) and end <= now)
+    .sorted_by(number => (@jobs[number].delay_end else now, @jobs[number].turn))
+  for number in ended {
+    turn = @next_turn()
+    @jobs[number] = ModelJob { ..@jobs[number], delay_end: none, turn }
+  }
+}
+
 // ## Running both
 
 data Delivery { id: Int, attempt: Int, number: Int }
@@ -389,8 +413,12 @@ fn Trial.answer_delivery(edit self) {
   job = @model.jobs[number]
   (ack, child) = ("ACK {id} {attempt}", "1\nADD {job.batch.cut('~').0} q 1 unwanted")
   if job.fate is not :running or job.attempt != attempt {
-    reply =
-      @client.send(sim.one_of(["{ack} {child}", "FAIL {id} {attempt}", "EXTEND {id} {attempt} 9"]))
+    reply = @client.send(sim.one_of([
+      "{ack} {child}",
+      "FAIL {id} {attempt}",
+      "RETRY {id} {attempt} 9",
+      "EXTEND {id} {attempt} 9",
+    ]))
 
     // The model knows how many of a canceled batch's jobs have been dropped, but not which.
     if @model.is_canceled(job)
@@ -405,9 +433,9 @@ fn Trial.answer_delivery(edit self) {
   }
 
   own_batch = if job.kind == "work" { job.batch } else { "" }
-  match Sim.below(4) {
+  reason: Text = if Sim.below(2) == 0 { "" } else { "reason {@model.turn}" }
+  match Sim.below(5) {
     0 => {
-      reason: Text = if Sim.below(2) == 0 { "" } else { "reason {@model.turn}" }
       expect @client.send("FAIL {id} {attempt} {reason}".trim_end())
         == @model.end_attempt(number, "fail {reason}")
     }
@@ -416,6 +444,11 @@ fn Trial.answer_delivery(edit self) {
       expect @client.send("EXTEND {id} {attempt} {lease}")
         == @model.extend(number, @client.now + Duration.from_seconds(lease))
     }
+    2 => {
+      delay = sim.one_of([0, 1, 5, 5, 5, 40])
+      expect @client.send("RETRY {id} {attempt} {delay} {reason}".trim_end())
+        == @model.retry(number, "fail {reason}", @client.now, delay)
+    }
     _ if @model.is_canceled(job) => {
       expect @client.send("{ack} {child}") == @model.end_attempt(number, cause: none)
     }
@@ -423,9 +456,14 @@ fn Trial.answer_delivery(edit self) {
   }
 }
 
-// Moves the clock on, and ends each lease that has run out, as the server would in the background.
+// Moves the clock on, and ends each delay and each lease that has run out, as the server would in
+// the background. The extra millisecond is for delays that end together.
 fn Trial.pass_time(edit self) {
-  @client.now += Duration.from_seconds(Sim.below(15))
+  @client.now += Duration.from_seconds(Sim.below(15)) + 1ms
+  while @client.end_delays() {}
+  @model.end_delays(@client.now)
+  @follow_sweeps()
+
   for delivery in copy @deliveries {
     job = @model.jobs[delivery.number]
     if job.fate is not :running or job.attempt != delivery.attempt { continue }
@@ -521,6 +559,8 @@ fn run_trial() {
 
   trial.client.finish_sweeps()
   trial.compare()
+  trial.client.now += 40s
+  trial.pass_time()
 
   // No follow-up has been lost, and there's none to spare.
   for queue in queues {
