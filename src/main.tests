@@ -245,7 +245,8 @@ test "a shutdown doesn't wait for a waiting worker" {
 // Waits for the reply to a TAKE, and checks that it comes within two seconds of `delay_end`.
 fn take_after_delay(connection: Str, queue: Str, delay_end: Moment) -> Text {
   reply = send(connection, "TAKE {queue} 60 9")
-  expect delay_end <= Clock.now() <= delay_end + 2s
+  arrival = Clock.now() - 100ms  // `send` waits that long for more.
+  expect delay_end <= arrival <= delay_end + 2s
   reply
 }
 
@@ -307,6 +308,50 @@ test "a worker puts jobs back for later" {
   })
 }
 
+// Jobs 2 and on are running in the open batch `a`, and have a try left.
+fn prepare_for_delays(count: Size) {
+  prepare(["GROUP {count + 1}\nOPEN a 0 done{"\nADD a q 2".repeat(count)}"])
+  expect drain("q").size == count
+}
+
+test "delays run on while the server is down, and end in their order" {
+  with_server(() => {
+    prepare_for_delays(3)
+    delay_end = Clock.now() + 65s
+    prepare(["RETRY 2 1 30", "RETRY 3 1 65", "RETRY 4 1 20"])
+    power_loss()
+    wait(60s)
+    start([])
+    wait(2s)
+    for id in [4, 2] { expect send("after", "TAKE q 60") == "JOB {id} 2 work a " }
+    expect take_after_delay("after", "q", delay_end) == "JOB 3 2 work a "
+  })
+}
+
+test "a delay goes by the machine's clock" {
+  shift = each(-1h, -30s, 1h)
+  with_server(() => {
+    prepare_for_delays(1)
+    delay_end = Clock.now() + 3_610s
+    prepare(["RETRY 2 1 3610"])
+    move_clock(shift)
+    wait(delay_end - Clock.now() - 3s)
+    expect take_after_delay("after", "q", delay_end) == "JOB 2 2 work a "
+  })
+}
+
+test "hundreds of delays end in their order, even if the disk was full when they were over" {
+  with_server(() => {
+    prepare_for_delays(250)
+    for id in reverse 2..252 { prepare(["RETRY {id} 1 60"]) }
+    set_disk_fault(:full)
+    wait(100s)
+    set_disk_fault(:ok)
+    wait(2s)
+    for id in reverse 2..252 { expect send("after", "TAKE q 600") == "JOB {id} 2 work a " }
+  })
+}
+
 test "when memory is full, RETRY is accepted, and its job joins its queue" {
   with_server(() => {
     prepare(["OPEN a 0 done", "ADD a q 2", "ADD a q 1"])
@@ -350,11 +395,12 @@ const writes: List<Text> = [
   "EXTEND 2 1 900",
   "ACK 3 1",
   "FAIL 4 1",
+  "RETRY 5 1 600",
 ]
 
 fn prepare_for_writes() {
-  prepare(["GROUP 5\nOPEN a 0 done{"\nADD a q 1".repeat(4)}"])
-  for _ in 0..3 { _ = send("producer", "TAKE q 600") }
+  prepare(["GROUP 6\nOPEN a 0 done{"\nADD a q 1".repeat(3)}{"\nADD a q 2".repeat(2)}"])
+  for _ in 0..4 { _ = send("producer", "TAKE q 600") }
   prepare(["GROUP 5\nOPEN b 0 done\nOPEN c 0 done\nOPEN d 0 done\nOPEN e 0 done\nSEAL e"])
 }
 
@@ -632,6 +678,18 @@ test "when a cancellation races with an acknowledgment, no child is left to run"
   })
 }
 
+test "when a RETRY races with a FAIL and a TAKE, the job is only handed out if the FAIL won" {
+  with_server(() => {
+    prepare_for_delays(1)
+    replies = simulate(only: [], () => {
+      tasks.map(["RETRY 2 1 600", "FAIL 2 1", "TAKE q 600 5"], request => send(request, request))
+    })
+
+    expect replies == ["OK retry", "ERR stale", "NONE"]
+      or replies == ["ERR stale", "OK retry", "JOB 2 2 work a "]
+  })
+}
+
 test "when RERUNs with overlapping sources race, each failed job is copied once" {
   with_server(() => {
     prepare(["GROUP 6\nOPEN a 0 done\nOPEN a/b 0 done\nADD a q 1\nADD a/b q 1\nSEAL a/b\nSEAL a"])
@@ -704,6 +762,36 @@ test "whatever fails, a lease that runs out is counted once" {
       == "OK succeeded waiting=0 running=0 succeeded=0 failed=1 canceled=0 failures=1 allowance=1"
     expect drain("done") == ["success a"]
     expect send("reader", "FAILED a") == "OK 1\na 2 q 1 - \nexpired"
+  })
+}
+
+test "whatever fails, a job isn't handed out before its delay is over, and is then handed out once" {
+  with_server(() => {
+    prepare_for_delays(1)
+    earliest = Clock.now() + 200s
+    first_reply = simulate(() => send("worker", "RETRY 2 1 200"))
+
+    second_reply = send("retry", "RETRY 2 1 200")
+    if first_reply == "OK retry" { expect second_reply == "ERR stale" }
+    if first_reply == "ERR unavailable" { expect second_reply == "OK retry" }
+    latest = Clock.now() + 202s
+    wait(earliest - Clock.now() - 1ms)
+    expect send("early", "TAKE q 600") == "NONE"
+    wait(latest - Clock.now())
+    expect send("late", "TAKE q 600") == "JOB 2 2 work a "
+    expect send("late", "TAKE q 600") == "NONE"
+  })
+}
+
+test "whatever fails as a delay ends, its job joins its queue once" {
+  with_server(() => {
+    prepare_for_delays(2)
+    prepare(["RETRY 2 1 2", "RETRY 3 1 600"])
+    simulate(() => wait(3s))
+
+    wait(2s)
+    expect send("after", "TAKE q 600") == "JOB 2 2 work a "
+    expect send("after", "TAKE q 600") == "NONE"
   })
 }
 
