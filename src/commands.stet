@@ -74,6 +74,11 @@ pub fn run(
     state.has_cause(receipt.job, :reported(reason))
   }
 
+  // A job that gets another try waits for as long as its RETRY asked, and after FAIL not at all.
+  claim if command is :fail_job(receipt, delay, _) and (old state).is_valid() and succeeds {
+    state.is_put_back(receipt.job, if delay > 0s { now + delay } else { none })
+  }
+
   claim if command is :extend(receipt, lease) {
     succeeds == (old state).is_running(receipt)
       and if succeeds {

@@ -86,6 +86,15 @@ test "a canceled batch can't retry a job or gain a member" {
   expect broken_by(state => state.batches.put("canceling/b", Batch(0, "q", state.new_id()))) == rule
 }
 
+test "a delayed job can't join its queue early, or have its delay shortened" {
+  client = Client.after(["OPEN a 0 done", "ADD a q 2", "TAKE q 30", "RETRY 2 1 5"])
+  var after = copy client.state, tx = saved_state.fake_tx("", client.now + 4_999ms)
+  joins = each(true, false)
+  expect after.jobs.update(JobId(2), job => if joins { job.requeue(99) } else { job.delay(tx.now) })
+  saved_state.run_rules(client.state, after, edit tx)
+  expect tx.broken_rule.map(broken => "{broken.text()}") == "no delay is cut short"
+}
+
 test "a sweep that has no cancellation behind it stops, and cancels nothing" {
   sim.allow_panics(1)
   client = Client.after(["OPEN a 0 done"])

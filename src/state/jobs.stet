@@ -67,7 +67,9 @@ pub fn State.take_job(
 
   // That job was waiting and is now leased, and no other is leased with it.
   claim if result is :delivery(id, job, _) and (old self).is_valid() {
-    job.progress == :running(lease_end) and not (old self).is_leased(id)
+    job.progress == :running(lease_end)
+      and not (old self).is_leased(id)
+      and (old self).delay_end_of(id) is none
   }
 
   claim every other: JobId {
@@ -78,7 +80,9 @@ pub fn State.take_job(
 
   // A worker is only turned away from an empty queue.
   claim every id: JobId {
-    if result is :empty and @jobs.row(id) is some(job) and job.queue == queue { @is_leased(id) }
+    if result is :empty and @jobs.row(id) is some(job) and job.queue == queue {
+      job.progress is :running(_) | :delayed(_)
+    }
   }
 
   var work = 0
@@ -134,6 +138,7 @@ pub fn State.fail_job(edit self, receipt: Receipt, cause: Cause, delay_end: Mome
   claim succeeds == (old self).is_running(receipt)
   claim if succeeds and (old self).is_valid() { @has_job(receipt.job) == (result is none) }
   claim if succeeds and (old self).is_valid() { @has_cause(receipt.job, cause) }
+  claim if succeeds and (old self).is_valid() { @is_put_back(receipt.job, delay_end) }
 
   var job = @held_job(receipt)
   if job.has_tries_left() and not @is_canceled(job) {
@@ -156,7 +161,7 @@ pub fn State.lease_ends(self) -> store.Times<JobId> { @jobs.times(it => it.lease
 // A lease that runs out counts as a failed try.
 pub fn State.expire_lease(edit self, id: JobId) {
   claim @builds_on(old self, Leeway.answering(id, :failure))
-  claim if (old self).is_valid() { @has_cause(id, :expired) }
+  claim if (old self).is_valid() { @has_cause(id, :expired) and @is_put_back(id, none) }
 
   receipt = Receipt { job: id, attempt: @job(id).attempt }
   _ = @fail_job(receipt, :expired, delay_end: none) catch _ {
@@ -222,6 +227,15 @@ pub spec fn State.is_running(self, receipt: Receipt) -> Bool {
   @jobs.row(receipt.job) is some(job)
     and job.progress is :running(_)
     and job.attempt == receipt.attempt
+}
+
+// Unless the job has settled, it's in its queue, or else is delayed until then, to the millisecond.
+pub spec fn State.is_put_back(self, id: JobId, delay_end: Moment?) -> Bool {
+  job = @jobs.row(id) else return true
+  match delay_end {
+    some(asked) => job.progress is :delayed(until) and asked <= until <= asked + 1ms
+    none => job.progress is :waiting(_)
+  }
 }
 
 spec fn State.is_leased(self, id: JobId) -> Bool { @jobs.row(id)?.progress is some(:running(_)) }

@@ -33,6 +33,7 @@ spec fn Leeway.is_within(self, wider: Leeway) -> Bool {
     and (wider.delivers or not @delivers)
     and (wider.drops or not @drops)
     and (@answer is none or @answer == wider.answer)
+    and (@time is none or @time == wider.time)
 }
 
 // Two edits make one, unless a job could be both added and ended by them, or changed by each.
@@ -40,7 +41,8 @@ spec fn can_chain(first: State, second: State, one: Leeway, other: Leeway, both:
   one.is_within(both)
     and other.is_within(both)
     and not (other.drops and (one.adds or one.copies or one.answer is not none))
-    and not (other.delivers and one.answer is not none)
+    and not (other.delivers and (one.answer is not none or one.time is not none))
+    and not (other.time is not none and one.answer is not none)
     and if other.answer is some(answer) {
       one.answer is none and first.jobs.row(answer.job) == second.jobs.row(answer.job)
     }

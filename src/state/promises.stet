@@ -235,11 +235,12 @@ pub spec data Leeway {
   seals: Bool = false,      // Close a batch without canceling it.
   cancels: Bool = false,    // Cancel a batch.
   delivers: Bool = false,   // Lease a waiting job.
-  drops: Bool = false,      // Drop the waiting jobs of a canceled batch.
+  drops: Bool = false,      // Drop the waiting and delayed jobs of a canceled batch.
   answer: Answer? = none,   // End or extend one delivery.
+  time: Moment? = none,     // End the delays that are over by then.
 }
 
-// A lease that runs out is a `failure`.
+// A RETRY is a `failure`, and so is a lease that runs out.
 pub spec type Word = success | failure | extension
 pub spec data Answer { job: JobId, word: Word }
 
@@ -295,6 +296,13 @@ spec fn Leeway.lets_become(self, id: JobId, job: Job, later: Job) -> Bool {
     return @delivers and later.progress is :running(_) and later.attempt == job.attempt + 1
   }
 
+  if job.progress is :delayed(until) {
+    return @time is some(now)
+      and until <= now
+      and later.progress is :waiting(_)
+      and later.attempt == job.attempt
+  }
+
   later.attempt == job.attempt
     and if later.progress is :running(_) {
       @answer == Answer { job: id, word: :extension }
@@ -306,7 +314,7 @@ spec fn Leeway.lets_become(self, id: JobId, job: Job, later: Job) -> Bool {
 
 // How a job may end. Only its ACK ends a follow-up.
 spec fn Leeway.lets_end(self, id: JobId, job: Job, ending: Ending) -> Bool {
-  if job.progress is :waiting(_) {
+  if job.progress is not :running(_) {
     return @drops and ending is :canceled and job.kind is :work(_)
   }
 
@@ -352,6 +360,10 @@ spec fn State.is_marked(self, name: BatchName) -> Bool {
 pub spec fn State.batch_row(self, name: BatchName) -> Batch? { @batches.row(name) }
 
 pub spec fn State.job_row(self, id: JobId) -> Job? { @jobs.row(id) }
+
+pub spec fn State.delay_end_of(self, id: JobId) -> Moment? {
+  if @jobs.row(id)?.progress is some(:delayed(until)) { until } else { none }
+}
 
 pub spec fn State.last_issued(self) -> Int { @last_id }
 
@@ -399,6 +411,17 @@ pub proof fn nothing_comes_back(before: State, after: State, id: JobId) {
 
   claim if before.has_job(id) and not after.has_job(id) { after.is_spent(id) }
   claim if before.is_spent(id) { after.is_spent(id) }
+}
+
+// A job whose delay isn't over is left just as it is, unless it's dropped because it was canceled.
+// So no worker gets it.
+spec fn State.keeps_delays(self, before: State, now: Moment) -> Bool {
+  every id: JobId {
+    if before.delay_end_of(id) is some(until) and now < until {
+      @jobs.row(id) == before.jobs.row(id)
+        or (not @has_job(id) and before.batch_of(id) is some(name) and @is_marked(name))
+    }
+  }
 }
 
 // That delivery has been made, and has ended.

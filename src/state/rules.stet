@@ -14,10 +14,12 @@ pub State is saved_state.Stored {
     tx.guard_rule("only finishing queues a follow-up", follow_ups_are_earned(before, after))
     tx.guard_rule("a job that has settled never comes back", ids_are_new(before, after))
     tx.guard_rule("nothing starts in a canceled batch", canceled_work_stops(before, after))
+    tx.guard_rule("no delay is cut short", delays_last(before, after, tx.now))
 
     // Every change is proved to keep the promises in promises.stet.
     if not tx.skips_proof {
       proved require any leeway: Leeway { after.keeps_promises(before, leeway) }
+      proved require if before.is_valid() { after.keeps_delays(before, tx.now) }
     }
   }
 }
@@ -104,6 +106,13 @@ fn canceled_work_stops(before: State, after: State) -> Bool {
 
   jobs_stop and after.batches.all_changes(before.batches, (name, earlier, _) => {
     earlier is not none or not before.is_under_cancellation(name)
+  })
+}
+
+fn delays_last(before: State, after: State, now: Moment) -> Bool {
+  after.jobs.all_changes(before.jobs, (_, earlier, later) => {
+    some(:delayed(until)) = earlier?.progress else return true
+    later is none or until <= now
   })
 }
 
