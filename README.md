@@ -70,11 +70,17 @@ These five are *steps*, which may be sent alone, in a GROUP or in an ACK:
 | `TAKE queue lease [wait]` | Leases the queue's first job, waiting up to `wait` for one. Replies `JOB id attempt kind batch payload` or `NONE`. The kind is `work`, or for a follow-up `success` or `failure` |
 | `ACK id attempt [n]` | Settles the job and runs the next n lines as steps, all together or not at all. They may add jobs and batches to the job's own batch even if it's sealed |
 | `FAIL id attempt [reason]` | Sends the job to the back of its queue (`OK retry`), unless it's out of tries (`OK failed`). A lease that runs out does the same |
+| `RETRY id attempt delay [reason]` | The same as FAIL, except that a job that has a try left isn't handed out for `delay` seconds. See [Delays](#delays) |
 | `EXTEND id attempt lease` | Makes the lease end that long from now |
 
-If the job's batch has been canceled, ACK, FAIL and EXTEND reply `OK canceled`. The job then isn't retried, and an ACK's steps are dropped.
+If the job's batch has been canceled, ACK, FAIL, RETRY and EXTEND reply `OK canceled`. The job then isn't retried, and an ACK's steps are dropped.
 
 A batch succeeds if it wasn't canceled, and its `failures` are no more than its allowance. Those are the failed jobs, canceled jobs and canceled batches anywhere beneath it. A follow-up is queued once, but like any job it can be delivered again, with the same id, until it's acknowledged.
+
+### Delays
+RETRY uses up a try, and with a delay of 0 it's exactly FAIL. On a job's last try there's no delay, and the job fails at once. A follow-up can be delayed too.
+
+A delayed job counts as waiting, and holds up no other. Within two seconds of its delay's end it joins the back of its queue, though that may take longer when thousands end together. Jobs join in the order that their delays end. A delay applies once, goes by the machine's clock, and runs on while the server is down. Once a job has been delayed, a build from before RETRY may refuse the data folder.
 
 ### Failed jobs
 Each job that counts as failed leaves a record, which FAILED shows as:
@@ -82,7 +88,7 @@ Each job that counts as failed leaves a record, which FAILED shows as:
     batch id queue tries copy payload
     fail reason
 
-The reason is the rest of the last delivery's FAIL line, and may be empty. If that delivery's lease ran out, the second line is `expired`. `copy` is `-`, or the id of the job that RERUN made from this one. Jobs that failed before the server kept records are counted, but have none. Once a data folder has records, a build from before then won't open it.
+The reason is the rest of the last delivery's FAIL or RETRY line, and may be empty. If that delivery's lease ran out, the second line is `expired`. `copy` is `-`, or the id of the job that RERUN made from this one. Jobs that failed before the server kept records are counted, but have none. Once a data folder has records, a build from before then won't open it.
 
 RERUN copies jobs in FAILED's order, each with a new id and the same queue, payload and full tries. It checks `source` first, and then `target` as ADD would. It takes back no failure, verdict or follow-up, and a copy that fails leaves its own record.
 - Alone, it copies up to 10,000 and replies `OK added left`, so send it until none is left. It stops sooner if no more can be saved at once, but copies at least one if any is left.
@@ -107,10 +113,10 @@ When the connection is closed, the requests that were pipelined behind the refus
 After `unsure` or a lost reply, it's safe to send an ACK again, since a repeat gets `gone`. The same goes for a GROUP that opens its batch, whose repeat gets `exists` until that batch is forgotten. A repeated RERUN copies no job twice. A lone ADD that's sent twice adds two jobs, so workers should add children only in their ACK.
 
 ### Limits
-A name has up to 512 bytes, and batches nest 64 deep. A payload has up to 16 KiB and a reason up to 1,024 bytes, with no CR or LF. One request has up to 10,000 steps, with 8 MiB between them, and may save 64 MiB, counting the jobs that it copies, the batches that it finishes and their follow-ups. A lease lasts up to a week, and a wait up to an hour. Jobs, batches and records are limited only by memory, which is the machine's unless `STET_MEMORY` is set. New work is refused at 70% of it, counting 2 KiB that each unfinished batch keeps for its follow-up. So a GiB holds up to about 300,000 unfinished batches. A record keeps its job's payload in memory until FORGET. A full server refuses RERUN, and records failures with an empty reason.
+A name has up to 512 bytes, and batches nest 64 deep. A payload has up to 16 KiB and a reason up to 1,024 bytes, with no CR or LF. One request has up to 10,000 steps, with 8 MiB between them, and may save 64 MiB, counting the jobs that it copies, the batches that it finishes and their follow-ups. A lease or a delay lasts up to a week, and a wait up to an hour. Jobs, batches and records are limited only by memory, which is the machine's unless `STET_MEMORY` is set. New work is refused at 70% of it, counting 2 KiB that each unfinished batch keeps for its follow-up, and 16 bytes that each job keeps for a delay. So a GiB holds up to about 300,000 unfinished batches. A record keeps its job's payload in memory until FORGET. A full server refuses RERUN, accepts FAIL and RETRY, and records failures with an empty reason.
 
 ## How sure it is
-**Proved of every change,** whether a request, a lease's end, or a background sweep or purge makes it (src/state/promises.stet):
+**Proved of every change,** whether a request, the end of a lease or a delay, or a background sweep or purge makes it (src/state/promises.stet):
 - A finished batch has no unsettled job or unfinished batch beneath it, and never changes until it's forgotten. A batch that's closed, and has nothing to wait for, is never left unfinished.
 - A batch stays open until a SEAL names it, or a CANCEL names it or one above it.
 - A batch succeeds exactly when it finishes uncanceled, with its failures within its allowance.
@@ -118,6 +124,7 @@ A name has up to 512 bytes, and batches nest 64 deep. A payload has up to 16 KiB
 - The change that finishes a batch queues one follow-up, with the queue and the payload that were registered for its verdict. No other change queues one.
 - A job leaves only by being settled, and a follow-up only by its ACK. Neither ever comes back, and no id is used twice, even if a batch's name is.
 - Each delivery of a job that was already queued has the next attempt's number, and a job that's out of tries isn't retried. A receipt whose delivery is over never works again.
+- A delayed job is left as it is until its delay is over, unless it's dropped because it was canceled. So it's never handed out early. That goes by the time that the store gives the change, and that the delay survives a crash is only tested.
 - Beneath a canceled batch nothing is added, no job is delivered or retried, and a batch can only finish as canceled.
 - A job that settles gets a record exactly if it's counted as failed, with its queue, tries and payload. No job has two, and a record lasts until its batch is forgotten, and no longer.
 - A record changes only by gaining a copy, once, in the change that adds that job. The copy has the record's queue, tries and payload, and no other record shows it.
@@ -128,24 +135,25 @@ A name has up to 512 bytes, and batches nest 64 deep. A payload has up to 16 KiB
 - Each job that a RERUN adds is waiting in its target with full tries, and a record shows it as its copy. So no failed job is copied twice. Which records it copies, and how many, is only tested.
 - A CANCEL is accepted for any batch that hasn't succeeded or failed. It cancels that batch and those beneath it, and no others.
 - No request but FORGET removes a batch, and it removes none outside the one that it names.
-- A job that TAKE delivers is from the queue that was asked for, and has its own payload. No other worker held it, it's now leased for as long as was asked, and no other job is leased with it. A TAKE that gets its turn finds nothing only if no job is waiting there.
-- A FAIL or an EXTEND is accepted exactly when it's for a running job's latest delivery. It then ends that delivery, or sets its lease. A record has the reason of the FAIL that made it, or `expired` if a lease's end did.
+- A job that TAKE delivers is from the queue that was asked for, and has its own payload. No other worker held it, it's now leased for as long as was asked, and no other job is leased with it. A TAKE that gets its turn finds nothing only if every job of that queue is running or delayed.
+- A FAIL, a RETRY or an EXTEND is accepted exactly when it's for a running job's latest delivery. It then ends that delivery, or sets its lease. A record has the reason of the FAIL or RETRY that made it, or `expired` if a lease's end did.
+- A job that gets another try is delayed for as long as its RETRY asked, and at most a millisecond more. After a FAIL, a delay of 0 or a lease's end, it's in its queue at once.
 
 **Where the proofs stop:**
 - They take the store's word for how its tables work, and start from an empty data folder. Nothing checks the saved data against them at startup.
 - They go from a parsed request to the change that it makes. They don't cover parsing, the wording of most replies, or that the change is saved, or discarded if it's refused.
-- Who may seal, cancel or settle is claimed of the four functions that make changes today: `commands.run`, `State.expire_lease`, `State.sweep` and `State.purge`. A fifth would need such a claim of its own.
+- Who may seal, cancel or settle is claimed of the five functions that make changes today: `commands.run`, `State.expire_lease`, `State.end_delays`, `State.sweep` and `State.purge`. A sixth would need such a claim of its own.
 - What OPEN and ON register is proved a step at a time, along with the order of the steps, and not of a whole GROUP or ACK.
 - They're about changes that don't panic. One that does saves nothing.
 - The code and the claims find a batch's parent by the same cut of its name.
 
 **Checked on every change,** which isn't saved if it fails:
-- The rules in src/state/rules.stet repeat what's proved about finishing, queuing a follow-up, ids and canceled work.
+- The rules in src/state/rules.stet repeat what's proved about finishing, queuing a follow-up, ids, canceled work and delays.
 - A sweep only touches what's already canceled, a job counts as canceled exactly when its batch is, and FORGET only removes finished batches. The proofs of those rest on these checks.
 
-**Only tested:** what the proofs stop short of, and also how STATUS adds up the counts, LIST, FAILED, RERUN's order, limits and counts, the order of deliveries, when a TAKE gets its turn, that a lease is ended at its time, pipelining, that a sweep or a purge is carried through, that FORGET leaves none of its batches behind, that a full server can be cleared and still records failures, opening an older data folder, and surviving crashes.
+**Only tested:** what the proofs stop short of, and also how STATUS adds up the counts, LIST, FAILED, RERUN's order, limits and counts, the order of deliveries, when a TAKE gets its turn, that a lease is ended at its time, that delayed jobs join their queues on time and in order, pipelining, that a sweep or a purge is carried through, that FORGET leaves none of its batches behind, that a full server can be cleared and still records failures and delays jobs, opening an older data folder, and surviving crashes.
 
-The tests send every kind of request to both the commands and a model of the spec, with names that are used again and sweeps that race at any depth. They simulate races, power cuts and bad disks on the whole server, and run the built one through an export of 11,000 jobs with two kills, its largest requests, and a memory that's filled in eleven ways. slow/many_records.py times 200,000 records, and is run by hand.
+The tests send every kind of request to both the commands and a model of the spec, with names that are used again and sweeps that race at any depth. They simulate races, power cuts and bad disks on the whole server, and run the built one through an export of 11,000 jobs with two kills, its largest requests, and a memory that's filled in twelve ways. Two scripts are run by hand: slow/many_records.py times 200,000 records, and slow/many_delays.py times 200,000 delayed jobs and delays all the jobs of a full server.
 
 ## The code
 - **main.stet** opens the store, and starts the listener and the background work.
