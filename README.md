@@ -116,34 +116,39 @@ After `unsure` or a lost reply, it's safe to send an ACK again, since a repeat g
 A name has up to 512 bytes, and batches nest 64 deep. A payload has up to 16 KiB and a reason up to 1,024 bytes, with no CR or LF. One request has up to 10,000 steps, with 8 MiB between them, and may save 64 MiB, counting the jobs that it copies, the batches that it finishes and their follow-ups. A lease or a delay lasts up to a week, and a wait up to an hour. Jobs, batches and records are limited only by memory, which is the machine's unless `STET_MEMORY` is set. New work is refused at 70% of it, counting 2 KiB that each unfinished batch keeps for its follow-up, and 16 bytes that each job keeps for a delay. So a GiB holds up to about 300,000 unfinished batches. A record keeps its job's payload in memory until FORGET. A full server refuses RERUN, accepts FAIL and RETRY, and records failures with an empty reason.
 
 ## How sure it is
-**Proved of every change,** whether a request, the end of a lease or a delay, or a background sweep or purge makes it (src/state/promises.stet):
-- A finished batch has no unsettled job or unfinished batch beneath it, and never changes until it's forgotten. A batch that's closed, and has nothing to wait for, is never left unfinished.
+A *change* is one write to the saved data. It's made by a request, by the end of a lease or a delay, or in the background, where a *sweep* clears out a canceled batch and a *purge* removes forgotten records.
+
+**Proved of every change** (src/state/promises.stet):
+- A finished batch has no unsettled job or unfinished batch beneath it, and never changes until it's forgotten. A batch that's sealed or canceled finishes as soon as it has nothing to wait for. For an open batch that's canceled from above, that's proved only once the sweep has reached it.
 - A batch stays open until a SEAL names it, or a CANCEL names it or one above it.
 - A batch succeeds exactly when it finishes uncanceled, with its failures within its allowance.
 - Each job that settles is counted once in its batch, and each nested batch that finishes is counted once in its parent, with all of its jobs. Only its ACK makes a job a success, and it has failed only once it's out of tries. So no failure is hidden from an allowance.
 - The change that finishes a batch queues one follow-up, with the queue and the payload that were registered for its verdict. No other change queues one.
 - A job leaves only by being settled, and a follow-up only by its ACK. Neither ever comes back, and no id is used twice, even if a batch's name is.
-- Each delivery of a job that was already queued has the next attempt's number, and a job that's out of tries isn't retried. A receipt whose delivery is over never works again.
-- A delayed job is left as it is until its delay is over, unless it's dropped because it was canceled. So it's never handed out early. That goes by the time that the store gives the change, and that the delay survives a crash is only tested.
+- Each delivery of a job that was already queued has the next attempt's number, and a job that's out of tries isn't retried. Once a delivery is over, its id and attempt never work again.
+- A delayed job is left as it is until its delay is over, unless it's dropped because it was canceled. So it's never handed out early.
 - Beneath a canceled batch nothing is added, no job is delivered or retried, and a batch can only finish as canceled.
 - A job that settles gets a record exactly if it's counted as failed, with its queue, tries and payload. No job has two, and a record lasts until its batch is forgotten, and no longer.
 - A record changes only by gaining a copy, once, in the change that adds that job. The copy has the record's queue, tries and payload, and no other record shows it.
 
 **Proved of requests** (src/commands.stet, and `State.take_job`):
 - An ACK is refused unless it's for a running job's latest delivery. One that's accepted removes the job and adds exactly the jobs that it lists and its RERUNs' copies, or none if the job was canceled. So children are never added twice.
-- That delivery's ACK is only refused if one of its steps is, and never if they just add jobs to the job's own batch. A step is accepted exactly when the batches that it needs allow it, and then takes effect, except that a RERUN may also be refused for its size.
+- An ACK for the latest delivery is only refused if one of its steps is, and never if they just add jobs to the job's own batch.
+- A step is accepted exactly when the batches that it needs allow it, and then takes effect, except that a RERUN may also be refused for its size.
 - Each job that a RERUN adds is waiting in its target with full tries, and a record shows it as its copy. So no failed job is copied twice. Which records it copies, and how many, is only tested.
 - A CANCEL is accepted for any batch that hasn't succeeded or failed. It cancels that batch and those beneath it, and no others.
 - No request but FORGET removes a batch, and it removes none outside the one that it names.
-- A job that TAKE delivers is from the queue that was asked for, and has its own payload. No other worker held it, it's now leased for as long as was asked, and no other job is leased with it. A TAKE that gets its turn finds nothing only if every job of that queue is running or delayed.
+- A job that TAKE delivers is from the queue that was asked for, and has its own payload. No other worker held it, it's now leased for as long as was asked, and no other job is leased with it. Once it's a worker's turn, its TAKE finds nothing only if every job of that queue is running or delayed.
 - A FAIL, a RETRY or an EXTEND is accepted exactly when it's for a running job's latest delivery. It then ends that delivery, or sets its lease. A record has the reason of the FAIL or RETRY that made it, or `expired` if a lease's end did.
 - A job that gets another try is delayed for as long as its RETRY asked, and at most a millisecond more. After a FAIL, a delay of 0 or a lease's end, it's in its queue at once.
 
 **Where the proofs stop:**
-- They take the store's word for how its tables work, and start from an empty data folder. Nothing checks the saved data against them at startup.
+- They leave out memory and disk. A server that's short of either may refuse a request that's called accepted above, or record a failure without its reason.
+- They don't say that background work ever happens. On a full server, sweeps and the ends of delays and leases can stall, as REVIEWS.md shows.
+- They take the store's word for how its tables work and what time it is, and start from an empty data folder. Nothing checks the saved data against them at startup.
 - They go from a parsed request to the change that it makes. They don't cover parsing, the wording of most replies, or that the change is saved, or discarded if it's refused.
 - Who may seal, cancel or settle is claimed of the five functions that make changes today: `commands.run`, `State.expire_lease`, `State.end_delays`, `State.sweep` and `State.purge`. A sixth would need such a claim of its own.
-- What OPEN and ON register is proved a step at a time, along with the order of the steps, and not of a whole GROUP or ACK.
+- That OPEN leaves its batch open, and that OPEN and ON register the follow-ups that they name, is proved of each step, and not of a whole GROUP or ACK. The steps are proved to run in order.
 - They're about changes that don't panic. One that does saves nothing.
 - The code and the claims find a batch's parent by the same cut of its name.
 
@@ -151,7 +156,7 @@ A name has up to 512 bytes, and batches nest 64 deep. A payload has up to 16 KiB
 - The rules in src/state/rules.stet repeat what's proved about finishing, queuing a follow-up, ids, canceled work and delays.
 - A sweep only touches what's already canceled, a job counts as canceled exactly when its batch is, and FORGET only removes finished batches. The proofs of those rest on these checks.
 
-**Only tested:** what the proofs stop short of, and also how STATUS adds up the counts, LIST, FAILED, RERUN's order, limits and counts, the order of deliveries, when a TAKE gets its turn, that a lease is ended at its time, that delayed jobs join their queues on time and in order, pipelining, that a sweep or a purge is carried through, that FORGET leaves none of its batches behind, that a full server can be cleared and still records failures and delays jobs, opening an older data folder, and surviving crashes.
+**Only tested:** what the proofs stop short of, and also how STATUS adds up the counts, LIST, FAILED, RERUN's order, limits and counts, the order of deliveries, when a TAKE gets its turn, that a lease is ended at its time, that delayed jobs join their queues on time and in order, pipelining, that a sweep or a purge is carried through, that FORGET leaves none of its batches behind, that a full server can be cleared and still records failures and delays jobs, opening an older data folder, and that everything, delays included, survives a crash.
 
 The tests send every kind of request to both the commands and a model of the spec, with names that are used again and sweeps that race at any depth. They simulate races, power cuts and bad disks on the whole server, and run the built one through an export of 11,000 jobs with two kills, its largest requests, and a memory that's filled in twelve ways. Two scripts are run by hand: slow/many_records.py times 200,000 records, and slow/many_delays.py times 200,000 delayed jobs and delays all the jobs of a full server.
 
