@@ -1,0 +1,62 @@
+"""Fills the built server's memory, from many connections at once."""
+import hashlib
+from concurrent.futures import ThreadPoolExecutor
+from contextlib import contextmanager, suppress
+from itertools import count
+from tempfile import TemporaryDirectory
+
+from .server import Server, check
+
+numbers = count()
+
+
+def new_name(size):
+    """Returns hex digits that have nothing in common with the other names, so they can't be packed."""
+    return (hashlib.sha256(str(next(numbers)).encode()).hexdigest() * 8)[:size]
+
+
+@contextmanager
+def fresh_server(**settings):
+    """A server with the open batch `a`, and another whose job 3 is waiting in the queue `w`."""
+    with TemporaryDirectory() as folder, Server(folder, **settings) as server:
+        check(server.connect().pipeline(["OPEN a 0 top", "OPEN other 0 d", "ADD other w 3 x"]), ["OK"] * 3)
+        yield server
+
+
+def at_once(work, times):
+    with ThreadPoolExecutor(times) as pool:
+        return list(pool.map(work, range(times)))
+
+
+def fill(server, make_steps, producers=1):
+    """Has each producer send GROUPs until one is refused, and returns the steps that were accepted."""
+    def produce(_):
+        client, accepted = server.connect(), []
+        with suppress(ConnectionError):  # A full server may drop a large request with no reply.
+            while (reply := client.send("GROUP", steps := make_steps())) == "OK":
+                accepted += steps
+            check(reply, "ERR unavailable")
+        return accepted
+
+    return [step for accepted in at_once(produce, producers) for step in accepted]
+
+
+def send_all(server, requests, workers=32):
+    """Shares requests among workers, and returns the replies in the same order."""
+    replies = [None] * len(requests)
+
+    def work(worker):
+        client = server.connect()
+        for start in range(worker * 20, len(requests), workers * 20):
+            replies[start:start + 20] = client.pipeline(requests[start:start + 20])
+
+    at_once(work, workers)
+    return replies
+
+
+def take_each(server, queues, lease=lambda: 600):
+    """Takes a job from each of these queues, and returns their receipts."""
+    replies = send_all(server, [f"TAKE {queue} {lease()}" for queue in queues])
+    for reply in replies:
+        assert reply.startswith("JOB "), f"expected a job, got {reply!r}"
+    return [" ".join(reply.split(" ")[1:3]) for reply in replies]
