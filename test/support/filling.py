@@ -28,12 +28,12 @@ def at_once(work, times):
         return list(pool.map(work, range(times)))
 
 
-def fill(server, make_steps, producers=1):
-    """Has each producer send GROUPs until one is refused, and returns the steps that were accepted."""
+def fill(server, make_steps, producers=1, request=lambda: "GROUP"):
+    """Has each producer send steps until it's refused, and returns the steps that were accepted."""
     def produce(_):
         client, accepted = server.connect(), []
         with suppress(ConnectionError):  # A full server may drop a large request with no reply.
-            while (reply := client.send("GROUP", steps := make_steps())) == "OK":
+            while (reply := client.send(request(), steps := make_steps())) == "OK":
                 accepted += steps
             check(reply, "ERR unavailable")
         return accepted
