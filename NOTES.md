@@ -19,6 +19,9 @@ None.
 10. Every job that counts as failed has exactly one record until its batch is forgotten, and no other
     job has one. Jobs that failed before the server kept records stay counted, and have none.
 11. A job is never handed out before its delay is over, even after a crash.
+12. So long as the disk has space, all work that the server accepts can be finished or canceled,
+    whatever its names and however many producers sent it. Its jobs are handed out, its leases and
+    delays end, and each batch queues its one follow-up.
 
 ## Other rules
 The owner has settled these:

@@ -10,6 +10,7 @@ import server/jobs
 import server/listener
 import server/rules
 import server/saved_state
+import ./holds
 import ./state { database, usual_chunk_size }
 import ./talk
 import ./waiting
@@ -100,7 +101,8 @@ fn main() {
   folder: Path = options.data?.path() else "data"
   with saved_state.Store = database.open_in(folder),
       waiting.Workers = waiting.Lines.new(),
-      talk.Reruns = semaphore.Semaphore.new(1) {
+      holds.Holds = holds.Ledger.new(),
+      holds.Line = semaphore.Semaphore.new(1) {
     database.upkeep().run(() => run_listener(options.listen))
   }
 }

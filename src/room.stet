@@ -4,9 +4,10 @@
 // delayed. So new work is refused while there's still room for those, and well before the store
 // would refuse it.
 import server/config
+import ./holds { Hold }
 import ./protocol { Command, Step }
 import ./record { Record }
-import ./state { Quota, State }
+import ./state { Quota, database }
 import ./values { BatchName, Payload, QueueName, Reason }
 
 // These are generous guesses, in bytes.
@@ -28,32 +29,38 @@ const lone_quota = 120 << 20
 // it could never drain.
 pub fn adds_no_work(command: Command) -> Bool { command_size(command) == 0 }
 
-pub fn fits(command: Command, state: State) -> Bool {
-  adds_no_work(command)
-    or has_room(
-      state,
-      command_size(command) + if command.has_rerun() { saving_factor * least_quota } else { 0 },
-    )
+// The room that a command has been given. Keep it until the command is saved or refused.
+pub unique type Grant {
+  pub readonly fits: Bool,
+  pub readonly quota: Quota = Quota { bytes: 0 },
+  hold: Hold? = none,
+}
+
+pub fn grant_for(command: Command) -> Grant {
+  if adds_no_work(command) { return Grant { fits: true } }
+
+  // What a RERUN adds isn't known until it runs, so it's told how much there's room for.
+  (least, most) = quota_range(command)
+  size = command_size(command)
+  hold = holds.hold(size + saving_factor * least, size + saving_factor * most, has_room)
+  bytes = if hold is some(held) { (held.bytes - size) / saving_factor } else { least }
+  Grant { fits: hold is not none, quota: Quota { bytes }, hold }
+}
+
+fn quota_range(command: Command) -> (Int, Int) {
+  if not command.has_rerun() { return (0, 0) }
+  (least_quota, if command is :step(_) { lone_quota } else { most_quota })
 }
 
 // Apart from its reason, a record takes no more memory than its job did. So a job can always fail.
-pub fn fits_reason(reason: Reason, state: State) -> Bool {
-  reason.is_empty() or has_room(state, 2 * reason.size)
+pub fn grant_for_reason(reason: Reason) -> Grant {
+  if reason.is_empty() { return Grant { fits: true } }
+  hold = holds.hold(2 * reason.size, 2 * reason.size, has_room)
+  Grant { fits: hold is not none, hold }
 }
 
-// What a RERUN adds isn't known until it runs, so it's told how much there's room for.
-pub fn quota_for(command: Command, state: State) -> Quota {
-  if not command.has_rerun() { return Quota { bytes: 0 } }
-  other_steps = command_size(command)
-  var bytes = if command is :step(_) { lone_quota } else { most_quota }
-  while bytes > least_quota and not has_room(state, other_steps + saving_factor * bytes) {
-    bytes -= bytes / 8
-  }
-
-  Quota { bytes }
-}
-
-fn has_room(state: State, bytes: Int) -> Bool {
+fn has_room(bytes: Int) -> Bool {
+  state = database.state()
   reserved = state.count_unfinished() * follow_up_size + state.count_jobs() * delay_size
   config.has_memory_for_growth(bytes + reserved)
 }

@@ -2,7 +2,6 @@
 // what's on disk.
 import error
 import net
-import semaphore
 import server/listener
 import server/rules
 import ./commands
@@ -24,9 +23,6 @@ pub const options: listener.Options = listener.Options {
   request_read_timeout: 60s,
   shutdown_timeout: 4s,
 }
-
-// Requests with a RERUN go one at a time, or each would be promised the same free memory.
-pub shared port Reruns = semaphore.Semaphore
 
 pub fn handle_connection(edit connection: listener.Connection) {
   loop {
@@ -64,11 +60,8 @@ fn respond(edit connection: listener.Connection, request: Request) -> Text {
       reply
     }
     :command(:fail_job(receipt, delay, reason)) => {
-      fits = room.fits_reason(reason, database.state())
-      save(:fail_job(receipt, delay, if fits { reason } else { "" }))
-    }
-    :command(command) if command.has_rerun() => {
-      semaphore.with_permit(Reruns, () => save(command)) catch _ { unavailable }
+      grant = room.grant_for_reason(reason)
+      save(:fail_job(receipt, delay, if grant.fits { reason } else { "" }))
     }
     :command(command) => {
       :take_job(queue, _, patience) = command else return save(command)
@@ -102,15 +95,14 @@ fn save(command: Command) -> Text {
 }
 
 fn save_one_change(command: Command) -> Text {
-  fits = room.fits(command, database.state())
-  quota = room.quota_for(command, database.state())
+  grant = room.grant_for(command)
   (reply, fed_queues) = database.change(rules.no_caller(), (state, tx) => {
     if room.adds_no_work(command) { tx.allow_when_full() }
     before = copy state
-    outcome = commands.run(edit state, command, tx.now, usual_chunk_size, quota)
+    outcome = commands.run(edit state, command, tx.now, usual_chunk_size, grant.quota)
 
     // A request that's refused anyway, or whose steps are dropped, needs no room.
-    if not fits and outcome != commands.job_canceled { fail NoRoom {} }
+    if not grant.fits and outcome != commands.job_canceled { fail NoRoom {} }
     (outcome, state.queues_fed_since(before))
   }) catch e {
     match e {
