@@ -3,11 +3,14 @@
 
     stet build && PROGRAM=tmp/main PORT=7000 slow/full_server.py [CASE...]
 """
+import math
+import random
 import sys
+import time
 from pathlib import Path
 
 sys.path.append(str(Path(__file__).parent.parent / "test"))
-from support.filling import at_once, fill, fresh_server
+from support.filling import at_once, fill, fresh_server, new_name, send_all, take_each
 from support.server import check, timed
 
 
@@ -28,7 +31,56 @@ def many_producers():
         check(sum(at_once(work, 32)), jobs)
 
 
-for case in [many_producers]:
+def seconds_until(end):
+    return max(1, math.ceil(end - time.time()))
+
+
+def fill_with_own_queues(server, name_size, put_away):
+    """Adds jobs and calls `put_away` with their queues, until no more fit. Returns all of the queues."""
+    queues = []
+    while steps := fill(server, lambda: [f"ADD a {new_name(name_size)} 3" for _ in range(100)]):
+        added = [step.split(" ")[2] for step in steps]
+        put_away(added)
+        queues += added
+    return queues
+
+
+def ending_delays():
+    def delay(queues):
+        retries = [f"RETRY {receipt} {seconds_until(end)}" for receipt in take_each(server, queues)]
+        check(set(send_all(server, retries)), {"OK retry"})
+
+    with fresh_server(STET_MEMORY="64M") as server:
+        end = time.time() + 60
+        queues = fill_with_own_queues(server, 200, delay)
+        time.sleep(seconds_until(end) + 20)
+        client = server.connect()
+        check(client.send("TAKE w 600"), "JOB 3 1 work other x")
+        check(client.send("RETRY 3 1 1"), "OK retry")
+        check(client.send("TAKE w 600 30"), "JOB 3 2 work other x")
+        take_each(server, queues)
+
+
+def ending_leases():
+    with fresh_server(STET_MEMORY="64M") as server:
+        end = time.time() + 40
+        queues = fill_with_own_queues(server, 512, lambda added: take_each(server, added, lambda: seconds_until(end)))
+        time.sleep(seconds_until(end) + 30)
+        client = server.connect()
+        status = client.status("a")
+        check((status["running"], status["waiting"]), (0, len(queues)))
+        check(client.send("TAKE w 600"), "JOB 3 1 work other x")
+
+
+def varied_delays():
+    with fresh_server(STET_MEMORY="64M") as server:
+        jobs = len(fill(server, small_jobs))
+        assert jobs >= 350_000, f"only {jobs} jobs fit"
+        check(server.answer_all("q", lambda receipt: (f"RETRY {receipt} {random.randint(1_800, 604_800)}", "OK retry")), jobs)
+        check(server.connect().send("TAKE w 600"), "JOB 3 1 work other x")
+
+
+for case in [many_producers, ending_delays, ending_leases, varied_delays]:
     if case.__name__ in sys.argv[1:] or not sys.argv[1:]:
         with timed(case.__name__):
             case()

@@ -68,7 +68,8 @@ class Server:
         """The same, where `answer` gives the request for a receipt, and the reply that it should get."""
         def work(_):
             client, answered = self.connect(), 0
-            while jobs := [job for job in client.pipeline([f"TAKE {queue} 600"] * 20) if job != "NONE"]:
+            while jobs := [job for job in client.pipeline([f"TAKE {queue} 6000"] * 20) if job != "NONE"]:
+                check({job[:4] for job in jobs}, {"JOB "})
                 requests, replies = zip(*(answer(" ".join(job.split(" ")[1:3])) for job in jobs))
                 check(client.pipeline(requests), list(replies))
                 answered += len(jobs)
