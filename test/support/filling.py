@@ -54,9 +54,9 @@ def send_all(server, requests, workers=32):
     return replies
 
 
-def take_each(server, queues, lease=lambda: 600):
+def take_each(server, queues, lease=lambda: 600, workers=32):
     """Takes a job from each of these queues, and returns their receipts."""
-    replies = send_all(server, [f"TAKE {queue} {lease()}" for queue in queues])
+    replies = send_all(server, [f"TAKE {queue} {lease()}" for queue in queues], workers)
     for reply in replies:
         assert reply.startswith("JOB "), f"expected a job, got {reply!r}"
     return [" ".join(reply.split(" ")[1:3]) for reply in replies]
