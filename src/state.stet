@@ -32,9 +32,8 @@ BatchIndexes is store.Indexes<BatchName, Batch> {
   }
 }
 
-// The first three leave out follow-ups.
+// The first two leave out follow-ups.
 data JobIndexes {
-  member_of: store.Index<Text>,               // by its batch's name
   waiting_path: store.Index<Text>,            // by its batch's path, while it waits or is delayed
   running_path: store.Index<Text>,            // by its batch's path, while it runs
   waiting_in: store.Index<(QueueName, Int)>,  // by its queue and its turn
@@ -45,7 +44,6 @@ data JobIndexes {
 JobIndexes is store.Indexes<JobId, Job> {
   fn add_keys(edit self, _id: JobId, job: Job) {
     if job.member_of() is some(batch) {
-      @member_of.add(batch)
       match job.progress {
         :waiting(_) | :delayed(_) => @waiting_path.add(path_of(batch))
         :running(_) => @running_path.add(path_of(batch))

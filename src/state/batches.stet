@@ -145,12 +145,18 @@ fn State.count_jobs_in(self, name: BatchName) -> Size {
     any id: JobId { @batch_of(id) == name }
   }
 
-  spec rows = @jobs.rows_with(it => it.member_of, name)
-  prove if rows.size() > 0 {
-    rows.has(rows.keys()[0]) and @batch_of(rows.keys()[0]) == name
+  path = path_of(name)
+  spec waiting = @jobs.rows_with(it => it.waiting_path, path)
+  spec running = @jobs.rows_with(it => it.running_path, path)
+  prove if waiting.size() > 0 {
+    waiting.has(waiting.keys()[0]) and @batch_of(waiting.keys()[0]) == name
   }
 
-  @jobs.count_by(it => it.member_of, name)
+  prove if running.size() > 0 {
+    running.has(running.keys()[0]) and @batch_of(running.keys()[0]) == name
+  }
+
+  @jobs.count_by(it => it.waiting_path, path) + @jobs.count_by(it => it.running_path, path)
 }
 
 fn State.count_unfinished_in(self, name: BatchName) -> Size {

@@ -121,7 +121,8 @@ fn State.is_unfinished(self, name: BatchName) -> Bool {
 }
 
 fn State.has_members(self, name: BatchName) -> Bool {
-  @jobs.count_by(it => it.member_of, name) > 0
+  @jobs.count_by(it => it.waiting_path, path_of(name)) > 0
+    or @jobs.count_by(it => it.running_path, path_of(name)) > 0
     or @batches.count_by(it => it.unfinished_in, name) > 0
 }
 
