@@ -113,7 +113,23 @@ When the connection is closed, the requests that were pipelined behind the refus
 After `unsure` or a lost reply, it's safe to send an ACK again, since a repeat gets `gone`. The same goes for a GROUP that opens its batch, whose repeat gets `exists` until that batch is forgotten. A repeated RERUN copies no job twice. A lone ADD that's sent twice adds two jobs, so workers should add children only in their ACK.
 
 ### Limits
-A name has up to 512 bytes, and batches nest 64 deep. A payload has up to 16 KiB and a reason up to 1,024 bytes, with no CR or LF. One request has up to 10,000 steps, with 8 MiB between them, and may save 64 MiB, counting the jobs that it copies, the batches that it finishes and their follow-ups. A lease or a delay lasts up to a week, and a wait up to an hour. Jobs, batches and records are limited only by memory, which is the machine's unless `STET_MEMORY` is set. New work is refused at 70% of it, counting 2 KiB that each unfinished batch keeps for its follow-up, and 16 bytes that each job keeps for a delay. So a GiB holds up to about 300,000 unfinished batches. A record keeps its job's payload in memory until FORGET. A full server refuses RERUN, accepts FAIL and RETRY, and records failures with an empty reason.
+A name has up to 512 bytes, and batches nest 64 deep. A payload has up to 16 KiB and a reason up to 1,024 bytes, with no CR or LF. One request has up to 10,000 steps, with 8 MiB between them, and may save 64 MiB, counting the jobs that it copies, the batches that it finishes and their follow-ups. A lease or a delay lasts up to a week, and a wait up to an hour.
+
+Jobs, batches and records are limited only by memory, which is the machine's unless `STET_MEMORY` is set. Give it at least 32M. New work is refused at 70% of it, counting what's kept for finishing the work that has been accepted:
+- 2 KiB for each unfinished batch.
+- 52 bytes for each job or queued follow-up. If its batch's and queue's names come to over 16 bytes, it keeps two more for each further byte.
+- 2 MiB for the store's own work.
+
+| Memory holds about | In 64M | In 1G |
+|-|-:|-:|
+| Jobs with one-letter names and no payload | 385,000 | 6,700,000 |
+| Jobs that each have a queue name of 512 bytes | 18,000 | 310,000 |
+| Jobs with 16 KiB payloads | 2,600 | 45,000 |
+| Unfinished batches with short names | 18,000 | 340,000 |
+
+Connections take memory too, so a little less fits when many are open. A full server of 64M can serve about 200 busy workers, and beyond that may refuse some of their requests until there are fewer.
+
+A record keeps its job's payload in memory until FORGET. A full server refuses RERUN, accepts FAIL and RETRY, and records failures with an empty reason.
 
 ## How sure it is
 A *change* is one write to the saved data. It's made by a request, by the end of a lease or a delay, or in the background, where a *sweep* clears out a canceled batch and a *purge* removes forgotten records.

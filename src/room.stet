@@ -1,21 +1,26 @@
 // Decides whether there's memory for more work.
 //
-// Draining takes memory too, since each batch that finishes queues a follow-up, and any job may be
-// delayed. So new work is refused while there's still room for those, and well before the store
-// would refuse it.
+// Draining takes memory too, since each batch that finishes queues a follow-up, and a job's size
+// changes whenever it's delivered, delayed or put back. So new work is refused while there's still
+// room for those, and well before the store would refuse it.
 import server/config
 import ./holds { Hold }
 import ./protocol { Command, Step }
 import ./record { Record }
-import ./state { Quota, database }
+import ./state { Quota, State, database }
 import ./values { BatchName, Payload, QueueName, Reason }
 
-// These are generous guesses, in bytes.
+// These are generous guesses, in bytes. test/growth.py and slow/many_shapes.py check them.
 const follow_up_size = 2 << 10  // What finishing a batch adds, with the longest names.
-const delay_size = 16           // How much larger a job is while it's delayed than in its queue.
+const job_growth = 52           // How much a job with short names may grow before it settles.
+const working_size = 2 << 20    // What the store takes besides its rows, while it's busy.
 const step_overhead = 256       // What a step adds besides its names and its payload.
 
-// Copies take up to this many times their `copy_size` until they've been saved.
+// A job's names are short up to this many bytes between them.
+const short_names_size = 16
+
+// Copies take up to this many times their `copy_size` until they've been saved, and less with their
+// growth after that.
 const saving_factor = 3
 
 // The bytes in a request's quota. A server that can't spare the least is too full for a RERUN, and
@@ -60,9 +65,20 @@ pub fn grant_for_reason(reason: Reason) -> Grant {
 }
 
 fn has_room(bytes: Int) -> Bool {
-  state = database.state()
-  reserved = state.count_unfinished() * follow_up_size + state.count_jobs() * delay_size
-  config.has_memory_for_growth(bytes + reserved)
+  config.has_memory_for_growth(bytes + reserve(database.state()) + working_size)
+}
+
+// The memory that's kept for finishing the work that has been accepted.
+fn reserve(state: State) -> Int {
+  state.count_unfinished() * follow_up_size
+    + state.count_jobs() * job_growth
+    + state.total_name_growth()
+}
+
+// How much a job may grow besides `job_growth`. Its queue's name is only in an index while it
+// waits, and rows that are rewritten out of order leave gaps in proportion to their size.
+pub fn name_growth(batch: BatchName, queue: QueueName) -> Size {
+  2 * max(batch.size + queue.size - short_names_size, 0)
 }
 
 fn command_size(command: Command) -> Int {
@@ -77,8 +93,9 @@ fn command_size(command: Command) -> Int {
 fn step_size(step: Step) -> Int {
   match step {
     :open(batch, _, queue) => step_overhead + 5 * (batch.size + queue.size) + follow_up_size
-    :on(batch, _, queue, payload) | :add(batch, queue, _, payload) =>
-      job_size(batch, queue, payload)
+    :on(batch, _, queue, payload) => job_size(batch, queue, payload)
+    :add(batch, queue, _, payload) =>
+      job_size(batch, queue, payload) + job_growth + name_growth(batch, queue)
     :seal(_) => 0
     :rerun(..) => step_overhead
   }

@@ -39,6 +39,7 @@ data JobIndexes {
   waiting_in: store.Index<(QueueName, Int)>,  // by its queue and its turn
   delay_end: store.Index<Moment>,
   lease_end: store.Due,
+  name_growth: store.Index<Int>,  // all under 0, for their total
 }
 
 JobIndexes is store.Indexes<JobId, Job> {
@@ -55,6 +56,9 @@ JobIndexes is store.Indexes<JobId, Job> {
       :running(lease_end) => @lease_end.add(lease_end)
       :delayed(until) => @delay_end.add(until)
     }
+
+    growth = room.name_growth(job.batch, job.queue)
+    if growth > 0 { @name_growth.add_amount(0, growth) }
   }
 }
 
