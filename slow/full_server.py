@@ -5,12 +5,14 @@
 """
 import math
 import random
+import subprocess
 import sys
 import time
 from pathlib import Path
+from tempfile import TemporaryDirectory
 
 sys.path.append(str(Path(__file__).parent.parent / "test"))
-from support.filling import at_once, fill, fresh_server, new_name, send_all, take_each
+from support.filling import at_once, delay_or_finish, fill, fresh_server, new_name, send_all, take_each
 from support.server import check, timed
 
 
@@ -80,7 +82,23 @@ def varied_delays():
         check(server.connect().send("TAKE w 600"), "JOB 3 1 work other x")
 
 
-for case in [many_producers, ending_delays, ending_leases, varied_delays]:
+def build_before_retry(folder):
+    source = subprocess.check_output(["git", "archive", "8f707cf"], cwd=Path(__file__).parent.parent)
+    subprocess.run(["tar", "-x"], input=source, cwd=folder, check=True)
+    subprocess.run(["stet", "build"], cwd=folder, check=True)
+    return f"{folder}/tmp/main"
+
+
+def older_folder():
+    with TemporaryDirectory() as folder, fresh_server(build_before_retry(folder), STET_MEMORY="64M") as server:
+        jobs = len(fill(server, small_jobs))
+        server.restart(STET_MEMORY="64M")
+        delayed, finished = delay_or_finish(server, lambda client: client.take("q"))
+        status = server.connect().status("a")
+        check((delayed + finished, status["waiting"], status["succeeded"]), (jobs, delayed, finished))
+
+
+for case in [many_producers, ending_delays, ending_leases, varied_delays, older_folder]:
     if case.__name__ in sys.argv[1:] or not sys.argv[1:]:
         with timed(case.__name__):
             case()

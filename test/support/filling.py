@@ -5,7 +5,7 @@ from contextlib import contextmanager, suppress
 from itertools import count
 from tempfile import TemporaryDirectory
 
-from .server import Server, check
+from .server import PROGRAM, Server, check
 
 numbers = count()
 
@@ -16,9 +16,9 @@ def new_name(size):
 
 
 @contextmanager
-def fresh_server(**settings):
+def fresh_server(program=PROGRAM, **settings):
     """A server with the open batch `a`, and another whose job 3 is waiting in the queue `w`."""
-    with TemporaryDirectory() as folder, Server(folder, **settings) as server:
+    with TemporaryDirectory() as folder, Server(folder, program, **settings) as server:
         check(server.connect().pipeline(["OPEN a 0 top", "OPEN other 0 d", "ADD other w 3 x"]), ["OK"] * 3)
         yield server
 
@@ -60,3 +60,20 @@ def take_each(server, queues, lease=lambda: 600, workers=32):
     for reply in replies:
         assert reply.startswith("JOB "), f"expected a job, got {reply!r}"
     return [" ".join(reply.split(" ")[1:3]) for reply in replies]
+
+
+def delay_or_finish(server, take, workers=32):
+    """Has workers delay each job that `take` gets, or ACK it if that's refused. Returns how many of each."""
+    def work(_):
+        client, delayed, finished = server.connect(), 0, 0
+        while job := take(client):
+            if (reply := client.send(f"RETRY {job.receipt} 3600")) == "OK retry":
+                delayed += 1
+                continue
+            check(reply, "ERR unavailable")
+            client = server.connect()
+            check(client.send(f"ACK {job.receipt}"), "OK")
+            finished += 1
+        return delayed, finished
+
+    return [sum(counts) for counts in zip(*at_once(work, workers))]

@@ -7,6 +7,7 @@ from collections import namedtuple
 from concurrent.futures import ThreadPoolExecutor
 from contextlib import contextmanager
 
+PROGRAM = os.environ["PROGRAM"]
 PORT = int(os.environ["PORT"])
 
 Job = namedtuple("Job", "receipt kind batch payload")
@@ -25,8 +26,9 @@ def timed(name):
 
 
 class Server:
-    def __init__(self, folder="data", **settings):
+    def __init__(self, folder="data", program=PROGRAM, **settings):
         self.folder = folder
+        self.program = program
         self.settings = settings
 
     def __enter__(self):
@@ -37,13 +39,22 @@ class Server:
         if failure:
             self.kill()
         else:
-            self.process.terminate()
-            check(self.process.wait(30), 0)
+            self.stop()
 
     def start(self):
-        command = [os.environ["PROGRAM"], "--listen", f"127.0.0.1:{PORT}", "--data", self.folder]
+        command = [self.program, "--listen", f"127.0.0.1:{PORT}", "--data", self.folder]
         self.process = subprocess.Popen(command, stdout=subprocess.PIPE, env=os.environ | self.settings)
         check(self.process.stdout.readline().decode(), f"listening on 127.0.0.1:{PORT}\n")
+
+    def stop(self):
+        self.process.terminate()
+        check(self.process.wait(30), 0)
+
+    def restart(self, **settings):
+        """Starts the build that's being tested on the same folder, with these settings."""
+        self.stop()
+        self.program, self.settings = PROGRAM, settings
+        self.start()
 
     def kill(self):
         self.process.kill()
