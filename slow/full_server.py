@@ -93,7 +93,7 @@ def older_folder():
     with TemporaryDirectory() as folder, fresh_server(build_before_retry(folder), STET_MEMORY="64M") as server:
         jobs = len(fill(server, small_jobs))
         server.restart(STET_MEMORY="64M")
-        delayed, finished = delay_or_finish(server, lambda client: client.take("q"))
+        delayed, finished = delay_or_finish(server, "q")
         status = server.connect().status("a")
         check((delayed + finished, status["waiting"], status["succeeded"]), (jobs, delayed, finished))
 

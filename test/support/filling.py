@@ -62,12 +62,12 @@ def take_each(server, queues, lease=lambda: 600, workers=32):
     return [" ".join(reply.split(" ")[1:3]) for reply in replies]
 
 
-def delay_or_finish(server, take, workers=32):
-    """Has workers delay each job that `take` gets, or ACK it if that's refused. Returns how many of each."""
+def delay_or_finish(server, queue, delay=lambda: 3_600, workers=32):
+    """Has workers delay each job of a queue, or ACK it if that's refused. Returns how many of each."""
     def work(_):
         client, delayed, finished = server.connect(), 0, 0
-        while job := take(client):
-            if (reply := client.send(f"RETRY {job.receipt} 3600")) == "OK retry":
+        while job := client.take(queue):
+            if (reply := client.send(f"RETRY {job.receipt} {delay()}")) == "OK retry":
                 delayed += 1
                 continue
             check(reply, "ERR unavailable")
@@ -77,3 +77,17 @@ def delay_or_finish(server, take, workers=32):
         return delayed, finished
 
     return [sum(counts) for counts in zip(*at_once(work, workers))]
+
+
+def add(server, steps):
+    client = server.connect()
+    for start in range(0, len(steps), 200):
+        check(client.send("GROUP", steps[start:start + 200]), "OK")
+
+
+@contextmanager
+def server_with_payloads(count):
+    """The payloads take up room, so that there are fewer jobs to work off."""
+    with fresh_server() as server:
+        add(server, [f"ADD other unread 1 {'p' * 16_384}"] * count)
+        yield server
