@@ -123,7 +123,7 @@ Jobs, batches and records are limited only by memory, which is the machine's unl
 | Memory holds about | In 64M | In 1G |
 |-|-:|-:|
 | Jobs with one-letter names and no payload | 385,000 | 6,700,000 |
-| Jobs that each have a queue name of 512 bytes | 18,000 | 310,000 |
+| Jobs that each have a queue name of 512 bytes | 25,000 | 430,000 |
 | Jobs with 16 KiB payloads | 2,600 | 45,000 |
 | Unfinished batches with short names | 18,000 | 340,000 |
 

@@ -75,8 +75,8 @@ fn reserve(state: State) -> Int {
     + state.total_name_growth()
 }
 
-// How much a job may grow besides `job_growth`. Its queue's name is only in an index while it
-// waits, and rows that are rewritten out of order leave gaps in proportion to their size.
+// How much a job may grow besides `job_growth`. Rows that are rewritten out of order leave gaps in
+// proportion to their size.
 pub fn name_growth(batch: BatchName, queue: QueueName) -> Size {
   2 * max(batch.size + queue.size - short_names_size, 0)
 }

@@ -3,6 +3,7 @@
 part state/batches, state/jobs, state/delays, state/canceling, state/records, state/rerunning
 part state/progress, state/rules, state/promises, state/counting, state/recording, state/lemmas
 
+import xxh
 import server/saved_state
 import server/store
 import ./batch { Batch, Tally }
@@ -34,9 +35,9 @@ BatchIndexes is store.Indexes<BatchName, Batch> {
 
 // The first two leave out follow-ups.
 data JobIndexes {
-  waiting_path: store.Index<Text>,            // by its batch's path, while it waits or is delayed
-  running_path: store.Index<Text>,            // by its batch's path, while it runs
-  waiting_in: store.Index<(QueueName, Int)>,  // by its queue and its turn
+  waiting_path: store.Index<Text>,       // by its batch's path, while it waits or is delayed
+  running_path: store.Index<Text>,       // by its batch's path, while it runs
+  waiting_in: store.Index<(Text, Int)>,  // by its queue's key and its turn
   delay_end: store.Index<Moment>,
   lease_end: store.Due,
   name_growth: store.Index<Int>,  // all under 0, for their total
@@ -52,7 +53,7 @@ JobIndexes is store.Indexes<JobId, Job> {
     }
 
     match job.progress {
-      :waiting(turn) => @waiting_in.add((job.queue, turn))
+      :waiting(turn) => @waiting_in.add((key_of(job.queue), turn))
       :running(lease_end) => @lease_end.add(lease_end)
       :delayed(until) => @delay_end.add(until)
     }
@@ -60,6 +61,11 @@ JobIndexes is store.Indexes<JobId, Job> {
     growth = room.name_growth(job.batch, job.queue)
     if growth > 0 { @name_growth.add_amount(0, growth) }
   }
+}
+
+// A long name is hashed, so that a job takes about as much memory in its queue as out of it.
+fn key_of(queue: QueueName) -> Text {
+  if queue.size <= 16 { queue } else { "#{xxh.xxh64(queue).hex(16)}" }
 }
 
 type Records = store.Table<RecordKey, Record>

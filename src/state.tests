@@ -104,6 +104,18 @@ test "a sweep that has no cancellation behind it stops, and cancels nothing" {
   }) fails tasks.StopReport { .. }
 }
 
+test "two queues whose names have the same hash keep their own jobs, in order" {
+  (one, other) = ("colliding-queue-1", "wkeiaaaaZ1GMo0071")
+  expect key_of(one) == key_of(other)
+  var client =
+    Client.after(["OPEN a 0 done", "ADD a {one} 1", "ADD a {other} 1", "ADD a {other} 1"])
+  for reply in ["JOB 3 1 work a ", "JOB 4 1 work a ", "NONE"] {
+    expect client.send("TAKE {other} 30") == reply
+  }
+
+  expect client.send("TAKE {one} 30") == "JOB 2 1 work a "
+}
+
 test "a purge leaves no row behind" {
   var client = Client.after(["GROUP 6\nOPEN a 0 done{"\nADD a q 1".repeat(4)}\nSEAL a"])
   client.chunk_size = each(1..=5)

@@ -39,7 +39,7 @@ pub fn State.count_jobs(self) -> Size { @jobs.size() }
 pub fn State.total_name_growth(self) -> Size { @jobs.sum_by(it => it.name_growth, 0) }
 
 pub fn State.count_waiting(self, queue: QueueName) -> Size {
-  @jobs.all_by(it => it.waiting_in).under(queue).count()
+  @jobs.all_by(it => it.waiting_in).under(key_of(queue)).count()
 }
 
 // Returns the queues that jobs have joined since `before`, a copy from earlier in this change.
@@ -91,9 +91,8 @@ pub fn State.take_job(
   while work < chunk_size {
     invariant @builds_on(old self, Leeway { drops: true })
 
-    [id] = @jobs.all_by(it => it.waiting_in).under(queue).limit(1).keys() else return :empty
+    id = @front_of(queue) else return :empty
     var job = @job(id)
-    prove job.queue == queue
     if @is_canceled(job) {
       work += @drop_canceled_job(id)
       continue
@@ -108,6 +107,27 @@ pub fn State.take_job(
   }
 
   :more_to_drop
+}
+
+fn State.front_of(self, queue: QueueName) -> JobId? {
+  claim if result is some(id) { @is_waiting_in(id, queue) }
+  claim every id: JobId {
+    if @is_waiting_in(id, queue) { result is not none }
+  }
+
+  key = key_of(queue)
+  [first] = @jobs.all_by(it => it.waiting_in).under(key).limit(1).keys() else return none
+  if @job(first).queue == queue { return first }
+
+  // Another queue's name has the same hash.
+  ids = @jobs.all_by(it => it.waiting_in).under(key).keys()
+  for index, id in ids {
+    invariant every earlier in 0..index { not @is_waiting_in(ids[earlier], queue) }
+
+    if @job(id).queue == queue { return id }
+  }
+
+  none
 }
 
 pub fn State.extend_lease(edit self, receipt: Receipt, lease_end: Moment) {
@@ -238,6 +258,10 @@ pub spec fn State.is_put_back(self, id: JobId, delay_end: Moment?) -> Bool {
     some(asked) => job.progress is :delayed(until) and asked <= until <= asked + 1ms
     none => job.progress is :waiting(_)
   }
+}
+
+spec fn State.is_waiting_in(self, id: JobId, queue: QueueName) -> Bool {
+  @jobs.row(id) is some(job) and job.queue == queue and job.progress is :waiting(_)
 }
 
 spec fn State.is_leased(self, id: JobId) -> Bool { @jobs.row(id)?.progress is some(:running(_)) }
