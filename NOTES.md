@@ -64,6 +64,8 @@ These are the program's own:
 - A reason that makes its line longer than 20 KiB gets `too_long`, as a payload does.
 - When memory is full, requests that add work are refused, and those that drain it still run.
   That refuses an ACK with children too. A large request may lose its connection with no reply.
+- Only a folder that was too full when it was opened may refuse a RETRY, and only one that would
+  delay its job, while the server uses over 70% of its memory. That ends once new work is accepted.
 - When memory is short, a lone RERUN copies as many as fit. A full server refuses a RERUN even if
   there's nothing to copy.
 - A connection that's silent for an hour is closed.

@@ -131,6 +131,8 @@ Connections take memory too, so a little less fits when many are open. A full se
 
 A record keeps its job's payload in memory until FORGET. A full server refuses RERUN, accepts FAIL and RETRY, and records failures with an empty reason.
 
+A data folder may hold more than the server would now accept, if an older build filled it or the server has less memory than it had. The log says so at startup. A RETRY that would delay its job may then get `ERR unavailable`, which changes nothing, and workers can go on with TAKE and ACK. A cancellation there may wait for its nested batches' follow-ups to be handled. No other shortage of memory makes the server refuse a RETRY.
+
 ## How sure it is
 A *change* is one write to the saved data. It's made by a request, by the end of a lease or a delay, or in the background, where a *sweep* clears out a canceled batch and a *purge* removes forgotten records.
 

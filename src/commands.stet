@@ -10,6 +10,7 @@ import ./values { BatchName, name_above }
 
 pub const no_job = "NONE"
 pub const job_canceled = "OK canceled"
+pub const job_failed = "OK failed"
 const page_size = 100
 const part_size = 32 << 10
 

@@ -11,6 +11,7 @@ import server/listener
 import server/rules
 import server/saved_state
 import ./holds
+import ./room
 import ./state { database, usual_chunk_size }
 import ./talk
 import ./waiting
@@ -103,6 +104,8 @@ fn main() {
       waiting.Workers = waiting.Lines.new(),
       holds.Holds = holds.Ledger.new(),
       holds.Line = semaphore.Semaphore.new(1) {
-    database.upkeep().run(() => run_listener(options.listen))
+    with room.Opened = room.Folder.measure(database.state()) {
+      database.upkeep().run(() => run_listener(options.listen))
+    }
   }
 }

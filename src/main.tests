@@ -369,6 +369,42 @@ test "when memory is full, RETRY is accepted, and its job joins its queue" {
   })
 }
 
+// Restarts the server on a folder that seems too full for it.
+fn restart_overfull() {
+  power_loss()
+  runtime.simulate_memory_shortage(true)
+  start([])
+}
+
+test "in an overfull folder, only a RETRY that would delay its job is refused, and changes nothing" {
+  with_server(() => {
+    prepare(["OPEN a 0 done", "OPEN b 0 done", "ADD a q 2", "ADD a q 2", "ADD a q 1", "ADD b q 2"])
+    expect drain("q").size == 4
+    prepare(["CANCEL b"])
+    restart_overfull()
+
+    expect send("refused", "RETRY 3 1 5") == "ERR unavailable"
+    expect send("worker", "ACK 3 1") == "OK"
+    expect send("worker", "RETRY 3 1 5") == "ERR gone"
+    expect send("worker", "RETRY 4 1 0") == "OK retry"
+    expect send("worker", "RETRY 5 1 5") == "OK failed"
+    expect send("worker", "RETRY 6 1 5") == "OK canceled"
+  })
+}
+
+test "an overfull folder delays jobs while there's room, and always once it has accepted new work" {
+  with_server(() => {
+    prepare_for_delays(3)
+    restart_overfull()
+    runtime.simulate_memory_shortage(false)
+    expect send("worker", "RETRY 2 1 5") == "OK retry"
+
+    expect send("worker", "ADD a q 1") == "OK"
+    runtime.simulate_memory_shortage(true)
+    expect send("worker", "RETRY 3 1 5") == "OK retry"
+  })
+}
+
 // ## Pipelining
 
 test "a job reaches its worker before its lease ends, even with requests queued behind the TAKE" {

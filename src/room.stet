@@ -42,6 +42,7 @@ pub unique type Grant {
 }
 
 pub fn grant_for(command: Command) -> Grant {
+  if command is :fail_job(_, delay, _) and delay > 0s { return Grant { fits: may_delay() } }
   if adds_no_work(command) { return Grant { fits: true } }
 
   // What a RERUN adds isn't known until it runs, so it's told how much there's room for.
@@ -80,6 +81,33 @@ fn reserve(state: State) -> Int {
 pub fn name_growth(batch: BatchName, queue: QueueName) -> Size {
   2 * max(batch.size + queue.size - short_names_size, 0)
 }
+
+// ## An overfull folder
+// That's one that holds more than the server would accept, as when an older build filled it. No
+// room was kept for delaying its jobs, and what's left is needed for handing them out.
+
+pub shared port Opened = Folder { is_overfull }
+
+// A folder that's overfull when it's opened stays so until new work is accepted, which takes an id.
+pub type Folder { overfull_at_id: Int? }
+
+// Call this at startup, when the folder is all that takes memory.
+pub fn Folder.measure(state: State) -> Folder {
+  // A job that's running or delayed has had part of its growth.
+  grown = (state.count_jobs() - state.count_queued()) * job_growth / 2
+  if config.has_memory_for_growth(reserve(state) - grown) { return Folder { overfull_at_id: none } }
+
+  Log.line("the data holds more than this server would accept, so RETRY may be refused")
+  Folder { overfull_at_id: state.count_ids() }
+}
+
+fn Folder.is_overfull(self, ids: Int) -> Bool { @overfull_at_id == ids }
+
+fn may_delay() -> Bool {
+  not Opened.is_overfull(database.state().count_ids()) or config.has_memory_for_growth()
+}
+
+// ## The sizes of requests
 
 fn command_size(command: Command) -> Int {
   match command {

@@ -96,6 +96,8 @@ pub const database = saved_state.Database<State>.new()
 
 pub fn State.new() -> State { State {} }
 
+pub fn State.count_ids(self) -> Int { @last_id }
+
 fn State.new_id(edit self) -> JobId {
   @last_id += 1
   JobId(@last_id)

@@ -101,8 +101,9 @@ fn save_one_change(command: Command) -> Text {
     before = copy state
     outcome = commands.run(edit state, command, tx.now, usual_chunk_size, grant.quota)
 
-    // A request that's refused anyway, or whose steps are dropped, needs no room.
-    if not grant.fits and outcome != commands.job_canceled { fail NoRoom {} }
+    // A request that's refused anyway, or whose steps or delay are dropped, needs no room.
+    needs_room = outcome != commands.job_canceled and outcome != commands.job_failed
+    if needs_room and not grant.fits { fail NoRoom {} }
     (outcome, state.queues_fed_since(before))
   }) catch e {
     match e {
