@@ -1,5 +1,5 @@
 #!/usr/bin/env python3
-"""Works off the largest backlogs that 64 MB holds. Each case takes a minute or two.
+"""Works off the largest backlogs that 64 MB holds, and a million canceled jobs. Each case takes a minute or two.
 
     stet build && PROGRAM=tmp/main PORT=7000 slow/full_server.py [CASE...]
 """
@@ -12,7 +12,7 @@ from pathlib import Path
 from tempfile import TemporaryDirectory
 
 sys.path.append(str(Path(__file__).parent.parent / "test"))
-from support.filling import at_once, delay_or_finish, fill, fresh_server, new_name, send_all, take_each
+from support.filling import add, at_once, delay_or_finish, fill, fresh_server, new_name, send_all, take_each
 from support.server import check, timed
 
 
@@ -98,7 +98,19 @@ def older_folder():
         check((delayed + finished, status["waiting"], status["succeeded"]), (jobs, delayed, finished))
 
 
-for case in [many_producers, ending_delays, ending_leases, varied_delays, older_folder]:
+def canceled_backlog():
+    with fresh_server() as server:
+        add(server, ["ADD a q 3"] * 1_000_000 + ["ADD other q 3 y"])
+        client, job = server.connect(), "JOB 1000004 1 work other y"
+        check(client.send("CANCEL a"), "OK")
+        start = time.monotonic()
+        reply = client.send("TAKE q 60")
+        assert time.monotonic() - start < 2, f"TAKE took {time.monotonic() - start:.1f} s"
+        client.socket.settimeout(302)
+        check(client.send("TAKE q 60 300") if reply == "NONE" else reply, job)
+
+
+for case in [many_producers, ending_delays, ending_leases, varied_delays, older_folder, canceled_backlog]:
     if case.__name__ in sys.argv[1:] or not sys.argv[1:]:
         with timed(case.__name__):
             case()

@@ -505,6 +505,38 @@ test "a large cancellation is carried through, however the clock is set" {
   })
 }
 
+// Leaves that many jobs to be canceled with `a`, ahead of another batch's job in the queue `q`.
+fn prepare_backlog(count: Size) {
+  prepare(["OPEN a 0 top", "OPEN other 0 d", "ADD other w 3 x"])
+  prepare(["GROUP {count}{"\nADD a q 3".repeat(count)}", "ADD other q 3 y"])
+}
+
+// Returns the reply to a request, and how long it took.
+fn send_timed(connection: Str, request: Str) -> (Text, Duration) {
+  sent_at = Clock.now()
+  reply = write_bytes_until(connection, "{request}\n", 100s, sent => sent.bytes().has('\n'))
+  (reply.bytes().utf8_lossy().trim_suffix("\n"), Clock.now() - sent_at)
+}
+
+test "a TAKE gets past a thousand canceled jobs" {
+  with_server(() => {
+    prepare_backlog(1_000)
+    prepare(["CANCEL a"])
+    expect send("worker", "TAKE q 60") == "JOB 1004 1 work other y"
+  })
+}
+
+test "a TAKE with no wait doesn't wait for a long cancellation, and costs no job a try" {
+  with_server(() => {
+    prepare_backlog(4_000)
+    set_disk_fault(:slow(200ms))
+    prepare(["CANCEL a"])
+    (reply, time) = send_timed("worker", "TAKE q 60")
+    expect time <= 2s and reply == "NONE"
+    expect send("worker", "TAKE q 60 300") == "JOB 4004 1 work other y"
+  })
+}
+
 // ## Records
 
 test "a night's failures are listed, and run again in the morning" {
