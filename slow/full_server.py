@@ -110,7 +110,26 @@ def canceled_backlog():
         check(client.send("TAKE q 60 300") if reply == "NONE" else reply, job)
 
 
-for case in [many_producers, ending_delays, ending_leases, varied_delays, older_folder, canceled_backlog]:
+def crowd_behind_backlog():
+    def wait_for_reply(worker):
+        start = time.monotonic()
+        check(clients[worker].send("TAKE q 60"), "NONE")
+        return time.monotonic() - start
+
+    with fresh_server() as server:
+        add(server, ["ADD a q 3"] * 500_000)
+        clients = [server.connect() for _ in range(500)]
+        check(clients[0].send("CANCEL a"), "OK")
+        longest = max(at_once(wait_for_reply, len(clients)))
+        assert longest < 2, f"a TAKE took {longest:.1f} s"
+
+
+CASES = [
+    many_producers, ending_delays, ending_leases, varied_delays, older_folder, canceled_backlog,
+    crowd_behind_backlog,
+]
+
+for case in CASES:
     if case.__name__ in sys.argv[1:] or not sys.argv[1:]:
         with timed(case.__name__):
             case()

@@ -537,6 +537,43 @@ test "a TAKE with no wait doesn't wait for a long cancellation, and costs no job
   })
 }
 
+test "a TAKE replies soon after its wait ends, whatever is ahead of it and however many ask" {
+  (backlog, workers, wait_seconds) = (each(150, 3_000), each(1, 4), each(0, 1, 3))
+  patience = Duration.from_seconds(wait_seconds)
+  job = "JOB {backlog + 4} 1 work other y"
+  with_server(() => {
+    prepare_backlog(backlog)
+    set_disk_fault(:slow(250ms))
+    prepare(["CANCEL a"])
+    replies = simulate(only: [], () => {
+      tasks.map_index(workers, i => send_timed("worker-{i}", "TAKE q 600 {wait_seconds}"))
+    })
+
+    for (reply, time) in replies {
+      expect time <= patience + 2s
+      expect reply == job or (reply == "NONE" and time >= patience)
+    }
+
+    // If nobody got the job, they all tried for a second, and it still has all of its tries.
+    if replies.all(((reply, _)) => reply == "NONE") {
+      expect replies.all(((_, time)) => time >= 1s)
+      expect send_timed("later", "TAKE q 600 300").0 == job
+    }
+  })
+}
+
+test "a worker that hangs up while canceled jobs are being dropped doesn't use up a job's try" {
+  with_server(() => {
+    prepare_backlog(4_000)
+    set_disk_fault(:slow(200ms))
+    prepare(["CANCEL a"])
+    begin_waiting("quitter", "q")
+    close("quitter")
+    wait(20s)
+    expect send("worker", "TAKE q 60") == "JOB 4004 1 work other y"
+  })
+}
+
 // ## Records
 
 test "a night's failures are listed, and run again in the morning" {
