@@ -73,6 +73,8 @@ These five are *steps*, which may be sent alone, in a GROUP or in an ACK:
 | `RETRY id attempt delay [reason]` | The same as FAIL, except that a job that has a try left isn't handed out for `delay` seconds. See [Delays](#delays) |
 | `EXTEND id attempt lease` | Makes the lease end that long from now |
 
+A TAKE replies within two seconds of the end of its wait, unless another request is holding up the writers. It drops the canceled jobs at the front of its queue, and may reply `NONE` if it has spent at least a second on those and hasn't reached a live one. That costs no job a try. So after a large cancellation, `NONE` doesn't always mean that the queue is empty.
+
 If the job's batch has been canceled, ACK, FAIL, RETRY and EXTEND reply `OK canceled`. The job then isn't retried, and an ACK's steps are dropped.
 
 A batch succeeds if it wasn't canceled, and its `failures` are no more than its allowance. Those are the failed jobs, canceled jobs and canceled batches anywhere beneath it. A follow-up is queued once, but like any job it can be delivered again, with the same id, until it's acknowledged.
@@ -156,7 +158,7 @@ A *change* is one write to the saved data. It's made by a request, by the end of
 - Each job that a RERUN adds is waiting in its target with full tries, and a record shows it as its copy. So no failed job is copied twice. Which records it copies, and how many, is only tested.
 - A CANCEL is accepted for any batch that hasn't succeeded or failed. It cancels that batch and those beneath it, and no others.
 - No request but FORGET removes a batch, and it removes none outside the one that it names.
-- A job that TAKE delivers is from the queue that was asked for, and has its own payload. No other worker held it, it's now leased for as long as was asked, and no other job is leased with it. Once it's a worker's turn, its TAKE finds nothing only if every job of that queue is running or delayed.
+- A job that TAKE delivers is from the queue that was asked for, and has its own payload. No other worker held it, it's now leased for as long as was asked, and no other job is leased with it. Once it's a worker's turn, its TAKE finds the queue empty only if every job there is running or delayed. That it otherwise replies `NONE` only after a second on canceled jobs is tested, and not proved.
 - A FAIL, a RETRY or an EXTEND is accepted exactly when it's for a running job's latest delivery. It then ends that delivery, or sets its lease. A record has the reason of the FAIL or RETRY that made it, or `expired` if a lease's end did.
 - A job that gets another try is delayed for as long as its RETRY asked, and at most a millisecond more. After a FAIL, a delay of 0 or a lease's end, it's in its queue at once.
 

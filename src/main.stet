@@ -102,6 +102,7 @@ fn main() {
   folder: Path = options.data?.path() else "data"
   with saved_state.Store = database.open_in(folder),
       waiting.Workers = waiting.Lines.new(),
+      talk.Droppers = semaphore.Semaphore.new(1),
       holds.Holds = holds.Ledger.new(),
       holds.Line = semaphore.Semaphore.new(1) {
     with room.Opened = room.Folder.measure(database.state()) {

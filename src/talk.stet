@@ -2,13 +2,14 @@
 // what's on disk.
 import error
 import net
+import semaphore
 import server/listener
 import server/rules
 import ./commands
 import ./protocol { Command, Request }
 import ./rejection { NoRoom, Rejection, StepRejection }
 import ./room
-import ./state { database, usual_chunk_size }
+import ./state { ChunkSize, database, usual_chunk_size }
 import ./values { BatchName }
 import ./waiting
 
@@ -22,7 +23,14 @@ pub const options: listener.Options = listener.Options {
   idle_timeout: 1h,  // A worker is silent while it works on a job.
   request_read_timeout: 60s,
   shutdown_timeout: 4s,
+  queues_new_callers: false,  // A sweep keeps the core busy, and a new worker's TAKE would be late.
 }
+
+// A TAKE drops the canceled jobs at the front of its queue. After the first few it takes turns with
+// other TAKEs, or a crowd of them would hold up every writer.
+pub shared port Droppers = semaphore.Semaphore
+const first_drops: ChunkSize = 5
+const dropping_time = 1s
 
 pub fn handle_connection(edit connection: listener.Connection) {
   loop {
@@ -65,12 +73,32 @@ fn respond(edit connection: listener.Connection, request: Request) -> Text {
     }
     :command(command) => {
       :take_job(queue, _, patience) = command else return save(command)
+      wait_end = Clock.monotonic() + patience
       waiting.take_in_turn(edit connection, queue, patience, () => {
-        reply = save(command)
-        if reply == commands.no_job { none } else { reply }  // Another worker got there first.
+        reply = try_take(command)
+        if reply == commands.no_job { return none }  // Another worker got there first.
+        if reply != commands.run_again { return reply }
+
+        // Going back to waiting notices a worker that has hung up, or a shutdown.
+        if Clock.monotonic() < wait_end { none } else { commands.no_job }
       }) else commands.no_job
     }
   }
+}
+
+// Returns `run_again` if there are still canceled jobs to drop after `dropping_time`.
+fn try_take(command: Command) -> Text {
+  var reply = save_one_change(command, first_drops)
+  deadline = Clock.monotonic() + dropping_time
+  while reply == commands.run_again and Clock.monotonic() < deadline {
+    reply = semaphore.with_permit(Droppers, deadline - Clock.monotonic(), () => {
+      save_one_change(command, usual_chunk_size)
+    }) catch _ {
+      break
+    }
+  }
+
+  reply
 }
 
 // Frees the memory of a forgotten batch's records, so that the client's next request can use it. If
@@ -89,17 +117,17 @@ fn finish_purges(top: BatchName) {
 // Runs a command on the store, and returns its reply.
 fn save(command: Command) -> Text {
   loop {
-    reply = save_one_change(command)
+    reply = save_one_change(command, usual_chunk_size)
     if reply != commands.run_again { return reply }
   }
 }
 
-fn save_one_change(command: Command) -> Text {
+fn save_one_change(command: Command, chunk_size: ChunkSize) -> Text {
   grant = room.grant_for(command)
   (reply, fed_queues) = database.change(rules.no_caller(), (state, tx) => {
     if room.adds_no_work(command) { tx.allow_when_full() }
     before = copy state
-    outcome = commands.run(edit state, command, tx.now, usual_chunk_size, grant.quota)
+    outcome = commands.run(edit state, command, tx.now, chunk_size, grant.quota)
 
     // A request that's refused anyway, or whose steps or delay are dropped, needs no room.
     needs_room = outcome != commands.job_canceled and outcome != commands.job_failed
