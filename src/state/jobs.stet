@@ -91,6 +91,7 @@ pub fn State.take_job(
 
   var work = 0
   while work < chunk_size {
+    // Nothing is leased until the last turn, so a TAKE that gives up costs no job a try.
     invariant @builds_on(old self, Leeway { drops: true })
 
     id = @front_of(queue) else return :empty
