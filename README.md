@@ -82,7 +82,7 @@ A batch succeeds if it wasn't canceled, and its `failures` are no more than its 
 ### Delays
 RETRY uses up a try, and with a delay of 0 it's exactly FAIL. On a job's last try there's no delay, and the job fails at once. A follow-up can be delayed too.
 
-A delayed job counts as waiting, and holds up no other. Within two seconds of its delay's end it joins the back of its queue, though that may take longer when thousands end together. Jobs join in the order that their delays end. A delay applies once, goes by the machine's clock, and runs on while the server is down. Once a job has been delayed, a build from before RETRY may refuse the data folder.
+A delayed job counts as waiting, and holds up no other. Within two seconds of its delay's end it joins the back of its queue, though that may take longer when thousands end together. Jobs join in the order that their delays end. A delay applies once, goes by the machine's clock, and runs on while the server is down. After the clock is set back by under a minute, new delays and leases may end late by as much as that step, and out of order, but never early. Once a job has been delayed, a build from before RETRY may refuse the data folder.
 
 ### Failed jobs
 Each job that counts as failed leaves a record, which FAILED shows as:
@@ -115,7 +115,7 @@ When the connection is closed, the requests that were pipelined behind the refus
 After `unsure` or a lost reply, it's safe to send an ACK again, since a repeat gets `gone`. The same goes for a GROUP that opens its batch, whose repeat gets `exists` until that batch is forgotten. A repeated RERUN copies no job twice. A lone ADD that's sent twice adds two jobs, so workers should add children only in their ACK.
 
 ### Limits
-A name has up to 512 bytes, and batches nest 64 deep. A payload has up to 16 KiB and a reason up to 1,024 bytes, with no CR or LF. One request has up to 10,000 steps, with 8 MiB between them, and may save 64 MiB, counting the jobs that it copies, the batches that it finishes and their follow-ups. A lease or a delay lasts up to a week, and a wait up to an hour.
+A name has up to 512 bytes, and batches nest 64 deep. A payload has up to 16 KiB and a reason up to 1,024 bytes, with no CR or LF. One request has up to 10,000 steps, with 8 MiB between them, and may save 64 MiB, counting the jobs that it copies, the batches that it finishes and their follow-ups. A request that takes over 60 seconds to arrive loses its connection with no reply, and isn't run. A lease or a delay lasts up to a week, and a wait up to an hour.
 
 Jobs, batches and records are limited only by memory, which is the machine's unless `STET_MEMORY` is set. Give it at least 32M. New work is refused at 70% of it, counting what's kept for finishing the work that has been accepted:
 - 2 KiB for each unfinished batch.
@@ -131,9 +131,11 @@ Jobs, batches and records are limited only by memory, which is the machine's unl
 
 Connections take memory too, so a little less fits when many are open. A full server of 64M can serve about 200 busy workers, and beyond that may refuse some of their requests until there are fewer.
 
-A record keeps its job's payload in memory until FORGET. A full server refuses RERUN, accepts FAIL and RETRY, and records failures with an empty reason.
+A record keeps its job's payload in memory until FORGET. A full server refuses RERUN, accepts FAIL and RETRY, and records failures with an empty reason. It doesn't tell the worker when it drops a reason.
 
 A data folder may hold more than the server would now accept, if an older build filled it or the server has less memory than it had. The log says so at startup. A RETRY that would delay its job may then get `ERR unavailable`, which changes nothing, and workers can go on with TAKE and ACK. A cancellation there may wait for its nested batches' follow-ups to be handled. No other shortage of memory makes the server refuse a RETRY.
+
+On a full disk, a large cancellation may stall, and other writes be refused, until the operator adds space.
 
 ## How sure it is
 A *change* is one write to the saved data. It's made by a request, by the end of a lease or a delay, or in the background, where a *sweep* clears out a canceled batch and a *purge* removes forgotten records.

@@ -118,6 +118,18 @@ test "no step runs if its group is malformed or cut off" {
   })
 }
 
+test "a request that takes over a minute to arrive loses its connection, and isn't run" {
+  with_server(() => {
+    for line in ["GROUP 3", "OPEN a 0 done", "ADD a q 1"] {
+      expect write_bytes("slow", "{line}\n", 19s).bytes().is_empty()
+    }
+
+    reply = write_bytes("slow", "", 5s)
+    expect reply.bytes().is_empty() and reply.is_closed()
+    expect send("client", "LIST /") == "OK 0"
+  })
+}
+
 test "a request with a refused step saves none of its steps" {
   with_server(() => {
     prepare_running_job()
@@ -337,6 +349,18 @@ test "a delay goes by the machine's clock" {
     move_clock(shift)
     wait(delay_end - Clock.now() - 3s)
     expect take_after_delay("after", "q", delay_end) == "JOB 2 2 work a "
+  })
+}
+
+test "after the clock is set back, a new delay or lease ends late by that much at most" {
+  request = each("RETRY 2 1 5", "EXTEND 2 1 5")
+  with_server(() => {
+    prepare_for_delays(1)
+    move_clock(-50s)
+    end = Clock.now() + 5s
+    prepare([request])
+    expect send_timed("worker", "TAKE q 60 90").0 == "JOB 2 2 work a "
+    expect end <= Clock.now() <= end + 52s
   })
 }
 
