@@ -117,7 +117,7 @@ After `unsure` or a lost reply, it's safe to send an ACK again, since a repeat g
 ### Limits
 A name has up to 512 bytes, and batches nest 64 deep. A payload has up to 16 KiB and a reason up to 1,024 bytes, with no CR or LF. One request has up to 10,000 steps, with 8 MiB between them, and may save 64 MiB, counting the jobs that it copies, the batches that it finishes and their follow-ups. A request that takes over 60 seconds to arrive loses its connection with no reply, and isn't run. A lease or a delay lasts up to a week, and a wait up to an hour.
 
-Jobs, batches and records are limited only by memory, which is the machine's unless `STET_MEMORY` is set. Give it at least 32M. New work is refused at 70% of it, counting what's kept for finishing the work that has been accepted:
+Jobs, batches and records are limited only by memory, which is the machine's unless `STET_MEMORY` is set. Give it at least 32M. So long as the disk has space, all the work that the server accepts can be finished or canceled, however many producers sent it. New work is refused at 70% of memory, counting what's kept for finishing the work that has been accepted:
 - 2 KiB for each unfinished batch.
 - 52 bytes for each job or queued follow-up. If its batch's and queue's names come to over 16 bytes, it keeps two more for each further byte.
 - 2 MiB for the store's own work.
@@ -133,7 +133,7 @@ Connections take memory too, so a little less fits when many are open. A full se
 
 A record keeps its job's payload in memory until FORGET. A full server refuses RERUN, accepts FAIL and RETRY, and records failures with an empty reason. It doesn't tell the worker when it drops a reason.
 
-A data folder may hold more than the server would now accept, if an older build filled it or the server has less memory than it had. The log says so at startup. A RETRY that would delay its job may then get `ERR unavailable`, which changes nothing, and workers can go on with TAKE and ACK. A cancellation there may wait for its nested batches' follow-ups to be handled. No other shortage of memory makes the server refuse a RETRY.
+A data folder may hold more than the server would now accept, if an older build filled it or the server has less memory than it had. The log says so at startup. A RETRY that would delay its job may then get `ERR unavailable`, which changes nothing, and workers can go on with TAKE and ACK. A cancellation there may wait for its nested batches' follow-ups to be handled. No other shortage of memory makes the server refuse a RETRY. If the data comes to over three quarters of the memory, TAKE may be refused too, and the server needs more.
 
 On a full disk, a large cancellation may stall, and other writes be refused, until the operator adds space.
 
@@ -166,7 +166,7 @@ A *change* is one write to the saved data. It's made by a request, by the end of
 
 **Where the proofs stop:**
 - They leave out memory and disk. A server that's short of either may refuse a request that's called accepted above, or record a failure without its reason.
-- They don't say that background work ever happens. On a full server, sweeps and the ends of delays and leases can stall, as REVIEWS.md shows.
+- They don't say that background work ever happens, or how soon a request is answered.
 - They take the store's word for how its tables work and what time it is, and start from an empty data folder. Nothing checks the saved data against them at startup.
 - They go from a parsed request to the change that it makes. They don't cover parsing, the wording of most replies, or that the change is saved, or discarded if it's refused.
 - Who may seal, cancel or settle is claimed of the five functions that make changes today: `commands.run`, `State.expire_lease`, `State.end_delays`, `State.sweep` and `State.purge`. A sixth would need such a claim of its own.
@@ -178,9 +178,13 @@ A *change* is one write to the saved data. It's made by a request, by the end of
 - The rules in src/state/rules.stet repeat what's proved about finishing, queuing a follow-up, ids, canceled work and delays.
 - A sweep only touches what's already canceled, a job counts as canceled exactly when its batch is, and FORGET only removes finished batches. The proofs of those rest on these checks.
 
-**Only tested:** what the proofs stop short of, and also how STATUS adds up the counts, LIST, FAILED, RERUN's order, limits and counts, the order of deliveries, when a TAKE gets its turn, that a lease is ended at its time, that delayed jobs join their queues on time and in order, pipelining, that a sweep or a purge is carried through, that FORGET leaves none of its batches behind, that a full server can be cleared and still records failures and delays jobs, opening an older data folder, and that everything, delays included, survives a crash.
+**Only tested:** what the proofs stop short of, and also how STATUS adds up the counts, LIST, FAILED, RERUN's order, limits and counts, the order of deliveries, when a TAKE gets its turn, that a lease is ended at its time, that delayed jobs join their queues on time and in order, pipelining, that a sweep or a purge is carried through, that FORGET leaves none of its batches behind, that a full server can finish or cancel all that it has accepted, which rests on measured sizes, opening an older or overfull data folder, and that everything, delays included, survives a crash.
 
-The tests send every kind of request to both the commands and a model of the spec, with names that are used again and sweeps that race at any depth. They simulate races, power cuts and bad disks on the whole server, and run the built one through an export of 11,000 jobs with two kills, its largest requests, and a memory that's filled in twelve ways. Two scripts are run by hand: slow/many_records.py times 200,000 records, and slow/many_delays.py times 200,000 delayed jobs and delays all the jobs of a full server.
+The tests send every kind of request to both the commands and a model of the spec, with names that are used again and sweeps that race at any depth. They simulate races, power cuts and bad disks on the whole server, and run the built one through an export of 11,000 jobs with two kills, its largest requests, and a memory that's filled with many shapes of work, by one producer or a crowd. The scripts in slow/ are run by hand:
+- many_records.py times 200,000 records.
+- many_delays.py times 200,000 delayed jobs, and delays all the jobs of a full server.
+- full_server.py works off the largest backlogs that 64M holds, and times TAKE behind a million canceled jobs.
+- many_shapes.py takes more shapes of work through every state on a full server. Run it after a change to a row, an index or the toolchain.
 
 ## The code
 - **main.stet** opens the store, and starts the listener and the background work.
