@@ -562,6 +562,7 @@ test "a TAKE with no wait doesn't wait for a long cancellation, and costs no job
 }
 
 test "a TAKE replies soon after its wait ends, whatever is ahead of it and however many ask" {
+  set_time_limit(120s)
   (backlog, workers, wait_seconds) = (each(150, 3_000), each(1, 4), each(0, 1, 3))
   patience = Duration.from_seconds(wait_seconds)
   job = "JOB {backlog + 4} 1 work other y"
