@@ -277,6 +277,16 @@ test "a batch's children are listed by name, 100 at a time" {
   expect client.send("LIST c") == "ERR missing"
 }
 
+test "batches are listed in the order of their bytes, after a name that needn't be among them" {
+  var client = Client {}
+  for name in ["b", "a", "B", "a/x", "a/z"] { expect client.send("OPEN {name} 0 done") == "OK" }
+  expect client.send("LIST /") == "OK 3\nB open\na open\nb open"
+  expect client.send("LIST / a") == "OK 1\nb open"
+  expect client.send("LIST a a/y") == "OK 1\na/z open"
+  expect client.send("LIST a b") == "OK 0"
+  expect client.send("LIST a B") == "OK 2\na/x open\na/z open"
+}
+
 // ## Groups
 
 test "a group's steps take effect together or not at all" {

@@ -86,6 +86,32 @@ test "a line that's too long closes the connection" {
   })
 }
 
+test "a line may end in CR LF" {
+  with_server(() => {
+    for request in ["OPEN a 007 done", "ADD a q 1 x"] {
+      expect send("client", "{request}\r") == "OK"
+    }
+
+    expect send("client", "TAKE q 60\r") == "JOB 2 1 work a x"
+    for request in ["GROUP 0", "ACK 2 1 0"] { expect send("client", "{request}\r") == "OK" }
+    expect send("client", "STATUS a\r")
+      == "OK open waiting=0 running=0 succeeded=1 failed=0 canceled=0 failures=0 allowance=7"
+  })
+}
+
+test "a reason that's too long closes the connection, and leaves its job running" {
+  with_server(() => {
+    prepare(["OPEN a 0 done", "ADD a q 1 x"])
+    expect send("first", "TAKE q 600") == "JOB 2 1 work a x"
+    for (connection, size, word) in [("first", 1_025, "syntax"), ("second", 21_000, "too_long")] {
+      reply = write_bytes(connection, "FAIL 2 1 {"r".repeat(size)}\n", 1s)
+      expect reply.bytes() == "ERR {word}\n" and reply.is_closed()
+    }
+
+    expect send("third", "ACK 2 1") == "OK"
+  })
+}
+
 test "a write is refused while the disk is full, and works afterward" {
   with_server(() => {
     set_disk_fault(:full)
@@ -230,6 +256,19 @@ test "a waiting worker gets a follow-up, or a job whose lease ran out" {
     // The first reply isn't held back while the second request waits.
     expect send("spare", "ACK 2 2\nTAKE q 10 60") == "OK"
     expect receive("publisher") == "JOB 1 1 success a "
+  })
+}
+
+test "a worker waits for its own queue's job, even if another queue's name has the same hash" {
+  (other, own) = ("colliding-queue-1", "wkeiaaaaZ1GMo0071")
+  with_server(() => {
+    prepare(["OPEN a 0 done", "ADD a {other} 1 x"])
+    (reply, time) = send_timed("worker", "TAKE {own} 60 2")
+    expect reply == "NONE" and 2s <= time <= 4s
+
+    expect write_bytes("worker", "TAKE {own} 60 30\n", 100ms).bytes().is_empty()
+    prepare(["ADD a {own} 1 y"])
+    expect receive("worker") == "JOB 3 1 work a y"
   })
 }
 

@@ -53,6 +53,21 @@ def race_for_memory(server):
     check(server.connect().status("again")["waiting"], sum(int(reply.split(" ")[1]) for reply in replies))
 
 
+def nothing_to_copy(server):
+    """A full server refuses even this RERUN, but still runs the requests that add nothing."""
+    client = server.connect()
+    check(client.pipeline(["OPEN e 0 done", "SEAL e", "OPEN a 0 done", "ADD a w 1 x"]), ["OK"] * 4)
+    check(client.send("TAKE w 600"), "JOB 3 1 work a x")
+    server.fill(f"ADD a q 1 {'p' * 1_000}")
+    check(client.send("RERUN e a"), "ERR unavailable")
+    check(client.replies.read(), "")
+
+    client = server.connect()
+    check(client.send("EXTEND 3 1 600"), "OK")
+    check(client.send("GROUP", ["SEAL a"]), "OK")
+    check(client.send("ACK 3 1"), "OK")
+
+
 def kill_while_forgetting(server):
     """These records take over half of the room, so it has to be freed for their jobs to fit again."""
     fail_batch(server, "a", 2_000, LONG_PAYLOAD)
@@ -72,6 +87,9 @@ with Server() as server, timed("the largest reruns"):
 
 with Server(folder="race", STET_MEMORY="64M") as server:
     race_for_memory(server)
+
+with Server(folder="full", STET_MEMORY="64M") as server:
+    nothing_to_copy(server)
 
 with Server(folder="killed", STET_MEMORY="64M") as server:
     kill_while_forgetting(server)
