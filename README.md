@@ -189,7 +189,7 @@ The tests send every kind of request to both the commands and a model of the spe
 ## The code
 - **main.stet** opens the store, and starts the listener and the background work.
 - **talk.stet** handles a connection, **waiting.stet** keeps waiting workers in line, **room.stet** decides whether more work fits in memory, and **holds.stet** keeps that memory for a request until it's saved.
-- **protocol.stet** parses a request, using the types in **values.stet**, and **commands.stet** carries it out.
+- **protocol.stet** parses a request, using the types in **values.stet**, **commands.stet** carries it out, and **reply.stet** words a command's reply.
 - **state.stet** and **state/** have the tables, the changes to them and their rules.
 - **batch.stet**, **job.stet** and **record.stet** have the rules for one batch, one job and one record.
 - The **promises.stet** in state/ and in commands/, with **state/counting.stet** and **state/recording.stet**, define what's proved. Each **lemmas.stet** only helps the prover.

@@ -4,6 +4,7 @@ import ./commands
 import ./job { JobId }
 import ./protocol
 import ./rejection { NoRoom, Rejection, StepRejection }
+import ./reply { Reply }
 import ./state { ChunkSize, Quota, State, usual_chunk_size }
 import ./values { BatchName }
 
@@ -22,13 +23,15 @@ pub fn Client.after(requests: [Str]) -> Client {
 }
 
 pub fn Client.send(edit self, text: Str) -> Text {
-  request = parse(text) catch reason { return "ERR {reason.name}" }
+  request = parse(text) catch reason { return Reply.malformed(reason).text() }
   @respond(request) catch e {
-    match e {
-      Rejection(rejection) => rejection.reply()
-      StepRejection(rejection) => rejection.reply()
-      NoRoom(_) => "ERR unavailable"
+    reply: Reply = match e {
+      Rejection(rejection) => :refused(rejection)
+      StepRejection(rejection) => :step_refused(rejection)
+      NoRoom(_) => :fatal(:unavailable)
     }
+
+    reply.text()
   }
 }
 
@@ -41,9 +44,9 @@ fn Client.respond(edit self, request: protocol.Request) -> Text {
     }
     :command(command) => {
       var draft = copy @state
-      reply = commands.run(edit draft, command, @now, @chunk_size, @quota)
+      outcome = commands.run(edit draft, command, @now, @chunk_size, @quota)
       @commit(draft)
-      if reply == commands.run_again { @respond(request) } else { reply }
+      if outcome is :done(reply) { reply.text() } else { @respond(request) }
     }
   }
 }

@@ -1,22 +1,20 @@
-// Carries out requests on the State, and words their replies. Nothing here waits.
+// Carries out commands on the State, and answers queries from it. Nothing here waits.
 part commands/promises, commands/lemmas
 
 import ./job { Ending, JobId, Receipt, Verdict }
 import ./protocol { Command, Query, Step }
 import ./record { RecordKey }
 import ./rejection { NoRoom, Rejection, StepRejection }
+import ./reply { Reply }
 import ./state { ChunkSize, Leeway, Message, Quota, Report, State, Taken, cancellation_lasts }
 import ./values { BatchName, name_above }
 
-pub const no_job = "NONE"
-pub const job_canceled = "OK canceled"
-pub const job_failed = "OK failed"
 const page_size = 100
 const part_size = 32 << 10
 
-// Takes the place of a reply when a command has more to do than fits in one change. Save what it
-// has done, and run it again.
-pub const run_again = ""
+pub type Outcome =
+  | done(Reply)
+  | more_to_do  // It didn't all fit in one change. Save what has been done, and run it again.
 
 pub fn run(
   edit state: State,
@@ -24,7 +22,7 @@ pub fn run(
   now: Moment,
   chunk_size: ChunkSize,
   quota: Quota,
-) -> Text {
+) -> Outcome {
   claim state.keeps_promises(old state, leeway_of(command))
 
   // An ACK is accepted only for the latest delivery of a running job, and always if its steps just
@@ -33,7 +31,8 @@ pub fn run(
     if succeeds {
       (old state).is_running(receipt)
         and is_acknowledged(receipt, steps, old state, state)
-        and result == if (old state).has_canceled_job(receipt.job) { "OK canceled" } else { "OK" }
+        and result
+          == :done(if (old state).has_canceled_job(receipt.job) { :job_canceled } else { :ok })
     } else {
       not (old state).is_running(receipt)
         or not adds_only_to((old state).batch_of(receipt.job), steps)
@@ -101,26 +100,26 @@ pub fn run(
   }
 
   match command {
-    :step(:rerun(source, target)) => return rerun_some(edit state, source, target, quota)
+    :step(:rerun(source, target)) => return :done(rerun_some(edit state, source, target, quota))
     :step(step) => _ = run_step(edit state, step, own_batch: none, quota)
     :group(steps) => run_steps(edit state, steps, own_batch: none, quota)
     :cancel(batch) => state.cancel(batch, chunk_size)
-    :forget(batch) => if not state.forget(batch, chunk_size) { return run_again }
-    :take_job(queue, lease, _) => return describe(state.take_job(queue, now + lease, chunk_size))
+    :forget(batch) => if not state.forget(batch, chunk_size) { return :more_to_do }
+    :take_job(queue, lease, _) => return outcome_of(state.take_job(queue, now + lease, chunk_size))
     :extend(receipt, lease) => {
       state.extend_lease(receipt, now + lease)
-      if state.is_canceled(state.held_job(receipt)) { return job_canceled }
+      if state.is_canceled(state.held_job(receipt)) { return :done(:job_canceled) }
     }
     :ack(receipt, steps) => {
-      if acknowledge(edit state, receipt, steps, quota) is :canceled { return job_canceled }
+      if acknowledge(edit state, receipt, steps, quota) is :canceled { return :done(:job_canceled) }
     }
     :fail_job(receipt, delay, reason) => {
       delay_end: Moment? = if delay > 0s { now + delay } else { none }
-      return "OK {state.fail_job(receipt, :reported(reason), delay_end)?.name else "retry"}"
+      return :done(reply_to_fail(state.fail_job(receipt, :reported(reason), delay_end)))
     }
   }
 
-  "OK"
+  :done(:ok)
 }
 
 // The change that adds a job's children also removes the job, so no later delivery can add them
@@ -232,20 +231,29 @@ fn run_step(edit state: State, step: Step, own_batch: BatchName?, quota: Quota) 
 }
 
 // Only a RERUN that's sent alone may leave some records uncopied.
-fn rerun_some(edit state: State, source: BatchName, target: BatchName, quota: Quota) -> Text {
+fn rerun_some(edit state: State, source: BatchName, target: BatchName, quota: Quota) -> Reply {
   var unused = quota
   state.rerun(source, target, own_batch: none, edit unused)
   (added, left) = (quota.copies - unused.copies, state.count_uncopied(source))
   if added == 0 and left > 0 { fail NoRoom {} }
-  "OK {added} {left}"
+  :copied(added, left)
 }
 
-fn describe(taken: Taken) -> Text {
-  match taken {
+fn reply_to_fail(ending: Ending?) -> Reply {
+  match ending {
+    none => :job_put_back
+    some(:failed) => :job_failed
+    some(:canceled) => :job_canceled
+    some(:succeeded) => panic("only an ACK makes a job a success")
+  }
+}
+
+fn outcome_of(take taken: Taken) -> Outcome {
+  match take taken {
     :delivery(id, job, payload) =>
-      "JOB {Int(id)} {job.attempt} {job.kind.label()} {job.batch} {payload}"
-    :empty => no_job
-    :more_to_drop => run_again
+      :done(:delivery(Receipt { job: id, attempt: job.attempt }, job.kind, job.batch, payload))
+    :empty => :done(:no_job)
+    :more_to_drop => :more_to_do
   }
 }
 

@@ -15,7 +15,3 @@ pub data StepRejection { step: Int, reason: Rejection }
 
 // The server's memory can't hold what a request would add.
 pub data NoRoom {}
-
-pub fn Rejection.reply(self) -> Text { "ERR {@name}" }
-
-pub fn StepRejection.reply(self) -> Text { "{@reason.reply()} {@step}" }

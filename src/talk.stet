@@ -5,19 +5,14 @@ import net
 import semaphore
 import server/listener
 import server/rules
-import ./commands
-import ./protocol { Command, Request }
+import ./commands { Outcome }
+import ./protocol { Command, Query }
 import ./rejection { NoRoom, Rejection, StepRejection }
+import ./reply { FatalError, Reply }
 import ./room
 import ./state { ChunkSize, database, usual_chunk_size }
-import ./values { BatchName }
+import ./values { BatchName, QueueName }
 import ./waiting
-
-// The replies to a write that the store can never save, can't save now, or may have saved. They end
-// the connection, since the requests behind that write may depend on it, as a SEAL does on an ADD.
-const too_long = "ERR too_long"
-const unavailable = "ERR unavailable"
-const unsure = "ERR unsure"
 
 pub const options: listener.Options = listener.Options {
   idle_timeout: 1h,  // A worker is silent while it works on a job.
@@ -41,64 +36,90 @@ pub fn handle_connection(edit connection: listener.Connection) {
     request = protocol.read_request(
       () => connection.read_line(protocol.max_line_size)
     ) catch protocol.Malformed(reason) {
-      return connection.send("ERR {reason.name}\n")
+      return send(edit connection, Reply.malformed(reason))
     }
 
-    reply = respond(edit connection, request)
-    connection.send("{reply}\n")
-    connection.flush()  // The next request may wait for the disk, while a job's lease runs.
-    if [too_long, unavailable, unsure].has(reply) { return }
+    match request {
+      :query(query) => answer(edit connection, query)
+      :command(command) => {
+        reply = carry_out(edit connection, command)
+        send(edit connection, reply)
+        if reply is :fatal(_) { return }
+      }
+    }
   }
 }
 
-fn respond(edit connection: listener.Connection, request: Request) -> Text {
-  match request {
-    :query(query) => {
-      commands.answer(
-        database.state(),
-        query,
-        part => connection.send(part),
-      ) catch Rejection(rejection) {
-        rejection.reply()
-      }
-    }
-    :command(:forget(top)) => {
-      reply = save(:forget(top))
-      if reply == "OK" { finish_purges(top) }
+fn send(edit connection: listener.Connection, reply: Reply) {
+  send_line(edit connection, reply.text())
+}
+
+fn send_line(edit connection: listener.Connection, line: Str) {
+  connection.send("{line}\n")
+  connection.flush()  // The next request may wait for the disk, while a job's lease runs.
+}
+
+fn answer(edit connection: listener.Connection, query: Query) {
+  rest = commands.answer(
+    database.state(),
+    query,
+    part => connection.send(part),
+  ) catch Rejection(rejection) {
+    return send(edit connection, :refused(rejection))
+  }
+
+  send_line(edit connection, rest)
+}
+
+fn carry_out(edit connection: listener.Connection, command: Command) -> Reply {
+  match command {
+    :take_job(queue, _, patience) => take_job(edit connection, command, queue, patience)
+    :forget(top) => {
+      reply = save(command)
+      if reply is :ok { finish_purges(top) }
       reply
     }
-    :command(:fail_job(receipt, delay, reason)) => {
+    :fail_job(receipt, delay, reason) => {
       grant = room.grant_for_reason(reason)
       save(:fail_job(receipt, delay, if grant.fits { reason } else { "" }))
     }
-    :command(command) => {
-      :take_job(queue, _, patience) = command else return save(command)
-      wait_end = Clock.monotonic() + patience
-      waiting.take_in_turn(edit connection, queue, patience, () => {
-        reply = try_take(command)
-        if reply == commands.no_job { return none }  // Another worker got there first.
-        if reply != commands.run_again { return reply }
-
-        // Going back to waiting notices a worker that has hung up, or a shutdown.
-        if Clock.monotonic() < wait_end { none } else { commands.no_job }
-      }) else commands.no_job
-    }
+    :step(_) | :group(_) | :cancel(_) | :extend(..) | :ack(..) => save(command)
   }
 }
 
-// Returns `run_again` if there are still canceled jobs to drop after `dropping_time`.
-fn try_take(command: Command) -> Text {
-  var reply = save_one_change(command, first_drops)
+// Waits in line until the queue seems to have a job for this worker, and then tries to lease it. If
+// that gets no job, the worker goes back to waiting, for as long as its patience lasts.
+fn take_job(
+  edit connection: listener.Connection,
+  command: Command,
+  queue: QueueName,
+  patience: Duration,
+) -> Reply {
+  wait_end = Clock.monotonic() + patience
+  waiting.take_in_turn(edit connection, queue, patience, () => {
+    match try_take(command) {
+      :done(:no_job) => none  // Another worker got there first.
+      :done(reply) => reply
+
+      // Going back to waiting notices a worker that has hung up, or a shutdown.
+      :more_to_do => if Clock.monotonic() < wait_end { none } else { Reply.no_job }
+    }
+  }) else :no_job
+}
+
+// Returns `:more_to_do` if there are still canceled jobs to drop after `dropping_time`.
+fn try_take(command: Command) -> Outcome {
+  var outcome = save_one_change(command, first_drops)
   deadline = Clock.monotonic() + dropping_time
-  while reply == commands.run_again and Clock.monotonic() < deadline {
-    reply = semaphore.with_permit(Droppers, deadline - Clock.monotonic(), () => {
+  while outcome is :more_to_do and Clock.monotonic() < deadline {
+    outcome = semaphore.with_permit(Droppers, deadline - Clock.monotonic(), () => {
       save_one_change(command, usual_chunk_size)
     }) catch _ {
       break
     }
   }
 
-  reply
+  outcome
 }
 
 // Frees the memory of a forgotten batch's records, so that the client's next request can use it. If
@@ -114,50 +135,55 @@ fn finish_purges(top: BatchName) {
   }
 }
 
-// Runs a command on the store, and returns its reply.
-fn save(command: Command) -> Text {
+// Runs a command on the store, in as many changes as it takes.
+fn save(command: Command) -> Reply {
   loop {
-    reply = save_one_change(command, usual_chunk_size)
-    if reply != commands.run_again { return reply }
+    if save_one_change(command, usual_chunk_size) is :done(reply) { return reply }
   }
 }
 
-fn save_one_change(command: Command, chunk_size: ChunkSize) -> Text {
+fn save_one_change(command: Command, chunk_size: ChunkSize) -> Outcome {
   grant = room.grant_for(command)
-  (reply, fed_queues) = database.change(rules.no_caller(), (state, tx) => {
+  (saved, fed_queues) = database.change(rules.no_caller(), (state, tx) => {
     if room.adds_no_work(command) { tx.allow_when_full() }
     before = copy state
     outcome = commands.run(edit state, command, tx.now, chunk_size, grant.quota)
 
     // A request that's refused anyway, or whose steps or delay are dropped, needs no room.
-    needs_room = outcome != commands.job_canceled and outcome != commands.job_failed
+    needs_room = outcome is not :done(:job_canceled | :job_failed)
     if needs_room and not grant.fits { fail NoRoom {} }
     (outcome, state.queues_fed_since(before))
   }) catch e {
-    match e {
-      Rejection(rejection) => return rejection.reply()
-      StepRejection(rejection) => return rejection.reply()
+    return :done(match e {
+      Rejection(rejection) => :refused(rejection)
+      StepRejection(rejection) => :step_refused(rejection)
       NoRoom(_) => {
         Log.line("memory is too full for more work")
-        return unavailable
+        :fatal(:unavailable)
       }
       error.Error(failure) => {
         Log.line("can't save a change: {failure}")
-        if failure.was_rejected() { return too_long }
-        return if failure.had_no_effect() { unavailable } else { unsure }
+        :fatal(error_for(failure))
       }
-    }
+    })
   }
 
   for queue in fed_queues { waiting.announce(queue) }
-  reply
+  saved
+}
+
+fn error_for(failure: error.Error) -> FatalError {
+  if failure.was_rejected() { return :too_long }
+  if failure.had_no_effect() { :unavailable } else { :unsure }
 }
 
 // The listener calls this whenever a connection ends, unless handle_connection returned normally.
 pub fn send_goodbye(socket: net.Conn, reason: listener.EndReason) {
-  match reason {
-    :full => _ = Net.write(socket, "ERR unavailable\n")
-    :too_long => _ = Net.write(socket, "ERR too_long\n")
-    :draining | :idle | :stopped(_) | :closed | :aborted => {}
+  reply: Reply = match reason {
+    :full => :fatal(:unavailable)
+    :too_long => :fatal(:too_long)
+    :draining | :idle | :stopped(_) | :closed | :aborted => return
   }
+
+  _ = Net.write(socket, "{reply.text()}\n")
 }

@@ -1,6 +1,7 @@
 // Keeps the workers that are waiting for a job in line, so that a new job wakes only one of them.
 import server/listener
 import server/waiters
+import ./reply { Reply }
 import ./state { database }
 import ./values { QueueName }
 
@@ -26,8 +27,8 @@ pub fn take_in_turn(
   edit connection: listener.Connection,
   queue: QueueName,
   patience: Duration,
-  try_take: concurrent fn() -> Text?,
-) -> Text? {
+  try_take: concurrent fn() -> Reply?,
+) -> Reply? {
   waiters.wait_in_queue(
     edit connection,
     [queue.bytes],
