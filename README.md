@@ -188,7 +188,8 @@ The tests send every kind of request to both the commands and a model of the spe
 
 ## The code
 - **main.stet** opens the store, and starts the listener and the background work.
-- **talk.stet** handles a connection, **waiting.stet** keeps waiting workers in line, **room.stet** decides whether more work fits in memory, and **holds.stet** keeps that memory for a request until it's saved.
+- **talk.stet** handles a connection, and **waiting.stet** keeps waiting workers in line.
+- **sizes.stet** estimates how much memory work takes, **room.stet** decides whether it fits, and **holds.stet** keeps that memory for a request until it's saved. **overfull.stet** tracks a data folder that holds too much.
 - **protocol.stet** parses a request, using the types in **values.stet**, **commands.stet** carries it out, and **reply.stet** words a command's reply.
 - **state.stet** and **state/** have the tables, the changes to them and their rules.
 - **batch.stet**, **job.stet** and **record.stet** have the rules for one batch, one job and one record.

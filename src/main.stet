@@ -11,7 +11,7 @@ import server/listener
 import server/rules
 import server/saved_state
 import ./holds
-import ./room
+import ./overfull
 import ./state { database, usual_chunk_size }
 import ./talk
 import ./waiting
@@ -105,7 +105,7 @@ fn main() {
       talk.Droppers = semaphore.Semaphore.new(1),
       holds.Holds = holds.Ledger.new(),
       holds.Line = semaphore.Semaphore.new(1) {
-    with room.Opened = room.Folder.measure(database.state()) {
+    with overfull.Opened = overfull.Folder.measure(database.state()) {
       database.upkeep().run(() => run_listener(options.listen))
     }
   }

@@ -10,7 +10,7 @@ import ./batch { Batch, Tally }
 import ./job { Ending, Job, JobId, Kind, Receipt, Verdict }
 import ./record { Cause, Record, RecordKey }
 import ./rejection { Rejection }
-import ./room
+import ./sizes
 import ./values { Allowance, BatchName, Payload, QueueName, Tries, name_above, parent_of, path_of }
 
 // About how many jobs or batches one change clears away. Other writes wait for it, and it has to
@@ -58,7 +58,7 @@ JobIndexes is store.Indexes<JobId, Job> {
       :delayed(until) => @delay_end.add(until)
     }
 
-    growth = room.name_growth(job.batch, job.queue)
+    growth = sizes.name_growth(job.batch, job.queue)
     if growth > 0 { @name_growth.add_amount(0, growth) }
   }
 }
@@ -97,6 +97,13 @@ pub const database = saved_state.Database<State>.new()
 pub fn State.new() -> State { State {} }
 
 pub fn State.count_ids(self) -> Int { @last_id }
+
+// The bytes that are kept for finishing the work that has been accepted.
+pub fn State.reserved_memory(self) -> Int {
+  @batches.all_by(it => it.unfinished_in).count() * sizes.follow_up_size
+    + @count_jobs() * sizes.job_growth
+    + @jobs.sum_by(it => it.name_growth, 0)
+}
 
 fn State.new_id(edit self) -> JobId {
   @last_id += 1

@@ -128,8 +128,6 @@ fn State.finish_one(edit self, name: BatchName) -> BatchName? {
   parent_name
 }
 
-pub fn State.count_unfinished(self) -> Size { @batches.all_by(it => it.unfinished_in).count() }
-
 fn State.unsettled_members(self, name: BatchName) -> Size {
   claim (result > 0) == @is_waiting_for_member(name)
 

@@ -38,8 +38,6 @@ pub fn State.count_jobs(self) -> Size { @jobs.size() }
 
 pub fn State.count_queued(self) -> Size { @jobs.all_by(it => it.waiting_in).count() }
 
-pub fn State.total_name_growth(self) -> Size { @jobs.sum_by(it => it.name_growth, 0) }
-
 pub fn State.count_waiting(self, queue: QueueName) -> Size {
   @jobs.all_by(it => it.waiting_in).under(key_of(queue)).count()
 }

@@ -30,7 +30,7 @@ pub fn State.rerun(
       @takes_members(target, target) and @are_copies(old @last_id, @last_id, target)
     }
 
-    size = room.copy_size(key.0, @record(key), @recorded_payload(key.1), target)
+    size = sizes.copy_size(key.0, @record(key), @recorded_payload(key.1), target)
     if size > quota.bytes { return }
     @copy_job(key, target)
     quota = Quota { copies: quota.copies - 1, bytes: quota.bytes - size }
