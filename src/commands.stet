@@ -171,7 +171,7 @@ fn run_steps(edit state: State, steps: [Step], own_batch: BatchName?, quota: Quo
   claim fails == (run_step failed _)
   claim if (old state).is_valid()
       and adds_only_to(own_batch, steps)
-      and has_room(old state, own_batch) {
+      and takes_children(old state, own_batch) {
     succeeds
   }
 
@@ -184,8 +184,8 @@ fn run_steps(edit state: State, steps: [Step], own_batch: BatchName?, quota: Quo
 
     invariant if (old state).is_valid()
         and adds_only_to(own_batch, steps)
-        and has_room(old state, own_batch) {
-      has_room(state, own_batch)
+        and takes_children(old state, own_batch) {
+      takes_children(state, own_batch)
     }
 
     spec earlier = state

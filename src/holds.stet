@@ -6,7 +6,7 @@ import tasks
 pub shared port Holds = Ledger { total, add, release }
 
 // Requests get their holds one at a time, so that small ones can't keep a large one waiting.
-pub shared port Line = semaphore.Semaphore
+pub shared port Gate = semaphore.Semaphore
 
 const released = tasks.Notify.new()
 
@@ -32,11 +32,11 @@ fn Ledger.release(edit self, id: Int) {
 
 // Holds `most` bytes, or else about as many as there's room for. Returns none if that's under
 // `least`. A hold is a generous guess, so this waits for the others to end before it takes less.
-pub fn hold(least: Int, most: Int, has_room: nonblocking fn(Int) -> Bool) -> Hold? {
-  semaphore.with_permit(Line, () => {
-    _ = released.wait_until(() => Holds.total() == 0 or has_room(Holds.total() + most))
+pub fn hold(least: Int, most: Int, fits: nonblocking fn(Int) -> Bool) -> Hold? {
+  semaphore.with_permit(Gate, () => {
+    _ = released.wait_until(() => Holds.total() == 0 or fits(Holds.total() + most))
     var bytes = most
-    while not has_room(Holds.total() + bytes) {
+    while not fits(Holds.total() + bytes) {
       if bytes == least { return none }
       bytes = max(least, bytes - bytes.ceil_div(8))
     }

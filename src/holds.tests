@@ -1,6 +1,6 @@
 import sim
 
-with Holds = Ledger.new(), Line = semaphore.Semaphore.new(1)
+with Holds = Ledger.new(), Gate = semaphore.Semaphore.new(1)
 
 fn hold_of_100(least: Int, most: Int) -> Hold? { hold(least, most, bytes => bytes <= 100) }
 

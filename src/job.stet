@@ -28,7 +28,8 @@ pub type Ending = succeeded | failed | canceled
 // a running one, or the fullest server would accept FAIL and refuse RETRY.
 pub type Progress = waiting(turn: Int) | running(lease_end: Moment) | delayed(until: Moment)
 
-// A job that hasn't settled. One that has is only counted.
+// A job that hasn't settled. When one does, its row is removed. Unless it's a follow-up, it's then
+// counted in its batch, and leaves a Record if it failed.
 pub type Job {
   pub readonly kind: Kind,
   pub readonly batch: BatchName,

@@ -104,7 +104,7 @@ fn main() {
       waiting.Workers = waiting.Lines.new(),
       talk.Droppers = semaphore.Semaphore.new(1),
       holds.Holds = holds.Ledger.new(),
-      holds.Line = semaphore.Semaphore.new(1) {
+      holds.Gate = semaphore.Semaphore.new(1) {
     with overfull.Opened = overfull.Folder.measure(database.state()) {
       database.upkeep().run(() => run_listener(options.listen))
     }

@@ -23,11 +23,11 @@ pub fn Folder.measure(state: State) -> Folder {
   }
 
   Log.line("the data holds more than this server would accept, so RETRY may be refused")
-  Folder { overfull_at_id: state.count_ids() }
+  Folder { overfull_at_id: state.last_id }
 }
 
-fn Folder.is_overfull(self, ids: Int) -> Bool { @overfull_at_id == ids }
+fn Folder.is_overfull(self, last_id: Int) -> Bool { @overfull_at_id == last_id }
 
 pub fn may_delay() -> Bool {
-  not Opened.is_overfull(database.state().count_ids()) or config.has_memory_for_growth()
+  not Opened.is_overfull(database.state().last_id) or config.has_memory_for_growth()
 }

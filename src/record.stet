@@ -6,7 +6,7 @@ import ./values { BatchName, QueueName, Reason, Tries }
 // The job's batch and its id, which is the order that records are listed in.
 pub type RecordKey = (BatchName, JobId)
 
-// Why a delivery failed: its worker sent FAIL, or its lease ran out.
+// Why a delivery failed: its worker sent FAIL or RETRY, or its lease ran out.
 pub type Cause = reported(Reason) | expired
 
 pub type Record {

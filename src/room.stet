@@ -27,7 +27,7 @@ const lone_quota = 120 << 20
 // Whether the command can only move work along or clear it away. The store saves those even when
 // it's full, or it could never drain. They get their grant too, except that an overfull folder may
 // refuse a RETRY that has a delay.
-pub fn adds_no_work(command: Command) -> Bool { sizes.command_size(command) == 0 }
+pub fn only_drains(command: Command) -> Bool { sizes.command_size(command) == 0 }
 
 // The room that a command has been given. Keep it until the command is saved or refused.
 pub unique type Grant {
@@ -41,12 +41,12 @@ pub fn grant_for(command: Command) -> Grant {
     return Grant { fits: overfull.may_delay() }
   }
 
-  if adds_no_work(command) { return Grant { fits: true } }
+  if only_drains(command) { return Grant { fits: true } }
 
   // What a RERUN adds isn't known until it runs, so it's told how much there's room for.
   (least, most) = quota_range(command)
   size = sizes.command_size(command)
-  hold = holds.hold(size + saving_factor * least, size + saving_factor * most, has_room)
+  hold = holds.hold(size + saving_factor * least, size + saving_factor * most, has_memory_for)
   bytes = if hold is some(held) { (held.bytes - size) / saving_factor } else { least }
   Grant { fits: hold is not none, quota: Quota { bytes }, hold }
 }
@@ -60,10 +60,10 @@ fn quota_range(command: Command) -> (Int, Int) {
 pub fn grant_for_reason(reason: Reason) -> Grant {
   if reason.is_empty() { return Grant { fits: true } }
   size = sizes.reason_size(reason)
-  hold = holds.hold(size, size, has_room)
+  hold = holds.hold(size, size, has_memory_for)
   Grant { fits: hold is not none, hold }
 }
 
-fn has_room(bytes: Int) -> Bool {
+fn has_memory_for(bytes: Int) -> Bool {
   config.has_memory_for_growth(bytes + database.state().reserved_memory() + working_size)
 }

@@ -86,7 +86,7 @@ pub type State {
   // apart. A failed job's stays for as long as its record does.
   payloads: store.Table<(JobId, Text), Payload> = store.Table(),
 
-  last_id: Int = 0,
+  pub readonly last_id: Int = 0,
   last_turn: Int = 0,
 }
 
@@ -95,8 +95,6 @@ pub State is store.Tables
 pub const database = saved_state.Database<State>.new()
 
 pub fn State.new() -> State { State {} }
-
-pub fn State.count_ids(self) -> Int { @last_id }
 
 // The bytes that are kept for finishing the work that has been accepted.
 pub fn State.reserved_memory(self) -> Int {

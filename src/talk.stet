@@ -145,7 +145,7 @@ fn save(command: Command) -> Reply {
 fn save_one_change(command: Command, chunk_size: ChunkSize) -> Outcome {
   grant = room.grant_for(command)
   (saved, fed_queues) = database.change(rules.no_caller(), (state, tx) => {
-    if room.adds_no_work(command) { tx.allow_when_full() }
+    if room.only_drains(command) { tx.allow_when_full() }
     before = copy state
     outcome = commands.run(edit state, command, tx.now, chunk_size, grant.quota)
 

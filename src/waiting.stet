@@ -19,7 +19,9 @@ fn Lines.wake(edit self, queue: Str, job_count: Size) { @waiters.wake(queue, job
 
 // Call this once a change that queued jobs is saved. Without it, as when a lease runs out, a worker
 // finds the job within a second.
-pub fn announce(queue: QueueName) { Workers.wake(queue, database.state().count_waiting(queue)) }
+pub fn announce(queue: QueueName) {
+  Workers.wake(queue, database.state().estimate_queued_in(queue))
+}
 
 // Calls `try_take` when the queue has a job for this worker, until it returns a reply or the time
 // is up.
@@ -34,7 +36,7 @@ pub fn take_in_turn(
     [queue.bytes],
     patience,
     waiters.WaitOptions {},
-    query => Workers.answer(query, database.state().count_waiting(queue)),
+    query => Workers.answer(query, database.state().estimate_queued_in(queue)),
     _ => try_take(),
   )
 }

@@ -142,6 +142,7 @@ spec fn adds_only_to(own_batch: BatchName?, steps: [Step]) -> Bool {
   every step in steps { step is :add(batch, _, _, _) and own_batch == batch }
 }
 
-spec fn has_room(state: State, own_batch: BatchName?) -> Bool {
+// If the job that's being acknowledged is in a batch, that batch would take its children.
+spec fn takes_children(state: State, own_batch: BatchName?) -> Bool {
   if own_batch is some(batch) { state.takes_members(batch, own_batch) }
 }

@@ -36,9 +36,12 @@ fn State.queue_job(
 
 pub fn State.count_jobs(self) -> Size { @jobs.size() }
 
+// Counts the jobs that are in a queue, and so are neither running nor delayed.
 pub fn State.count_queued(self) -> Size { @jobs.all_by(it => it.waiting_in).count() }
 
-pub fn State.count_waiting(self, queue: QueueName) -> Size {
+// The same for one queue. It may be too high, since it includes any queue whose name has the same
+// hash.
+pub fn State.estimate_queued_in(self, queue: QueueName) -> Size {
   @jobs.all_by(it => it.waiting_in).under(key_of(queue)).count()
 }
 
