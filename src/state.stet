@@ -1,7 +1,8 @@
 // The stored tables, and the changes that can be made to them. A change edits a draft, which is
 // discarded if it fails, so a method doesn't have to undo its earlier edits.
 part state/batches, state/jobs, state/delays, state/canceling, state/records, state/rerunning
-part state/progress, state/rules, state/promises, state/counting, state/recording, state/lemmas
+part state/chores, state/progress, state/rules
+part state/promises, state/counting, state/recording, state/lemmas
 
 import xxh
 import server/saved_state
@@ -73,13 +74,13 @@ type Records = store.Table<RecordKey, Record>
 pub type State {
   batches: store.Table<BatchName, Batch, store.InMemory, BatchIndexes> = store.Table(),
   jobs: store.Table<JobId, Job, store.InMemory, JobIndexes> = store.Table(),
-  pub readonly sweeps: store.Table<BatchName, Sweep, store.InMemory, SweepIndexes> = store.Table(),
+  pub readonly sweeps: Chores = store.Table(),
 
   // A record moves from one of these to the other when its job is copied. With an index instead, a
   // record could take more memory than its job did, and a full server couldn't save it.
   uncopied: Records = store.Table(),
   copied: Records = store.Table(),
-  purges: store.Table<BatchName, Sweep, store.InMemory, SweepIndexes> = store.Table(),
+  purges: Chores = store.Table(),
 
   // These are kept apart, so that they aren't written again whenever a job changes. A follow-up's
   // is saved when it's registered, and the key has the label of its Kind to tell a batch's two

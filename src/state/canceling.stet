@@ -6,16 +6,6 @@
 // clean up under a worker.
 part of state
 
-// When a sweep is next due. There's one for each canceled batch that may have more to sweep. Its
-// time is long past, so that it's due whatever the clock is set to.
-pub data Sweep { due: Moment }
-
-pub data SweepIndexes { due: store.Due }
-
-pub SweepIndexes is store.Indexes<BatchName, Sweep> {
-  fn add_keys(edit self, _top: BatchName, sweep: Sweep) { @due.add(sweep.due) }
-}
-
 pub fn State.cancel(edit self, top: BatchName, chunk_size: ChunkSize) {
   claim @builds_on(old self, Leeway { cancels: true, drops: true })
   claim fails == ((old @batches).row(top)?.stage is none | some(:succeeded | :failed))
@@ -31,7 +21,7 @@ pub fn State.cancel(edit self, top: BatchName, chunk_size: ChunkSize) {
 
   batch.cancel()
   @batches.put(top, batch)
-  @sweeps.put(top, Sweep { due: Moment.epoch() })
+  @sweeps.put(top, Chore.new())
   spec marked = self
   prove @settles_nothing(old self)
   prove @is_edit_of(old self, Leeway { cancels: true })
@@ -65,8 +55,7 @@ pub fn State.sweep(edit self, top: BatchName, chunk_size: ChunkSize) {
     }
   }
 
-  // The rest is due at once, but the store only counts a step as done if its time has changed.
-  _ = @sweeps.update(top, sweep => { sweep.due += 1ms })
+  _ = @sweeps.update(top, chore => { chore = chore.after_chunk() })
 }
 
 // This and the next return how much work they did. That's one, and one more for each batch that

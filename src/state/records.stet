@@ -87,8 +87,7 @@ pub fn State.purge(edit self, name: BatchName, chunk_size: ChunkSize) -> Size {
   if keys.size < chunk_size {
     @purges.remove(name)
   } else {
-    // As with a sweep, the rest is due at once, but its time has to change.
-    @purges.put(name, Sweep { due: (@purges.get(name)?.due else Moment.epoch()) + 1ms })
+    @purges.put(name, (@purges.get(name) else Chore.new()).after_chunk())
   }
 
   keys.size
