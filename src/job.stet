@@ -14,9 +14,12 @@ pub type Verdict = success | failure
 // never runs out of tries.
 pub type Kind = work(tries: Tries) | follow_up(Verdict)
 
+pub const work_label = "work"
+
+// A label is saved in the key of its job's payload, so changing one would lose those payloads.
 pub fn Kind.label(self) -> Str {
   match self {
-    :work(_) => "work"
+    :work(_) => work_label
     :follow_up(verdict) => verdict.name
   }
 }

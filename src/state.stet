@@ -1,14 +1,14 @@
 // The stored tables, and the changes that can be made to them. A change edits a draft, which is
 // discarded if it fails, so a method doesn't have to undo its earlier edits.
 part state/batches, state/jobs, state/delays, state/canceling, state/records, state/rerunning
-part state/chores, state/progress, state/rules
+part state/forgetting, state/chores, state/progress, state/rules
 part state/promises, state/counting, state/recording, state/lemmas
 
 import xxh
 import server/saved_state
 import server/store
 import ./batch { Batch, Tally }
-import ./job { Ending, Job, JobId, Kind, Receipt, Verdict }
+import ./job { Ending, Job, JobId, Kind, Receipt, Verdict, work_label }
 import ./record { Cause, Record, RecordKey }
 import ./rejection { Rejection }
 import ./sizes

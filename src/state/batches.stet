@@ -198,45 +198,6 @@ fn State.queue_follow_up(edit self, name: BatchName, batch: Batch, verdict: Verd
   }
 }
 
-// Removes a finished batch and those beneath it, with their records but not their follow-ups.
-// Returns false if there's more to remove.
-pub fn State.forget(edit self, top: BatchName, chunk_size: ChunkSize) -> Bool {
-  claim @keeps_promises(old self, Leeway {}) by { forgetting_is_harmless(old self, self) }
-  claim every name: BatchName {
-    if @has_just_forgotten(name, old self) { name == top or name.starts_with("{top}/") }
-  }
-
-  if not @batch(top).stage.is_finished { fail Rejection.unfinished }
-
-  // A name sorts after its parent's, so going backward leaves no batch without one.
-  nested = @batches.all().with_prefix(path_of(top)).reversed().limit(chunk_size).keys()
-  var work = 0
-  for name in nested {
-    invariant @only_forgets(old self)
-    invariant every gone: BatchName {
-      if @has_just_forgotten(gone, old self) { gone.starts_with("{top}/") }
-    }
-
-    work += max(1, @remove_batch(name, chunk_size))
-    if work >= chunk_size { return false }
-  }
-
-  _ = @remove_batch(top, chunk_size)
-  true
-}
-
-// Returns how many of its records' rows were removed with it. A purge removes any others.
-fn State.remove_batch(edit self, name: BatchName, chunk_size: ChunkSize) -> Size {
-  claim @only_forgets(old self) and @batches.differs_only_at(old @batches, name)
-
-  batch = @batches.get(name) else panic("a listed batch exists")
-  if not batch.stage.is_finished { panic("all that's beneath a finished batch has finished") }
-  @batches.remove(name)
-  @sweeps.remove(name)  // One that's left over would cancel the next batch to have this name.
-  prove @only_forgets(old self)
-  @purge(name, chunk_size)
-}
-
 // Returns a batch as clients see it. It's canceled as soon as any batch above it is, even if the
 // sweep hasn't reached its row.
 pub fn State.batch(self, name: BatchName) -> Batch {
