@@ -187,7 +187,7 @@ The tests send every kind of request to both the commands and a model of the spe
 - many_shapes.py takes more shapes of work through every state on a full server. Run it after a change to a row, an index or the toolchain.
 
 ## The code
-- **main.stet** opens the store, and starts the listener and the background work.
+- **main.stet** opens the store, and starts the listener. **background.stet** ends leases and delays, and carries sweeps and purges through.
 - **talk.stet** handles a connection, and **waiting.stet** keeps waiting workers in line.
 - **sizes.stet** estimates how much memory work takes, **room.stet** decides whether it fits, and **holds.stet** keeps that memory for a request until it's saved. **overfull.stet** tracks a data folder that holds too much.
 - **protocol.stet** parses a request, using the types in **values.stet**, **commands.stet** carries it out, and **reply.stet** words a command's reply.

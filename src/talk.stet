@@ -5,13 +5,14 @@ import net
 import semaphore
 import server/listener
 import server/rules
+import ./background
 import ./commands { Outcome }
 import ./protocol { Command, Query }
 import ./rejection { NoRoom, Rejection, StepRejection }
 import ./reply { FatalError, Reply }
 import ./room
 import ./state { ChunkSize, database, usual_chunk_size }
-import ./values { BatchName, QueueName }
+import ./values { QueueName }
 import ./waiting
 
 pub const options: listener.Options = listener.Options {
@@ -76,7 +77,7 @@ fn carry_out(edit connection: listener.Connection, command: Command) -> Reply {
     :take_job(queue, _, patience) => take_job(edit connection, command, queue, patience)
     :forget(top) => {
       reply = save(command)
-      if reply is :ok { finish_purges(top) }
+      if reply is :ok { background.finish_purges(top) }
       reply
     }
     :fail_job(receipt, delay, reason) => {
@@ -120,19 +121,6 @@ fn try_take(command: Command) -> Outcome {
   }
 
   outcome
-}
-
-// Frees the memory of a forgotten batch's records, so that the client's next request can use it. If
-// that fails, they're still forgotten, and the rest are purged in the background.
-fn finish_purges(top: BatchName) {
-  while database.state().next_purge(top) is some(name) {
-    database.change(rules.no_caller(), (state, tx) => {
-      tx.allow_when_full()
-      _ = state.purge(name, usual_chunk_size)
-    }) catch failure {
-      return Log.line("can't purge forgotten records: {failure}")
-    }
-  }
 }
 
 // Runs a command on the store, in as many changes as it takes.
