@@ -43,53 +43,46 @@ fn Client.respond(edit self, request: protocol.Request) -> Text {
       start + rest
     }
     :command(command) => {
-      var draft = copy @state
-      outcome = commands.run(edit draft, command, @now, @chunk_size, @quota)
-      @commit(draft)
+      outcome = @change(
+        draft => commands.run(edit draft.state, command, draft.now, draft.chunk_size, draft.quota)
+      )
       if outcome is :done(reply) { reply.text() } else { @respond(request) }
     }
   }
 }
 
-// Keeps a change, which has to follow the store's rules.
-pub fn Client.commit(edit self, take draft: State) {
-  var tx = saved_state.fake_tx("", @now)
-  saved_state.run_rules(@state, draft, edit tx)
+// Edits the state of a copy of this client, and keeps that state unless the edit fails. It has to
+// follow the store's rules.
+fn Client.change<T, E>(edit self, make_edit: fn(edit Client) -> T fails E) -> T {
+  var draft = copy self, tx = saved_state.fake_tx("", @now)
+  returned = make_edit(edit draft)
+  saved_state.run_rules(@state, draft.state, edit tx)
   expect tx.broken_rule is none
-  @state = draft
+  @state = draft.state
+  returned
 }
 
-pub fn Client.expire_lease(edit self, id: JobId) {
-  var draft = copy @state
-  draft.expire_lease(id)
-  @commit(draft)
-}
+pub fn Client.expire_lease(edit self, id: JobId) { @change(draft => draft.state.expire_lease(id)) }
 
 // Ends one chunk of the delays that are over, as the server would in the background. Returns false
 // if none is.
 pub fn Client.end_delays(edit self) -> Bool {
   if not @state.has_ended_delay(@now) { return false }
-  var draft = copy @state
-  draft.end_delays(@now, @chunk_size)
-  @commit(draft)
+  @change(draft => draft.state.end_delays(draft.now, draft.chunk_size))
   true
 }
 
 // Does one chunk of a sweep, as the server would in the background. Returns false if none is due.
 pub fn Client.sweep(edit self) -> Bool {
   [top] = @state.sweeps.all().limit(1).keys() else return false
-  var draft = copy @state
-  draft.sweep(top, @chunk_size)
-  @commit(draft)
+  @change(draft => draft.state.sweep(top, draft.chunk_size))
   true
 }
 
 // The same for a purge of that batch, or of one beneath it.
 pub fn Client.purge(edit self, top: BatchName) -> Bool {
   name = @state.next_purge(top) else return false
-  var draft = copy @state
-  _ = draft.purge(name, @chunk_size)
-  @commit(draft)
+  _ = @change(draft => draft.state.purge(name, draft.chunk_size))
   true
 }
 
