@@ -301,33 +301,72 @@ fn take_after_delay(connection: Str, queue: Str, delay_end: Moment) -> Text {
   reply
 }
 
-test "a worker puts jobs back for later" {
+// Job 2 of the sealed batch `night` has just been delayed, and has one try left. Job 3 is waiting,
+// and has three. Returns when the delay ends.
+fn prepare_delayed_page() -> Moment {
+  prepare(["GROUP 4\nOPEN night 0 done\nADD night w 2 page 1\nADD night w 3 page 2\nSEAL night"])
+  expect send("client", "TAKE w 60") == "JOB 2 1 work night page 1"
+  delay_end = Clock.now() + 4s
+  expect send("client", "RETRY 2 1 4 rate limited") == "OK retry"
+  delay_end
+}
+
+// The same, once job 3 is running, and job 2 has come back and is on its last try.
+fn prepare_last_try() {
+  _ = prepare_delayed_page()
+  for job in ["3 1 work night page 2", "2 2 work night page 1"] {
+    expect send("client", "TAKE w 60 9") == "JOB {job}"
+  }
+}
+
+test "a delayed job counts as waiting, and the one behind it is handed out" {
   with_server(() => {
-    // A delayed job isn't handed out, and the one behind it is.
-    prepare(["GROUP 4\nOPEN night 0 done\nADD night w 2 page 1\nADD night w 3 page 2\nSEAL night"])
-    expect send("client", "TAKE w 60") == "JOB 2 1 work night page 1"
-    var delay_end = Clock.now() + 4s
-    expect send("client", "RETRY 2 1 4 rate limited") == "OK retry"
+    _ = prepare_delayed_page()
     expect send("client", "TAKE w 60") == "JOB 3 1 work night page 2"
     expect send("client", "TAKE w 60") == "NONE"
     expect send("client", "STATUS night")
       == "OK sealed waiting=1 running=1 succeeded=0 failed=0 canceled=0 failures=0 allowance=0"
+  })
+}
 
-    // A waiting worker gets it.
+test "a waiting worker gets a delayed job once its delay is over" {
+  with_server(() => {
+    delay_end = prepare_delayed_page()
+    _ = send("client", "TAKE w 60")
     expect take_after_delay("client", "w", delay_end) == "JOB 2 2 work night page 1"
+  })
+}
 
-    // On the last try it fails at once. The refusals are those of FAIL.
+test "a RETRY on a job's last try fails it at once, and its record has that reason" {
+  with_server(() => {
+    prepare_last_try()
     expect send("client", "RETRY 2 2 600 still limited") == "OK failed"
     expect send("client", "FAILED night") == "OK 1\nnight 2 w 2 - page 1\nfail still limited"
+  })
+}
+
+test "a RETRY is refused if its job has settled, or if it names another attempt" {
+  with_server(() => {
+    prepare_last_try()
+    prepare(["RETRY 2 2 600"])
     expect send("client", "RETRY 2 2 600") == "ERR gone"
     expect send("client", "RETRY 3 2 600") == "ERR stale"
+  })
+}
 
-    // With a delay of 0 it comes straight back.
+test "with a delay of 0, a job comes straight back" {
+  with_server(() => {
+    prepare_last_try()
     expect send("client", "RETRY 3 1 0") == "OK retry"
     expect send("client", "TAKE w 60") == "JOB 3 2 work night page 2"
     expect send("client", "ACK 3 2") == "OK"
+  })
+}
 
-    // A follow-up is delayed, across a crash.
+test "a follow-up can be delayed, and its delay survives a power failure" {
+  with_server(() => {
+    prepare_last_try()
+    prepare(["RETRY 2 2 600", "ACK 3 1"])
     expect send("client", "TAKE done 60") == "JOB 1 1 failure night "
     delay_end = Clock.now() + 6s
     expect send("client", "RETRY 1 1 6") == "OK retry"
@@ -335,27 +374,34 @@ test "a worker puts jobs back for later" {
     start([])
     expect send("after", "TAKE done 60") == "NONE"
     expect take_after_delay("after", "done", delay_end) == "JOB 1 2 failure night "
+  })
+}
 
-    // Delayed jobs join the back of the queue, in the order that their delays end.
-    expect send("after", "GROUP 3\nOPEN day 0 done\nADD day w 2 a\nADD day w 2 b") == "OK"
-    expect send("after", "TAKE w 60") == "JOB 5 1 work day a"
-    expect send("after", "TAKE w 60") == "JOB 6 1 work day b"
-    expect send("after", "RETRY 5 1 4") == "OK retry"
-    expect send("after", "RETRY 6 1 2") == "OK retry"
-    expect send("after", "ADD day w 2 c") == "OK"
+test "delayed jobs join the back of their queue, in the order that their delays end" {
+  with_server(() => {
+    expect send("client", "GROUP 3\nOPEN day 0 done\nADD day w 2 a\nADD day w 2 b") == "OK"
+    expect send("client", "TAKE w 60") == "JOB 2 1 work day a"
+    expect send("client", "TAKE w 60") == "JOB 3 1 work day b"
+    expect send("client", "RETRY 2 1 4") == "OK retry"
+    expect send("client", "RETRY 3 1 2") == "OK retry"
+    expect send("client", "ADD day w 2 c") == "OK"
     wait(7s)
-    expect send("after", "ADD day w 2 d") == "OK"
-    for job in ["7 1 work day c", "6 2 work day b", "5 2 work day a", "8 1 work day d"] {
-      expect send("after", "TAKE w 60") == "JOB {job}"
+    expect send("client", "ADD day w 2 d") == "OK"
+    for job in ["4 1 work day c", "3 2 work day b", "2 2 work day a", "5 1 work day d"] {
+      expect send("client", "TAKE w 60") == "JOB {job}"
     }
+  })
+}
 
-    // A delay is a whole number of seconds, up to a week.
-    for request in ["RETRY 7 1", "RETRY 7 1 soon", "RETRY 7 1 -1", "RETRY 7 1 604801"] {
+test "a delay is a whole number of seconds, up to a week" {
+  with_server(() => {
+    prepare_for_delays(1)
+    for request in ["RETRY 2 1", "RETRY 2 1 soon", "RETRY 2 1 -1", "RETRY 2 1 604801"] {
       expect send(request, request) == "ERR syntax"
     }
 
-    expect send("after", "RETRY 7 1 604800") == "OK retry"
-    expect send("after", "TAKE w 60") == "NONE"
+    expect send("client", "RETRY 2 1 604800") == "OK retry"
+    expect send("client", "TAKE q 60") == "NONE"
   })
 }
 
@@ -640,26 +686,48 @@ test "a worker that hangs up while canceled jobs are being dropped doesn't use u
 
 // ## Records
 
-test "a night's failures are listed, and run again in the morning" {
+// Job 3 has failed in `night/users`, which tolerated that and has finished. Job 4 has failed twice
+// in the sealed batch `night`, where job 5 is still waiting.
+fn prepare_night() {
+  group = [
+    "GROUP 7",
+    "OPEN night 0 done",
+    "OPEN night/users 5 parts",
+    "ADD night/users w 1 page 1",
+    "ADD night w 2 the index",
+    "ADD night slow 1 the archive",
+    "SEAL night/users",
+    "SEAL night",
+  ].join("\n")
+  expect send("client", group) == "OK"
+  expect send("client", "TAKE w 60") == "JOB 3 1 work night/users page 1"
+  expect send("client", "FAIL 3 1") == "OK failed"
+  expect send("client", "TAKE w 60") == "JOB 4 1 work night the index"
+  expect send("client", "FAIL 4 1 timed out") == "OK retry"
+  expect send("client", "TAKE w 60") == "JOB 4 2 work night the index"
+  expect send("client", "FAIL 4 2 disk is full") == "OK failed"
+}
+
+// The same, once job 5's lease has run out, and the night's follow-up is running.
+fn prepare_finished_night() {
+  prepare_night()
+  expect send("client", "TAKE slow 1") == "JOB 5 1 work night the archive"
+  expect send("client", "TAKE done 600 5") == "JOB 1 1 failure night "
+}
+
+// The same, once job 3 has been copied to `again` as 7, and the follow-up's ACK has copied 4 and 5
+// to `morning` as 9 and 10. The server has then lost its power and started again.
+fn prepare_rerun_night() {
+  prepare_finished_night()
+  prepare(["OPEN again 0 parts", "RERUN night/users again"])
+  expect send("client", "ACK 1 1 3\nOPEN morning 0 done\nRERUN night morning\nSEAL morning") == "OK"
+  power_loss()
+  start([])
+}
+
+test "a record has only its job's last reason, and is listed before its batch finishes" {
   with_server(() => {
-    // Only the last reason is kept, and records show before the batch finishes.
-    group = [
-      "GROUP 7",
-      "OPEN night 0 done",
-      "OPEN night/users 5 parts",
-      "ADD night/users w 1 page 1",
-      "ADD night w 2 the index",
-      "ADD night slow 1 the archive",
-      "SEAL night/users",
-      "SEAL night",
-    ].join("\n")
-    expect send("client", group) == "OK"
-    expect send("client", "TAKE w 60") == "JOB 3 1 work night/users page 1"
-    expect send("client", "FAIL 3 1") == "OK failed"
-    expect send("client", "TAKE w 60") == "JOB 4 1 work night the index"
-    expect send("client", "FAIL 4 1 timed out") == "OK retry"
-    expect send("client", "TAKE w 60") == "JOB 4 2 work night the index"
-    expect send("client", "FAIL 4 2 disk is full") == "OK failed"
+    prepare_night()
     expect send("client", "FAILED night")
       == [
         "OK 2",
@@ -668,16 +736,22 @@ test "a night's failures are listed, and run again in the morning" {
         "night/users 3 w 1 - page 1",
         "fail ",
       ].join("\n")
+  })
+}
 
-    // The source is checked first.
+test "FAILED needs its batch, and RERUN checks its source before its target" {
+  with_server(() => {
+    prepare_night()
     expect send("client", "FAILED nowhere") == "ERR missing"
     expect send("client", "RERUN night nowhere") == "ERR unfinished"
     expect send("client", "RERUN night/users nowhere") == "ERR missing"
     expect send("client", "RERUN night/users night") == "ERR sealed"
+  })
+}
 
-    // A lease runs out, and a listing goes on from a record.
-    expect send("client", "TAKE slow 1") == "JOB 5 1 work night the archive"
-    expect send("client", "TAKE done 600 5") == "JOB 1 1 failure night "
+test "a lease that runs out leaves a record, which is listed after an earlier one" {
+  with_server(() => {
+    prepare_finished_night()
     expect send("client", "FAILED night night 4")
       == [
         "OK 2",
@@ -686,19 +760,34 @@ test "a night's failures are listed, and run again in the morning" {
         "night/users 3 w 1 - page 1",
         "fail ",
       ].join("\n")
+  })
+}
 
-    // A GROUP that's refused copies nothing. A failure that was tolerated can be rerun, once.
+test "a GROUP that's refused copies nothing" {
+  with_server(() => {
+    prepare_finished_night()
+    records = send("client", "FAILED night")
     expect send("client", "GROUP 3\nOPEN again 0 parts\nRERUN night again\nSEAL nowhere")
       == "ERR missing 3"
+    expect send("client", "FAILED night") == records
     expect send("client", "OPEN again 0 parts") == "OK"
     expect send("client", "RERUN night/users again") == "OK 1 0"
-    expect send("client", "RERUN night/users again") == "OK 0 0"
+    expect send("client", "TAKE w 60") == "JOB 7 1 work again page 1"
+  })
+}
 
-    // The failure follow-up's ACK reruns the rest.
-    expect send("client", "ACK 1 1 3\nOPEN morning 0 done\nRERUN night morning\nSEAL morning")
-      == "OK"
-    power_loss()
-    start([])
+test "a failure that was tolerated can be rerun, once" {
+  with_server(() => {
+    prepare_finished_night()
+    prepare(["OPEN again 0 parts"])
+    expect send("client", "RERUN night/users again") == "OK 1 0"
+    expect send("client", "RERUN night/users again") == "OK 0 0"
+  })
+}
+
+test "a follow-up's ACK reruns the jobs that have no copy, and that survives a power failure" {
+  with_server(() => {
+    prepare_rerun_night()
     expect send("after", "FAILED night")
       == [
         "OK 3",
@@ -711,12 +800,23 @@ test "a night's failures are listed, and run again in the morning" {
       ].join("\n")
     expect send("after", "STATUS morning")
       == "OK sealed waiting=2 running=0 succeeded=0 failed=0 canceled=0 failures=0 allowance=0"
+  })
+}
 
-    // A canceled copy leaves no record, and the first batch stays as it was.
+test "a canceled copy leaves no record" {
+  with_server(() => {
+    prepare_rerun_night()
     expect send("after", "TAKE w 60") == "JOB 7 1 work again page 1"
     expect send("after", "CANCEL again") == "OK"
     expect send("after", "FAIL 7 1 stopped") == "OK canceled"
     expect send("after", "FAILED again") == "OK 0"
+  })
+}
+
+test "copies that succeed finish their own batch, and leave the first one as it was" {
+  with_server(() => {
+    prepare_rerun_night()
+    expect send("after", "CANCEL again") == "OK"
     expect send("after", "TAKE w 60") == "JOB 9 1 work morning the index"
     expect send("after", "ACK 9 1") == "OK"
     expect send("after", "TAKE slow 60") == "JOB 10 1 work morning the archive"
@@ -724,8 +824,12 @@ test "a night's failures are listed, and run again in the morning" {
     expect send("after", "TAKE done 60") == "JOB 8 1 success morning "
     expect send("after", "STATUS night")
       == "OK failed waiting=0 running=0 succeeded=0 failed=3 canceled=0 failures=3 allowance=0"
+  })
+}
 
-    // Records go with their batch.
+test "records that have copies are forgotten with their batch" {
+  with_server(() => {
+    prepare_rerun_night()
     expect send("after", "FORGET night/users") == "OK"
     expect send("after", "FAILED night night 4") == "OK 1\nnight 5 slow 1 10 the archive\nexpired"
     expect send("after", "FORGET night") == "OK"
