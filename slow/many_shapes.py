@@ -1,5 +1,5 @@
 #!/usr/bin/env python3
-"""Does what test/growth.py does, with the smallest jobs and more shapes. It takes about ten minutes.
+"""Does what test/every_state_when_full.py does, with the smallest jobs and more shapes. It takes about ten minutes.
 
     stet build && PROGRAM=tmp/main PORT=7000 SEED=2 slow/many_shapes.py
 """
@@ -8,7 +8,7 @@ from pathlib import Path
 
 sys.path.append(str(Path(__file__).parent.parent / "test"))
 from support.filling import fresh_server
-from support.growing import work_off
+from support.every_state import work_off
 from support.server import timed
 from support.shapes import Shape
 

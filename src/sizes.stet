@@ -1,5 +1,5 @@
-// Estimates how much memory work takes, in bytes. These are generous guesses, which test/growth.py
-// and slow/many_shapes.py check.
+// Estimates how much memory work takes, in bytes. These are generous guesses, which
+// test/every_state_when_full.py and slow/many_shapes.py check.
 import ./protocol { Command, Step }
 import ./record { Record }
 import ./values { BatchName, Payload, QueueName, Reason }

@@ -1,7 +1,5 @@
 #!/usr/bin/env python3
-"""Runs the largest requests through the built server, and then fills its memory."""
-from itertools import count
-
+"""Runs the largest requests through the built server."""
 from support.server import Server, check, timed
 
 MAX_STEPS, MAX_DEPTH = 10_000, 64
@@ -43,31 +41,7 @@ def oversized_cascade(client):
     check(client.replies.read(), "")
 
 
-def runaway_batch(server):
-    """A batch that has filled the server can still be worked on, canceled and forgotten."""
-    client = server.connect()
-    check(client.send("OPEN runaway 0 cleanup"), "OK")
-    for number in count():
-        steps = [f"OPEN runaway/{number} 0 parts"] + [f"ADD runaway/{number} q 1 {'p' * 100}"] * 499
-        reply = client.send("GROUP", steps)
-        if reply != "OK":
-            break
-    check(reply, "ERR unavailable")
-
-    client = server.connect()
-    check(client.send(f"ACK {client.take('q').receipt}"), "OK")
-    with timed(f"canceling {number * 499} jobs"):
-        check(client.send("CANCEL runaway"), "OK")
-        check(client.take("cleanup", wait=100).kind, "failure")
-    check(client.status("runaway")["canceled"], number * 499 - 1)
-    check(client.send("FORGET runaway"), "OK")
-    check(client.send("OPEN runaway 0 cleanup"), "OK")
-
-
 with Server() as server:
     largest_acknowledgments(server.connect())
     deepest_nesting(server.connect())
     oversized_cascade(server.connect())
-
-with Server(folder="small", STET_MEMORY="64M") as server:
-    runaway_batch(server)

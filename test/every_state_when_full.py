@@ -3,7 +3,7 @@
 from itertools import count, islice
 
 from support.filling import fresh_server
-from support.growing import work_off
+from support.every_state import work_off
 from support.server import timed
 from support.shapes import Shape
 

@@ -50,9 +50,33 @@ def fill_and_clear(server, top, shape):
     check(client.send(f"OPEN {top} 0 cleanup"), "OK")
 
 
+def runaway_batch(server):
+    """A batch that has filled the server can still be worked on, canceled and forgotten."""
+    client = server.connect()
+    check(client.send("OPEN runaway 0 cleanup"), "OK")
+    for number in count():
+        steps = [f"OPEN runaway/{number} 0 parts"] + [f"ADD runaway/{number} q 1 {'p' * 100}"] * 499
+        reply = client.send("GROUP", steps)
+        if reply != "OK":
+            break
+    check(reply, "ERR unavailable")
+
+    client = server.connect()
+    check(client.send(f"ACK {client.take('q').receipt}"), "OK")
+    with timed(f"canceling {number * 499} jobs"):
+        check(client.send("CANCEL runaway"), "OK")
+        check(client.take("cleanup", wait=100).kind, "failure")
+    check(client.status("runaway")["canceled"], number * 499 - 1)
+    check(client.send("FORGET runaway"), "OK")
+    check(client.send("OPEN runaway 0 cleanup"), "OK")
+
+
 for label, (top, shape) in SHAPES.items():
     with Server(folder=label, STET_MEMORY="64M") as server, timed(label):
         fill_and_clear(server, top, shape)
+
+with Server(folder="small", STET_MEMORY="64M") as server:
+    runaway_batch(server)
 
 # The room that's kept for draining doesn't shut out the largest request.
 with Server(STET_MEMORY="64M") as server:
