@@ -12,8 +12,9 @@ from pathlib import Path
 from tempfile import TemporaryDirectory
 
 sys.path.append(str(Path(__file__).parent.parent / "test"))
-from support.filling import add, at_once, delay_or_finish, fill, fresh_server, new_name, send_all, take_each
+from support.filling import add, fill, fresh_server, new_name
 from support.server import check, timed
+from support.workers import at_once, delay_by, delay_or_finish, drain, send_all, take_each
 
 
 def small_jobs():
@@ -21,16 +22,9 @@ def small_jobs():
 
 
 def many_producers():
-    def work(_):
-        client, delayed = server.connect(), 0
-        while job := client.take("q", lease=6_000):
-            check(client.send(f"RETRY {job.receipt} 3600"), "OK retry")
-            delayed += 1
-        return delayed
-
     with fresh_server(STET_MEMORY="64M") as server:
         jobs = len(fill(server, small_jobs, producers=100))
-        check(sum(at_once(work, 32)), jobs)
+        check(drain(server, "q", delay_by(lambda: 3_600), at_a_time=1), {"OK retry": jobs})
 
 
 def seconds_until(end):
@@ -78,7 +72,7 @@ def varied_delays():
     with fresh_server(STET_MEMORY="64M") as server:
         jobs = len(fill(server, small_jobs))
         assert jobs >= 350_000, f"only {jobs} jobs fit"
-        check(server.answer_all("q", lambda receipt: (f"RETRY {receipt} {random.randint(1_800, 604_800)}", "OK retry")), jobs)
+        check(drain(server, "q", delay_by(lambda: random.randint(1_800, 604_800))), {"OK retry": jobs})
         check(server.connect().send("TAKE w 600"), "JOB 3 1 work other x")
 
 
@@ -93,7 +87,8 @@ def older_folder():
     with TemporaryDirectory() as folder, fresh_server(build_before_retry(folder), STET_MEMORY="64M") as server:
         jobs = len(fill(server, small_jobs))
         server.restart(STET_MEMORY="64M")
-        delayed, finished = delay_or_finish(server, "q")
+        replies = drain(server, "q", delay_or_finish(lambda: 3_600), lease=600, at_a_time=1)
+        delayed, finished = replies["OK retry"], replies["OK"]
         status = server.connect().status("a")
         check((delayed + finished, status["waiting"], status["succeeded"]), (jobs, delayed, finished))
 
@@ -111,16 +106,16 @@ def canceled_backlog():
 
 
 def crowd_behind_backlog():
-    def wait_for_reply(worker):
+    def wait_for_reply(client):
         start = time.monotonic()
-        check(clients[worker].send("TAKE q 60"), "NONE")
+        check(client.send("TAKE q 60"), "NONE")
         return time.monotonic() - start
 
     with fresh_server() as server:
         add(server, ["ADD a q 3"] * 500_000)
         clients = [server.connect() for _ in range(500)]
         check(clients[0].send("CANCEL a"), "OK")
-        longest = max(at_once(wait_for_reply, len(clients)))
+        longest = max(at_once(wait_for_reply, clients))
         assert longest < 2, f"a TAKE took {longest:.1f} s"
 
 

@@ -10,6 +10,7 @@ from tempfile import TemporaryDirectory
 
 sys.path.append(str(Path(__file__).parent.parent / "test"))
 from support.server import Server, check, timed
+from support.workers import delay_by, drain
 
 JOBS = 200_000
 
@@ -42,7 +43,7 @@ with TemporaryDirectory() as folder, Server(folder) as server:
 
     # These all end within a second, and the last job's just after them.
     end = time.time() + 120
-    check(server.answer_all("q", lambda receipt: (f"RETRY {receipt} {int(end - time.time())}", "OK retry")), JOBS)
+    check(drain(server, "q", delay_by(lambda: int(end - time.time()))), {"OK retry": JOBS})
     check(client.send("ADD a last 2"), "OK")
     check(client.send(f"RETRY {client.take('last').receipt} {int(end - time.time()) + 2}"), "OK retry")
     time_requests(client, f"with {JOBS} delayed jobs")
@@ -56,5 +57,5 @@ with TemporaryDirectory() as folder, Server(folder) as server:
 with TemporaryDirectory() as folder, Server(folder, STET_MEMORY="64M") as server:
     check(server.connect().send("OPEN a 0 done"), "OK")
     jobs = server.fill("ADD a q 2")
-    check(server.answer_all("q", lambda receipt: (f"RETRY {receipt} 604800", "OK retry")), jobs)
+    check(drain(server, "q", delay_by(lambda: 604_800)), {"OK retry": jobs})
     cancel(server, jobs)

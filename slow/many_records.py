@@ -9,6 +9,7 @@ from tempfile import TemporaryDirectory
 
 sys.path.append(str(Path(__file__).parent.parent / "test"))
 from support.server import Server, check, timed
+from support.workers import drain, fail_for
 
 RECORDS = 200_000
 
@@ -27,7 +28,7 @@ def run(server, depth, batch_count, reason):
     steps += [f"SEAL {name}" for name in sources]
     for start in range(0, len(steps), 10_000):
         check(client.send("GROUP", steps[start:start + 10_000]), "OK")
-    check(server.fail_all("q", reason), RECORDS)
+    check(drain(server, "q", fail_for(reason)), {"OK failed": RECORDS})
 
     with timed("  rerunning"):
         for left in reversed(range(0, RECORDS, 10_000)):

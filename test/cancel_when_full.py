@@ -1,9 +1,9 @@
 #!/usr/bin/env python3
 """Whatever has filled the built server's memory, it can be worked on, canceled and forgotten."""
-from concurrent.futures import ThreadPoolExecutor
 from itertools import count
 
 from support.server import Server, check, timed
+from support.workers import at_once
 
 PRODUCERS = 4
 LONG_NAME, LONG_QUEUE, LONG_PAYLOAD = "n" * 500, "q" * 512, "p" * 16_384
@@ -38,8 +38,7 @@ def fill(server, top, shape):
 def fill_and_clear(server, top, shape):
     client = server.connect()
     check(client.send("GROUP", [f"OPEN {top} 0 cleanup", f"ADD {top} first 1"]), "OK")
-    with ThreadPoolExecutor(PRODUCERS) as pool:
-        list(pool.map(lambda _: fill(server, top, shape), range(PRODUCERS)))
+    at_once(lambda _: fill(server, top, shape), range(PRODUCERS))
 
     check(client.send(f"ACK {client.take('first').receipt}"), "OK")
     check(client.send(f"CANCEL {top}"), "OK")

@@ -1,9 +1,9 @@
 #!/usr/bin/env python3
 """The jobs that have filled the built server's memory can all be delayed, and come back after a kill."""
 import time
-from concurrent.futures import ThreadPoolExecutor
 
 from support.server import Server, check, timed
+from support.workers import at_once, drain
 
 LONG_NAME, LONG_QUEUE, LONG_REASON = "n" * 500, "q" * 512, "r" * 1_024
 DELAY, WORKERS = 8, 32
@@ -16,6 +16,12 @@ def retry(receipt):
         return acknowledge(receipt), "OK"
     earliest[receipt.replace(" 1", " 2")] = time.time() + DELAY
     return f"RETRY {receipt} {DELAY} {LONG_REASON}", "OK retry"
+
+
+def retry_each(client, receipts):
+    requests, replies = zip(*map(retry, receipts))
+    check(client.pipeline(requests), list(replies))
+    return replies
 
 
 def acknowledge(receipt):
@@ -33,11 +39,10 @@ def finish(_):
 with Server(STET_MEMORY="64M") as server, timed("delaying a full server's jobs"):
     check(server.connect().send(f"OPEN {LONG_NAME} 0 done"), "OK")
     jobs = server.fill(f"ADD {LONG_NAME} {LONG_QUEUE} 2")
-    server.answer_all(LONG_QUEUE, retry)
+    drain(server, LONG_QUEUE, retry_each)
     server.kill()
     server.start()
 
     deadline = time.monotonic() + 120
-    with ThreadPoolExecutor(WORKERS) as pool:
-        list(pool.map(finish, range(WORKERS)))
+    at_once(finish, range(WORKERS))
     check(server.connect().status(LONG_NAME)["succeeded"], jobs)

@@ -2,9 +2,9 @@
 """Runs a nightly export on the built server, with workers that drop jobs, and kills it midway."""
 import time
 from collections import Counter
-from concurrent.futures import ThreadPoolExecutor
 
 from support.server import Server, check, timed
+from support.workers import at_once
 
 TABLES, PAGES, WORKERS = 1_000, 10, 16
 JOBS = TABLES * (1 + PAGES)
@@ -50,12 +50,9 @@ def wait_for_progress(client, succeeded):
     return client.status("export")["succeeded"]
 
 
-with Server() as server, ThreadPoolExecutor(WORKERS) as pool, timed(f"exporting {JOBS} jobs"):
-    tables = [f"ADD export work 100 table {table}" for table in range(TABLES)]
-    steps = ["OPEN export 0 done", "ON export success done publish", *tables, "SEAL export"]
-    check(server.connect().send("GROUP", steps), "OK")
-
-    workers = [pool.submit(retry, server, work) for _ in range(WORKERS)]
+def operate(server):
+    """Kills the server twice, and returns the export's status as it is when its follow-up arrives."""
+    global is_over
     try:
         for succeeded in [TABLES // 2, JOBS // 2]:
             reported = wait_for_progress(server.connect(), succeeded)
@@ -65,13 +62,20 @@ with Server() as server, ThreadPoolExecutor(WORKERS) as pool, timed(f"exporting 
 
         client = server.connect()
         check(client.take("done", wait=100)[1:], ("success", "export", "publish"))
-        status = client.status("export")
+        return client.status("export")
     finally:
         is_over = True
 
-    for worker in workers:
-        worker.result()
 
+with Server() as server, timed(f"exporting {JOBS} jobs"):
+    tables = [f"ADD export work 100 table {table}" for table in range(TABLES)]
+    steps = ["OPEN export 0 done", "ON export success done publish", *tables, "SEAL export"]
+    check(server.connect().send("GROUP", steps), "OK")
+
+    operator, worker = lambda: operate(server), lambda: retry(server, work)
+    status, *_ = at_once(lambda role: role(), [operator] + [worker] * WORKERS)
+
+    client = server.connect()
     check((status["waiting"], status["running"], status["succeeded"]), (0, 0, JOBS))
     check(client.take("done"), None)
     follow_ups = Counter((job.kind, job.batch) for job in iter(lambda: client.take("tables"), None))

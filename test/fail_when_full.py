@@ -1,8 +1,7 @@
 #!/usr/bin/env python3
 """The jobs that have filled the built server's memory can all be failed, listed and forgotten."""
-from concurrent.futures import ThreadPoolExecutor
-
 from support.server import Server, check, timed
+from support.workers import at_once, drain, fail_for
 
 LONG_NAME, LONG_QUEUE, LONG_PAYLOAD, LONG_REASON = "n" * 500, "q" * 512, "p" * 16_384, "r" * 1_024
 
@@ -26,10 +25,8 @@ def fail_when_full(server, top, queue, shape):
 
     client = server.connect()
     check(client.send(f"SEAL {top}"), "OK")
-    check(server.fail_all(queue, LONG_REASON), jobs)
-    with ThreadPoolExecutor(4) as pool:
-        counts = pool.map(lambda _: sum(1 for _ in server.connect().records(top)), range(4))
-        check(list(counts), [jobs] * 4)
+    check(drain(server, queue, fail_for(LONG_REASON)), {"OK failed": jobs})
+    check(at_once(lambda _: sum(1 for _ in server.connect().records(top)), range(4)), [jobs] * 4)
     check(client.send(f"FORGET {top}"), "OK")
     check(client.send("GROUP", [f"OPEN {top} 0 done", *steps]), "OK")
 

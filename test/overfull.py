@@ -5,8 +5,9 @@ Each is written with plenty of memory, and then takes about 65% of the memory th
 """
 import time
 
-from support.filling import add, new_name, send_all, server_with_payloads, take_each
+from support.filling import add, new_name, server_with_payloads
 from support.server import check, timed
+from support.workers import send_all, take_each
 
 
 def finish_each(server, queues):

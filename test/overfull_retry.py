@@ -1,14 +1,17 @@
 #!/usr/bin/env python3
 """RETRY may be refused in a folder that holds more than the server would accept, and in no other."""
-from support.filling import add, delay_or_finish, fill, fresh_server, send_all, server_with_payloads, take_each
+from support.filling import add, fill, fresh_server, server_with_payloads
 from support.server import check, timed
 from support.shapes import chance
+from support.workers import delay_or_finish, drain, send_all, take_each
 
 # This is written with plenty of memory, and then takes about 70% of what it's opened with.
 with server_with_payloads(870) as server, timed("jobs that are delayed"):
     add(server, ["ADD a q 3"] * 120_000)
     server.restart(STET_MEMORY="32M")
-    delayed, finished = delay_or_finish(server, "q", lambda: chance.randint(1_800, 604_800), workers=16)
+    answer = delay_or_finish(lambda: chance.randint(1_800, 604_800))
+    replies = drain(server, "q", answer, workers=16, lease=600, at_a_time=1)
+    delayed, finished = replies["OK retry"], replies["OK"]
     status = server.connect().status("a")
     check((delayed + finished, status["waiting"], status["succeeded"]), (120_000, delayed, finished))
 

@@ -1,8 +1,9 @@
 #!/usr/bin/env python3
 """Producers that send at once can't get more into the built server than it can finish."""
-from support.filling import fill, fresh_server, new_name, take_each
+from support.filling import fill, fresh_server, new_name
 from support.server import check, timed
 from support.shapes import Shape
+from support.workers import take_each
 
 CROWD = 60
 

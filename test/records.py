@@ -1,8 +1,7 @@
 #!/usr/bin/env python3
 """Runs the largest RERUNs through the built server, races some for its memory, and cuts off a FORGET."""
-from concurrent.futures import ThreadPoolExecutor
-
 from support.server import Server, check, timed
+from support.workers import at_once, drain, fail_for
 
 LONG_PAYLOAD, LONG_REASON = "p" * 16_384, "r" * 1_024
 
@@ -13,7 +12,7 @@ def fail_batch(server, batch, count, payload):
     for added in range(0, count, 50):
         check(client.send("GROUP", [f"ADD {batch} {batch} 1 {payload}"] * min(50, count - added)), "OK")
     check(client.send(f"SEAL {batch}"), "OK")
-    check(server.fail_all(batch, LONG_REASON), count)
+    check(drain(server, batch, fail_for(LONG_REASON)), {"OK failed": count})
 
 
 def most_copies(server):
@@ -48,8 +47,7 @@ def race_for_memory(server):
     for batch in batches:
         fail_batch(server, batch, 250, LONG_PAYLOAD)
     check(server.connect().send("OPEN again 0 done"), "OK")
-    with ThreadPoolExecutor(len(batches)) as pool:
-        replies = list(pool.map(lambda batch: server.connect().send(f"RERUN {batch} again"), batches))
+    replies = at_once(lambda batch: server.connect().send(f"RERUN {batch} again"), batches)
     check(server.connect().status("again")["waiting"], sum(int(reply.split(" ")[1]) for reply in replies))
 
 

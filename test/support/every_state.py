@@ -1,9 +1,10 @@
 """Fills the built server with one shape of work, and takes all of it through every state, in any order."""
 import time
 
-from .filling import fill, send_all, take_each
+from .filling import fill
 from .server import check
 from .shapes import chance
+from .workers import send_all, take_each
 
 WORKERS = 16
 

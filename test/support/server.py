@@ -4,7 +4,6 @@ import socket
 import subprocess
 import time
 from collections import namedtuple
-from concurrent.futures import ThreadPoolExecutor
 from contextlib import contextmanager
 
 PROGRAM = os.environ["PROGRAM"]
@@ -71,27 +70,12 @@ class Server:
         check(reply, "ERR unavailable")
         return count
 
-    def fail_all(self, queue, reason="", workers=32):
-        """Fails every job that's waiting in a queue, and returns how many there were."""
-        return self.answer_all(queue, lambda receipt: (f"FAIL {receipt} {reason}", "OK failed"), workers)
-
-    def answer_all(self, queue, answer, workers=32):
-        """The same, where `answer` gives the request for a receipt, and the reply that it should get."""
-        def work(_):
-            client, answered = self.connect(), 0
-            while jobs := [job for job in client.pipeline([f"TAKE {queue} 6000"] * 20) if job != "NONE"]:
-                check({job[:4] for job in jobs}, {"JOB "})
-                requests, replies = zip(*(answer(" ".join(job.split(" ")[1:3])) for job in jobs))
-                check(client.pipeline(requests), list(replies))
-                answered += len(jobs)
-            return answered
-
-        with ThreadPoolExecutor(workers) as pool:
-            return sum(pool.map(work, range(workers)))
-
 
 class Client:
     def __init__(self):
+        self.reconnect()
+
+    def reconnect(self):
         self.socket = socket.create_connection(("127.0.0.1", PORT), timeout=120)
         self.replies = self.socket.makefile("r", encoding="utf-8")
 
