@@ -12,8 +12,9 @@ from pathlib import Path
 from tempfile import TemporaryDirectory
 
 sys.path.append(str(Path(__file__).parent.parent / "test"))
-from support.filling import add, fill, fresh_server, new_name
+from support.filling import add, fill, fresh_server
 from support.server import check, timed
+from support.shapes import new_name
 from support.workers import at_once, delay_by, delay_or_finish, drain, send_all, take_each
 
 

@@ -9,6 +9,7 @@ from pathlib import Path
 from tempfile import TemporaryDirectory
 
 sys.path.append(str(Path(__file__).parent.parent / "test"))
+from support.filling import fill
 from support.server import Server, check, timed
 from support.workers import delay_by, drain
 
@@ -56,6 +57,6 @@ with TemporaryDirectory() as folder, Server(folder) as server:
 # The smallest jobs grow the most when they're delayed.
 with TemporaryDirectory() as folder, Server(folder, STET_MEMORY="64M") as server:
     check(server.connect().send("OPEN a 0 done"), "OK")
-    jobs = server.fill("ADD a q 2")
+    jobs = len(fill(server, lambda: ["ADD a q 2"] * 100, must_reply=True))
     check(drain(server, "q", delay_by(lambda: 604_800)), {"OK retry": jobs})
     cancel(server, jobs)

@@ -9,6 +9,7 @@ from tempfile import TemporaryDirectory
 
 sys.path.append(str(Path(__file__).parent.parent / "test"))
 from support.server import Server, check, timed
+from support.shapes import LONG_REASON
 from support.workers import drain, fail_for
 
 RECORDS = 200_000
@@ -42,7 +43,7 @@ def run(server, depth, batch_count, reason):
 for label, shape in {
     "in one batch": (1, 1, "why"),
     "in a batch each": (1, RECORDS, "why"),
-    "at the greatest depth, with the longest names and reasons": (63, 1, "r" * 1_024),
+    "at the greatest depth, with the longest names and reasons": (63, 1, LONG_REASON),
 }.items():
     print(label, flush=True)
     with TemporaryDirectory() as folder, Server(folder) as server:

@@ -12,8 +12,8 @@ from support.every_state import work_off
 from support.server import timed
 from support.shapes import Shape
 
-SMALLEST = [Shape(), Shape(batch_size=15), Shape(queue_size=15, shares_queue=False)]
+SMALLEST = [Shape.of_sizes(), Shape.of_sizes(batch_size=15), Shape.of_sizes(queue_size=15, shares_queue=False)]
 
 for shape in SMALLEST + [Shape.draw() for _ in range(8)]:
-    with fresh_server(STET_MEMORY="64M") as server, timed(shape):
+    with fresh_server(STET_MEMORY="64M") as server, timed(shape.label):
         work_off(server, shape)

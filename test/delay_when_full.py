@@ -2,10 +2,11 @@
 """The jobs that have filled the built server's memory can all be delayed, and come back after a kill."""
 import time
 
+from support.filling import fill
 from support.server import Server, check, timed
+from support.shapes import LONG_NAME, LONG_QUEUE, LONG_REASON
 from support.workers import at_once, drain
 
-LONG_NAME, LONG_QUEUE, LONG_REASON = "n" * 500, "q" * 512, "r" * 1_024
 DELAY, WORKERS = 8, 32
 
 earliest = {}  # When each job's next delivery may come, by its receipt.
@@ -38,7 +39,7 @@ def finish(_):
 
 with Server(STET_MEMORY="64M") as server, timed("delaying a full server's jobs"):
     check(server.connect().send(f"OPEN {LONG_NAME} 0 done"), "OK")
-    jobs = server.fill(f"ADD {LONG_NAME} {LONG_QUEUE} 2")
+    jobs = len(fill(server, lambda: [f"ADD {LONG_NAME} {LONG_QUEUE} 2"] * 100, must_reply=True))
     drain(server, LONG_QUEUE, retry_each)
     server.kill()
     server.start()

@@ -1,6 +1,7 @@
 #!/usr/bin/env python3
 """Runs the largest requests through the built server."""
 from support.server import Server, check, timed
+from support.shapes import LONG_PAYLOAD, LONG_QUEUE
 
 MAX_STEPS, MAX_DEPTH = 10_000, 64
 
@@ -8,7 +9,7 @@ MAX_STEPS, MAX_DEPTH = 10_000, 64
 def largest_acknowledgments(client):
     """Adds as many children as one ACK may have, and then as many bytes."""
     check(client.send("GROUP", ["OPEN big 0 done"] + ["ADD big parents 1"] * 2 + ["SEAL big"]), "OK")
-    for children, payload in [(MAX_STEPS, "p" * 800), (511, "p" * 16_384)]:
+    for children, payload in [(MAX_STEPS, "p" * 800), (511, LONG_PAYLOAD)]:
         job = client.take("parents")
         with timed(f"ACK with {children} children"):
             steps = [f"ADD big children{children} 1 {payload}"] * children
@@ -33,7 +34,7 @@ def oversized_cascade(client):
     seals = []
     for chain in range(420):
         names = [f"{chain:0380}" + "/a" * depth for depth in range(MAX_DEPTH)]
-        steps = [f"OPEN {name} 0 {'q' * 512}" for name in names] + [f"SEAL {name}" for name in names]
+        steps = [f"OPEN {name} 0 {LONG_QUEUE}" for name in names] + [f"SEAL {name}" for name in names]
         seals.append(steps.pop())
         check(client.send("GROUP", steps), "OK")
     with timed("refusing an oversized cascade"):

@@ -5,8 +5,9 @@ Each is written with plenty of memory, and then takes about 65% of the memory th
 """
 import time
 
-from support.filling import add, new_name, server_with_payloads
+from support.filling import add, server_with_payloads
 from support.server import check, timed
+from support.shapes import LONG_QUEUE, new_name
 from support.workers import send_all, take_each
 
 
@@ -31,9 +32,8 @@ with server_with_payloads(1_800) as server, timed("jobs that go back to their qu
 
 # These follow-ups don't all fit, so the cancellation goes on as they're handled.
 with server_with_payloads(1_800) as server, timed("batches that are canceled"):
-    queue = "q" * 512
-    add(server, [f"OPEN a/{number} 0 {queue}" for number in range(12_000)])
+    add(server, [f"OPEN a/{number} 0 {LONG_QUEUE}" for number in range(12_000)])
     server.restart(STET_MEMORY="64M")
     check(server.connect().send("CANCEL a"), "OK")
     time.sleep(3)
-    finish_each(server, ["w", *[queue] * 12_000, "top"])
+    finish_each(server, ["w", *[LONG_QUEUE] * 12_000, "top"])

@@ -1,20 +1,15 @@
 #!/usr/bin/env python3
 """Producers that send at once can't get more into the built server than it can finish."""
-from support.filling import fill, fresh_server, new_name
+from support.filling import fill, fresh_server
 from support.server import check, timed
-from support.shapes import Shape
+from support.shapes import Shape, new_names
 from support.workers import take_each
 
 CROWD = 60
-
-
-def nested_batches():
-    names = [f"a/{new_name(16)}" for _ in range(1_000)]
-    return [step for name in names for step in [f"OPEN {name} 0 d", f"ON {name} failure {new_name(512)}"]]
-
+NESTED = Shape("batches with their own queues", "a", ["OPEN {nested} 0 d", "ON {nested} failure {new:512}"], new_names(16))
 
 with fresh_server(STET_MEMORY="64M") as server, timed("canceling what 32 producers sent"):
-    queues = [step.split(" ")[3] for step in fill(server, nested_batches, producers=32)[1::2]]
+    queues = [step.split(" ")[3] for step in fill(server, lambda: NESTED.repeat(1_000), producers=32)[1::2]]
     client = server.connect()
     check(client.send("CANCEL a"), "OK")
     check(client.send("TAKE top 60 70"), "JOB 1 1 failure a ")
@@ -27,7 +22,7 @@ with fresh_server(STET_MEMORY="64M") as server, timed("canceling what 32 produce
 def accepted_steps(shape, senders, as_children):
     """Returns how many steps fit, when they're sent in GROUPs or as the children of running jobs."""
     with fresh_server(STET_MEMORY="32M") as server:
-        top = shape.top()
+        top = shape.top
         check(server.connect().send("GROUP", [f"OPEN {top} 0 done"] + [f"ADD {top} parents 1"] * 1_000), "OK")
         parents = take_each(server, ["parents"] * 1_000)
         request = (lambda: f"ACK {parents.pop()}") if as_children else (lambda: "GROUP")
@@ -39,5 +34,5 @@ def accepted_steps(shape, senders, as_children):
 for number in range(8):
     shape, as_children = Shape.draw(), number % 2 == 1
     alone, together = (accepted_steps(shape, senders, as_children) for senders in [1, CROWD])
-    print(f"{shape}: {alone} steps from one client, and {together} from {CROWD}", flush=True)
+    print(f"{shape.label}: {alone} steps from one client, and {together} from {CROWD}", flush=True)
     assert 0.75 * alone <= together <= 1.15 * alone, f"{together} steps fit, and not {alone}"

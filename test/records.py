@@ -1,9 +1,9 @@
 #!/usr/bin/env python3
 """Runs the largest RERUNs through the built server, races some for its memory, and cuts off a FORGET."""
+from support.filling import fill
 from support.server import Server, check, timed
+from support.shapes import LONG_PAYLOAD, LONG_REASON
 from support.workers import at_once, drain, fail_for
-
-LONG_PAYLOAD, LONG_REASON = "p" * 16_384, "r" * 1_024
 
 
 def fail_batch(server, batch, count, payload):
@@ -56,7 +56,7 @@ def nothing_to_copy(server):
     client = server.connect()
     check(client.pipeline(["OPEN e 0 done", "SEAL e", "OPEN a 0 done", "ADD a w 1 x"]), ["OK"] * 4)
     check(client.send("TAKE w 600"), "JOB 3 1 work a x")
-    server.fill(f"ADD a q 1 {'p' * 1_000}")
+    fill(server, lambda: [f"ADD a q 1 {'p' * 1_000}"] * 100, must_reply=True)
     check(client.send("RERUN e a"), "ERR unavailable")
     check(client.replies.read(), "")
 

@@ -27,7 +27,7 @@ def answer(server, receipts, request, reply="OK retry"):
 
 
 def work_off(server, shape):
-    top, client = shape.top(), server.connect()
+    top, client = shape.top, server.connect()
     check(client.send(f"OPEN {top} 0 done"), "OK")
 
     # A job that's running may be smaller than it was, which would let more in.

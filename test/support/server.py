@@ -62,14 +62,6 @@ class Server:
     def connect(self):
         return Client()
 
-    def fill(self, step):
-        """Repeats a step until memory is full, and returns how many times it ran."""
-        client, count = self.connect(), 0
-        while (reply := client.send("GROUP", [step] * 100)) == "OK":
-            count += 100
-        check(reply, "ERR unavailable")
-        return count
-
 
 class Client:
     def __init__(self):

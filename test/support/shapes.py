@@ -1,54 +1,79 @@
-"""Draws the kinds of work that a server may be filled with. Set SEED to draw others."""
+"""The kinds of work that a server may be filled with. Set SEED to draw others."""
+import hashlib
 import os
 import random
-from dataclasses import dataclass
+from dataclasses import dataclass, field
+from itertools import count
+from typing import Iterator
 
-from .filling import new_name
+LONG_NAME, LONG_QUEUE, LONG_PAYLOAD, LONG_REASON = "n" * 500, "q" * 512, "p" * 16_384, "r" * 1_024
 
 chance = random.Random(int(os.environ.get("SEED", 1)))
+numbers = count()
+
+
+def new_name(size):
+    """Returns hex digits that have nothing in common with the other names, so they can't be packed."""
+    return (hashlib.sha256(str(next(numbers)).encode()).hexdigest() * 8)[:size]
+
+
+def new_names(size):
+    return map(lambda _: new_name(size), count())
+
+
+class NewName:
+    def __format__(self, size):
+        return new_name(int(size))
 
 
 @dataclass
 class Shape:
-    """Jobs that are all in one batch, unless `jobs_per_batch` is set. The sizes are in bytes."""
-    batch_size: int = 1
-    queue_size: int = 1
-    shares_queue: bool = True
-    jobs_per_batch: int = None
-    payload_size: int = 0
+    """Steps that are repeated to fill the open batch `top`.
+
+    In the template, `{top}` is that batch, `{nested}` is a new batch in it for each repeat, and
+    `{new:12}` is a new name of 12 bytes. The nested batches are numbered, unless `nested_names` is set.
+    """
+    label: str
+    top: str
+    template: list
+    nested_names: Iterator = field(default_factory=count)
+
+    def repeat(self, times):
+        names = [f"{self.top}/{next(self.nested_names)}" for _ in range(times)]
+        return [step.format(top=self.top, nested=name, new=NewName()) for name in names for step in self.template]
+
+    def steps(self, size=20_000):
+        """Repeats the template until its steps would take roughly `size` bytes of memory."""
+        steps, sent = [], 0
+        while sent < size:
+            more = self.repeat(1)
+            steps += more
+            sent += sum(len(step) + 100 for step in more)
+        return steps
+
+    @staticmethod
+    def of_sizes(batch_size=1, queue_size=1, shares_queue=True, jobs_per_batch=None, payload_size=0):
+        """Jobs that are all in one batch, unless `jobs_per_batch` is set. The sizes are in bytes."""
+        def queue(letter):
+            return letter * queue_size if shares_queue else f"{letter}{{new:{queue_size - 1}}}"
+
+        label = f"{batch_size=}, {queue_size=}, {shares_queue=}, {jobs_per_batch=}, {payload_size=}"
+        job = f"{queue('q')} 9 {'p' * payload_size}"
+        if jobs_per_batch is None:
+            return Shape(label, "t" * batch_size, [f"ADD {{top}} {job}"])
+
+        batch = [f"OPEN {{nested}} 0 {queue('s')}", f"ON {{nested}} failure {queue('f')}"]
+        return Shape(label, "t", batch + [f"ADD {{nested}} {job}"] * jobs_per_batch, new_names(max(batch_size, 12)))
 
     @staticmethod
     def draw():
-        return Shape(
+        return Shape.of_sizes(
             batch_size=draw_size(510),
             queue_size=draw_size(512),
             shares_queue=chance.choice([True, False]),
             jobs_per_batch=chance.choice([None, None, 0, 1, 3]),
             payload_size=chance.choice([0, draw_size(16_384)]),
         )
-
-    def top(self):
-        return "t" * (self.batch_size if self.jobs_per_batch is None else 1)
-
-    def steps(self, size=20_000):
-        """Returns steps for the open batch `top`, which take roughly `size` bytes of memory."""
-        steps, sent = [], 0
-        while sent < size:
-            more = [self.job(self.top())] if self.jobs_per_batch is None else self.batch()
-            steps += more
-            sent += sum(len(step) + 100 for step in more)
-        return steps
-
-    def batch(self):
-        name = f"{self.top()}/{new_name(max(self.batch_size, 12))}"
-        jobs = [self.job(name) for _ in range(self.jobs_per_batch)]
-        return [f"OPEN {name} 0 {self.queue('s')}", f"ON {name} failure {self.queue('f')}", *jobs]
-
-    def job(self, batch):
-        return f"ADD {batch} {self.queue('q')} 9 {'p' * self.payload_size}"
-
-    def queue(self, letter):
-        return letter * self.queue_size if self.shares_queue else letter + new_name(self.queue_size - 1)
 
 
 def draw_size(most):
