@@ -1,13 +1,25 @@
 # batches
-A TCP job server. Jobs belong to batches, batches nest, and a running job can add more of both as it's acknowledged. When a batch is closed and everything beneath it has settled, it queues one follow-up message, for success or for failure. Each job that fails leaves a record, from which it can be run again. Every change is on disk before it's answered.
+This is a job server for work that's split into many pieces, when something has to happen once all of them are done. A nightly export, for instance, may split into thousands of jobs, some of which find more work as they run. The server hands those jobs out, keeps count of them across restarts, and says when the whole export is over, and whether it succeeded.
+
+Clients talk to it in lines of text over TCP. It saves every change to disk before it answers.
+
+## How it works
+- A *job* is a line of text, its *payload*, which waits in a named *queue*. A client that adds jobs is a *producer*, and one that takes them and does the work is a *worker*.
+- A worker holds a job for a set time, its *lease*, and *acknowledges* the job when it's done. It can add more jobs, the job's *children*, in the same request.
+- If the worker reports a failure, or its lease runs out, the job is delivered again, until it has used up its *tries*. It has then failed, and leaves a *record* from which it can be run again. A job that has succeeded, failed or been canceled has *settled*.
+- Every job belongs to a *batch*, and batches can be nested in each other. A producer *opens* a batch, adds its jobs, and then *seals* it to say that it has no more to add. A batch can also be canceled, along with all that's beneath it.
+- A batch *finishes* once it's sealed or canceled, and everything beneath it has settled. It succeeds if it wasn't canceled, and has no more failures than it tolerates, which is its *allowance*.
+- When a batch finishes, it queues one *follow-up*. That's a message for success or for failure, which a worker takes like any other job.
+
+## Running a batch
+Build the server and start it. It keeps its data in the folder `data`.
 
     stet build
     tmp/main --listen 127.0.0.1:7000 --data data
 
-There's no sign-in and no TLS, so listen only where every client is trusted.
+There's no sign-in and no TLS, and anyone who can connect may do everything. So listen only where every client is trusted.
 
-## An example
-Connect with a line client, such as `nc 127.0.0.1 7000`, and type the lines that are marked `>`. A producer opens a batch that tolerates one failure:
+Connect with a line client, such as `nc 127.0.0.1 7000`, and type the lines that are marked `>`, without that mark. First, a producer opens the batch `export`, which tolerates one failure and sends its follow-up to the queue `reports`. It words the follow-up for success, adds a job with three tries to the queue `work`, and seals the batch:
 
     > OPEN export 1 reports
     OK
@@ -18,7 +30,7 @@ Connect with a line client, such as `nc 127.0.0.1 7000`, and type the lines that
     > SEAL export
     OK
 
-A worker takes the job for 60 seconds, finds more work, and adds that as it acknowledges the job:
+A worker takes the job for 60 seconds, and is told that it's job 2, on its first attempt. It finds more work, so it acknowledges the job with three more lines, which add a nested batch. Send all four lines before the 60 seconds are over:
 
     > TAKE work 60
     JOB 2 1 work export list the tables
@@ -30,7 +42,7 @@ A worker takes the job for 60 seconds, finds more work, and adds that as it ackn
     > STATUS export
     OK sealed waiting=1 running=0 succeeded=1 failed=0 canceled=0 failures=0 allowance=1
 
-The follow-up comes once the nested batch has settled too:
+There's no follow-up yet. It comes once the nested batch has finished too:
 
     > TAKE reports 60
     NONE
@@ -42,6 +54,16 @@ The follow-up comes once the nested batch has settled too:
     JOB 1 1 success export publish the export
     > ACK 1 1
     OK
+
+## How sure it is
+The main rules about batches and jobs are proved. That means that the compiler has checked them for every change that the server can make to its data, and not just on examples. They include these:
+- A batch never finishes while it's open, or while anything beneath it is unsettled.
+- A batch that finishes queues exactly one follow-up. It's the one for success exactly when the batch wasn't canceled and stayed within its allowance.
+- However often a job is delivered, its children are never added twice.
+- Once a batch is canceled, no work is added to it or handed out from it, at any depth.
+- A delayed job is never handed out early, and no failed job is copied twice to be run again.
+
+The proofs go from a request that has been parsed to the change that it makes to the data. Everything around that is only tested: reading requests, saving changes and surviving a crash, the order and timing of deliveries, what STATUS, LIST and FAILED show, and what happens when memory or disk runs out. [Proofs and tests in detail](#proofs-and-tests-in-detail) has the full account.
 
 ## The protocol
 A request is a line of UTF-8, with one space between words. Requests may be pipelined, and the reply is `OK` unless a table says otherwise. A name has letters, digits and `-_.:`, and a batch's name is a path, so `export/users` is nested in `export`. A payload is the rest of its line, and may be empty. Times are in seconds.
@@ -77,7 +99,7 @@ A TAKE replies within two seconds of the end of its wait, unless another request
 
 If the job's batch has been canceled, ACK, FAIL, RETRY and EXTEND reply `OK canceled`. The job then isn't retried, and an ACK's steps are dropped.
 
-A batch succeeds if it wasn't canceled, and its `failures` are no more than its allowance. Those are the failed jobs, canceled jobs and canceled batches anywhere beneath it. A follow-up is queued once, but like any job it can be delivered again, with the same id, until it's acknowledged.
+A batch succeeds if it wasn't canceled, and its `failures` are no more than its allowance. Those are the failed jobs, canceled jobs and canceled batches anywhere beneath it, even if a nested batch tolerated them. A follow-up is queued once, but like any job it can be delivered again, with the same id, until it's acknowledged.
 
 ### Delays
 RETRY uses up a try, and with a delay of 0 it's exactly FAIL. On a job's last try there's no delay, and the job fails at once. A follow-up can be delayed too.
@@ -114,9 +136,22 @@ When the connection is closed, the requests that were pipelined behind the refus
 
 After `unsure` or a lost reply, it's safe to send an ACK again, since a repeat gets `gone`. The same goes for a GROUP that opens its batch, whose repeat gets `exists` until that batch is forgotten. A repeated RERUN copies no job twice. A lone ADD that's sent twice adds two jobs, so workers should add children only in their ACK.
 
-### Limits
-A name has up to 512 bytes, and batches nest 64 deep. A payload has up to 16 KiB and a reason up to 1,024 bytes, with no CR or LF. One request has up to 10,000 steps, with 8 MiB between them, and may save 64 MiB, counting the jobs that it copies, the batches that it finishes and their follow-ups. A request that takes over 60 seconds to arrive loses its connection with no reply, and isn't run. A lease or a delay lasts up to a week, and a wait up to an hour.
+### Limits on a request
+| What | Limit |
+|-|-|
+| A name | 512 bytes |
+| Nesting of batches | 64 deep |
+| A payload | 16 KiB, with no CR or LF |
+| A reason | 1,024 bytes, with no CR or LF |
+| One request's steps | 10,000, with 8 MiB between them |
+| What one request saves | 64 MiB, counting the jobs that it copies, the batches that it finishes and their follow-ups |
+| A lease or a delay | A week |
+| A wait | An hour |
 
+A request that takes over 60 seconds to arrive loses its connection with no reply, and isn't run.
+
+## Planning memory and disk
+### How much fits
 Jobs, batches and records are limited only by memory, which is the machine's unless `STET_MEMORY` is set. Give it at least 32M. So long as the disk has space, all the work that the server accepts can be finished or canceled, however many producers sent it. New work is refused at 70% of memory, counting what's kept for finishing the work that has been accepted:
 - 2 KiB for each unfinished batch.
 - 52 bytes for each job or queued follow-up. If its batch's and queue's names come to over 16 bytes, it keeps two more for each further byte.
@@ -131,16 +166,20 @@ Jobs, batches and records are limited only by memory, which is the machine's unl
 
 Connections take memory too, so a little less fits when many are open. A full server of 64M can serve about 200 busy workers, and beyond that may refuse some of their requests until there are fewer.
 
-A record keeps its job's payload in memory until FORGET. A full server refuses RERUN, accepts FAIL and RETRY, and records failures with an empty reason. It doesn't tell the worker when it drops a reason.
+A record keeps its job's payload in memory until FORGET.
 
-A data folder may hold more than the server would now accept, if an older build filled it or the server has less memory than it had. The log says so at startup. A RETRY that would delay its job may then get `ERR unavailable`, which changes nothing, and workers can go on with TAKE and ACK. A cancellation there may wait for its nested batches' follow-ups to be handled. No other shortage of memory makes the server refuse a RETRY. If the data comes to over three quarters of the memory, TAKE may be refused too, and the server needs more.
+### When there isn't enough
+A full server refuses RERUN, accepts FAIL and RETRY, and records failures with an empty reason. It doesn't tell the worker when it drops a reason.
+
+A data folder is *overfull* if it holds more than the server would now accept, because an older build filled it or the server has less memory than it had. The log says so at startup. A RETRY that would delay its job may then get `ERR unavailable`, which changes nothing, and workers can go on with TAKE and ACK. A cancellation there may wait for its nested batches' follow-ups to be handled. No other shortage of memory makes the server refuse a RETRY. If the data comes to over three quarters of the memory, TAKE may be refused too, and the server needs more.
 
 On a full disk, a large cancellation may stall, and other writes be refused, until the operator adds space.
 
-## How sure it is
+## Proofs and tests in detail
 A *change* is one write to the saved data. It's made by a request, by the end of a lease or a delay, or in the background, where a *sweep* clears out a canceled batch and a *purge* removes forgotten records.
 
-**Proved of every change** (src/state/promises.stet):
+### Proved of every change
+These are stated in src/state/promises.stet.
 - A finished batch has no unsettled job or unfinished batch beneath it, and never changes until it's forgotten. A batch that's sealed or canceled finishes as soon as it has nothing to wait for. For an open batch that's canceled from above, that's proved only once the sweep has reached it.
 - A batch stays open until a SEAL names it, or a CANCEL names it or one above it.
 - A batch succeeds exactly when it finishes uncanceled, with its failures within its allowance.
@@ -153,7 +192,8 @@ A *change* is one write to the saved data. It's made by a request, by the end of
 - A job that settles gets a record exactly if it's counted as failed, with its queue, tries and payload. No job has two, and a record lasts until its batch is forgotten, and no longer.
 - A record changes only by gaining a copy, once, in the change that adds that job. The copy has the record's queue, tries and payload, and no other record shows it.
 
-**Proved of requests** (src/commands.stet, and `State.take_job`):
+### Proved of requests
+These are stated in src/commands.stet, and on `State.take_job`.
 - An ACK is refused unless it's for a running job's latest delivery. One that's accepted removes the job and adds exactly the jobs that it lists and its RERUNs' copies, or none if the job was canceled. So children are never added twice.
 - An ACK for the latest delivery is only refused if one of its steps is, and never if they just add jobs to the job's own batch.
 - A step is accepted exactly when the batches that it needs allow it, and then takes effect, except that a RERUN may also be refused for its size.
@@ -164,7 +204,7 @@ A *change* is one write to the saved data. It's made by a request, by the end of
 - A FAIL, a RETRY or an EXTEND is accepted exactly when it's for a running job's latest delivery. It then ends that delivery, or sets its lease. A record has the reason of the FAIL or RETRY that made it, or `expired` if a lease's end did.
 - A job that gets another try is delayed for as long as its RETRY asked, and at most a millisecond more. After a FAIL, a delay of 0 or a lease's end, it's in its queue at once.
 
-**Where the proofs stop:**
+### Where the proofs stop
 - They leave out memory and disk. A server that's short of either may refuse a request that's called accepted above, or record a failure without its reason.
 - They don't say that background work ever happens, or how soon a request is answered.
 - They take the store's word for how its tables work and what time it is, and start from an empty data folder. Nothing checks the saved data against them at startup.
@@ -174,13 +214,28 @@ A *change* is one write to the saved data. It's made by a request, by the end of
 - They're about changes that don't panic. One that does saves nothing.
 - The code and the claims find a batch's parent by the same cut of its name.
 
-**Checked on every change,** which isn't saved if it fails:
+### Checked on every change
+A change that fails one of these checks isn't saved.
 - The rules in src/state/rules.stet repeat what's proved about finishing, queuing a follow-up, ids, canceled work and delays.
 - A sweep only touches what's already canceled, a job counts as canceled exactly when its batch is, and FORGET only removes finished batches. The proofs of those rest on these checks.
 
-**Only tested:** what the proofs stop short of, and also how STATUS adds up the counts, LIST, FAILED, RERUN's order, limits and counts, the order of deliveries, when a TAKE gets its turn, that a lease is ended at its time, that delayed jobs join their queues on time and in order, pipelining, that a sweep or a purge is carried through, that FORGET leaves none of its batches behind, that a full server can finish or cancel all that it has accepted, which rests on measured sizes, opening an older or overfull data folder, and that everything, delays included, survives a crash.
+### Only tested
+Whatever the proofs stop short of is only tested, and so are these:
+- **Reports.** The tests check how STATUS adds up the counts, and what LIST and FAILED show.
+- **Reruns.** They check the order that RERUN copies in, its limits and its counts.
+- **Order.** They check the order of deliveries, when a TAKE gets its turn, and pipelining.
+- **Time.** They check that a lease is ended at its time, and that delayed jobs join their queues on time and in order.
+- **Clearing away.** They check that a sweep or a purge is carried through, and that FORGET leaves none of its batches behind.
+- **Memory.** They check that a full server can finish or cancel all that it has accepted, which rests on measured sizes.
+- **Saved data.** They check that an older or overfull data folder opens, and that everything, delays included, survives a crash.
 
-The tests send every kind of request to both the commands and a model of the spec, with names that are used again and sweeps that race at any depth. They simulate races, power cuts and bad disks on the whole server, and run the built one through an export of 11,000 jobs with two kills, its largest requests, and a memory that's filled with many shapes of work, by one producer or a crowd. The scripts in slow/ are run by hand:
+### The tests
+`stet prove --thorough` checks the proofs, and `stet test --thorough --scripts` runs the tests.
+- src/commands.tests tries each command's rules. src/model.tests sends every kind of request to both the commands and a model of the spec, with names that are used again and sweeps that race at any depth.
+- The tests in src/scenes/ simulate races, power cuts and bad disks on the whole server.
+- The scripts in test/ run the built server. They take it through an export of 11,000 jobs with two kills, its largest requests, and a memory that's filled with many shapes of work, by one producer or a crowd.
+
+The scripts in slow/ take minutes, and are run by hand:
 - many_records.py times 200,000 records.
 - many_delays.py times 200,000 delayed jobs, and delays all the jobs of a full server.
 - full_server.py works off the largest backlogs that 64M holds, and times TAKE behind a million canceled jobs.
