@@ -40,49 +40,54 @@ fn Client.respond(edit self, request: protocol.Request) -> Text {
     :query(query) => {
       var start: Text = ""
       rest = commands.answer(@state, query, part => start.add(part))
-      start + rest
+      if start.is_empty() { rest } else { start + rest }
     }
     :command(command) => {
-      outcome = @change(
-        draft => commands.run(edit draft.state, command, draft.now, draft.chunk_size, draft.quota)
+      outcome = change(
+        edit @state,
+        @now,
+        draft => commands.run(edit draft, command, @now, @chunk_size, @quota),
       )
       if outcome is :done(reply) { reply.text() } else { @respond(request) }
     }
   }
 }
 
-// Edits the state of a copy of this client, and keeps that state unless the edit fails. It has to
-// follow the store's rules.
-fn Client.change<T, E>(edit self, make_edit: fn(edit Client) -> T fails E) -> T {
-  var draft = copy self, tx = saved_state.fake_tx("", @now)
+// Edits a draft of the state, and keeps that unless the edit fails. It has to follow the store's
+// rules.
+fn change<T, E>(edit state: State, now: Moment, make_edit: fn(edit State) -> T fails E) -> T {
+  var draft = copy state
   returned = make_edit(edit draft)
-  saved_state.run_rules(@state, draft.state, edit tx)
+  var tx = saved_state.fake_tx("", now)
+  saved_state.run_rules(state, draft, edit tx)
   expect tx.broken_rule is none
-  @state = draft.state
+  state = draft
   returned
 }
 
-pub fn Client.expire_lease(edit self, id: JobId) { @change(draft => draft.state.expire_lease(id)) }
+pub fn Client.expire_lease(edit self, id: JobId) {
+  change(edit @state, @now, draft => draft.expire_lease(id))
+}
 
 // Ends one chunk of the delays that are over, as the server would in the background. Returns false
 // if none is.
 pub fn Client.end_delays(edit self) -> Bool {
   if not @state.has_ended_delay(@now) { return false }
-  @change(draft => draft.state.end_delays(draft.now, draft.chunk_size))
+  change(edit @state, @now, draft => draft.end_delays(@now, @chunk_size))
   true
 }
 
 // Does one chunk of a sweep, as the server would in the background. Returns false if none is due.
 pub fn Client.sweep(edit self) -> Bool {
   [top] = @state.sweeps.all().limit(1).keys() else return false
-  @change(draft => draft.state.sweep(top, draft.chunk_size))
+  change(edit @state, @now, draft => draft.sweep(top, @chunk_size))
   true
 }
 
 // The same for a purge of that batch, or of one beneath it.
 pub fn Client.purge(edit self, top: BatchName) -> Bool {
   name = @state.next_purge(top) else return false
-  _ = @change(draft => draft.state.purge(name, draft.chunk_size))
+  _ = change(edit @state, @now, draft => draft.purge(name, @chunk_size))
   true
 }
 
